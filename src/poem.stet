@@ -1,0 +1,88 @@
+// The finished lines, and the line that's being laid. Only this module can change them.
+import ./letters { Letters, occurrences }
+
+pub type Poem {
+  pub readonly original: Text,
+  pub readonly lines: List<Text> = [],
+  pub readonly draft: Text = "",
+}
+  // Every finished line uses exactly the letters of the original, each as many times.
+  claim every line in @lines { is_anagram(line.bytes, @original.bytes) }
+  // The line in progress never uses a letter more often than the original does.
+  claim is_within(@draft.bytes, @original.bytes)
+
+spec fn is_anagram(text: [u8], original: [u8]) -> Bool {
+  every letter in 0..26 { occurrences(text, letter) == occurrences(original, letter) }
+}
+
+spec fn is_within(text: [u8], original: [u8]) -> Bool {
+  every letter in 0..26 { occurrences(text, letter) <= occurrences(original, letter) }
+}
+
+pub data Shortage { missing: Letters }
+
+pub fn Poem.new(original: Str) -> Poem {
+  claim result.original == original and result.lines.is_empty() and result.draft.is_empty()
+
+  Poem { original }
+}
+
+// The heap is worked out each time and never stored, so it can't drift from the line.
+pub fn Poem.heap(self) -> Letters {
+  // Each letter of the original is either in the line or in the heap.
+  claim every letter in 0..26 {
+    result.counts[letter] + occurrences(@draft.bytes, letter)
+      == occurrences(@original.bytes, letter)
+  }
+
+  Letters.of(@original).without(Letters.of(@draft))
+}
+
+fn extended(draft: Str, words: Str) -> Text {
+  claim every letter in 0..26 {
+    occurrences(result.bytes, letter)
+      == occurrences(draft.bytes, letter) + occurrences(words.bytes, letter)
+  }
+
+  if draft.is_empty() { words } else { "{draft} {words}" }
+}
+
+// Adds words to the line. If they empty the heap, the line joins the poem, and this returns true.
+pub fn Poem.lay(edit self, words: Str) -> Bool {
+  spec longer = extended(old @draft, words)
+  claim succeeds == every letter in 0..26 {
+    occurrences(old @draft.bytes, letter) + occurrences(words.bytes, letter)
+      <= occurrences(@original.bytes, letter)
+  }
+
+  claim if fails { identical(self, old self) }
+  claim @original == old @original
+  claim if succeeds { result == is_anagram(longer.bytes, @original.bytes) }
+  claim if succeeds and result { @lines == old @lines + [longer] and @draft.is_empty() }
+  claim if succeeds and not result { @lines == old @lines and @draft == longer }
+
+  heap = @heap()
+  needed = Letters.of(words)
+  if not heap.covers(needed) { fail Shortage { missing: needed.without(heap) } }
+
+  line = extended(@draft, words)
+  is_finished = heap.without(needed).is_empty()
+  if is_finished {
+    @lines.push(line)
+    @draft = ""
+  } else {
+    @draft = line
+  }
+
+  is_finished
+}
+
+// Returns the latest word to the heap. Between lines, that reopens the last finished one.
+pub fn Poem.take_back(edit self) -> Text? {
+  claim @original == old @original
+
+  line = if @draft.is_empty() { try @lines.pop() } else { copy @draft }
+  start = line.find_last(' ') else 0
+  @draft = line[..start]
+  line[start..].trim()
+}

@@ -1,0 +1,23 @@
+test "a line joins the poem when it empties the heap" {
+  var poem = Poem.new("Dormitory!")
+  expect not poem.lay("dirty")
+  expect poem.draft == "dirty" and poem.heap().piles() == "m oo r"
+  expect poem.lay("Room.")
+  expect poem.lines == ["dirty Room."] and poem.heap() == Letters.of("dormitory")
+}
+
+test "a refused move names what's missing, and lays none of its words" {
+  var poem = Poem.new("dormitory")
+  expect poem.lay("dirty rooms too") fails Shortage { missing: Letters.of("stoo") }
+  expect poem == Poem.new("dormitory")
+}
+
+test "words come back one at a time, even from a finished line" {
+  var poem = Poem.new("dormitory")
+  expect poem.lay("dirty room")
+  expect poem.take_back() == "room"
+  expect poem.lines.is_empty() and poem.draft == "dirty"
+  expect poem.take_back() == "dirty"
+  expect poem.take_back() is none
+  expect poem == Poem.new("dormitory")
+}
