@@ -1,20 +1,76 @@
 // mosaic [SENTENCE...]
+//
+// Reads the player's lines and prints the game's replies.
 import cli
 import io
-import ./letters { Letters }
-import ./spelling
+import system
+import ./command { Command, Mistake }
+import ./game { Game }
 
-// Breaks a name or a sentence into a heap of letters.
+// Smash a name or a sentence into letters, and rebuild it with a partner.
 data Options { sentence: List<Text> }
 
 Options is cli.Cli { sentence as "SENTENCE" }
 
-fn main() -> u8 {
-  options = cli.read<Options>("mosaic") catch e { return cli.report(e) }
-  sentence = spelling.plain(options.sentence.join(" ")) catch e {
-    return io.report(2, "mosaic: I can't spell {e.letter} with a to z")
+fn decode(line: [u8]) -> Str {
+  line.utf8() else fail Mistake { message: "That isn't UTF-8 text." }
+}
+
+// Asks until it has a sentence. Returns none if the player leaves first.
+fn ask_for_sentence(edit input: io.Reader) -> Text? {
+  loop {
+    Console.print("Type a name or a sentence to smash, or /quit.")
+    line = try input.read_line()
+    {
+      typed = decode(line)
+      if not typed.trim().starts_with("/") { return command.parse_sentence(typed) }
+      if command.parse(typed) is :quit { return none }
+    } catch e {
+      Console.print(e.message)
+    }
+  }
+}
+
+// The end of the input counts as /quit.
+fn read_command(edit input: io.Reader) -> Command {
+  line = input.read_line() else return :quit
+  command.parse(decode(line))
+}
+
+fn print_replies(edit game: Game) {
+  for line in game.take_replies() { Console.print(line) }
+}
+
+fn run(options: Options) {
+  var input = io.stdin()
+  sentence = if options.sentence.is_empty() {
+    ask_for_sentence(edit input) else return
+  } else {
+    command.parse_sentence(options.sentence.join(" "))
   }
 
-  Console.print("Heap: {Letters.of(sentence).piles()}")
+  var game = Game.new(sentence)
+  print_replies(edit game)
+  loop {
+    {
+      move = read_command(edit input)
+      game.play(move)
+      print_replies(edit game)
+      if move is :quit { return }
+    } catch Mistake(mistake) {
+      Console.print(mistake.message)
+    }
+  }
+}
+
+fn main() -> u8 {
+  options = cli.read<Options>("mosaic") catch e { return cli.report(e) }
+  run(options) catch e {
+    return match e {
+      Mistake(mistake) => io.report(2, "mosaic: {system.unquoted_line(mistake.message)}")
+      io.Error(reason) => io.report(1, "mosaic: {reason}")
+    }
+  }
+
   0
 }

@@ -1,9 +1,43 @@
 // These tests run the real main on a simulated machine.
-import server/scenarios { CommandResult, run_command }
+import server/scenarios { CommandResult, becomes_true, run_command, start_command }
 
-test "breaks the sentence on the command line" with scenarios {
-  scenarios.run(main, autostart: false, () => {
-    expect run_command("Zoë Bell") == CommandResult { stdout: "Heap: b ee ll o z\n" }
-    expect run_command("да").exit_code == 2
+fn with_tool(scene: fn()) { scenarios.run(main, autostart: false, scene) }
+
+test "the poem is read out when the input ends" with scenarios {
+  with_tool(() => {
+    result = run_command("Dormitory", input: "dirty room\nmid\n")
+    expect result.exit_code == 0
+    expect result.stdout.ends_with("\n    Dormitory\n    ~~~~~~~~~\n    dirty room\n")
+  })
+}
+
+test "asks for a sentence until it gets one" with scenarios {
+  with_tool(() => {
+    output = run_command("", input: "42\nда\n/undo\nZoë Bell\n").stdout
+    expect output.contains("There are no letters in that.")
+    expect output.contains("Please respell \"д\".")
+    expect output.contains("Heap:   b ee ll o z  (7)")
+    expect run_command("", input: "/quit\nZoë\n")
+      == CommandResult { stdout: "Type a name or a sentence to smash, or /quit.\n" }
+  })
+}
+
+test "a sentence on the command line has to have letters" with scenarios {
+  with_tool(() => {
+    expect run_command("42")
+      == CommandResult { exit_code: 2, stderr: "mosaic: There are no letters in that.\n" }
+  })
+}
+
+test "answers each line as it arrives, and carries on after a mistake" with scenarios {
+  with_tool(() => {
+    process = start_command("dormitory")
+    process.type_bytes([0xff, '\n'])
+    expect becomes_true(1s, () => process.stdout().ends_with("That isn't UTF-8 text.\n"))
+    process.type_text("moody zoo\n")
+    expect becomes_true(1s, () => process.stdout().ends_with("is short of oo z for that.\n"))
+    process.type_text("/quit\n")
+    expect process.wait_for_exit(1s) == 0
+    expect process.stdout().ends_with("The poem has no lines yet.\n")
   })
 }

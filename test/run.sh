@@ -2,5 +2,5 @@
 # Runs the built program, $PROGRAM, in an empty folder.
 set -eu
 
-"$PROGRAM" Ada Lovelace > out
-grep -qx 'Heap: aaa c d ee ll o v' out
+echo 'dirty room' | "$PROGRAM" Dormitory > out
+[ "$(tail -n 1 out)" = '    dirty room' ]

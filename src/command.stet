@@ -1,0 +1,62 @@
+// What the player can type. A command begins with a slash, so that any word can be laid.
+import ./letters { Letters }
+import ./spelling
+
+pub type Command = lay(words: Text) | undo | show_poem | help | quit
+
+// Why a typed line can't be used, in words for the player.
+pub data Mistake { message: Text }
+
+pub const help_lines: List<Text> = [
+  "WORDS        lay one word or more, with any punctuation you like",
+  "/undo        put the latest word back on the heap, whoever laid it",
+  "/poem        read the poem so far",
+  "/quit        read the poem and leave",
+]
+
+// Returns the text in plain ASCII, with single spaces between its words.
+fn tidy(typed: Str) -> Text {
+  text = spelling.plain(typed) catch e {
+    fail Mistake { message: "I only have tiles for a to z. Please respell \"{e.letter}\"." }
+  }
+
+  text.words().list().join(" ")
+}
+
+pub fn parse_sentence(typed: Str) -> Text {
+  sentence = tidy(typed)
+  if Letters.of(sentence).is_empty() { fail Mistake { message: "There are no letters in that." } }
+  sentence
+}
+
+pub fn parse(typed: Str) -> Command {
+  text = tidy(typed)
+  if not text.starts_with("/") { return :lay(parse_words(text)) }
+
+  match text.lower_ascii() {
+    "/undo" => :undo
+    "/poem" => :show_poem
+    "/help" => :help
+    "/quit" => :quit
+    else => fail Mistake { message: "I don't understand \"{text}\". Try /help." }
+  }
+}
+
+fn parse_words(text: Str) -> Text {
+  if text.is_empty() {
+    fail Mistake { message: "Type a word from the heap, or /help." }
+  }
+
+  if text.words().first_where(word => Letters.of(word).is_empty()) is some(word) {
+    fail Mistake { message: "There are no letters in \"{word}\"." }
+  }
+
+  text
+}
+
+expect parse("  Café,\t don’t ") == :lay("Cafe, don't")
+expect parse("undo") == :lay("undo")
+expect parse(" /UNDO ") == :undo
+expect parse("/undo 2") fails Mistake { message: "I don't understand \"/undo 2\". Try /help." }
+expect parse("room 101") fails Mistake { message: "There are no letters in \"101\"." }
+expect parse_sentence("1984!") fails Mistake { message: "There are no letters in that." }
