@@ -7,6 +7,11 @@ import ./letters { Letters }
 
 pub table Mood | description: Str {
   plain        | "no leaning at all"
+  tender       | "hearts and lullabies"
+  dark         | "graves and grief"
+  merry        | "feasts and fiddles"
+  wild         | "wolves and weather"
+  dreamy       | "moons and mirrors"
 }
 
 // What a verb has to agree with. `speaker` is for "I".
@@ -122,10 +127,16 @@ table fixed_role(kind: Str) -> Role? {
 expect forms("noun", "wolf/wolves") == [("wolf", :noun(:one)), ("wolves", :noun(:many))]
 expect forms("intransitive", "go/went").map(form => form.0) == ["go", "goes", "went", "going"]
 expect find("\"Her,")?.roles == [:determiner(none), :object_pronoun]
+expect find("wept")?.moods == [:dark]
 expect find("xyzzy") is none
 
 test "every word is made of letters alone" {
   for word in words {
     expect word.text.size == word.letters.size() and word.text.size > 0
   }
+}
+
+test "every mood has plenty of words" {
+  mood = each(Mood.all)
+  expect words.count(word => word.moods.has(mood)) > 300
 }
