@@ -1,4 +1,5 @@
 // Carries out the player's commands, and words the replies. It uses no ports.
+import ./balance
 import ./command { Command, Mistake }
 import ./poem { Poem }
 
@@ -51,6 +52,7 @@ fn Game.show_board(edit self) {
     "  Line {@poem.lines.size + 1}: {@poem.draft}{if @poem.draft.is_empty() { "" } else { " " }}..."
   )
   @say("  Heap:   {heap.piles()}  ({heap.size()})")
+  for warning in balance.warnings(heap) { @say("Careful: {warning.advice()}") }
 }
 
 fn Game.show_poem(edit self) {

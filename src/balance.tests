@@ -1,0 +1,22 @@
+fn advice_for(text: Str) -> List<Text> {
+  warnings(Letters.of(text)).map(warning => warning.advice())
+}
+
+test "ordinary heaps draw no warning" {
+  text = each("", "a", "rhythm and blues", "the quiet morning", "William Shakespeare")
+  expect advice_for(text).is_empty()
+}
+
+test "each kind of awkward heap has its warning" {
+  expect advice_for("Iraqi students in Qom") == ["there's a q with no u to go with it."]
+  expect advice_for("str") == ["the vowels are all gone."]
+  expect advice_for("strengths") == ["vowels are running out, with just 1 left."]
+  expect advice_for("eerie aura") == ["vowels are piling up, with 7 to place."]
+  expect advice_for("jazz in the van") == ["awkward letters are piling up: j v zz."]
+  expect advice_for("a mammoth memo") == ["the m's are piling up, with 5 to place."]
+}
+
+test "an awkward mix is under more strain than an ordinary one" {
+  awkward = each("jazzquiz", "strngths", "aeiouaei", "llllaaee")
+  expect strain(Letters.of(awkward)) > strain(Letters.of("relation"))
+}
