@@ -38,18 +38,9 @@ pub fn Poem.heap(self) -> Letters {
   Letters.of(@original).without(Letters.of(@draft))
 }
 
-fn extended(draft: Str, words: Str) -> Text {
-  claim every letter in 0..26 {
-    occurrences(result.bytes, letter)
-      == occurrences(draft.bytes, letter) + occurrences(words.bytes, letter)
-  }
-
-  if draft.is_empty() { words } else { "{draft} {words}" }
-}
-
 // Adds words to the line. If they empty the heap, the line joins the poem, and this returns true.
 pub fn Poem.lay(edit self, words: Str) -> Bool {
-  spec longer = extended(old @draft, words)
+  spec longer = letters.joined(old @draft, words)
   claim succeeds == every letter in 0..26 {
     occurrences(old @draft.bytes, letter) + occurrences(words.bytes, letter)
       <= occurrences(@original.bytes, letter)
@@ -65,7 +56,7 @@ pub fn Poem.lay(edit self, words: Str) -> Bool {
   needed = Letters.of(words)
   if not heap.covers(needed) { fail Shortage { missing: needed.without(heap) } }
 
-  line = extended(@draft, words)
+  line = letters.joined(@draft, words)
   is_finished = heap.without(needed).is_empty()
   if is_finished {
     @lines.push(line)

@@ -1,0 +1,65 @@
+type Tile = a | b | c | d
+type Tiles = List<Tile> where 1 <= it.size <= 4
+
+fn spell(tiles: [Tile]) -> Text { tiles.map(tile => tile.name).join("") }
+
+fn vocabulary_of(texts: [Text]) -> List<Word> {
+  texts.map(text => Word { text, letters: Letters.of(text) })
+}
+
+// The slow model: cross off each word's letters in turn, in every possible order.
+fn can_be_finished(heap: Str, words: [Text]) -> Bool {
+  heap.is_empty()
+    or words.any(word => crossed_off(heap, word) is some(rest) and can_be_finished(rest, words))
+}
+
+fn crossed_off(heap: Str, word: Str) -> Text? {
+  var rest = copy heap
+  for byte in word.bytes {
+    at = try rest.find(byte)
+    rest = rest[..at] + rest[at + 1..]
+  }
+
+  rest
+}
+
+test "agrees with a slow model, or admits that it was cut short" (
+  heap_halves: (Tiles, Tiles),
+  word_tiles: List<Tiles>,
+  steps: u8,
+) {
+  heap = spell(heap_halves.0 + heap_halves.1)
+  texts = Set.of(word_tiles.first_items(8).map(tiles => spell(tiles))).keys()
+  budget = each(Int(steps), 1_000_000)
+  match find_finish(Letters.of(heap), vocabulary_of(texts), budget) {
+    :finishable(finish) => {
+      expect finish.words().all(word => texts.has(word))
+      expect crossed_off(heap, finish.replace(" ", "")) == ""
+    }
+    :dead_end => expect not can_be_finished(heap, texts)
+    :unknown => expect budget < 1_000_000
+  }
+}
+
+test "a dead end is unknown until every way has been tried" {
+  vocabulary = vocabulary_of(["ab", "aabb"])
+  expect find_finish(Letters.of("aaabb"), vocabulary, 3) == :unknown
+  expect find_finish(Letters.of("aaabb"), vocabulary, 100) == :dead_end
+}
+
+test "a finish that's too long to reach is unknown" {
+  heap = Letters.of("a".repeat(max_words + 1))
+  expect find_finish(heap, vocabulary_of(["a"]), 1_000_000) == :unknown
+}
+
+test "finishes real sentences with the real vocabulary" {
+  heap = Letters.of(
+    each(
+      "William Shakespeare",
+      "The quick brown fox jumps over the lazy dog",
+      "It was the best of times, it was the worst of times, it was the age of wisdom",
+    )
+  )
+  expect find_finish(heap, lexicon.words, 200_000) is :finishable(words)
+    and Letters.of(words) == heap
+}
