@@ -1,0 +1,46 @@
+// The cost of the best reading of a whole line.
+fn cost_from(place: Place, words: [Str]) -> F64 {
+  [first, ..] = words else return place.ending_cost()
+  word = lexicon.find(first) else panic("{first} isn't in the vocabulary")
+  costs = word.roles.map(role => {
+    step = place.step(word.text, role)
+    step.cost + cost_from(step.place, words[1..])
+  })
+
+  costs.min() else panic("every word has a role")
+}
+
+fn cost_of(line: Str) -> F64 { cost_from(start(), line.words().list()) }
+
+test "good English costs less than its near miss" {
+  (good, bad) = each(
+    ("the moon sings", "moon the sings"),
+    ("the moon sings", "the moon sing"),
+    ("wolves weep", "wolves weeps"),
+    ("I am weary", "I is weary"),
+    ("an owl wept", "a owl wept"),
+    ("an hour", "a hour"),
+    ("a unicorn", "an unicorn"),
+    ("these wolves", "these wolf"),
+    ("she adores me", "she adores"),
+    ("she adores me", "me adores she"),
+    ("we must go", "we must went"),
+    ("the king of rats sings", "the king of rats sing"),
+    ("under the moon we sing", "we sing the moon under"),
+    ("we sing", "we sing and"),
+  )
+  expect cost_of(good) < cost_of(bad)
+}
+
+test "a word that can't continue the clause starts another, after a comma" {
+  expect readings("wolves weep")
+    .all((place, _) => place.step("we", :subject_pronoun(:many)).needs_comma)
+  expect readings("wolves")
+    .all((place, _) => not place.step("weep", :verb(:base, :refused)).needs_comma)
+}
+
+test "the player's punctuation closes a clause" { expect readings("the moon,") == readings("") }
+
+test "an unknown word can be a subject" {
+  expect readings("Zelda").get(Place { clause: :has_subject(:one), wanted: :nothing }) == 0.0
+}
