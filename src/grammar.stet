@@ -43,7 +43,7 @@ pub fn Place.ending_cost(self) -> F64 {
 pub fn Place.step(self, word: Str, role: Role) -> Step {
   if @continued(word, role) is some(next) { return next }
   restart = start().continued(word, role) else Step { place: start(), cost: dangling_cost }
-  Step { ..restart, cost: @ending_cost() + comma_cost + restart.cost, needs_comma: true }
+  Step { ..restart, cost: @ending_cost() + comma_cost + restart.cost, needs_comma: self != start() }
 }
 
 fn Place.continued(self, word: Str, role: Role) -> Step? {
@@ -76,6 +76,7 @@ fn opening(role: Role) -> Move? {
     :subject_pronoun(number) => (:has_subject(number), :nothing, 0.0)
     :verb(:base, takes) => after_verb(takes, 1.5)
     :preposition => (:fronted, :object, 1.5)
+    :participle => (:fronted, :object, 3.0)
     :adverb | :interjection => (:fresh, :opening, 1.5)
     :determiner(number) => (:fresh, :determined_noun(number), 0.0)
     else => bare_noun_phrase(:fresh, role)
@@ -92,7 +93,11 @@ fn object(clause: Clause, role: Role) -> Move? {
 
 fn complement(role: Role) -> Move? {
   if role is :adjective | :adverb { return (:has_verb, :nothing, 0.0) }
-  if role is :preposition { (:has_verb, :object, 0.5) } else { object(:has_verb, role) }
+  if role is :preposition | :participle {
+    (:has_verb, :object, 0.5)
+  } else {
+    object(:has_verb, role)
+  }
 }
 
 fn noun_phrase(clause: Clause, number: Number?, role: Role) -> Move? {
@@ -118,11 +123,12 @@ fn bare_noun_phrase(clause: Clause, role: Role) -> Move? {
 fn follower(clause: Clause, role: Role) -> Move? {
   match role {
     :preposition => (clause, :object, 0.5)
+    :participle => (clause, :object, 3.0)
     :conjunction => (:fresh, :opening, if clause is :has_verb { 0.5 } else { 1.5 })
     :adverb if clause is :has_verb => (clause, :nothing, 0.5)
     else => match clause {
       :has_subject(number) => predicate(number, role)
-      :fronted if role is not :preposition | :verb(_, _) => opening(role)
+      :fronted if role is not :verb(_, _) => opening(role)
       else => none
     }
   }

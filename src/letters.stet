@@ -58,14 +58,15 @@ pub fn Letters.without(self, part: Letters) -> Letters {
   rest
 }
 
-// Puts a space between two runs of words, unless one of them is empty.
+// Puts a space between two runs of words, unless one is empty or the second opens with a comma.
 pub fn joined(first: Str, second: Str) -> Text {
   claim every letter in 0..26 {
     occurrences(result.bytes, letter)
       == occurrences(first.bytes, letter) + occurrences(second.bytes, letter)
   }
 
-  if first.is_empty() or second.is_empty() { first + second } else { "{first} {second}" }
+  is_snug = first.is_empty() or second.is_empty() or second.starts_with(",")
+  if is_snug { first + second } else { "{first} {second}" }
 }
 
 pub fn name(letter: Letter) -> Text { "{Char(u8(letter) + 'a')}" }

@@ -32,10 +32,23 @@ pub type Role =
   | modal
   | adverb
   | preposition
+  | participle
   | conjunction
   | interjection
 
 pub data Word { text: Text, letters: Letters, roles: List<Role> = [], moods: List<Mood> = [] }
+
+// Whether it's one of the small words that hold a sentence together.
+pub fn Word.is_glue(self) -> Bool {
+  @roles.any(role => {
+    role is :determiner(_)
+      | :subject_pronoun(_)
+      | :object_pronoun
+      | :be(_)
+      | :preposition
+      | :conjunction
+  })
+}
 
 const files = embed "../words/"
 
@@ -89,7 +102,7 @@ fn verb_forms(parts: [Text], object: Object) -> List<(Text, Role)> {
   }
 
   // "Falling" describes a noun, while "making" leads on to one, as a preposition does.
-  ing_role: Role = if object is :needed { :preposition } else { :adjective }
+  ing_role: Role = if object is :needed { :participle } else { :adjective }
   [
     (base, :verb(:base, object)),
     (third, :verb(:with_s, object)),

@@ -1,0 +1,161 @@
+// Looks ahead for finishes that read well. It's a beam search, so it can miss a finish, and only
+// `search` can say that there's none.
+//
+// Partial lines wait in buckets by how many letters they leave, and compete only within a bucket.
+import ./balance
+import ./grammar { Place }
+import ./letters { Letters }
+import ./lexicon { Mood, Word }
+import ./search
+
+// `stale` has the words that the player has seen enough of, in lower case.
+pub data Taste { mood: Mood, stale: Set<Text> = Set() }
+
+// A finish, split after its first word. A word that starts a new clause begins with ", ".
+pub data Plan { word: Text, rest: Text }
+
+const word_cost = 1.5
+const repeat_cost = 6.0
+const stale_cost = 5.0
+const mood_reward_per_letter = 0.6
+const strain_weight = 0.05
+
+// The steps are shared evenly among the buckets, so the beam widens as fewer words fit.
+const total_steps = 1_500_000
+
+// The last few letters are the hardest to place, so however long the line, each gets this many.
+const endgame_letters = 24
+const endgame_steps = 60_000
+
+// Looking ahead takes time for each letter, so above this many the partner goes word by word.
+const max_letters = 600
+
+// A line that goes one word further than `parent`, which is a position among the visited lines.
+type Branch { parent: Size, word: Size, place: Place, needs_comma: Bool, cost: F64, rank: F64 }
+
+// A line whose next words have been tried. It has no branch if it's where the search began.
+type Visit { branch: Branch?, heap: Letters, usable: List<Size> }
+
+type Beam {
+  word_costs: List<F64>,
+  visits: List<Visit> = [],
+  buckets: Map<Int, List<Branch>> = Map(),
+}
+
+fn Taste.cost(self, word: Word) -> F64 {
+  suits_mood = @mood is not :plain and word.moods.has(@mood)
+  reward = if suits_mood { mood_reward_per_letter * F64(word.text.size) } else { 0.0 }
+  if word.is_glue() {
+    return word_cost / 2.0 + if @is_stale(word) { 1.0 } else { 0.0 }
+  }
+
+  word_cost + if @is_stale(word) { stale_cost } else { -reward }
+}
+
+fn Taste.is_stale(self, word: Word) -> Bool { @stale.has(word.text.lower_ascii()) }
+
+// Starts a search, with a branch for each word that could come next.
+fn Beam.new(line: Str, heap: Letters, taste: Taste) -> Beam {
+  var beam = Beam { word_costs: lexicon.words.map(word => taste.cost(word)) }
+  usable = search.fitting(heap, lexicon.words, search.positions(lexicon.words))
+  for place, cost in grammar.readings(line) {
+    beam.visit(Visit { branch: none, heap, usable }, place, cost)
+  }
+
+  beam
+}
+
+fn Beam.visit(edit self, take visit: Visit, place: Place, cost_so_far: F64) {
+  used = if visit.branch is some(branch) { @path(branch).map(step => step.word) } else { [] }
+  size = visit.heap.size()
+  for at in visit.usable {
+    word = lexicon.words[at]
+    letters_left = size - word.text.size
+    strain = balance.strain(visit.heap.without(word.letters))
+    repetition = if used.has(at) { repeat_cost } else { 0.0 }
+    edit bucket = @buckets.get_or_insert(letters_left, [])
+    for role in word.roles {
+      step = place.step(word.text, role)
+      ending = if letters_left == 0 { step.place.ending_cost() } else { 0.0 }
+      cost = cost_so_far + step.cost + @word_costs[at] + repetition + ending
+      bucket.push(Branch {
+        parent: @visits.size,
+        word: at,
+        place: step.place,
+        needs_comma: step.needs_comma,
+        cost,
+        rank: cost + strain_weight * strain,
+      })
+    }
+  }
+
+  @visits.push(visit)
+}
+
+// Visits the bucket's best lines until its steps run out.
+fn Beam.advance(edit self, letters_left: Int, steps: Int) {
+  var steps_left = steps, seen = Set<(Letters, Place)>()
+  for branch in @take_bucket(letters_left) {
+    if steps_left <= 0 { return }
+    parent = @visits[branch.parent]
+    heap = parent.heap.without(lexicon.words[branch.word].letters)
+    if seen.has((heap, branch.place)) { continue }
+    seen.add((heap, branch.place))
+    steps_left -= parent.usable.size
+    usable = search.fitting(heap, lexicon.words, parent.usable)
+    @visit(Visit { branch, heap, usable }, branch.place, branch.cost)
+  }
+}
+
+// Removes a bucket, and returns its lines with the best first.
+fn Beam.take_bucket(edit self, letters_left: Int) -> List<Branch> {
+  var bucket = @buckets.swap_remove(letters_left) else []
+  bucket.sort_by(branch => branch.rank)
+  bucket
+}
+
+// The branches that lead to this one, from the first word on.
+fn Beam.path(self, last: Branch) -> List<Branch> {
+  var path: List<Branch> = [last]
+  while @visits[path[path.size - 1].parent].branch is some(earlier) { path.push(earlier) }
+  path.reversed()
+}
+
+fn Branch.text(self) -> Text {
+  word = lexicon.words[@word].text
+  if @needs_comma { ", {word}" } else { word }
+}
+
+// The best finish that was found for each first word, with the best of those first.
+pub fn plans(line: Str, heap: Letters, taste: Taste) -> List<Plan> {
+  size = heap.size()
+  if size > max_letters { return [] }
+  var beam = Beam.new(line, heap, taste), best = Map<Size, Plan>()
+  for letters_left in reverse 1..size {
+    steps = if letters_left <= endgame_letters { endgame_steps } else { total_steps / size }
+    beam.advance(letters_left, steps)
+  }
+
+  for last in beam.take_bucket(0) {
+    path = beam.path(last)
+    if best.has(path[0].word) { continue }
+    var rest = ""
+    for branch in path[1..] { rest = letters.joined(rest, branch.text()) }
+    best[path[0].word] = Plan { word: path[0].text(), rest }
+  }
+
+  best.values()
+}
+
+// Every word that could come next, with the best first, judged without looking ahead.
+pub fn next_words(line: Str, heap: Letters, taste: Taste) -> List<Text> {
+  var branches = Beam.new(line, heap, taste).buckets.values().join([]), seen = Set<Size>()
+  branches.sort_by(branch => branch.rank)
+  var words = List<Text>()
+  for branch in branches {
+    if not seen.has(branch.word) { words.push(branch.text()) }
+    seen.add(branch.word)
+  }
+
+  words
+}

@@ -1,0 +1,39 @@
+fn best_finish(line: Str, heap: Str, taste: Taste) -> Text {
+  best = plans(line, Letters.of(heap), taste).first() else panic("no plan was found")
+  letters.joined(best.word, best.rest)
+}
+
+const plain_taste = Taste { mood: :plain }
+
+test "every plan uses up the heap, and no two begin alike" {
+  heap = Letters.of("Ada Lovelace")
+  found = plans("", heap, plain_taste)
+  expect found.size > 5 and Set.of(found.map(plan => plan.word)).size == found.size
+  expect found.all(plan => Letters.of(plan.word + plan.rest) == heap)
+  expect found.all(plan => not plan.word.starts_with(","))
+}
+
+test "the same letters go on in the way that the line calls for" {
+  expect best_finish("the owl", "eats", plain_taste) == "eats"
+  expect best_finish("a", "eats", plain_taste) == "seat"
+  expect best_finish("we sing of the", "eats", plain_taste) is "teas" | "seat" | "east"
+}
+
+test "the mood decides between words that fit equally well" {
+  expect best_finish("the", "earth", Taste { mood: :tender }) == "heart"
+  expect best_finish("the", "stare", Taste { mood: :dark }) == "tears"
+}
+
+test "a stale word gives way to a fresh one" {
+  expect best_finish("the", "earth", Taste { mood: :tender, stale: Set.of(["heart"]) }) == "earth"
+}
+
+test "without looking ahead, it prefers the word that takes an awkward letter" {
+  words = next_words("a", Letters.of("quiet rose in the sand"), plain_taste)
+  expect words[0].contains("qu")
+}
+
+test "plans a long sentence to its end" {
+  heap = "It was the best of times, it was the worst of times, it was the age of wisdom"
+  expect Letters.of(best_finish("", heap, Taste { mood: :dreamy })) == Letters.of(heap)
+}
