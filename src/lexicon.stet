@@ -54,11 +54,13 @@ const files = embed "../words/"
 
 pub const words: List<Word> = read_files()
 
-// Ignores case, and the punctuation around the word.
-pub fn find(typed: Str) -> read Word? {
-  bare = typed.trim_chars(punctuation)
-  words.first_where(word => word.text.equals_no_case_ascii(bare))
-}
+const positions: Map<Text, Int> =
+  Map.of_pairs(List.filled_by(words.size, at => (bare(words[at].text), at)))
+
+pub fn find(typed: Str) -> read Word? { words[try positions.get(bare(typed))] }
+
+// A word in lower case, without the punctuation around it.
+pub fn bare(typed: Str) -> Text { typed.trim_chars(punctuation).lower_ascii() }
 
 const punctuation = ascii_set_where(byte => not byte.is_letter())
 
