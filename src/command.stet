@@ -2,13 +2,14 @@
 import ./letters { Letters }
 import ./spelling
 
-pub type Command = lay(words: Text) | undo | show_poem | help | quit
+pub type Command = lay(words: Text) | pass | undo | show_poem | help | quit
 
 // Why a typed line can't be used, in words for the player.
 pub data Mistake { message: Text }
 
 pub const help_lines: List<Text> = [
   "WORDS        lay one word or more, with any punctuation you like",
+  "/pass        let your partner lay the next word (or just press Enter)",
   "/undo        put the latest word back on the heap, whoever laid it",
   "/poem        read the poem so far",
   "/quit        read the poem and leave",
@@ -31,9 +32,11 @@ pub fn parse_sentence(typed: Str) -> Text {
 
 pub fn parse(typed: Str) -> Command {
   text = tidy(typed)
+  if typed.is_blank() { return :pass }
   if not text.starts_with("/") { return :lay(parse_words(text)) }
 
   match text.lower_ascii() {
+    "/pass" => :pass
     "/undo" => :undo
     "/poem" => :show_poem
     "/help" => :help
@@ -55,6 +58,7 @@ fn parse_words(text: Str) -> Text {
 }
 
 expect parse("  Café,\t don’t ") == :lay("Cafe, don't")
+expect parse(" ") == :pass
 expect parse("undo") == :lay("undo")
 expect parse(" /UNDO ") == :undo
 expect parse("/undo 2") fails Mistake { message: "I don't understand \"/undo 2\". Try /help." }

@@ -1,14 +1,18 @@
 // Carries out the player's commands, and words the replies. It uses no ports.
 import ./balance
 import ./command { Command, Mistake }
+import ./letters
+import ./lexicon
+import ./partner { Partner }
 import ./poem { Poem }
+import ./search { Outlook }
 
-pub type Game { pub readonly poem: Poem, replies: List<Text> = [] }
+pub type Game { pub readonly poem: Poem, partner: Partner, replies: List<Text> = [] }
 
-pub fn Game.new(sentence: Str) -> Game {
-  var game = Game { poem: Poem.new(sentence) }
+pub fn Game.new(sentence: Str, take partner: Partner) -> Game {
+  var game = Game { poem: Poem.new(sentence), partner }
   game.say("Crash! \"{sentence}\" lies in {game.poem.heap().size().with_noun("piece", "pieces")}.")
-  game.say("Type a word to lay it, or /help.")
+  game.say("Lay a word from the heap, and I'll lay the next. /help lists the commands.")
   game.show_board()
   game
 }
@@ -19,6 +23,7 @@ pub fn Game.take_replies(edit self) -> List<Text> { replace(edit @replies, []) }
 pub fn Game.play(edit self, move: Command) {
   match move {
     :lay(words) => @player_turn(words)
+    :pass => @pass()
     :undo => @undo()
     :show_poem | :quit => @show_poem()
     :help => @replies.extend(command.help_lines)
@@ -30,29 +35,61 @@ fn Game.player_turn(edit self, words: Str) {
     fail Mistake { message: "The heap is short of {e.missing.piles()} for that." }
   }
 
-  if is_finished { @celebrate() }
+  for word in words.words() {
+    if lexicon.find(word) is none {
+      @say("\"{word}\" is new to me, but I'll take your word for it.")
+    }
+  }
+
+  if is_finished { @celebrate() } else { @partner_turn() }
   @show_board()
+}
+
+fn Game.pass(edit self) {
+  @partner_turn()
+  @show_board()
+}
+
+fn Game.partner_turn(edit self) {
+  if @partner.choose(@poem) is some(choice) {
+    @partner_lays(choice.word)
+  } else {
+    @say("I pass. I see no word that would help.")
+  }
+}
+
+fn Game.partner_lays(edit self, words: Str) {
+  is_finished = @poem.lay(words) catch _ { panic("the partner's words come from the heap") }
+  @say("I lay \"{words.trim_prefix(", ")}\".")
+  if is_finished { @celebrate() }
 }
 
 fn Game.undo(edit self) {
   word = @poem.take_back() else fail Mistake { message: "There's nothing to take back." }
+  @partner.note_rejection(word)
   @say("\"{word}\" goes back on the heap.")
   @show_board()
 }
 
 fn Game.celebrate(edit self) {
   @say("Every letter is used! The line joins the poem.")
+  @partner.forget_rejections()
   @show_poem()
 }
 
 fn Game.show_board(edit self) {
   heap = @poem.heap()
   @say("")
-  @say(
-    "  Line {@poem.lines.size + 1}: {@poem.draft}{if @poem.draft.is_empty() { "" } else { " " }}..."
-  )
+  @say("  Line {@poem.lines.size + 1}: {letters.joined(@poem.draft, "...")}")
   @say("  Heap:   {heap.piles()}  ({heap.size()})")
   for warning in balance.warnings(heap) { @say("Careful: {warning.advice()}") }
+  @say(verdict(@partner.outlook(heap)))
+}
+
+table verdict(outlook: Outlook) -> Str {
+  :finishable(_) => "This line can be finished."
+  :dead_end      => "None of my words will finish this line. Use one of your own, or /undo."
+  :unknown       => "My search was cut short, so I don't know if there's a finish."
 }
 
 fn Game.show_poem(edit self) {

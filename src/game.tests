@@ -1,3 +1,5 @@
+fn new_game(sentence: Str) -> Game { Game.new(sentence, Partner.new(:dreamy)) }
+
 // Plays one typed line, and returns what the game says to it.
 fn Game.answer(edit self, typed: Str) -> Text {
   _ = @take_replies()
@@ -6,7 +8,46 @@ fn Game.answer(edit self, typed: Str) -> Text {
 }
 
 test "warns as soon as a word leaves awkward letters" {
-  var game = Game.new("the quiet sun")
+  var game = new_game("the quiet sun")
   expect not game.take_replies().join("\n").contains("Careful")
   expect game.answer("nut us").contains("Careful: there's a q with no u to go with it.")
+}
+
+test "the partner answers a word with one of its own" {
+  var game = new_game("Dormitory")
+  expect game.answer("dirty") == """
+    I lay "room".
+    Every letter is used! The line joins the poem.
+
+        Dormitory
+        ~~~~~~~~~
+        dirty room
+
+      Line 2: ...
+      Heap:   d i m oo rr t y  (9)
+    This line can be finished.
+    """
+}
+
+test "in a dead end the partner passes, and the player's own word can still finish" {
+  var game = new_game("quiz Zelda")
+  reply = game.answer("deal")
+  expect reply.starts_with("I pass.") and reply.ends_with(verdict(:dead_end))
+  expect game.answer("Zuqiz").starts_with("\"Zuqiz\" is new to me")
+  expect game.poem.lines == ["deal Zuqiz"]
+}
+
+test "a partner whose search is cut short says that it doesn't know" {
+  var game = Game.new("quiz Zelda", Partner.new(:dreamy, search_steps: 10))
+  expect game.take_replies().last()
+    == "My search was cut short, so I don't know if there's a finish."
+}
+
+test "a word that's taken back isn't laid again at once" {
+  var game = new_game("Emily Dickinson")
+  _ = game.answer("")
+  first = game.poem.draft
+  expect game.answer("/undo").starts_with("\"{first}\" goes back on the heap.")
+  _ = game.answer("/pass")
+  expect game.poem.draft != first and not game.poem.draft.is_empty()
 }

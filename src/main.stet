@@ -6,6 +6,7 @@ import io
 import system
 import ./command { Command, Mistake }
 import ./game { Game }
+import ./partner { Partner }
 
 // Smash a name or a sentence into letters, and rebuild it with a partner.
 data Options { sentence: List<Text> }
@@ -49,7 +50,7 @@ fn run(options: Options) {
     command.parse_sentence(options.sentence.join(" "))
   }
 
-  var game = Game.new(sentence)
+  var game = Game.new(sentence, Partner.new(:dreamy))
   print_replies(edit game)
   loop {
     {

@@ -10,7 +10,7 @@ mass: famine fate fear gloom greed grief guilt harm hate hatred hell horror hung
 mass: murder pain remorse rot ruin rust scorn shame sin smoke soot sorrow spite strife terror
 mass: treason venom war winter woe
 
-adjective: ashen bitter black bleak blind broken cold cruel dark dead deadly deaf dim dire dismal
+adjective: ashen bitter black bleak blind broken cold cruel dark dead deadly deaf dim dire dirty dismal
 adjective: dour drab dreary empty evil forlorn foul frail gaunt gray grim guilty harsh hollow ill
 adjective: lame lone lonely lost mean morose mortal mute numb pale rotten sad sick sinister slain
 adjective: somber sore sorry sour stark sullen torn toxic ugly undone vile wan weak weary wicked
