@@ -2,7 +2,7 @@
 import ./letters { Letters }
 import ./spelling
 
-pub type Command = lay(words: Text) | pass | undo | show_poem | help | quit
+pub type Command = lay(words: Text) | pass | hint | finish | undo | show_poem | help | quit
 
 // Why a typed line can't be used, in words for the player.
 pub data Mistake { message: Text }
@@ -10,6 +10,8 @@ pub data Mistake { message: Text }
 pub const help_lines: List<Text> = [
   "WORDS        lay one word or more, with any punctuation you like",
   "/pass        let your partner lay the next word (or just press Enter)",
+  "/hint        see which words your partner would lay, and where they lead",
+  "/finish      let your partner lay the rest of the line",
   "/undo        put the latest word back on the heap, whoever laid it",
   "/poem        read the poem so far",
   "/quit        read the poem and leave",
@@ -37,6 +39,8 @@ pub fn parse(typed: Str) -> Command {
 
   match text.lower_ascii() {
     "/pass" => :pass
+    "/hint" => :hint
+    "/finish" => :finish
     "/undo" => :undo
     "/poem" => :show_poem
     "/help" => :help

@@ -7,6 +7,8 @@ import ./partner { Partner }
 import ./poem { Poem }
 import ./search { Outlook }
 
+const hint_count = 6
+
 pub type Game { pub readonly poem: Poem, partner: Partner, replies: List<Text> = [] }
 
 pub fn Game.new(sentence: Str, take partner: Partner) -> Game {
@@ -24,6 +26,8 @@ pub fn Game.play(edit self, move: Command) {
   match move {
     :lay(words) => @player_turn(words)
     :pass => @pass()
+    :hint => @hint()
+    :finish => @finish()
     :undo => @undo()
     :show_poem | :quit => @show_poem()
     :help => @replies.extend(command.help_lines)
@@ -62,6 +66,31 @@ fn Game.partner_lays(edit self, words: Str) {
   is_finished = @poem.lay(words) catch _ { panic("the partner's words come from the heap") }
   @say("I lay \"{words.trim_prefix(", ")}\".")
   if is_finished { @celebrate() }
+}
+
+fn Game.hint(edit self) {
+  suggestions = @partner.suggest(@poem, hint_count)
+  if suggestions.is_empty() { @say("None of my words fits this heap.") }
+  for suggestion in suggestions {
+    @say("  {suggestion.word.trim_prefix(", ").pad_end(14)} {prospect(suggestion.outlook)}")
+  }
+}
+
+table prospect(outlook: Outlook) -> Str {
+  :finishable("") => "uses the last letter"
+  :finishable(_)  => "leaves a finish"
+  :dead_end       => "leaves no finish in my words"
+  :unknown        => "I don't know where it leads"
+}
+
+fn Game.finish(edit self) {
+  if @partner.choose(@poem) is some(choice) and choice.outlook is :finishable(rest) {
+    @partner_lays(letters.joined(choice.word, rest))
+  } else {
+    @say("I have no finish to lay.")
+  }
+
+  @show_board()
 }
 
 fn Game.undo(edit self) {

@@ -51,3 +51,25 @@ test "a word that's taken back isn't laid again at once" {
   _ = game.answer("/pass")
   expect game.poem.draft != first and not game.poem.draft.is_empty()
 }
+
+test "a hint says where each word leads, and lays nothing" {
+  var game = new_game("r a t s k")
+  hints = game.answer("/hint").lines().map(line => line.words().list().join(" "))
+  expect hints.size == hint_count and hints[0] == "stark uses the last letter"
+  expect hints[1..].all(hint => hint.ends_with("leaves no finish in my words"))
+  expect game.poem == Poem.new("r a t s k")
+  game = new_game("zzq")
+  expect game.answer("/hint") == "None of my words fits this heap."
+}
+
+test "/finish lays a different line each time" {
+  var game = new_game("William Shakespeare")
+  for _ in 0..3 { _ = game.answer("/finish") }
+  expect Set.of(game.poem.lines).size == 3
+}
+
+test "/finish lays nothing without a finish" {
+  var game = new_game("quiz Zelda")
+  expect game.answer("/finish").starts_with("I have no finish to lay.")
+  expect game.poem == Poem.new("quiz Zelda")
+}
