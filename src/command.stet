@@ -1,8 +1,18 @@
 // What the player can type. A command begins with a slash, so that any word can be laid.
 import ./letters { Letters }
+import ./lexicon { Mood }
 import ./spelling
 
-pub type Command = lay(words: Text) | pass | hint | finish | undo | show_poem | help | quit
+pub type Command =
+  | lay(words: Text)
+  | pass
+  | hint
+  | finish
+  | undo
+  | mood(Mood?)
+  | show_poem
+  | help
+  | quit
 
 // Why a typed line can't be used, in words for the player.
 pub data Mistake { message: Text }
@@ -13,6 +23,7 @@ pub const help_lines: List<Text> = [
   "/hint        see which words your partner would lay, and where they lead",
   "/finish      let your partner lay the rest of the line",
   "/undo        put the latest word back on the heap, whoever laid it",
+  "/mood [NAME] list the moods, or choose one for your partner",
   "/poem        read the poem so far",
   "/quit        read the poem and leave",
 ]
@@ -37,7 +48,10 @@ pub fn parse(typed: Str) -> Command {
   if typed.is_blank() { return :pass }
   if not text.starts_with("/") { return :lay(parse_words(text)) }
 
-  match text.lower_ascii() {
+  lower = text.lower_ascii()
+  if lower.strip_prefix("/mood ") is some(name) { return :mood(parse_mood(name)) }
+  match lower {
+    "/mood" => :mood(none)
     "/pass" => :pass
     "/hint" => :hint
     "/finish" => :finish
@@ -47,6 +61,10 @@ pub fn parse(typed: Str) -> Command {
     "/quit" => :quit
     else => fail Mistake { message: "I don't understand \"{text}\". Try /help." }
   }
+}
+
+fn parse_mood(name: Str) -> Mood {
+  Mood.from_name(name) else fail Mistake { message: "I know no \"{name}\" mood. /mood lists them." }
 }
 
 fn parse_words(text: Str) -> Text {
@@ -68,3 +86,5 @@ expect parse(" /UNDO ") == :undo
 expect parse("/undo 2") fails Mistake { message: "I don't understand \"/undo 2\". Try /help." }
 expect parse("room 101") fails Mistake { message: "There are no letters in \"101\"." }
 expect parse_sentence("1984!") fails Mistake { message: "There are no letters in that." }
+expect parse("/mood  Dark") == :mood(:dark)
+expect parse("/mood blue") fails Mistake { message: "I know no \"blue\" mood. /mood lists them." }

@@ -2,7 +2,7 @@
 import ./balance
 import ./command { Command, Mistake }
 import ./letters
-import ./lexicon
+import ./lexicon { Mood }
 import ./partner { Partner }
 import ./poem { Poem }
 import ./search { Outlook }
@@ -14,6 +14,7 @@ pub type Game { pub readonly poem: Poem, partner: Partner, replies: List<Text> =
 pub fn Game.new(sentence: Str, take partner: Partner) -> Game {
   var game = Game { poem: Poem.new(sentence), partner }
   game.say("Crash! \"{sentence}\" lies in {game.poem.heap().size().with_noun("piece", "pieces")}.")
+  game.say_mood()
   game.say("Lay a word from the heap, and I'll lay the next. /help lists the commands.")
   game.show_board()
   game
@@ -29,6 +30,8 @@ pub fn Game.play(edit self, move: Command) {
     :hint => @hint()
     :finish => @finish()
     :undo => @undo()
+    :mood(none) => @list_moods()
+    :mood(some(mood)) => @set_mood(mood)
     :show_poem | :quit => @show_poem()
     :help => @replies.extend(command.help_lines)
   }
@@ -98,6 +101,22 @@ fn Game.undo(edit self) {
   @partner.note_rejection(word)
   @say("\"{word}\" goes back on the heap.")
   @show_board()
+}
+
+fn Game.list_moods(edit self) {
+  for mood in Mood.all {
+    mark = if mood == @partner.mood { "*" } else { " " }
+    @say("{mark} {mood.name.pad_end(8)} {mood.description}")
+  }
+}
+
+fn Game.set_mood(edit self, mood: Mood) {
+  @partner.mood = mood
+  @say_mood()
+}
+
+fn Game.say_mood(edit self) {
+  @say("I'm in a {@partner.mood.name} mood: {@partner.mood.description}.")
 }
 
 fn Game.celebrate(edit self) {

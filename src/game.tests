@@ -73,3 +73,14 @@ test "/finish lays nothing without a finish" {
   expect game.answer("/finish").starts_with("I have no finish to lay.")
   expect game.poem == Poem.new("quiz Zelda")
 }
+
+test "the chosen mood shows in the partner's line" {
+  mood = each(Mood.all.filter(other => other is not :plain))
+  var game = new_game("Mosaic of Broken Words, and a letter")
+  expect game.answer("/mood {mood.name}").starts_with("I'm in a {mood.name} mood")
+  expect game.answer("/mood").contains("* {mood.name}")
+  _ = game.answer("/finish")
+  suited = game.poem.lines[0].words()
+    .filter(word => lexicon.find(word) is some(known) and known.moods.has(mood))
+  expect suited.size >= 2
+}

@@ -1,4 +1,4 @@
-// mosaic [SENTENCE...]
+// mosaic [--mood MOOD] [SENTENCE...]
 //
 // Reads the player's lines and prints the game's replies.
 import cli
@@ -6,12 +6,16 @@ import io
 import system
 import ./command { Command, Mistake }
 import ./game { Game }
+import ./lexicon { Mood }
 import ./partner { Partner }
 
 // Smash a name or a sentence into letters, and rebuild it with a partner.
-data Options { sentence: List<Text> }
+data Options {
+  sentence: List<Text>,  // what to smash; without it, you're asked
+  mood: Mood = :dreamy,  // the words that your partner favors
+}
 
-Options is cli.Cli { sentence as "SENTENCE" }
+Options is cli.Cli { sentence as "SENTENCE", mood as "-m --mood" }
 
 fn decode(line: [u8]) -> Str {
   line.utf8() else fail Mistake { message: "That isn't UTF-8 text." }
@@ -50,7 +54,7 @@ fn run(options: Options) {
     command.parse_sentence(options.sentence.join(" "))
   }
 
-  var game = Game.new(sentence, Partner.new(:dreamy))
+  var game = Game.new(sentence, Partner.new(options.mood))
   print_replies(edit game)
   loop {
     {

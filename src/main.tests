@@ -41,3 +41,10 @@ test "answers each line as it arrives, and carries on after a mistake" with scen
     expect process.stdout().ends_with("The poem has no lines yet.\n")
   })
 }
+
+test "the mood can be chosen on the command line" with scenarios {
+  with_tool(() => {
+    expect run_command("--mood wild Ada").stdout.contains("I'm in a wild mood")
+    expect run_command("--mood blue Ada").exit_code == 2
+  })
+}
