@@ -1,28 +1,36 @@
-noun: apple balloon banjo banquet berry biscuit bubble bun cake candy carnival carol cherry clown
-noun: comedy comic cookie dance dancer ditty doll donkey drum duck fair feast fiddle fiesta flute
-noun: fool game giggle goat goose/geese grape grin hobby holiday horn imp jest jester jig joke
-noun: juggler kazoo kite lark laugh melon monkey muffin noodle olive orange pal pancake parade
-noun: parrot party piano pickle picnic pie pig piper plum pony potato/potatoes prank present prize
-noun: pudding pun pup puppet puppy puzzle quip quiz/quizzes raisin rascal rhyme riddle scone song tart
-noun: tavern toast tomato/tomatoes toy treat trick trumpet tuba tune waltz yam zoo
+noun: apple bagel balloon banana banjo banquet bash bean berry biscuit bongo bow bubble bugle bun
+noun: cake candy carnival carol carrot cartoon cherry chimp clown comedy comic cone cookie cracker
+noun: cupcake dance dancer ditty doll donkey drum duck dumpling fair feast fez/fezzes fiddle fiesta fig
+noun: flute fool gag gala game giggle goat goose/geese grape grin guitar hippo hobby holiday horn
+noun: imp jamboree jape jaunt jest jester jig joke juggler kazoo kite kiwi lark laugh lemon llama
+noun: lollipop mango/mangoes melon monkey muffin noodle nugget olive orange pal pancake panda papaya parade
+noun: parrot party peanut penguin piano pickle picnic pie pig piper pizza plum polka pony poodle
+noun: potato/potatoes prank present prize prune pudding pumpkin pun pup puppet puppy puzzle quip
+noun: quiz/quizzes raisin rascal rhyme riddle rumba salad samba scone snowman/snowmen song spree
+noun: taco tango tart tavern toast toffee tomato/tomatoes toy treat trick trumpet tuba tune turkey
+noun: waffle walnut waltz yam yarn zoo
 
-mass: ale beer bliss butter cheer cheese cider cocoa delight fizz fun gin ginger glee ham humor jam
-mass: jazz jelly joy juice laughter mirth mischief music nonsense pasta rum soda spice sport sugar
-mass: summer sunshine tinsel wine wit zest
+mass: ale banter beer bliss broth butter cheer cheese cider cocoa delight fizz folly fudge fun gin
+mass: ginger glee gravy ham humor jam jazz jelly joy juice laughter luck mirth mischief music
+mass: nonsense pasta pep pop punch rum slapstick soda spice sport sugar summer sunshine taffy tinsel
+mass: vim whimsy wine wit zest
 
-adjective: agile bonny bright brisk cheery clever comic crisp daft dizzy droll elated fancy festive
-adjective: fizzy funny giddy happy hearty jaunty jolly juicy lively lucky merry nimble nutty perky
-adjective: playful plump quirky silly sly spry sunny tasty tipsy witty zany
+adjective: agile bonny bouncy breezy bright brisk bubbly cheeky cheery chubby clever comic crisp
+adjective: daft dandy dizzy droll elated fancy festive fizzy frisky funky funny giddy goofy happy
+adjective: hearty jaunty jazzy jolly jovial juicy lively loopy lucky merry nimble nutty peppy perky
+adjective: playful plump quirky ripe saucy silly sly snappy spry sunny tasty tipsy wacky witty zany
+adjective: zesty zippy
 
 verb: bounce cheer dance hum juggle munch nibble play pop ring/rang sing/sang sip skip spill tease
 verb: tickle toast toss twirl whistle wiggle
 
 transitive: amuse delight enjoy entertain relish taste trick
 
-intransitive: beam buzz chat chuckle clap feast frolic/frolicked/frolicking giggle grin hop jest jingle jog joke jump
-intransitive: laugh prance quack rejoice revel romp skate sneeze snore strut trot tumble waltz wink
-intransitive: yodel
+intransitive: banter beam bop buzz caper cavort chat chirp chortle chuckle clap clown cluck feast
+intransitive: fizz frisk frolic/frolicked/frolicking giggle grin hop jest jingle jive jog joke jump
+intransitive: laugh moo prance quack quip rejoice revel romp scamper skate skip sneeze snore strut
+intransitive: toot trot tumble waltz whirl whoop wink yodel
 
 adverb: gaily gladly happily merrily
 
-interjection: aha ha hello ho hooray wow
+interjection: aha ha hello ho hooray hurrah whee wow yay yum
