@@ -84,3 +84,63 @@ test "the chosen mood shows in the partner's line" {
     .filter(word => lexicon.find(word) is some(known) and known.moods.has(mood))
   expect suited.size >= 2
 }
+
+table Sentence | text: Str {
+  short        | "Ada Lovelace"
+  awkward      | "Jack Kelly, Esq."
+  accented     | "Zoë Brontë"
+  single       | "I"
+}
+
+type Move = lay_letters(from: u8, count: u8) | lay_hint(u8) | lay_zebra | pass | undo | finish
+
+// Written without the game's own letter counts.
+fn sorted_letters(text: Str) -> List<u8> {
+  text.lower_ascii().bytes.filter(byte => byte.is_letter()).sorted()
+}
+
+fn Game.typed_for(edit self, move: Move) -> Text {
+  match move {
+    :lay_letters(from, count) => {
+      heap = @poem.heap().piles().replace(" ", "")
+      heap[Int(from) % heap.size..].first_bytes(Int(count) % 4 + 1) + ","
+    }
+    :lay_hint(choice) => {
+      hints = @partner.suggest(@poem, hint_count)
+      if hints.is_empty() { "" } else { hints[Int(choice) % hints.size].word.trim_prefix(", ") }
+    }
+    :lay_zebra => "zebra"
+    :pass => "/pass"
+    :undo => "/undo"
+    :finish => "/finish"
+  }
+}
+
+test "in any game, letters are kept and so are the partner's promises" (
+  sentence: Sentence,
+  moves: List<Move>,
+  is_hurried: Bool,
+) {
+  original = command.parse_sentence(sentence.text)
+  steps = if is_hurried { 0 } else { partner.usual_search_steps }
+  var game = Game.new(original, Partner.new(:dreamy, steps))
+  var is_promised = game.take_replies().has(verdict(:finishable("")))
+  for move in moves.first_items(10) {
+    before = game.poem
+    reply = game.answer(game.typed_for(move)) catch _ {
+      expect game.poem == before
+      continue
+    }
+
+    was_promised = is_promised
+    is_promised = reply.ends_with("This line can be finished.")
+    is_finished = game.poem.lines.size > before.lines.size
+    if was_promised and move is :finish { expect is_finished }
+    if was_promised and move is :pass {
+      expect is_finished or (is_promised and game.poem.draft != before.draft)
+    }
+
+    expect sorted_letters(game.poem.draft + game.poem.heap().piles()) == sorted_letters(original)
+    for line in game.poem.lines { expect sorted_letters(line) == sorted_letters(original) }
+  }
+}

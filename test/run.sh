@@ -1,6 +1,27 @@
 #!/bin/sh
-# Runs the built program, $PROGRAM, in an empty folder.
+# Plays the built program, $PROGRAM, in an empty folder.
 set -eu
 
-echo 'dirty room' | "$PROGRAM" Dormitory > out
-[ "$(tail -n 1 out)" = '    dirty room' ]
+sorted_letters() { tr 'A-Z' 'a-z' | tr -cd 'a-z' | fold -w 1 | sort | tr -d '\n'; }
+
+# Plays the moves on a sentence, and checks each printed line of the poem against it.
+expect_poem() {
+  printf "%s\n$2" "$1" | "$PROGRAM" > out
+  tail -n "$3" out > poem
+  wanted=$(echo "$1" | sorted_letters)
+  while read -r line; do
+    [ "$(echo "$line" | sorted_letters)" = "$wanted" ] || { echo "not an anagram: $line"; exit 1; }
+  done < poem
+}
+
+repeated() { yes "$1" | head -n "$2" | tr '\n' ' '; }
+
+expect_poem 'Dormitory' 'dirty\n' 1
+expect_poem 'The quick brown fox jumps over the lazy dog' '\n\n/finish\n/mood dark\n/finish\n' 2
+expect_poem "$(repeated 'It was the best of times, it was the worst of times.' 14)" '/finish\n' 1
+
+# A book's worth of letters is too much to search. The partner says so, and still takes its turn.
+{ repeated 'Call me Ishmael, and pass the salt.' 20000; printf '\nship\n'; } | "$PROGRAM" > out
+grep -q '^I lay' out
+[ "$(grep -c "I don't know" out)" = 2 ]
+[ "$(grep -c 'can be finished' out)" = 0 ]
