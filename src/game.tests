@@ -1,4 +1,4 @@
-fn new_game(sentence: Str) -> Game { Game.new(sentence, Partner.new(:dreamy)) }
+fn new_game(sentence: Str) -> Game { Game.new(sentence, Partner.new(lexicon.words, :dreamy)) }
 
 // Plays one typed line, and returns what the game says to it.
 fn Game.answer(edit self, typed: Str) -> Text {
@@ -38,7 +38,7 @@ test "in a dead end the partner passes, and the player's own word can still fini
 }
 
 test "a partner whose search is cut short says that it doesn't know" {
-  var game = Game.new("quiz Zelda", Partner.new(:dreamy, search_steps: 10))
+  var game = Game.new("quiz Zelda", Partner.new(lexicon.words, :dreamy, search_steps: 10))
   expect game.take_replies().last()
     == "My search was cut short, so I don't know if there's a finish."
 }
@@ -123,7 +123,7 @@ test "in any game, letters are kept and so are the partner's promises" (
 ) {
   original = command.parse_sentence(sentence.text)
   steps = if is_hurried { 0 } else { partner.usual_search_steps }
-  var game = Game.new(original, Partner.new(:dreamy, steps))
+  var game = Game.new(original, Partner.new(lexicon.words, :dreamy, steps))
   var is_promised = game.take_replies().has(verdict(:finishable("")))
   for move in moves.first_items(10) {
     before = game.poem

@@ -10,9 +10,14 @@ pub spec fn occurrences(text: [u8], letter: Int) -> Int {
   text.count(byte => Int(byte) == 97 + letter or Int(byte) == 65 + letter)
 }
 
+// The text has exactly these letters, each as many times.
+pub spec fn is_spelled_by(letters: Letters, text: [u8]) -> Bool {
+  every letter in 0..26 { letters.counts[letter] == occurrences(text, letter) }
+}
+
 // Counts a to z, in either case. Text that a person typed goes through `spelling.plain` first.
 pub fn Letters.of(text: Str) -> Letters {
-  claim every letter in 0..26 { result.counts[letter] == occurrences(text.bytes, letter) }
+  claim is_spelled_by(result, text.bytes)
 
   var letters = Letters {}
   for at, byte in text.bytes {

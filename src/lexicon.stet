@@ -36,7 +36,14 @@ pub type Role =
   | conjunction
   | interjection
 
-pub data Word { text: Text, letters: Letters, roles: List<Role> = [], moods: List<Mood> = [] }
+pub type Word {
+  pub readonly text: Text,
+  pub readonly letters: Letters,
+  pub readonly roles: List<Role> = [],
+  pub readonly moods: List<Mood> = [],
+} where letters == Letters.of(text)
+
+pub fn Word.new(text: Str) -> Word { Word { text, letters: Letters.of(text) } }
 
 // Whether it's one of the small words that hold a sentence together.
 pub fn Word.is_glue(self) -> Bool {
@@ -73,7 +80,7 @@ fn read_files() -> List<Word> {
       (kind, some(entries)) = line.cut(':') else panic("a line of {name} has no kind")
       for entry in entries.words() {
         for (text, role) in forms(kind, entry) {
-          edit word = by_text.get_or_insert(text, Word { text, letters: Letters.of(text) })
+          edit word = by_text.get_or_insert(text, Word.new(text))
           word.roles.push_unique(role)
           word.moods.push_unique(mood)
         }

@@ -54,7 +54,7 @@ fn run(options: Options) {
     command.parse_sentence(options.sentence.join(" "))
   }
 
-  var game = Game.new(sentence, Partner.new(options.mood))
+  var game = Game.new(sentence, Partner.new(lexicon.words, options.mood))
   print_replies(edit game)
   loop {
     {

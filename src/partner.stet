@@ -1,11 +1,12 @@
 // The partner: what it knows about finishing a heap, and which words it would lay.
-import ./letters { Letters }
-import ./lexicon { Mood }
+import ./letters { Letters, is_spelled_by }
+import ./lexicon { Mood, Word }
 import ./planner { Plan, Taste }
 import ./poem { Poem }
-import ./search { Outlook }
+import ./search { Outlook, is_truthful }
 
 pub type Partner {
+  pub readonly vocabulary: List<Word>,
   pub mood: Mood,
   search_steps: Int,
 
@@ -15,6 +16,7 @@ pub type Partner {
   // Words that the player took back from this line.
   rejected: Set<Text> = Set(),
 }
+  claim every heap, words in @finishes { is_spelled_by(heap, words.bytes) }
 
 // A word to lay next, and the outlook for the heap that it leaves.
 pub data Suggestion { word: Text, outlook: Outlook }
@@ -24,14 +26,20 @@ const max_unplanned = 8
 
 pub const usual_search_steps = 1_000_000
 
-pub fn Partner.new(mood: Mood, search_steps: Int = usual_search_steps) -> Partner {
-  Partner { mood, search_steps }
+pub fn Partner.new(
+  vocabulary: [Word],
+  mood: Mood,
+  search_steps: Int = usual_search_steps,
+) -> Partner {
+  Partner { vocabulary, mood, search_steps }
 }
 
 // Whatever the partner says about finishing comes from here.
 pub fn Partner.outlook(edit self, heap: Letters) -> Outlook {
+  claim is_truthful(result, heap, @vocabulary)
+
   if @finishes.get(heap) is some(words) { return :finishable(words) }
-  outlook = search.find_finish(heap, lexicon.words, @search_steps)
+  outlook = search.find_finish(heap, @vocabulary, @search_steps)
   if outlook is :finishable(words) { @remember(words) }
   outlook
 }
@@ -73,8 +81,8 @@ table gloom(outlook: Outlook) -> Int {
 fn Partner.candidates(edit self, poem: Poem) -> List<Text> {
   heap = poem.heap()
   taste = @taste(poem)
-  var words = planner.plans(poem.draft, heap, taste).map(plan => @adopt(plan))
-  words.extend(planner.next_words(poem.draft, heap, taste).first_items(max_unplanned))
+  var words = planner.plans(poem.draft, heap, taste, @vocabulary).map(plan => @adopt(plan))
+  words.extend(planner.next_words(poem.draft, heap, taste, @vocabulary).first_items(max_unplanned))
   if @outlook(heap) is :finishable(finish) { words.push(@adopt(split_first(finish))) }
 
   var seen = Set<Text>()

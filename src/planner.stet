@@ -37,6 +37,7 @@ type Branch { parent: Size, word: Size, place: Place, needs_comma: Bool, cost: F
 type Visit { branch: Branch?, heap: Letters, usable: List<Size> }
 
 type Beam {
+  vocabulary: [Word],
   word_costs: List<F64>,
   visits: List<Visit> = [],
   buckets: Map<Int, List<Branch>> = Map(),
@@ -55,9 +56,9 @@ fn Taste.cost(self, word: Word) -> F64 {
 fn Taste.is_stale(self, word: Word) -> Bool { @stale.has(word.text.lower_ascii()) }
 
 // Starts a search, with a branch for each word that could come next.
-fn Beam.new(line: Str, heap: Letters, taste: Taste) -> Beam {
-  var beam = Beam { word_costs: lexicon.words.map(word => taste.cost(word)) }
-  usable = search.fitting(heap, lexicon.words, search.positions(lexicon.words))
+fn Beam.new(line: Str, heap: Letters, taste: Taste, vocabulary: [Word]) -> Beam {
+  var beam = Beam { vocabulary, word_costs: vocabulary.map(word => taste.cost(word)) }
+  usable = search.fitting(heap, vocabulary, search.positions(vocabulary))
   for place, cost in grammar.readings(line) {
     beam.visit(Visit { branch: none, heap, usable }, place, cost)
   }
@@ -69,7 +70,7 @@ fn Beam.visit(edit self, take visit: Visit, place: Place, cost_so_far: F64) {
   used = if visit.branch is some(branch) { @path(branch).map(step => step.word) } else { [] }
   size = visit.heap.size()
   for at in visit.usable {
-    word = lexicon.words[at]
+    word = @vocabulary[at]
     letters_left = size - word.text.size
     strain = balance.strain(visit.heap.without(word.letters))
     repetition = if used.has(at) { repeat_cost } else { 0.0 }
@@ -98,11 +99,11 @@ fn Beam.advance(edit self, letters_left: Int, steps: Int) {
   for branch in @take_bucket(letters_left) {
     if steps_left <= 0 { return }
     parent = @visits[branch.parent]
-    heap = parent.heap.without(lexicon.words[branch.word].letters)
+    heap = parent.heap.without(@vocabulary[branch.word].letters)
     if seen.has((heap, branch.place)) { continue }
     seen.add((heap, branch.place))
     steps_left -= parent.usable.size
-    usable = search.fitting(heap, lexicon.words, parent.usable)
+    usable = search.fitting(heap, @vocabulary, parent.usable)
     @visit(Visit { branch, heap, usable }, branch.place, branch.cost)
   }
 }
@@ -121,16 +122,16 @@ fn Beam.path(self, last: Branch) -> List<Branch> {
   path.reversed()
 }
 
-fn Branch.text(self) -> Text {
-  word = lexicon.words[@word].text
-  if @needs_comma { ", {word}" } else { word }
+fn Beam.text(self, branch: Branch) -> Text {
+  word = @vocabulary[branch.word].text
+  if branch.needs_comma { ", {word}" } else { word }
 }
 
 // The best finish that was found for each first word, with the best of those first.
-pub fn plans(line: Str, heap: Letters, taste: Taste) -> List<Plan> {
+pub fn plans(line: Str, heap: Letters, taste: Taste, vocabulary: [Word]) -> List<Plan> {
   size = heap.size()
   if size > max_letters { return [] }
-  var beam = Beam.new(line, heap, taste), best = Map<Size, Plan>()
+  var beam = Beam.new(line, heap, taste, vocabulary), best = Map<Size, Plan>()
   for letters_left in reverse 1..size {
     steps = if letters_left <= endgame_letters { endgame_steps } else { total_steps / size }
     beam.advance(letters_left, steps)
@@ -140,20 +141,21 @@ pub fn plans(line: Str, heap: Letters, taste: Taste) -> List<Plan> {
     path = beam.path(last)
     if best.has(path[0].word) { continue }
     var rest = ""
-    for branch in path[1..] { rest = letters.joined(rest, branch.text()) }
-    best[path[0].word] = Plan { word: path[0].text(), rest }
+    for branch in path[1..] { rest = letters.joined(rest, beam.text(branch)) }
+    best[path[0].word] = Plan { word: beam.text(path[0]), rest }
   }
 
   best.values()
 }
 
 // Every word that could come next, with the best first, judged without looking ahead.
-pub fn next_words(line: Str, heap: Letters, taste: Taste) -> List<Text> {
-  var branches = Beam.new(line, heap, taste).buckets.values().join([]), seen = Set<Size>()
+pub fn next_words(line: Str, heap: Letters, taste: Taste, vocabulary: [Word]) -> List<Text> {
+  beam = Beam.new(line, heap, taste, vocabulary)
+  var branches = beam.buckets.values().join([]), seen = Set<Size>()
   branches.sort_by(branch => branch.rank)
   var words = List<Text>()
   for branch in branches {
-    if not seen.has(branch.word) { words.push(branch.text()) }
+    if not seen.has(branch.word) { words.push(beam.text(branch)) }
     seen.add(branch.word)
   }
 

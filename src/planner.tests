@@ -1,5 +1,5 @@
 fn best_finish(line: Str, heap: Str, taste: Taste) -> Text {
-  best = plans(line, Letters.of(heap), taste).first() else panic("no plan was found")
+  best = plans(line, Letters.of(heap), taste, lexicon.words).first() else panic("no plan was found")
   letters.joined(best.word, best.rest)
 }
 
@@ -7,7 +7,7 @@ const plain_taste = Taste { mood: :plain }
 
 test "every plan uses up the heap, and no two begin alike" {
   heap = Letters.of("Ada Lovelace")
-  found = plans("", heap, plain_taste)
+  found = plans("", heap, plain_taste, lexicon.words)
   expect found.size > 5 and Set.of(found.map(plan => plan.word)).size == found.size
   expect found.all(plan => Letters.of(plan.word + plan.rest) == heap)
   expect found.all(plan => not plan.word.starts_with(","))
@@ -29,7 +29,7 @@ test "a stale word gives way to a fresh one" {
 }
 
 test "without looking ahead, it prefers the word that takes an awkward letter" {
-  words = next_words("a", Letters.of("quiet rose in the sand"), plain_taste)
+  words = next_words("a", Letters.of("quiet rose in the sand"), plain_taste, lexicon.words)
   expect words[0].contains("qu")
 }
 

@@ -1,6 +1,6 @@
 // Settles whether a heap can be used up, within a budget of work.
 import ./balance
-import ./letters { Letter, Letters }
+import ./letters { Letter, Letters, is_spelled_by }
 import ./lexicon { Word }
 
 pub type Outlook =
@@ -11,8 +11,44 @@ pub type Outlook =
 // A search that gets this many words deep is cut short, so that it can't overflow the stack.
 const max_words = 2_000
 
+// How many times the letter occurs in the words at these positions.
+spec fn tally(picks: [Size], vocabulary: [Word], letter: Int) -> Int {
+  picks.sum(at => if at < vocabulary.size { vocabulary[at].letters.counts[letter] } else { 0 })
+}
+
+spec fn uses_up(picks: [Size], vocabulary: [Word], heap: Letters) -> Bool {
+  every letter in 0..26 { tally(picks, vocabulary, letter) == heap.counts[letter] }
+}
+
+// No list of the vocabulary's words, however long, has exactly the heap's letters.
+pub spec fn is_hopeless(heap: Letters, vocabulary: [Word]) -> Bool {
+  every picks: List<Size> { not uses_up(picks, vocabulary, heap) }
+}
+
+// What the partner may say about a heap. It's always allowed not to know.
+pub spec fn is_truthful(outlook: Outlook, heap: Letters, vocabulary: [Word]) -> Bool {
+  match outlook {
+    :finishable(words) => is_spelled_by(heap, words.bytes)
+    :dead_end => is_hopeless(heap, vocabulary)
+    :unknown => true
+  }
+}
+
+spec fn fits(word: Word, heap: Letters) -> Bool {
+  every letter in 0..26 { word.letters.counts[letter] <= heap.counts[letter] }
+}
+
+spec fn has_all_that_fit(among: [Size], vocabulary: [Word], heap: Letters) -> Bool {
+  every at in 0..vocabulary.size {
+    if fits(vocabulary[at], heap) { among.has(at) }
+  }
+}
+
 // Returns those of the positions in `among` whose words can be spelled from the heap.
 pub fn fitting(heap: Letters, vocabulary: [Word], among: [Size]) -> List<Size> {
+  claim every at in result { at < vocabulary.size and fits(vocabulary[at], heap) }
+  claim if has_all_that_fit(among, vocabulary, heap) { has_all_that_fit(result, vocabulary, heap) }
+
   among.filter(at => heap.covers(vocabulary[at].letters))
 }
 
@@ -20,6 +56,8 @@ pub fn positions(vocabulary: [Word]) -> List<Size> { List.filled_by(vocabulary.s
 
 // A step is one word tried against one heap. A word may be used any number of times.
 pub fn find_finish(heap: Letters, vocabulary: [Word], steps: Int) -> Outlook {
+  claim is_truthful(result, heap, vocabulary)
+
   var steps_left = steps, dead_ends = Set<Letters>()
   explore(heap, vocabulary, positions(vocabulary), max_words, edit steps_left, edit dead_ends)
 }
@@ -33,13 +71,25 @@ fn explore(
   edit steps_left: Int,
   edit dead_ends: Set<Letters>,
 ) -> Outlook {
+  proved require has_all_that_fit(among, vocabulary, heap)
+  proved require every known in dead_ends { is_hopeless(known, vocabulary) }
+  claim every known in dead_ends { is_hopeless(known, vocabulary) }
+  claim is_truthful(result, heap, vocabulary)
+
   if heap.is_empty() { return :finishable("") }
   if dead_ends.has(heap) { return :dead_end }
   if steps_left < among.size or words_left <= 0 { return :unknown }
   steps_left -= among.size
 
   usable = fitting(heap, vocabulary, among)
-  for at in openers(heap, scarcest_letter(heap, vocabulary, usable), vocabulary, usable) {
+  letter = scarcest_letter(heap, vocabulary, usable)
+  choices = openers(heap, letter, vocabulary, usable)
+  for tried, at in choices {
+    invariant every known in dead_ends { is_hopeless(known, vocabulary) }
+    invariant every earlier in choices[..tried] {
+      is_hopeless(heap.without(vocabulary[earlier].letters), vocabulary)
+    }
+
     word = vocabulary[at]
     rest = heap.without(word.letters)
     match explore(rest, vocabulary, usable, words_left - 1, edit steps_left, edit dead_ends) {
@@ -49,13 +99,58 @@ fn explore(
     }
   }
 
+  proof no_opener_helps(heap, letter, vocabulary)
   dead_ends.add(heap)
   :dead_end
+}
+
+proof fn no_opener_helps(heap: Letters, letter: Letter, vocabulary: [Word]) {
+  require heap.counts[letter] > 0
+  require every word in vocabulary {
+    if fits(word, heap) and word.letters.counts[letter] > 0 {
+      is_hopeless(heap.without(word.letters), vocabulary)
+    }
+  }
+
+  claim is_hopeless(heap, vocabulary)
+
+  prove every picks: List<Size> { not uses_up(picks, vocabulary, heap) } by {
+    if uses_up(picks, vocabulary, heap) {
+      prove tally(picks, vocabulary, letter) > 0
+      spec place = place_of_letter(picks, vocabulary, letter)
+      spec word = vocabulary[picks[place]]
+      prove every other in 0..26 {
+        tally(picks.without(place), vocabulary, other) + word.letters.counts[other]
+            == tally(picks, vocabulary, other)
+          and tally(picks.without(place), vocabulary, other) >= 0
+      }
+
+      prove fits(word, heap)
+      prove uses_up(picks.without(place), vocabulary, heap.without(word.letters))
+    }
+  }
+}
+
+// Where among the picks there's a word with the letter.
+spec fn place_of_letter(picks: [Size], vocabulary: [Word], letter: Letter) -> Int {
+  claim if tally(picks, vocabulary, letter) > 0 {
+    0 <= result < picks.size
+      and picks[result] < vocabulary.size
+      and vocabulary[picks[result]].letters.counts[letter] > 0
+  }
+
+  last = picks.last() else return 0
+  if last < vocabulary.size and vocabulary[last].letters.counts[letter] > 0 {
+    return picks.size - 1
+  }
+
+  place_of_letter(picks[..picks.size - 1], vocabulary, letter)
 }
 
 // Of the heap's letters, the one that's in the fewest of the usable words.
 fn scarcest_letter(heap: Letters, vocabulary: [Word], usable: [Size]) -> Letter {
   require not heap.is_empty()
+  claim heap.counts[result] > 0
 
   var uses = [0; 26]
   for at in usable {
@@ -75,6 +170,11 @@ fn scarcest_letter(heap: Letters, vocabulary: [Word], usable: [Size]) -> Letter 
 
 // The usable words that have the letter, beginning with those that leave the easiest heap.
 fn openers(heap: Letters, letter: Letter, vocabulary: [Word], usable: [Size]) -> List<Size> {
+  claim every at in result { usable.has(at) }
+  claim every at in usable {
+    if vocabulary[at].letters.counts[letter] > 0 { result.has(at) }
+  }
+
   var found = usable.filter(at => vocabulary[at].letters.counts[letter] > 0)
   found.sort_by_int(at => {
     balance.strain(heap.without(vocabulary[at].letters)).to_int_clamped(0, 1 << 50)

@@ -3,9 +3,7 @@ type Tiles = List<Tile> where 1 <= it.size <= 4
 
 fn spell(tiles: [Tile]) -> Text { tiles.map(tile => tile.name).join("") }
 
-fn vocabulary_of(texts: [Text]) -> List<Word> {
-  texts.map(text => Word { text, letters: Letters.of(text) })
-}
+fn vocabulary_of(texts: [Text]) -> List<Word> { texts.map(text => Word.new(text)) }
 
 // The slow model: cross off each word's letters in turn, in every possible order.
 fn can_be_finished(heap: Str, words: [Text]) -> Bool {
