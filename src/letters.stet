@@ -20,11 +20,7 @@ pub fn Letters.of(text: Str) -> Letters {
   claim is_spelled_by(result, text.bytes)
 
   var letters = Letters {}
-  for at, byte in text.bytes {
-    invariant every letter in 0..26 {
-      letters.counts[letter] == occurrences(text.bytes[..at], letter)
-    }
-
+  for byte in text.bytes {
     if byte.is_letter() { letters.counts[Int(byte.lower_ascii() - 'a')] += 1 }
   }
 

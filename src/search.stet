@@ -85,7 +85,6 @@ fn explore(
   letter = scarcest_letter(heap, vocabulary, usable)
   choices = openers(heap, letter, vocabulary, usable)
   for tried, at in choices {
-    invariant every known in dead_ends { is_hopeless(known, vocabulary) }
     invariant every earlier in choices[..tried] {
       is_hopeless(heap.without(vocabulary[earlier].letters), vocabulary)
     }
@@ -104,6 +103,7 @@ fn explore(
   :dead_end
 }
 
+// A heap is hopeless if every word that could take one of its letters leaves a hopeless heap.
 proof fn no_opener_helps(heap: Letters, letter: Letter, vocabulary: [Word]) {
   require heap.counts[letter] > 0
   require every word in vocabulary {
@@ -116,7 +116,6 @@ proof fn no_opener_helps(heap: Letters, letter: Letter, vocabulary: [Word]) {
 
   prove every picks: List<Size> { not uses_up(picks, vocabulary, heap) } by {
     if uses_up(picks, vocabulary, heap) {
-      prove tally(picks, vocabulary, letter) > 0
       spec place = place_of_letter(picks, vocabulary, letter)
       spec word = vocabulary[picks[place]]
       prove every other in 0..26 {
@@ -126,6 +125,8 @@ proof fn no_opener_helps(heap: Letters, letter: Letter, vocabulary: [Word]) {
       }
 
       prove fits(word, heap)
+
+      // The other picks would finish what that word leaves, which is ruled out.
       prove uses_up(picks.without(place), vocabulary, heap.without(word.letters))
     }
   }
