@@ -81,9 +81,16 @@ table gloom(outlook: Outlook) -> Int {
 fn Partner.candidates(edit self, poem: Poem) -> List<Text> {
   heap = poem.heap()
   taste = @taste(poem)
-  var words = planner.plans(poem.draft, heap, taste, @vocabulary).map(plan => @adopt(plan))
-  words.extend(planner.next_words(poem.draft, heap, taste, @vocabulary).first_items(max_unplanned))
-  if @outlook(heap) is :finishable(finish) { words.push(@adopt(split_first(finish))) }
+  planned = planner.plans(poem.draft, heap, taste, @vocabulary)
+  known: List<Plan> = if @outlook(heap) is :finishable(finish) { [split_first(finish)] } else { [] }
+
+  // Two plans can leave the same letters, so the best goes last, to replace the others.
+  for plan in reverse planned + known { @adopt(plan) }
+
+  unplanned = planner.next_words(poem.draft, heap, taste, @vocabulary)
+  var words = planned.map(plan => plan.word)
+  words.extend(unplanned.first_items(max_unplanned))
+  words.extend(known.map(plan => plan.word))
 
   var seen = Set<Text>()
   words.retain(word => seen.add(lexicon.bare(word)))
@@ -91,11 +98,9 @@ fn Partner.candidates(edit self, poem: Poem) -> List<Text> {
   words
 }
 
-// Remembers a plan, and returns its first word.
-fn Partner.adopt(edit self, plan: Plan) -> Text {
+fn Partner.adopt(edit self, plan: Plan) {
   @remember(letters.joined(plan.word, plan.rest))
   @remember(plan.rest)
-  plan.word
 }
 
 fn split_first(finish: Str) -> Plan {

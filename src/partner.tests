@@ -39,3 +39,10 @@ test "it offers another word after one is taken back" {
   partner.note_rejection(first)
   expect chosen_word(edit partner, poem) != first
 }
+
+test "the finish behind its word is the best plan's, even if another word has the same letters" {
+  var partner = Partner.new(lexicon.words, :plain)
+  poem = Poem.new(each("Ada Lovelace", "Albert Einstein", "Margaret Thatcher", "rats eat nuts"))
+  best = planner.plans("", poem.heap(), partner.taste(poem), lexicon.words)[0]
+  expect partner.choose(poem) == Suggestion { word: best.word, outlook: :finishable(best.rest) }
+}
