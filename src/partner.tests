@@ -42,7 +42,16 @@ test "it offers another word after one is taken back" {
 
 test "the finish behind its word is the best plan's, even if another word has the same letters" {
   var partner = Partner.new(lexicon.words, :plain)
-  poem = Poem.new(each("Ada Lovelace", "Albert Einstein", "Margaret Thatcher", "rats eat nuts"))
+  poem = Poem.new(
+    each(
+      "Taylor Swift",
+      "Emma Watson",
+      "Ada Lovelace",
+      "Albert Einstein",
+      "Margaret Thatcher",
+      "rats eat nuts",
+    )
+  )
   best = planner.plans("", poem.heap(), partner.taste(poem), lexicon.words)[0]
   expect partner.choose(poem) == Suggestion { word: best.word, outlook: :finishable(best.rest) }
 }
