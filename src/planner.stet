@@ -18,7 +18,6 @@ const word_cost = 1.5
 const repeat_cost = 6.0
 const stale_cost = 5.0
 const mood_reward_per_letter = 0.6
-const strain_weight = 0.05
 
 // The steps are shared evenly among the buckets, so the beam widens as fewer words fit.
 const total_steps = 1_500_000
@@ -55,6 +54,9 @@ fn Taste.cost(self, word: Word) -> F64 {
 
 fn Taste.is_stale(self, word: Word) -> Bool { @stale.has(word.text.lower_ascii()) }
 
+// A long line is tempted to spend its good letters early, and leave the dregs for its end.
+fn strain_weight(letters_left: Int) -> F64 { 0.05 + 0.002 * F64(letters_left) }
+
 // Starts a search, with a branch for each word that could come next.
 fn Beam.new(line: Str, heap: Letters, taste: Taste, vocabulary: [Word]) -> Beam {
   var beam = Beam { vocabulary, word_costs: vocabulary.map(word => taste.cost(word)) }
@@ -85,7 +87,7 @@ fn Beam.visit(edit self, take visit: Visit, place: Place, cost_so_far: F64) {
         place: step.place,
         needs_comma: step.needs_comma,
         cost,
-        rank: cost + strain_weight * strain,
+        rank: cost + strain_weight(letters_left) * strain,
       })
     }
   }
