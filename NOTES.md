@@ -14,3 +14,17 @@
 4. When its search is cut short, the partner says that it doesn't know. It never calls a line
    hopeless that its own words could finish.
 5. The partner never spoils a line: if it knows of a finish, the word that it lays keeps one open.
+
+## Other rules
+- Only letters count. Digits and punctuation take nothing from the heap, but each word that's laid
+  needs a letter. ß, æ, œ and þ count as ss, ae, oe and th, and ø, ł, đ, ð and ı as o, l, d, d and i.
+- The original is the poem's title. The player starts each line, and may repeat an earlier one.
+- The mood starts as dreamy.
+- The partner passes in a dead end. When it doesn't know, it still lays its most promising word.
+- It avoids the words of the title, of the poem so far, and those taken back from this line.
+- It puts a comma before a word that starts a new clause. Taking that word back leaves the comma.
+- `/undo` between lines reopens the last finished one.
+- The search's budget is counted in steps and not in time, so the same moves get the same replies.
+- A sentence can be of any length. Above 600 letters the partner stops planning its grammar ahead.
+- The end of the input counts as `/quit`. An unfinished line isn't part of the poem.
+- The exit code is 2 for a command line that can't be used, and 1 if the input can't be read.
