@@ -59,14 +59,14 @@ pub fn Letters.without(self, part: Letters) -> Letters {
   rest
 }
 
-// Puts a space between two runs of words, unless one is empty or the second opens with a comma.
+// Puts a space between two runs of words, unless one is empty or the second opens with ", ".
 pub fn joined(first: Str, second: Str) -> Text {
   claim every letter in 0..26 {
     occurrences(result.bytes, letter)
       == occurrences(first.bytes, letter) + occurrences(second.bytes, letter)
   }
 
-  is_snug = first.is_empty() or second.is_empty() or second.starts_with(",")
+  is_snug = first.is_empty() or second.is_empty() or second.starts_with(", ")
   if is_snug { first + second } else { "{first} {second}" }
 }
 
@@ -82,6 +82,8 @@ pub fn Letters.piles(self) -> Text {
   piles.join(" ")
 }
 
+expect joined("we sing", ", owls weep") == "we sing, owls weep"
+expect joined("we sing", ",owls") == "we sing ,owls"
 expect Letters.of("Banana, 2 Zs!").piles() == "aaa b nn s z"
 expect Letters.of("@[`\{").is_empty()
 expect Letters.of("banana").size() == 6

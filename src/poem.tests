@@ -21,3 +21,9 @@ test "words come back one at a time, even from a finished line" {
   expect poem.take_back() is none
   expect poem == Poem.new("dormitory")
 }
+
+test "a word that's typed with a comma in front is still a word of its own" {
+  var poem = Poem.new("dormitory")
+  expect not poem.lay("dirty") and poem.lay(",room")
+  expect poem.take_back() == ",room" and poem.draft == "dirty"
+}
