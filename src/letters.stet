@@ -61,6 +61,7 @@ pub fn Letters.without(self, part: Letters) -> Letters {
 
 // Puts a space between two runs of words, unless one is empty or the second opens with ", ".
 pub fn joined(first: Str, second: Str) -> Text {
+  claim result == first + second or result == first + " " + second
   claim every letter in 0..26 {
     occurrences(result.bytes, letter)
       == occurrences(first.bytes, letter) + occurrences(second.bytes, letter)

@@ -70,10 +70,24 @@ pub fn Poem.lay(edit self, words: Str) -> Bool {
 
 // Returns the latest word to the heap. Between lines, that reopens the last finished one.
 pub fn Poem.take_back(edit self) -> Text? {
+  spec reopens = (old @draft).is_empty() and not (old @lines).is_empty()
+  spec latest = if reopens { (old @lines)[(old @lines).size - 1] } else { old @draft }
   claim @original == old @original
+  claim (result is none) == ((old @draft).is_empty() and (old @lines).is_empty())
+  claim if result is none { identical(self, old self) }
+
+  // Only the line that's reopened leaves the poem, and all that it loses is its last word.
+  claim if reopens { @lines + [latest] == old @lines } else { @lines == old @lines }
+  claim if result is some(word) {
+    not word.has(' ') and (latest == @draft + " " + word or (latest == word and @draft.is_empty()))
+  }
 
   line = if @draft.is_empty() { try @lines.pop() } else { copy @draft }
-  start = line.find_last(' ') else 0
-  @draft = line[..start]
-  line[start..].trim()
+  space = line.find_last(' ') else {
+    @draft = ""
+    return line
+  }
+
+  @draft = line[..space]
+  line[space + 1..]
 }

@@ -27,3 +27,20 @@ test "a word that's typed with a comma in front is still a word of its own" {
   expect not poem.lay("dirty") and poem.lay(",room")
   expect poem.take_back() == ",room" and poem.draft == "dirty"
 }
+
+test "between lines, only the last one is reopened" {
+  var poem = Poem.new("dormitory")
+  for line in ["dirty room", "dormitory", "my rid root"] { expect poem.lay(line) }
+  expect poem.take_back() == "root"
+  expect poem.lines == ["dirty room", "dormitory"] and poem.draft == "my rid"
+  expect poem.take_back() == "rid" and poem.take_back() == "my"
+  expect poem.lines == ["dirty room", "dormitory"] and poem.draft == ""
+  expect poem.take_back() == "dormitory"
+  expect poem.lines == ["dirty room"] and poem.draft == ""
+}
+
+test "a word that's taken back leaves the comma that came with it" {
+  var poem = Poem.new("dormitory")
+  expect not poem.lay("dirty") and poem.lay(", room")
+  expect poem.take_back() == "room" and poem.draft == "dirty,"
+}
