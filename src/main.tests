@@ -48,3 +48,11 @@ test "the mood can be chosen on the command line" with scenarios {
     expect run_command("--mood blue Ada").exit_code == 2
   })
 }
+
+test "the sentence and the player's words are respelled alike" with scenarios {
+  with_tool(() => {
+    output = run_command("Þóra Œdipuß", input: "opus Théa, ðoris\n").stdout
+    expect output.contains("Heap:   a d e h i oo p r ss t u  (13)\n")
+    expect output.ends_with("\n    opus Thea, doris\n")
+  })
+}
