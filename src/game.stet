@@ -4,6 +4,7 @@ import ./command { Command, Mistake }
 import ./letters
 import ./lexicon { Mood }
 import ./partner { Partner }
+import ./phrase { Pick }
 import ./poem { Poem }
 import ./search { Outlook }
 
@@ -59,13 +60,14 @@ fn Game.pass(edit self) {
 
 fn Game.partner_turn(edit self) {
   if @partner.choose(@poem) is some(choice) {
-    @partner_lays(choice.word)
+    @partner_lays([choice.pick])
   } else {
     @say("I pass. I see no word that would help.")
   }
 }
 
-fn Game.partner_lays(edit self, words: Str) {
+fn Game.partner_lays(edit self, picks: [Pick]) {
+  words = phrase.text(picks, @partner.vocabulary)
   is_finished = @poem.lay(words) catch _ { panic("the partner's words come from the heap") }
   @say("I lay \"{words.trim_prefix(", ")}\".")
   if is_finished { @celebrate() }
@@ -75,12 +77,12 @@ fn Game.hint(edit self) {
   suggestions = @partner.suggest(@poem, hint_count)
   if suggestions.is_empty() { @say("None of my words fits this heap.") }
   for suggestion in suggestions {
-    @say("  {suggestion.word.trim_prefix(", ").pad_end(14)} {prospect(suggestion.outlook)}")
+    @say("  {@partner.word(suggestion.pick).text.pad_end(14)} {prospect(suggestion.outlook)}")
   }
 }
 
 table prospect(outlook: Outlook) -> Str {
-  :finishable("") => "uses the last letter"
+  :finishable([]) => "uses the last letter"
   :finishable(_)  => "leaves a finish"
   :dead_end       => "leaves no finish in my words"
   :unknown        => "I don't know where it leads"
@@ -88,7 +90,7 @@ table prospect(outlook: Outlook) -> Str {
 
 fn Game.finish(edit self) {
   if @partner.choose(@poem) is some(choice) and choice.outlook is :finishable(rest) {
-    @partner_lays(letters.joined(choice.word, rest))
+    @partner_lays([choice.pick] + rest)
   } else {
     @say("I have no finish to lay.")
   }

@@ -107,7 +107,7 @@ fn Game.typed_for(edit self, move: Move) -> Text {
     }
     :lay_hint(choice) => {
       hints = @partner.suggest(@poem, hint_count)
-      if hints.is_empty() { "" } else { hints[Int(choice) % hints.size].word.trim_prefix(", ") }
+      if hints.is_empty() { "" } else { @partner.word(hints[Int(choice) % hints.size].pick).text }
     }
     :lay_zebra => "zebra"
     :pass => "/pass"
@@ -124,7 +124,7 @@ test "in any game, letters are kept and so are the partner's promises" (
   original = command.parse_sentence(sentence.text)
   steps = if is_hurried { 0 } else { partner.usual_search_steps }
   var game = Game.new(original, Partner.new(lexicon.words, :dreamy, steps))
-  var is_promised = game.take_replies().has(verdict(:finishable("")))
+  var is_promised = game.take_replies().has(verdict(:finishable([])))
   for move in moves.first_items(10) {
     before = game.poem
     reply = game.answer(game.typed_for(move)) catch _ {

@@ -1,6 +1,7 @@
 // The partner: what it knows about finishing a heap, and which words it would lay.
-import ./letters { Letters, is_spelled_by }
+import ./letters { Letters }
 import ./lexicon { Mood, Word }
+import ./phrase { Pick, is_finish }
 import ./planner { Plan, Taste }
 import ./poem { Poem }
 import ./search { Outlook, is_truthful }
@@ -11,15 +12,15 @@ pub type Partner {
   search_steps: Int,
 
   // Each finish that it has spoken of, so that a later search that's cut short can't lose it.
-  finishes: Map<Letters, Text> = Map(),
+  finishes: Map<Letters, List<Pick>> = Map(),
 
   // Words that the player took back from this line.
   rejected: Set<Text> = Set(),
 }
-  claim every heap, words in @finishes { is_spelled_by(heap, words.bytes) }
+  claim every heap, picks in @finishes { is_finish(picks, @vocabulary, heap) }
 
 // A word to lay next, and the outlook for the heap that it leaves.
-pub data Suggestion { word: Text, outlook: Outlook }
+pub data Suggestion { pick: Pick, outlook: Outlook }
 
 // How many words it will search behind, beyond those that it has plans for.
 const max_unplanned = 8
@@ -38,14 +39,18 @@ pub fn Partner.new(
 pub fn Partner.outlook(edit self, heap: Letters) -> Outlook {
   claim is_truthful(result, heap, @vocabulary)
 
-  if @finishes.get(heap) is some(words) { return :finishable(words) }
+  if @finishes.get(heap) is some(picks) { return :finishable(picks) }
   outlook = search.find_finish(heap, @vocabulary, @search_steps)
-  if outlook is :finishable(words) { @remember(words) }
+  if outlook is :finishable(picks) { @remember(picks) }
   outlook
 }
 
 // A finish is filed under the letters that it really has, so a faulty plan is never looked up.
-fn Partner.remember(edit self, words: Str) { @finishes[Letters.of(words)] = words }
+fn Partner.remember(edit self, picks: [Pick]) {
+  @finishes[phrase.letters_of(picks, @vocabulary)] = picks
+}
+
+pub fn Partner.word(self, pick: Pick) -> read Word { @vocabulary[pick.at] }
 
 pub fn Partner.note_rejection(edit self, word: Str) { @rejected.add(lexicon.bare(word)) }
 pub fn Partner.forget_rejections(edit self) { @rejected = Set() }
@@ -60,9 +65,9 @@ pub fn Partner.choose(edit self, poem: Poem) -> Suggestion? {
 pub fn Partner.suggest(edit self, poem: Poem, wanted: Size) -> List<Suggestion> {
   heap = poem.heap()
   var suggestions = List<Suggestion>()
-  for word in @candidates(poem) {
+  for pick in @candidates(poem) {
     if suggestions.count(found => found.outlook is :finishable(_)) == wanted { break }
-    suggestions.push(Suggestion { word, outlook: @outlook(heap.without(Letters.of(word))) })
+    suggestions.push(Suggestion { pick, outlook: @outlook(heap.without(@word(pick).letters)) })
   }
 
   suggestions.sort_by(suggestion => gloom(suggestion.outlook))
@@ -78,34 +83,33 @@ table gloom(outlook: Outlook) -> Int {
 
 // Words that fit the heap, with the most appealing first. If a finish is known, one of them begins
 // it.
-fn Partner.candidates(edit self, poem: Poem) -> List<Text> {
+fn Partner.candidates(edit self, poem: Poem) -> List<Pick> {
   heap = poem.heap()
   taste = @taste(poem)
   planned = planner.plans(poem.draft, heap, taste, @vocabulary)
-  known: List<Plan> = if @outlook(heap) is :finishable(finish) { [split_first(finish)] } else { [] }
+  var known = List<Plan>()
+  if @outlook(heap) is :finishable(picks) and picks.first() is some(first) {
+    // It may have been planned to follow other words, so it loses any comma.
+    known.push(Plan { first: Pick { at: first.at }, rest: picks[1..] })
+  }
 
   // Two plans can leave the same letters, so the best goes last, to replace the others.
   for plan in reverse planned + known { @adopt(plan) }
 
   unplanned = planner.next_words(poem.draft, heap, taste, @vocabulary)
-  var words = planned.map(plan => plan.word)
-  words.extend(unplanned.first_items(max_unplanned))
-  words.extend(known.map(plan => plan.word))
+  var picks = planned.map(plan => plan.first)
+  picks.extend(unplanned.first_items(max_unplanned))
+  picks.extend(known.map(plan => plan.first))
 
-  var seen = Set<Text>()
-  words.retain(word => seen.add(lexicon.bare(word)))
-  words.sort_by(word => @rejected.has(lexicon.bare(word)))
-  words
+  var seen = Set<Size>()
+  picks.retain(pick => seen.add(pick.at))
+  picks.sort_by(pick => @rejected.has(lexicon.bare(@word(pick).text)))
+  picks
 }
 
 fn Partner.adopt(edit self, plan: Plan) {
-  @remember(letters.joined(plan.word, plan.rest))
+  @remember([plan.first] + plan.rest)
   @remember(plan.rest)
-}
-
-fn split_first(finish: Str) -> Plan {
-  (word, rest) = finish.trim_prefix(", ").cut(' ')
-  Plan { word: word.trim_suffix(","), rest: rest else "" }
 }
 
 // A poem shouldn't repeat itself or its title.

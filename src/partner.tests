@@ -1,11 +1,16 @@
 fn chosen_word(edit partner: Partner, poem: Poem) -> Text {
-  partner.choose(poem)?.word else panic("the partner has no word")
+  choice = partner.choose(poem) else panic("the partner has no word")
+  partner.word(choice.pick).text
+}
+
+fn pick_of(text: Str) -> Pick {
+  Pick { at: lexicon.words.find_where(word => word.text == text) else panic("{text} is unknown") }
 }
 
 test "it would sooner leave a finish than suit the mood" {
   var partner = Partner.new(lexicon.words, :dreamy)  // "Star" is dreamy, but strands the k.
   suggestions = partner.suggest(Poem.new("r a t s k"), 20)
-  expect suggestions[0] == Suggestion { word: "stark", outlook: :finishable("") }
+  expect suggestions[0] == Suggestion { pick: pick_of("stark"), outlook: :finishable([]) }
   expect suggestions.size > 1 and suggestions[1..].all(other => other.outlook is :dead_end)
 }
 
@@ -21,12 +26,14 @@ test "with no steps to search, it doesn't know, until it has planned a finish" {
   expect partner.outlook(poem.heap()) == :unknown
   expect partner.outlook(Letters.of("cat qq")) == :unknown
   _ = partner.choose(poem)
-  expect partner.outlook(poem.heap()) is :finishable(words) and Letters.of(words) == poem.heap()
+  expect partner.outlook(poem.heap()) is :finishable(picks)
+    and Letters.of(phrase.text(picks, lexicon.words)) == poem.heap()
 }
 
 test "it keeps to a finish that it knows, when it can neither plan nor search" {
-  finish = "quiz jazz, ".repeat(100) + "box"
-  poem = Poem.new(finish)
+  clause: List<Pick> = [pick_of("jazz"), Pick { ..pick_of("quiz"), needs_comma: true }]
+  finish = List.filled(100, clause).join([]) + [pick_of("box")]
+  poem = Poem.new(phrase.text(finish, lexicon.words))
   var partner = Partner.new(lexicon.words, :plain, search_steps: 0)
   partner.remember(finish)
   expect partner.choose(poem)?.outlook is some(:finishable(_))
@@ -53,5 +60,12 @@ test "the finish behind its word is the best plan's, even if another word has th
     )
   )
   best = planner.plans("", poem.heap(), partner.taste(poem), lexicon.words)[0]
-  expect partner.choose(poem) == Suggestion { word: best.word, outlook: :finishable(best.rest) }
+  expect partner.choose(poem) == Suggestion { pick: best.first, outlook: :finishable(best.rest) }
+}
+
+test "a search that's cut short leaves it with no finish to promise" {
+  var partner = Partner.new(lexicon.words, :plain)
+  heap = Letters.of("Krzysztof Szczepanski".repeat(3))
+  expect partner.outlook(heap) == :unknown
+  expect partner.outlook(heap) == :unknown
 }

@@ -6,13 +6,14 @@ import ./balance
 import ./grammar { Place }
 import ./letters { Letters }
 import ./lexicon { Mood, Word }
+import ./phrase { Pick }
 import ./search
 
 // `stale` has the words that the player has seen enough of, in lower case.
 pub data Taste { mood: Mood, stale: Set<Text> = Set() }
 
-// A finish, split after its first word. A word that starts a new clause begins with ", ".
-pub data Plan { word: Text, rest: Text }
+// A finish, split after its first word.
+pub data Plan { first: Pick, rest: List<Pick> }
 
 const word_cost = 1.5
 const repeat_cost = 6.0
@@ -124,10 +125,7 @@ fn Beam.path(self, last: Branch) -> List<Branch> {
   path.reversed()
 }
 
-fn Beam.text(self, branch: Branch) -> Text {
-  word = @vocabulary[branch.word].text
-  if branch.needs_comma { ", {word}" } else { word }
-}
+fn Branch.pick(self) -> Pick { Pick { at: @word, needs_comma: @needs_comma } }
 
 // The best finish that was found for each first word, with the best of those first.
 pub fn plans(line: Str, heap: Letters, taste: Taste, vocabulary: [Word]) -> List<Plan> {
@@ -142,22 +140,20 @@ pub fn plans(line: Str, heap: Letters, taste: Taste, vocabulary: [Word]) -> List
   for last in beam.take_bucket(0) {
     path = beam.path(last)
     if best.has(path[0].word) { continue }
-    var rest = ""
-    for branch in path[1..] { rest = letters.joined(rest, beam.text(branch)) }
-    best[path[0].word] = Plan { word: beam.text(path[0]), rest }
+    best[path[0].word] = Plan { first: path[0].pick(), rest: path[1..].map(step => step.pick()) }
   }
 
   best.values()
 }
 
 // Every word that could come next, with the best first, judged without looking ahead.
-pub fn next_words(line: Str, heap: Letters, taste: Taste, vocabulary: [Word]) -> List<Text> {
+pub fn next_words(line: Str, heap: Letters, taste: Taste, vocabulary: [Word]) -> List<Pick> {
   beam = Beam.new(line, heap, taste, vocabulary)
   var branches = beam.buckets.values().join([]), seen = Set<Size>()
   branches.sort_by(branch => branch.rank)
-  var words = List<Text>()
+  var words = List<Pick>()
   for branch in branches {
-    if not seen.has(branch.word) { words.push(beam.text(branch)) }
+    if not seen.has(branch.word) { words.push(branch.pick()) }
     seen.add(branch.word)
   }
 

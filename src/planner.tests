@@ -1,6 +1,8 @@
+fn Plan.text(self) -> Text { phrase.text([@first] + @rest, lexicon.words) }
+
 fn best_finish(line: Str, heap: Str, taste: Taste) -> Text {
   best = plans(line, Letters.of(heap), taste, lexicon.words).first() else panic("no plan was found")
-  letters.joined(best.word, best.rest)
+  best.text()
 }
 
 const plain_taste = Taste { mood: :plain }
@@ -8,9 +10,9 @@ const plain_taste = Taste { mood: :plain }
 test "every plan uses up the heap, and no two begin alike" {
   heap = Letters.of("Ada Lovelace")
   found = plans("", heap, plain_taste, lexicon.words)
-  expect found.size > 5 and Set.of(found.map(plan => plan.word)).size == found.size
-  expect found.all(plan => Letters.of(plan.word + plan.rest) == heap)
-  expect found.all(plan => not plan.word.starts_with(","))
+  expect found.size > 5 and Set.of(found.map(plan => plan.first.at)).size == found.size
+  expect found.all(plan => Letters.of(plan.text()) == heap)
+  expect found.all(plan => not plan.text().starts_with(","))
 }
 
 test "the same letters go on in the way that the line calls for" {
@@ -30,7 +32,7 @@ test "a stale word gives way to a fresh one" {
 
 test "without looking ahead, it prefers the word that takes an awkward letter" {
   words = next_words("a", Letters.of("quiet rose in the sand"), plain_taste, lexicon.words)
-  expect words[0].contains("qu")
+  expect lexicon.words[words[0].at].text.contains("qu")
 }
 
 test "plans a long sentence to its end" {

@@ -1,34 +1,26 @@
 // Settles whether a heap can be used up, within a budget of work.
 import ./balance
-import ./letters { Letter, Letters, is_spelled_by }
+import ./letters { Letter, Letters }
 import ./lexicon { Word }
+import ./phrase { Pick, is_finish, tally }
 
 pub type Outlook =
-  | finishable(words: Text)
+  | finishable(picks: List<Pick>)
   | dead_end  // Every way was tried.
   | unknown   // The search was cut short.
 
 // A search that gets this many words deep is cut short, so that it can't overflow the stack.
 const max_words = 2_000
 
-// How many times the letter occurs in the words at these positions.
-spec fn tally(picks: [Size], vocabulary: [Word], letter: Int) -> Int {
-  picks.sum(at => if at < vocabulary.size { vocabulary[at].letters.counts[letter] } else { 0 })
-}
-
-spec fn uses_up(picks: [Size], vocabulary: [Word], heap: Letters) -> Bool {
-  every letter in 0..26 { tally(picks, vocabulary, letter) == heap.counts[letter] }
-}
-
 // No list of the vocabulary's words, however long, has exactly the heap's letters.
 pub spec fn is_hopeless(heap: Letters, vocabulary: [Word]) -> Bool {
-  every picks: List<Size> { not uses_up(picks, vocabulary, heap) }
+  every picks: List<Pick> { not is_finish(picks, vocabulary, heap) }
 }
 
 // What the partner may say about a heap. It's always allowed not to know.
 pub spec fn is_truthful(outlook: Outlook, heap: Letters, vocabulary: [Word]) -> Bool {
   match outlook {
-    :finishable(words) => is_spelled_by(heap, words.bytes)
+    :finishable(picks) => is_finish(picks, vocabulary, heap)
     :dead_end => is_hopeless(heap, vocabulary)
     :unknown => true
   }
@@ -76,7 +68,7 @@ fn explore(
   claim every known in dead_ends { is_hopeless(known, vocabulary) }
   claim is_truthful(result, heap, vocabulary)
 
-  if heap.is_empty() { return :finishable("") }
+  if heap.is_empty() { return :finishable([]) }
   if dead_ends.has(heap) { return :dead_end }
   if steps_left < among.size or words_left <= 0 { return :unknown }
   steps_left -= among.size
@@ -89,10 +81,9 @@ fn explore(
       is_hopeless(heap.without(vocabulary[earlier].letters), vocabulary)
     }
 
-    word = vocabulary[at]
-    rest = heap.without(word.letters)
+    rest = heap.without(vocabulary[at].letters)
     match explore(rest, vocabulary, usable, words_left - 1, edit steps_left, edit dead_ends) {
-      :finishable(words) => return :finishable(letters.joined(word.text, words))
+      :finishable(picks) => return :finishable([Pick { at }] + picks)
       :unknown => return :unknown
       :dead_end => {}
     }
@@ -114,10 +105,10 @@ proof fn no_opener_helps(heap: Letters, letter: Letter, vocabulary: [Word]) {
 
   claim is_hopeless(heap, vocabulary)
 
-  prove every picks: List<Size> { not uses_up(picks, vocabulary, heap) } by {
-    if uses_up(picks, vocabulary, heap) {
+  prove every picks: List<Pick> { not is_finish(picks, vocabulary, heap) } by {
+    if is_finish(picks, vocabulary, heap) {
       spec place = place_of_letter(picks, vocabulary, letter)
-      spec word = vocabulary[picks[place]]
+      spec word = vocabulary[picks[place].at]
       prove every other in 0..26 {
         tally(picks.without(place), vocabulary, other) + word.letters.counts[other]
             == tally(picks, vocabulary, other)
@@ -127,21 +118,21 @@ proof fn no_opener_helps(heap: Letters, letter: Letter, vocabulary: [Word]) {
       prove fits(word, heap)
 
       // The other picks would finish what that word leaves, which is ruled out.
-      prove uses_up(picks.without(place), vocabulary, heap.without(word.letters))
+      prove is_finish(picks.without(place), vocabulary, heap.without(word.letters))
     }
   }
 }
 
 // Where among the picks there's a word with the letter.
-spec fn place_of_letter(picks: [Size], vocabulary: [Word], letter: Letter) -> Int {
+spec fn place_of_letter(picks: [Pick], vocabulary: [Word], letter: Letter) -> Int {
   claim if tally(picks, vocabulary, letter) > 0 {
     0 <= result < picks.size
-      and picks[result] < vocabulary.size
-      and vocabulary[picks[result]].letters.counts[letter] > 0
+      and picks[result].at < vocabulary.size
+      and vocabulary[picks[result].at].letters.counts[letter] > 0
   }
 
   last = picks.last() else return 0
-  if last < vocabulary.size and vocabulary[last].letters.counts[letter] > 0 {
+  if last.at < vocabulary.size and vocabulary[last.at].letters.counts[letter] > 0 {
     return picks.size - 1
   }
 

@@ -29,8 +29,10 @@ test "agrees with a slow model, or admits that it was cut short" (
   heap = spell(heap_halves.0 + heap_halves.1)
   texts = Set.of(word_tiles.first_items(8).map(tiles => spell(tiles))).keys()
   budget = each(Int(steps), 1_000_000)
-  match find_finish(Letters.of(heap), vocabulary_of(texts), budget) {
-    :finishable(finish) => {
+  vocabulary = vocabulary_of(texts)
+  match find_finish(Letters.of(heap), vocabulary, budget) {
+    :finishable(picks) => {
+      finish = phrase.text(picks, vocabulary)
       expect finish.words().all(word => texts.has(word))
       expect crossed_off(heap, finish.replace(" ", "")) == ""
     }
@@ -58,6 +60,6 @@ test "finishes real sentences with the real vocabulary" {
       "It was the best of times, it was the worst of times, it was the age of wisdom",
     )
   )
-  expect find_finish(heap, lexicon.words, 200_000) is :finishable(words)
-    and Letters.of(words) == heap
+  expect find_finish(heap, lexicon.words, 200_000) is :finishable(picks)
+    and Letters.of(phrase.text(picks, lexicon.words)) == heap
 }

@@ -1,0 +1,64 @@
+// A run of the partner's words. Each is a position in its vocabulary and not a text, so a phrase
+// can't hold anything else.
+import ./letters { Letters, occurrences }
+import ./lexicon { Word }
+
+// A word that starts a new clause needs a comma before it.
+pub data Pick { at: Size, needs_comma: Bool = false }
+
+// How many times the letter occurs in the picked words.
+pub spec fn tally(picks: [Pick], vocabulary: [Word], letter: Int) -> Int {
+  picks.sum(pick => {
+    if pick.at < vocabulary.size { vocabulary[pick.at].letters.counts[letter] } else { 0 }
+  })
+}
+
+// These are words of the vocabulary, and together they have exactly the heap's letters.
+pub spec fn is_finish(picks: [Pick], vocabulary: [Word], heap: Letters) -> Bool {
+  (every pick in picks { pick.at < vocabulary.size })
+    and every letter in 0..26 { tally(picks, vocabulary, letter) == heap.counts[letter] }
+}
+
+// The picked words in order, with a comma or a space between each two.
+pub spec fn written(picks: [Pick], vocabulary: [Word]) -> [u8] {
+  last = picks.last() else return []
+  word = vocabulary.get(last.at) else return []
+  gap = if last.needs_comma { ", " } else if picks.size > 1 { " " } else { "" }
+  written(picks[..picks.size - 1], vocabulary) + gap.bytes + word.text.bytes
+}
+
+pub fn text(picks: [Pick], vocabulary: [Word]) -> Text {
+  claim result.bytes == written(picks, vocabulary)
+  claim every pick in picks { pick.at < vocabulary.size }
+  claim every letter in 0..26 {
+    occurrences(result.bytes, letter) == tally(picks, vocabulary, letter)
+  }
+
+  var line = ""
+  for place, pick in picks {
+    invariant line.bytes == written(picks[..place], vocabulary)
+    invariant every letter in 0..26 {
+      occurrences(line.bytes, letter) == tally(picks[..place], vocabulary, letter)
+    }
+
+    if pick.needs_comma { line.add(", ") } else if place > 0 { line.add(" ") }
+    line.add(vocabulary[pick.at].text)
+  }
+
+  line
+}
+
+// The heap that these words would finish.
+pub fn letters_of(picks: [Pick], vocabulary: [Word]) -> Letters {
+  claim is_finish(picks, vocabulary, result)
+
+  Letters.of(text(picks, vocabulary))
+}
+
+test "a phrase is written with spaces, and a comma before each new clause" {
+  vocabulary = [Word.new("owls"), Word.new("weep"), Word.new("I")]
+  picks = [Pick { at: 0 }, Pick { at: 1 }, Pick { at: 2, needs_comma: true }, Pick { at: 1 }]
+  expect text(picks, vocabulary) == "owls weep, I weep"
+  expect text(picks[2..], vocabulary) == ", I weep"
+  expect text([], vocabulary) == ""
+}
