@@ -55,10 +55,28 @@ pub fn Partner.word(self, pick: Pick) -> read Word { @vocabulary[pick.at] }
 pub fn Partner.note_rejection(edit self, word: Str) { @rejected.add(lexicon.bare(word)) }
 pub fn Partner.forget_rejections(edit self) { @rejected = Set() }
 
-// The word that it would lay now. It won't lay one that it knows leads to a dead end.
+// The word that it would lay now. It passes in a dead end, and keeps out of one if it can.
 pub fn Partner.choose(edit self, poem: Poem) -> Suggestion? {
+  heap = poem.heap()
+  if @outlook(heap) is :dead_end { return none }
   best = try @suggest(poem, 1).first()
-  if best.outlook is :dead_end { none } else { best }
+  if best.outlook is not :dead_end { return best }
+
+  // Its favorite words are all dead ends, but the line may not be, so it goes on down the list.
+  // Every finish has a word with the scarcest letter, so it's enough to try those.
+  unplanned = planner.next_words(poem.draft, heap, @taste(poem), @vocabulary)
+  letter = search.scarcest_letter(heap, @vocabulary, unplanned.map(pick => pick.at))
+  for pick in unplanned {
+    if @word(pick).letters.counts[letter] == 0 { continue }
+    other = @weigh(pick, heap)
+    if other.outlook is not :dead_end { return other }
+  }
+
+  best
+}
+
+fn Partner.weigh(edit self, pick: Pick, heap: Letters) -> Suggestion {
+  Suggestion { pick, outlook: @outlook(heap.without(@word(pick).letters)) }
 }
 
 // Returns up to `wanted` words. Those with a known finish come first, and dead ends last.
@@ -67,7 +85,7 @@ pub fn Partner.suggest(edit self, poem: Poem, wanted: Size) -> List<Suggestion> 
   var suggestions = List<Suggestion>()
   for pick in @candidates(poem) {
     if suggestions.count(found => found.outlook is :finishable(_)) == wanted { break }
-    suggestions.push(Suggestion { pick, outlook: @outlook(heap.without(@word(pick).letters)) })
+    suggestions.push(@weigh(pick, heap))
   }
 
   suggestions.sort_by(suggestion => gloom(suggestion.outlook))

@@ -69,3 +69,40 @@ test "a search that's cut short leaves it with no finish to promise" {
   expect partner.outlook(heap) == :unknown
   expect partner.outlook(heap) == :unknown
 }
+
+test "when it doesn't know, it lays a word, even if its favorites are all dead ends" {
+  (sentence, outlook) = each(
+    ("Brzezinski Grzegorz Schwartz Rostropovich", Outlook.unknown),
+    ("Rostropovich Szczepanski Jovovich", Outlook.dead_end),  // So is every other word.
+  )
+  var partner = Partner.new(lexicon.words, :dreamy)
+  poem = Poem.new(sentence)
+  expect partner.outlook(poem.heap()) == :unknown
+  expect partner.suggest(poem, max_unplanned).all(favorite => favorite.outlook is :dead_end)
+  expect partner.choose(poem)?.outlook == outlook
+}
+
+// The slow model. Words are laid in the vocabulary's order, which loses no finish.
+fn can_be_finished(heap: Letters, words: [Word]) -> Bool {
+  if heap.is_empty() { return true }
+  [word, ..] = words else return false
+  (heap.covers(word.letters) and can_be_finished(heap.without(word.letters), words))
+    or can_be_finished(heap, words[1..])
+}
+
+const few_words = lexicon.words.filter(word => Letters.of("aaeettsn").covers(word.letters))
+
+test "on any budget, it passes just when it sees a dead end, and never knowingly makes one" (
+  tiles: [u8; 8],
+  steps: u8,
+) {
+  poem = Poem.new(tiles.map(tile => "{Char("aetsn"[tile % 5])}").join(""))
+  var partner = Partner.new(few_words, :plain, Int(steps))
+  is_dead_end = partner.outlook(poem.heap()) is :dead_end
+  choice = partner.choose(poem)
+  expect (choice is none)
+    == (is_dead_end or not few_words.any(word => poem.heap().covers(word.letters)))
+  if can_be_finished(poem.heap(), few_words) {
+    expect choice?.outlook is some(:finishable(_) | :unknown)
+  }
+}

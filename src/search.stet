@@ -140,7 +140,7 @@ spec fn place_of_letter(picks: [Pick], vocabulary: [Word], letter: Letter) -> In
 }
 
 // Of the heap's letters, the one that's in the fewest of the usable words.
-fn scarcest_letter(heap: Letters, vocabulary: [Word], usable: [Size]) -> Letter {
+pub fn scarcest_letter(heap: Letters, vocabulary: [Word], usable: [Size]) -> Letter {
   require not heap.is_empty()
   claim heap.counts[result] > 0
 
