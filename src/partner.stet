@@ -4,7 +4,7 @@ import ./lexicon { Mood, Word }
 import ./phrase { Pick, is_finish }
 import ./planner { Plan, Taste }
 import ./poem { Poem }
-import ./search { Outlook, is_truthful }
+import ./search { Outlook, fits, is_truthful }
 
 pub type Partner {
   pub readonly vocabulary: List<Word>,
@@ -18,9 +18,35 @@ pub type Partner {
   rejected: Set<Text> = Set(),
 }
   claim every heap, picks in @finishes { is_finish(picks, @vocabulary, heap) }
+  // It never forgets a finish.
+  claim every method {
+    @vocabulary == old @vocabulary and every heap, _ in old @finishes { @finishes.has(heap) }
+  }
 
 // A word to lay next, and the outlook for the heap that it leaves.
 pub data Suggestion { pick: Pick, outlook: Outlook }
+
+// It holds a finish of the heap, made of its own words.
+pub spec fn Partner.knows_finish(self, heap: Letters) -> Bool { @finishes.has(heap) }
+
+// The outlook is true, and it promises a finish only if the partner holds one.
+pub spec fn Partner.can_say(self, outlook: Outlook, heap: Letters) -> Bool {
+  is_truthful(outlook, heap, @vocabulary) and if outlook is :finishable(_) { @knows_finish(heap) }
+}
+
+pub spec fn can_lay(pick: Pick, heap: Letters, vocabulary: [Word]) -> Bool {
+  pick.at < vocabulary.size and fits(vocabulary[pick.at], heap)
+}
+
+// The word is one of its own, the heap has its letters, and the outlook is true of what's left.
+pub spec fn Partner.can_offer(self, suggestion: Suggestion, heap: Letters) -> Bool {
+  can_lay(suggestion.pick, heap, @vocabulary)
+    and @can_say(suggestion.outlook, heap.without(@vocabulary[suggestion.pick.at].letters))
+}
+
+spec fn Partner.keeps_finish(self, pick: Pick, heap: Letters) -> Bool {
+  can_lay(pick, heap, @vocabulary) and @knows_finish(heap.without(@vocabulary[pick.at].letters))
+}
 
 // How many words it will search behind, beyond those that it has plans for.
 const max_unplanned = 8
@@ -32,12 +58,15 @@ pub fn Partner.new(
   mood: Mood,
   search_steps: Int = usual_search_steps,
 ) -> Partner {
+  claim result.vocabulary == vocabulary
+
   Partner { vocabulary, mood, search_steps }
 }
 
 // Whatever the partner says about finishing comes from here.
 pub fn Partner.outlook(edit self, heap: Letters) -> Outlook {
-  claim is_truthful(result, heap, @vocabulary)
+  claim @can_say(result, heap)
+  claim (result is :finishable(_)) == @knows_finish(heap)
 
   if @finishes.get(heap) is some(picks) { return :finishable(picks) }
   outlook = search.find_finish(heap, @vocabulary, @search_steps)
@@ -47,6 +76,10 @@ pub fn Partner.outlook(edit self, heap: Letters) -> Outlook {
 
 // A finish is filed under the letters that it really has, so a faulty plan is never looked up.
 fn Partner.remember(edit self, picks: [Pick]) {
+  claim every heap: Letters {
+    if is_finish(picks, @vocabulary, heap) { @knows_finish(heap) }
+  }
+
   @finishes[phrase.letters_of(picks, @vocabulary)] = picks
 }
 
@@ -57,6 +90,13 @@ pub fn Partner.forget_rejections(edit self) { @rejected = Set() }
 
 // The word that it would lay now. It passes in a dead end, and keeps out of one if it can.
 pub fn Partner.choose(edit self, poem: Poem) -> Suggestion? {
+  claim if result is some(choice) { @can_offer(choice, poem.heap()) }
+
+  // It never spoils a line that it knows how to finish.
+  claim if (old self).knows_finish(poem.heap()) and not poem.heap().is_empty() {
+    result is some(choice) and choice.outlook is :finishable(_)
+  }
+
   heap = poem.heap()
   if @outlook(heap) is :dead_end { return none }
   best = try @suggest(poem, 1).first()
@@ -66,7 +106,7 @@ pub fn Partner.choose(edit self, poem: Poem) -> Suggestion? {
   // Every finish has a word with the scarcest letter, so it's enough to try those.
   unplanned = planner.next_words(poem.draft, heap, @taste(poem), @vocabulary)
   letter = search.scarcest_letter(heap, @vocabulary, unplanned.map(pick => pick.at))
-  for pick in unplanned {
+  for pick in layable(unplanned, heap, @vocabulary) {
     if @word(pick).letters.counts[letter] == 0 { continue }
     other = @weigh(pick, heap)
     if other.outlook is not :dead_end { return other }
@@ -76,14 +116,32 @@ pub fn Partner.choose(edit self, poem: Poem) -> Suggestion? {
 }
 
 fn Partner.weigh(edit self, pick: Pick, heap: Letters) -> Suggestion {
+  claim result.pick == pick
+  claim if can_lay(pick, heap, @vocabulary) { @can_offer(result, heap) }
+  claim if (old self).keeps_finish(pick, heap) { result.outlook is :finishable(_) }
+
   Suggestion { pick, outlook: @outlook(heap.without(@word(pick).letters)) }
 }
 
 // Returns up to `wanted` words. Those with a known finish come first, and dead ends last.
 pub fn Partner.suggest(edit self, poem: Poem, wanted: Size) -> List<Suggestion> {
+  claim every suggestion in result { @can_offer(suggestion, poem.heap()) }
+  claim if (old self).knows_finish(poem.heap()) and not poem.heap().is_empty() and wanted > 0 {
+    result.size > 0 and result[0].outlook is :finishable(_)
+  }
+
   heap = poem.heap()
   var suggestions = List<Suggestion>()
-  for pick in @candidates(poem) {
+  candidates = @candidates(poem)
+  spec before = self
+  for tried, pick in candidates {
+    invariant @vocabulary == before.vocabulary
+    invariant every known, _ in before.finishes { @finishes.has(known) }
+    invariant every suggestion in suggestions { @can_offer(suggestion, heap) }
+    invariant if any earlier in candidates[..tried] { before.keeps_finish(earlier, heap) } {
+      any suggestion in suggestions { suggestion.outlook is :finishable(_) }
+    }
+
     if suggestions.count(found => found.outlook is :finishable(_)) == wanted { break }
     suggestions.push(@weigh(pick, heap))
   }
@@ -102,6 +160,11 @@ table gloom(outlook: Outlook) -> Int {
 // Words that fit the heap, with the most appealing first. If a finish is known, one of them begins
 // it.
 fn Partner.candidates(edit self, poem: Poem) -> List<Pick> {
+  claim every pick in result { can_lay(pick, poem.heap(), @vocabulary) }
+  claim if (old self).knows_finish(poem.heap()) and not poem.heap().is_empty() {
+    any pick in result { @keeps_finish(pick, poem.heap()) }
+  }
+
   heap = poem.heap()
   taste = @taste(poem)
   planned = planner.plans(poem.draft, heap, taste, @vocabulary)
@@ -111,21 +174,62 @@ fn Partner.candidates(edit self, poem: Poem) -> List<Pick> {
     known.push(Plan { first: Pick { at: first.at }, rest: picks[1..] })
   }
 
+  prove every plan in known {
+    can_lay(plan.first, heap, @vocabulary)
+      and is_finish(plan.rest, @vocabulary, heap.without(@vocabulary[plan.first.at].letters))
+  }
+
   // Two plans can leave the same letters, so the best goes last, to replace the others.
-  for plan in reverse planned + known { @adopt(plan) }
+  if known.first() is some(plan) { @adopt(plan) }
+  prove every plan in known { @keeps_finish(plan.first, heap) }
+  spec before = self
+  for plan in reverse planned {
+    invariant @vocabulary == before.vocabulary
+    invariant every held, _ in before.finishes { @finishes.has(held) }
+
+    @adopt(plan)
+  }
+
+  prove every plan in known { @keeps_finish(plan.first, heap) }
 
   unplanned = planner.next_words(poem.draft, heap, taste, @vocabulary)
   var picks = planned.map(plan => plan.first)
   picks.extend(unplanned.first_items(max_unplanned))
   picks.extend(known.map(plan => plan.first))
 
-  var seen = Set<Size>()
-  picks.retain(pick => seen.add(pick.at))
+  prove known.is_empty() or picks[picks.size - 1] == known[0].first
+  picks = layable(picks, heap, @vocabulary)
+  prove known.is_empty() or any pick in picks { @keeps_finish(pick, heap) }
   picks.sort_by(pick => @rejected.has(lexicon.bare(@word(pick).text)))
   picks
 }
 
+// The planner isn't proved, so what it proposes is checked here. This also drops repeated words.
+fn layable(proposed: [Pick], heap: Letters, vocabulary: [Word]) -> List<Pick> {
+  claim every pick in result { can_lay(pick, heap, vocabulary) }
+  claim every pick in proposed {
+    if can_lay(pick, heap, vocabulary) {
+      any kept in result { kept.at == pick.at }
+    }
+  }
+
+  var picks = List<Pick>(), seen = Set<Size>()
+  for pick in proposed {
+    invariant every at in seen {
+      any kept in picks { kept.at == at }
+    }
+
+    if heap.covers(vocabulary[pick.at].letters) and seen.add(pick.at) { picks.push(pick) }
+  }
+
+  picks
+}
+
 fn Partner.adopt(edit self, plan: Plan) {
+  claim every heap: Letters {
+    if is_finish(plan.rest, @vocabulary, heap) { @knows_finish(heap) }
+  }
+
   @remember([plan.first] + plan.rest)
   @remember(plan.rest)
 }

@@ -26,7 +26,7 @@ pub spec fn is_truthful(outlook: Outlook, heap: Letters, vocabulary: [Word]) -> 
   }
 }
 
-spec fn fits(word: Word, heap: Letters) -> Bool {
+pub spec fn fits(word: Word, heap: Letters) -> Bool {
   every letter in 0..26 { word.letters.counts[letter] <= heap.counts[letter] }
 }
 
