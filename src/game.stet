@@ -1,7 +1,7 @@
 // Carries out the player's commands, and words the replies. It uses no ports.
 import ./balance
 import ./command { Command, Mistake }
-import ./letters
+import ./letters { Letters }
 import ./lexicon { Mood }
 import ./partner { Partner }
 import ./phrase { Pick }
@@ -11,8 +11,23 @@ import ./search { Outlook }
 const hint_count = 6
 
 pub type Game { pub readonly poem: Poem, partner: Partner, replies: List<Text> = [] }
+  // The sentence never changes, and a finish that was promised is never forgotten.
+  claim every method {
+    @poem.original == old @poem.original
+      and @partner.vocabulary == old @partner.vocabulary
+      and every heap: Letters {
+        if (old @partner).knows_finish(heap) { @partner.knows_finish(heap) }
+      }
+  }
+
+// There are letters left to lay, and the partner holds a finish for them.
+spec fn Game.is_promised(self) -> Bool {
+  @partner.knows_finish(@poem.heap()) and not @poem.heap().is_empty()
+}
 
 pub fn Game.new(sentence: Str, take partner: Partner) -> Game {
+  claim result.poem == Poem.new(sentence)
+
   var game = Game { poem: Poem.new(sentence), partner }
   game.say("Crash! \"{sentence}\" lies in {game.poem.heap().size().with_noun("piece", "pieces")}.")
   game.say_mood()
@@ -25,6 +40,31 @@ pub fn Game.new(sentence: Str, take partner: Partner) -> Game {
 pub fn Game.take_replies(edit self) -> List<Text> { replace(edit @replies, []) }
 
 pub fn Game.play(edit self, move: Command) {
+  spec lines = old @poem.lines
+
+  // A move that's refused changes nothing, and only words that don't fit or a needless /undo are.
+  claim if fails { identical(self, old self) }
+  claim fails == match move {
+    :lay(words) => not (old @poem).heap().covers(Letters.of(words))
+    :undo => lines.is_empty() and (old @poem.draft).is_empty()
+    else => false
+  }
+
+  // No finished line is lost or changed, except the last one, when /undo reopens it.
+  claim if move is :undo and (old @poem.draft).is_empty() and succeeds {
+    @poem.lines == lines[..lines.size - 1]
+  } else {
+    lines.is_prefix_of(@poem.lines)
+  }
+
+  claim if move is :hint | :mood(_) | :show_poem | :help | :quit { @poem == old @poem }
+
+  // The partner keeps its promise.
+  claim if (old self).is_promised() and move is :finish { @poem.lines.size == lines.size + 1 }
+  claim if (old self).is_promised() and move is :pass {
+    @poem.lines.size == lines.size + 1 or @is_promised()
+  }
+
   match move {
     :lay(words) => @player_turn(words)
     :pass => @pass()
@@ -59,14 +99,40 @@ fn Game.pass(edit self) {
 }
 
 fn Game.partner_turn(edit self) {
+  claim (old @poem.lines).is_prefix_of(@poem.lines)
+
+  // The partner never spoils a line.
+  claim if (old self).is_promised() {
+    @poem.lines.size == (old @poem.lines).size + 1 or @is_promised()
+  }
+
   if @partner.choose(@poem) is some(choice) {
+    spec rest = @poem.heap().without(@partner.vocabulary[choice.pick.at].letters)
     @partner_lays([choice.pick])
+    prove if @poem.lines == old @poem.lines {
+      every letter in 0..26 { @poem.heap().counts[letter] == rest.counts[letter] }
+    }
+
+    prove if @poem.lines == old @poem.lines { @poem.heap() == rest }
   } else {
     @say("I pass. I see no word that would help.")
   }
 }
 
 fn Game.partner_lays(edit self, picks: [Pick]) {
+  spec line = letters.joined(old @poem.draft, phrase.text(picks, old @partner.vocabulary))
+  claim if phrase.is_finish(picks, @partner.vocabulary, (old @poem).heap()) {
+    @poem.lines == old @poem.lines + [line]
+  } else {
+    @poem.lines == old @poem.lines
+      and @poem.draft == line
+      and not @poem.heap().is_empty()
+      and every letter in 0..26 {
+        @poem.heap().counts[letter] + phrase.tally(picks, @partner.vocabulary, letter)
+          == (old @poem).heap().counts[letter]
+      }
+  }
+
   words = phrase.text(picks, @partner.vocabulary)
   is_finished = @poem.lay(words) catch _ { panic("the partner's words come from the heap") }
   @say("I lay \"{words.trim_prefix(", ")}\".")
@@ -89,7 +155,14 @@ table prospect(outlook: Outlook) -> Str {
 }
 
 fn Game.finish(edit self) {
+  claim (old @poem.lines).is_prefix_of(@poem.lines)
+  claim if (old self).is_promised() { @poem.lines.size == (old @poem.lines).size + 1 }
+
+  // It lays a whole finish or nothing.
+  claim @poem.lines.size == (old @poem.lines).size + 1 or @poem == old @poem
+
   if @partner.choose(@poem) is some(choice) and choice.outlook is :finishable(rest) {
+    prove phrase.is_finish([choice.pick] + rest, @partner.vocabulary, @poem.heap())
     @partner_lays([choice.pick] + rest)
   } else {
     @say("I have no finish to lay.")
