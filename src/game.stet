@@ -3,10 +3,10 @@ import ./balance
 import ./command { Command, Mistake }
 import ./letters { Letters }
 import ./lexicon { Mood }
-import ./partner { Partner }
+import ./partner { Partner, Suggestion }
 import ./phrase { Pick }
 import ./poem { Poem }
-import ./search { Outlook }
+import ./search { Outlook, is_hopeless }
 
 const hint_count = 6
 
@@ -25,8 +25,21 @@ spec fn Game.is_promised(self) -> Bool {
   @partner.knows_finish(@poem.heap()) and not @poem.heap().is_empty()
 }
 
+// The last thing that it said is the truth about the heap. The words are written out again here,
+// so that a slip in `verdict` can't go unnoticed.
+spec fn Game.ends_with_true_verdict(self) -> Bool {
+  said = @replies.last() else return false
+  if @partner.knows_finish(@poem.heap()) { return said == "This line can be finished." }
+  if said == "None of my words will finish this line. Use one of your own, or /undo." {
+    return is_hopeless(@poem.heap(), @partner.vocabulary)
+  }
+
+  said == "My search was cut short, so I don't know if there's a finish."
+}
+
 pub fn Game.new(sentence: Str, take partner: Partner) -> Game {
   claim result.poem == Poem.new(sentence)
+  claim result.ends_with_true_verdict()
 
   var game = Game { poem: Poem.new(sentence), partner }
   game.say("Crash! \"{sentence}\" lies in {game.poem.heap().size().with_noun("piece", "pieces")}.")
@@ -58,6 +71,8 @@ pub fn Game.play(edit self, move: Command) {
   }
 
   claim if move is :hint | :mood(_) | :show_poem | :help | :quit { @poem == old @poem }
+
+  claim if succeeds and move is :lay(_) | :pass | :finish | :undo { @ends_with_true_verdict() }
 
   // The partner keeps its promise.
   claim if (old self).is_promised() and move is :finish { @poem.lines.size == lines.size + 1 }
@@ -142,9 +157,22 @@ fn Game.partner_lays(edit self, picks: [Pick]) {
 fn Game.hint(edit self) {
   suggestions = @partner.suggest(@poem, hint_count)
   if suggestions.is_empty() { @say("None of my words fits this heap.") }
-  for suggestion in suggestions {
-    @say("  {@partner.word(suggestion.pick).text.pad_end(14)} {prospect(suggestion.outlook)}")
-  }
+  @replies.extend(suggestions.map(suggestion => @hint_line(suggestion)))
+}
+
+fn Game.hint_line(self, suggestion: Suggestion) -> Text {
+  proved require @partner.can_offer(suggestion, @poem.heap())
+  spec word = @partner.vocabulary[suggestion.pick.at]
+  spec rest = @poem.heap().without(word.letters)
+
+  // A hint promises only a finish that the partner holds, and gives up only on a hopeless heap.
+  spec start = "  " + word.text.pad_end(14) + " "
+  claim (result == start + "uses the last letter" and rest.is_empty())
+    or (result == start + "leaves a finish" and @partner.knows_finish(rest))
+    or (result == start + "leaves no finish in my words" and is_hopeless(rest, @partner.vocabulary))
+    or result == start + "I don't know where it leads"
+
+  "  {@partner.word(suggestion.pick).text.pad_end(14)} {prospect(suggestion.outlook)}"
 }
 
 table prospect(outlook: Outlook) -> Str {
@@ -201,6 +229,9 @@ fn Game.celebrate(edit self) {
 }
 
 fn Game.show_board(edit self) {
+  claim @ends_with_true_verdict()
+  claim @poem == old @poem
+
   heap = @poem.heap()
   @say("")
   @say("  Line {@poem.lines.size + 1}: {letters.joined(@poem.draft, "...")}")

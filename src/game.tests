@@ -62,6 +62,27 @@ test "a hint says where each word leads, and lays nothing" {
   expect game.answer("/hint") == "None of my words fits this heap."
 }
 
+test "a hint whose search is cut short says that it doesn't know" {
+  var game = Game.new("quiz Zelda", Partner.new(lexicon.words, :dreamy, search_steps: 10))
+  hints = game.answer("/hint").lines()
+  expect hints.size == hint_count
+  expect hints.all(hint => hint.ends_with(" I don't know where it leads"))
+}
+
+test "a hint that says that it leaves a finish does" {
+  var game = new_game("Ada Lovelace")
+  hint = game.answer("/hint").lines()[each(0..hint_count)]
+  (word, some(meaning)) = hint.trim().cut(' ') else panic("a hint has a word and a meaning")
+  expect meaning.trim() == "leaves a finish"
+  reply = game.answer(word)
+  if game.poem.lines.is_empty() {
+    expect reply.ends_with("This line can be finished.")
+    _ = game.answer("/finish")
+  }
+
+  expect game.poem.lines.size == 1 and game.poem.lines[0].starts_with(word)
+}
+
 test "/finish lays a different line each time" {
   var game = new_game("William Shakespeare")
   for _ in 0..3 { _ = game.answer("/finish") }
