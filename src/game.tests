@@ -165,3 +165,76 @@ test "in any game, letters are kept and so are the partner's promises" (
     for line in game.poem.lines { expect sorted_letters(line) == sorted_letters(original) }
   }
 }
+
+// The game as a player would follow it on paper, from what they type and what's printed.
+type Paper { sentence: Text, lines: List<List<Text>> = [], draft: List<Text> = [] }
+
+// Commas are left out, since the partner adds its own.
+fn words_of(text: Str) -> List<Text> { text.replace(",", "").words().map(word => "{word}") }
+
+// What's left of the sentence after these words, or none if it's short of a letter.
+fn Paper.left_after(self, words: [Text]) -> List<u8>? {
+  var left = sorted_letters(@sentence)
+  for letter in sorted_letters(words.join("")) { left.remove(try left.find(letter)) }
+  left
+}
+
+fn Paper.lay(edit self, words: Str) {
+  @draft.extend(words_of(words))
+  left = @left_after(@draft) else panic("\"{words}\" isn't in the heap")
+  if left.is_empty() { @lines.push(replace(edit @draft, [])) }
+}
+
+fn Paper.take_back(edit self) -> Text? {
+  if @draft.is_empty() { @draft = try @lines.pop() }
+  @draft.pop()
+}
+
+table Typing | typed: Str {
+  word       | "sun"
+  two_words  | "Rat, eats"
+  made_up    | ",t"
+  whole_line | "tears stun at"
+  too_much   | "star zebra"
+  enter      | ""
+  finish     | "/finish"
+  undo       | "/undo"
+  hint       | "/hint"
+  mood       | "/mood dark"
+}
+
+test "what's printed agrees with a game on paper" (typings: List<Typing>) {
+  var game = new_game("Rats eat nuts!"), paper = Paper { sentence: "Rats eat nuts!" }
+  for typing in typings.first_items(16) {
+    is_words = not typing.typed.is_empty() and not typing.typed.starts_with("/")
+    taken_back = if typing is :undo { paper.take_back() } else { none }
+    is_refused = (typing is :undo and taken_back is none)
+      or (is_words and paper.left_after(paper.draft + words_of(typing.typed)) is none)
+    reply = game.answer(typing.typed) catch _ {
+      expect is_refused
+      continue
+    }
+
+    expect not is_refused
+    if is_words { paper.lay(typing.typed) }
+    if taken_back is some(word) { expect words_of(reply)[0] == "\"{word}\"" }
+    for line in reply.lines() {
+      if line.strip_prefix("I lay ") is some(quoted) {
+        laid = quoted.trim_prefix("\"").trim_suffix("\".")
+        expect words_of(laid).all(word => lexicon.words.any(known => known.text == word))
+        expect typing is :finish or words_of(laid).size == 1
+        paper.lay(laid)
+      }
+    }
+
+    if typing is not :hint | :mood {
+      board = reply.cut_text("  Line ").1?.lines() else panic("the board wasn't shown")
+      left = paper.left_after(paper.draft) else panic("the line is in the heap")
+      expect words_of(board[0]) == ["{paper.lines.size + 1}:"] + paper.draft + ["..."]
+      expect board[1].replace(" ", "") == "Heap:{left.utf8_lossy()}({left.size})"
+    }
+
+    poem = game.answer("/poem").lines()
+    expect poem.last_items(max(poem.size - 3, 0)).map(line => words_of(line)) == paper.lines
+  }
+}
