@@ -88,3 +88,4 @@ expect parse("room 101") fails Mistake { message: "There are no letters in \"101
 expect parse_sentence("1984!") fails Mistake { message: "There are no letters in that." }
 expect parse("/mood  Dark") == :mood(:dark)
 expect parse("/mood blue") fails Mistake { message: "I know no \"blue\" mood. /mood lists them." }
+expect parse("★") fails Mistake { message: "Type a word from the heap, or /help." }

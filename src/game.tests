@@ -52,12 +52,34 @@ test "a word that's taken back isn't laid again at once" {
   expect game.poem.draft != first and not game.poem.draft.is_empty()
 }
 
+test "a word that's taken back is avoided only until the line is finished" {
+  var game = new_game("Emily Dickinson"), fresh = new_game("Emily Dickinson")
+  for typed in ["", "/undo", "Emily Dickinson"] { _ = game.answer(typed) }
+  _ = fresh.answer("Emily Dickinson")
+  expect game.answer("/hint") == fresh.answer("/hint")
+}
+
+test "the partner puts a comma before a new clause, and doesn't read it out" {
+  var game = new_game("wolves weep oh")
+  expect game.answer("wolves weep").starts_with("I lay \"ho\".\n")
+  expect game.poem.lines == ["wolves weep, ho"]
+}
+
+test "the same moves get the same replies" {
+  var game = new_game("Margaret Thatcher"), again = new_game("Margaret Thatcher")
+  for typed in ["/hint", "", "/undo", "the", "/finish"] {
+    expect game.answer(typed) == again.answer(typed)
+  }
+}
+
 test "a hint says where each word leads, and lays nothing" {
   var game = new_game("r a t s k")
   hints = game.answer("/hint").lines().map(line => line.words().list().join(" "))
   expect hints.size == hint_count and hints[0] == "stark uses the last letter"
   expect hints[1..].all(hint => hint.ends_with("leaves no finish in my words"))
   expect game.poem == Poem.new("r a t s k")
+  game = new_game("az")
+  expect game.answer("/hint") == "  a              leaves no finish in my words"
   game = new_game("zzq")
   expect game.answer("/hint") == "None of my words fits this heap."
 }

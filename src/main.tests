@@ -56,3 +56,19 @@ test "the sentence and the player's words are respelled alike" with scenarios {
     expect output.ends_with("\n    opus Thea, doris\n")
   })
 }
+
+test "the game opens by counting the letters, in a dreamy mood" with scenarios {
+  with_tool(() => {
+    expect run_command("R2 D2!").stdout.lines()[..2]
+      == ["Crash! \"R2 D2!\" lies in 2 pieces.", "I'm in a dreamy mood: moons and mirrors."]
+  })
+}
+
+test "play goes on after /poem and /help, and stops at /quit" with scenarios {
+  with_tool(() => {
+    input = "/poem\n/help\ndirty room\ndirty room\n/quit\nmy rid root\n"
+    output = run_command("Dormitory", input: input).stdout
+    expect output.contains("The poem has no lines yet.\n{command.help_lines.join("\n")}\n")
+    expect output.ends_with("~\n    dirty room\n    dirty room\n")
+  })
+}

@@ -106,3 +106,25 @@ test "on any budget, it passes just when it sees a dead end, and never knowingly
     expect choice?.outlook is some(:finishable(_) | :unknown)
   }
 }
+
+test "it avoids the words of the title, of the poem, and those taken back from this line" {
+  var partner = Partner.new(lexicon.words, :plain), poem = Poem.new("Dirty room")
+  expect poem.lay("Dormitory!") and not poem.lay("my")
+  partner.note_rejection("Root,")
+  expect partner.taste(poem).stale == Set.of(["dirty", "room", "dormitory", "my", "root"])
+}
+
+test "a word that's taken back comes last, however well it reads" {
+  vocabulary = lexicon.words.filter(word => word.text is "owl" | "low")
+  var partner = Partner.new(vocabulary, :plain), poem = Poem.new("an owl")
+  expect not poem.lay("an") and chosen_word(edit partner, poem) == "owl"
+  partner.note_rejection("owl")
+  expect chosen_word(edit partner, poem) == "low"
+}
+
+test "a remembered finish doesn't open a line with a comma" {
+  finish = List.filled(200, Pick { ..pick_of("jazz"), needs_comma: true })
+  var partner = Partner.new(lexicon.words, :plain, search_steps: 0)
+  partner.remember(finish)
+  expect partner.choose(Poem.new("jazz".repeat(200)))?.pick == pick_of("jazz")
+}

@@ -39,3 +39,10 @@ test "plans a long sentence to its end" {
   heap = "It was the best of times, it was the worst of times, it was the age of wisdom"
   expect Letters.of(best_finish("", heap, Taste { mood: :dreamy })) == Letters.of(heap)
 }
+
+test "it plans ahead for 600 letters, and no more" {
+  vocabulary = lexicon.words.filter(word => word.text is "I" | "sing")
+  sentence = "I sing ".repeat(120)
+  expect not plans("", Letters.of(sentence), plain_taste, vocabulary).is_empty()
+  expect plans("", Letters.of(sentence + "I"), plain_taste, vocabulary).is_empty()
+}

@@ -25,3 +25,9 @@ expect_poem "$(repeated 'It was the best of times, it was the worst of times.' 1
 grep -q '^I lay' out
 [ "$(grep -c "I don't know" out)" = 2 ]
 [ "$(grep -c 'can be finished' out)" = 0 ]
+
+# A folder can't be read as input.
+code=0
+"$PROGRAM" Ada < . > out 2> errors || code=$?
+[ "$code" = 1 ]
+grep -q '^mosaic: ' errors
