@@ -116,8 +116,9 @@ fn Game.pass(edit self) {
 fn Game.partner_turn(edit self) {
   claim (old @poem.lines).is_prefix_of(@poem.lines)
 
-  // The partner never spoils a line.
-  claim if (old self).is_promised() {
+  // The partner never spoils a line, even one that the player has only just left it.
+  claim if (old @partner).can_find_finish((old @poem).heap())
+      and not (old @poem).heap().is_empty() {
     @poem.lines.size == (old @poem.lines).size + 1 or @is_promised()
   }
 

@@ -29,6 +29,11 @@ pub data Suggestion { pick: Pick, outlook: Outlook }
 // It holds a finish of the heap, made of its own words.
 pub spec fn Partner.knows_finish(self, heap: Letters) -> Bool { @finishes.has(heap) }
 
+// It holds a finish already, or a search within its budget finds one.
+pub spec fn Partner.can_find_finish(self, heap: Letters) -> Bool {
+  @knows_finish(heap) or search.find_finish(heap, @vocabulary, @search_steps) is :finishable(_)
+}
+
 // The outlook is true, and it promises a finish only if the partner holds one.
 pub spec fn Partner.can_say(self, outlook: Outlook, heap: Letters) -> Bool {
   is_truthful(outlook, heap, @vocabulary) and if outlook is :finishable(_) { @knows_finish(heap) }
@@ -67,6 +72,7 @@ pub fn Partner.new(
 pub fn Partner.outlook(edit self, heap: Letters) -> Outlook {
   claim @can_say(result, heap)
   claim (result is :finishable(_)) == @knows_finish(heap)
+  claim (result is :finishable(_)) == (old self).can_find_finish(heap)
 
   if @finishes.get(heap) is some(picks) { return :finishable(picks) }
   outlook = search.find_finish(heap, @vocabulary, @search_steps)
@@ -92,8 +98,8 @@ pub fn Partner.forget_rejections(edit self) { @rejected = Set() }
 pub fn Partner.choose(edit self, poem: Poem) -> Suggestion? {
   claim if result is some(choice) { @can_offer(choice, poem.heap()) }
 
-  // It never spoils a line that it knows how to finish.
-  claim if (old self).knows_finish(poem.heap()) and not poem.heap().is_empty() {
+  // It never spoils a line that it can find a finish for.
+  claim if (old self).can_find_finish(poem.heap()) and not poem.heap().is_empty() {
     result is some(choice) and choice.outlook is :finishable(_)
   }
 
