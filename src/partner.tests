@@ -123,8 +123,12 @@ test "a word that's taken back comes last, however well it reads" {
 }
 
 test "a remembered finish doesn't open a line with a comma" {
-  finish = List.filled(200, Pick { ..pick_of("jazz"), needs_comma: true })
+  // "Teeth" isn't a favorite here, so it's chosen only for the finish that it begins.
+  finish = [Pick { ..pick_of("teeth"), needs_comma: true }]
+    + List.filled(100, pick_of("quiz"))
+    + List.filled(100, pick_of("jazz"))
   var partner = Partner.new(lexicon.words, :plain, search_steps: 0)
   partner.remember(finish)
-  expect partner.choose(Poem.new("jazz".repeat(200)))?.pick == pick_of("jazz")
+  poem = Poem.new(phrase.text(finish, lexicon.words))
+  expect partner.choose(poem)?.pick == pick_of("teeth")
 }
