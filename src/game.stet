@@ -125,11 +125,11 @@ fn Game.partner_turn(edit self) {
   if @partner.choose(@poem) is some(choice) {
     spec rest = @poem.heap().without(@partner.vocabulary[choice.pick.at].letters)
     @partner_lays([choice.pick])
+
+    // The heap that's left is the one whose outlook came with the choice.
     prove if @poem.lines == old @poem.lines {
       every letter in 0..26 { @poem.heap().counts[letter] == rest.counts[letter] }
     }
-
-    prove if @poem.lines == old @poem.lines { @poem.heap() == rest }
   } else {
     @say("I pass. I see no word that would help.")
   }

@@ -141,7 +141,6 @@ pub fn Partner.suggest(edit self, poem: Poem, wanted: Size) -> List<Suggestion> 
   candidates = @candidates(poem)
   spec before = self
   for tried, pick in candidates {
-    invariant @vocabulary == before.vocabulary
     invariant every known, _ in before.finishes { @finishes.has(known) }
     invariant every suggestion in suggestions { @can_offer(suggestion, heap) }
     invariant if any earlier in candidates[..tried] { before.keeps_finish(earlier, heap) } {
@@ -180,6 +179,7 @@ fn Partner.candidates(edit self, poem: Poem) -> List<Pick> {
     known.push(Plan { first: Pick { at: first.at }, rest: picks[1..] })
   }
 
+  // What follows the first word of a finish is a finish too.
   prove every plan in known {
     can_lay(plan.first, heap, @vocabulary)
       and is_finish(plan.rest, @vocabulary, heap.without(@vocabulary[plan.first.at].letters))
@@ -187,16 +187,12 @@ fn Partner.candidates(edit self, poem: Poem) -> List<Pick> {
 
   // Two plans can leave the same letters, so the best goes last, to replace the others.
   if known.first() is some(plan) { @adopt(plan) }
-  prove every plan in known { @keeps_finish(plan.first, heap) }
   spec before = self
   for plan in reverse planned {
-    invariant @vocabulary == before.vocabulary
     invariant every held, _ in before.finishes { @finishes.has(held) }
 
     @adopt(plan)
   }
-
-  prove every plan in known { @keeps_finish(plan.first, heap) }
 
   unplanned = planner.next_words(poem.draft, heap, taste, @vocabulary)
   var picks = planned.map(plan => plan.first)

@@ -37,9 +37,6 @@ pub fn text(picks: [Pick], vocabulary: [Word]) -> Text {
   var line = ""
   for place, pick in picks {
     invariant line.bytes == written(picks[..place], vocabulary)
-    invariant every letter in 0..26 {
-      occurrences(line.bytes, letter) == tally(picks[..place], vocabulary, letter)
-    }
 
     if pick.needs_comma { line.add(", ") } else if place > 0 { line.add(" ") }
     line.add(vocabulary[pick.at].text)

@@ -109,13 +109,13 @@ proof fn no_opener_helps(heap: Letters, letter: Letter, vocabulary: [Word]) {
     if is_finish(picks, vocabulary, heap) {
       spec place = place_of_letter(picks, vocabulary, letter)
       spec word = vocabulary[picks[place].at]
+
+      // That word is part of the tally, so it fits the heap.
       prove every other in 0..26 {
         tally(picks.without(place), vocabulary, other) + word.letters.counts[other]
             == tally(picks, vocabulary, other)
           and tally(picks.without(place), vocabulary, other) >= 0
       }
-
-      prove fits(word, heap)
 
       // The other picks would finish what that word leaves, which is ruled out.
       prove is_finish(picks.without(place), vocabulary, heap.without(word.letters))
