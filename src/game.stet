@@ -187,8 +187,13 @@ fn Game.finish(edit self) {
   claim (old @poem.lines).is_prefix_of(@poem.lines)
   claim if (old self).is_promised() { @poem.lines.size == (old @poem.lines).size + 1 }
 
-  // It lays a whole finish or nothing.
-  claim @poem.lines.size == (old @poem.lines).size + 1 or @poem == old @poem
+  // It lays a whole finish, made of its own words, or nothing.
+  spec vocabulary = old @partner.vocabulary
+  claim @poem == old @poem or any picks: List<Pick> {
+    line = letters.joined(old @poem.draft, phrase.text(picks, vocabulary))
+    phrase.is_finish(picks, vocabulary, (old @poem).heap())
+      and @poem.lines == old @poem.lines + [line]
+  }
 
   if @partner.choose(@poem) is some(choice) and choice.outlook is :finishable(rest) {
     prove phrase.is_finish([choice.pick] + rest, @partner.vocabulary, @poem.heap())
