@@ -24,7 +24,8 @@
 - The partner passes in a dead end. When it doesn't know, it still lays its most promising word.
 - It avoids the words of the title, of the poem so far, and those taken back from this line.
 - It puts a comma before a word that starts a new clause. Taking that word back leaves the comma.
-- `/undo` between lines reopens the last finished one.
+- `/undo` between lines reopens the last finished one. Only spaces part words, so it takes back
+  "cat,dog" as one.
 - The search's budget is counted in steps and not in time, so the same moves get the same replies.
 - A sentence can be of any length. Above 600 letters the partner stops planning its grammar ahead.
 - The end of the input counts as `/quit`. An unfinished line isn't part of the poem.

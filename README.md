@@ -37,16 +37,37 @@ The partner knows about 7,800 English words and inflections, from the lists in w
 words that it doesn't know. Nothing is saved.
 
 ## What's proved
+The proofs begin once what you type has been respelled in a to z and read as a move, and end at the
+replies that the game hands over to be printed. They hold for any vocabulary and any search budget.
+
 - Every line of the poem has exactly the original's letters a to z, each as many times.
 - Every letter of the original is either in the heap or in the line being laid. Words are accepted
-  exactly when the heap has their letters, and a refusal leaves the poem as it was.
-- When the partner judges that a heap can be finished, it holds a finish with exactly those letters.
-- When it judges a heap to be a dead end, no list of its words has those letters. So a search that's
-  cut short can't be reported as a dead end.
+  exactly when the heap has their letters, and a move that the game refuses changes nothing.
+- No move loses or changes a finished line, except that `/undo` between lines reopens the last one.
+  `/undo` takes back just what follows the line's last space, or the whole line if it has none.
+- "This line can be finished" is said exactly when the partner holds a finish: a list of its own
+  words with exactly the heap's letters. It never forgets that a heap has one.
+- After it says so with letters left, `/finish` completes the line, and `/pass` completes it or
+  leaves a heap that it holds a finish for. Its answer to your word does the same, if it holds a
+  finish of what you left or its search finds one. `/finish` lays only its own words.
+- "None of my words will finish this line" is said only when no list of its words has the heap's
+  letters. If it says neither of those, it says that it doesn't know.
+- The line that's written for a hint names one of its words that fits the heap, and is true in the
+  same way of what that word leaves.
+
+## What's checked as it runs
+- The planner, which looks for finishes that read well, isn't proved. Each finish from it is filed
+  under the letters that it really has, and each word is checked against the heap.
+- The proofs say nothing of a run that crashes or never ends. An index that's out of range, or a
+  word of the partner's that the heap refuses, would stop the game.
 
 ## What's only tested
-- Taking accents off what you type, and printing the poem and the partner's judgments in words.
-- That the partner does find finishes, and doesn't just say that it doesn't know. Its search is
-  compared with a slow model. Its finishes are made of words that it knows.
-- That after "This line can be finished", its next word keeps a finish open and `/finish` lays one.
-- Which word `/undo` takes back, and the partner's taste: grammar, moods and warnings.
+- Respelling. Each respelling in NOTES.md and each accented letter of Latin-1 and Latin Extended-A
+  is tried, and so is every Unicode character, to see that no letter is dropped or invented.
+- Reading commands and the word lists, the exit codes, and printing the replies.
+- How the line, the heap and the poem are shown. Generated games are compared with one on paper,
+  which also checks that letters are always left to lay.
+- That the search does find finishes and dead ends, and doesn't just say that it doesn't know. It's
+  compared with a slow model.
+- When the partner passes, which hints are listed, and "None of my words fits this heap".
+- The partner's taste: grammar, commas, moods, the words that it avoids, and warnings.
