@@ -99,7 +99,7 @@ fn Game.player_turn(edit self, words: Str) {
   }
 
   for word in words.words() {
-    if lexicon.find(word) is none {
+    if not @partner.knows_word(word) {
       @say("\"{word}\" is new to me, but I'll take your word for it.")
     }
   }

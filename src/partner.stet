@@ -11,6 +11,9 @@ pub type Partner {
   pub mood: Mood,
   search_steps: Int,
 
+  // Its words in lower case. A proof that reached `lexicon.find` instead would take minutes.
+  spellings: Set<Text>,
+
   // Each finish that it has spoken of, so that a later search that's cut short can't lose it.
   finishes: Map<Letters, List<Pick>> = Map(),
 
@@ -65,8 +68,11 @@ pub fn Partner.new(
 ) -> Partner {
   claim result.vocabulary == vocabulary
 
-  Partner { vocabulary, mood, search_steps }
+  spellings = Set.of(vocabulary.map(word => lexicon.bare(word.text)))
+  Partner { vocabulary, mood, search_steps, spellings }
 }
+
+pub fn Partner.knows_word(self, typed: Str) -> Bool { @spellings.has(lexicon.bare(typed)) }
 
 // Whatever the partner says about finishing comes from here.
 pub fn Partner.outlook(edit self, heap: Letters) -> Outlook {

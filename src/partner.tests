@@ -132,3 +132,9 @@ test "a remembered finish doesn't open a line with a comma" {
   poem = Poem.new(phrase.text(finish, lexicon.words))
   expect partner.choose(poem)?.pick == pick_of("teeth")
 }
+
+test "it knows its own words, in any case and with any punctuation" {
+  partner = Partner.new([Word.new("owl"), Word.new("I")], :plain)
+  expect partner.knows_word("\"Owl,") and partner.knows_word("i")
+  expect not partner.knows_word("low")
+}
