@@ -117,6 +117,32 @@ test "/finish lays nothing without a finish" {
   expect game.poem == Poem.new("quiz Zelda")
 }
 
+test "a finish that a hint found is still there in another mood" {
+  var game = new_game("Victor Wolfgang Krzysztof Kafka Grzegorz")
+  expect game.take_replies().last() == verdict(:unknown)
+  expect game.answer("/hint").contains("leaves a finish")
+  _ = game.answer("/mood dark")
+  _ = game.answer("/finish")
+  expect game.poem.lines.size == 1
+}
+
+test "taking back one of the partner's words doesn't lose the finish that it led to" {
+  var game = new_game("Vivaldi Jovovich Jovovich Fitzgerald")
+  expect game.take_replies().last() == verdict(:unknown)
+  expect game.answer("/pass").ends_with("This line can be finished.")
+  expect game.answer("/undo").ends_with("This line can be finished.")
+  _ = game.answer("/finish")
+  expect game.poem.lines.size == 1
+}
+
+test "once the partner has laid a whole line, it knows that the next can be finished" {
+  var game = new_game("Jovovich Gorbachev Vivaldi Schwartz")
+  expect game.take_replies().last() == verdict(:unknown)
+  for _ in 0..3 { _ = game.answer("/pass") }
+  reply = game.answer("/finish")
+  expect game.poem.lines.size == 1 and reply.ends_with("This line can be finished.")
+}
+
 test "the chosen mood shows in the partner's line" {
   mood = each(Mood.all.filter(other => other is not :plain))
   var game = new_game("Mosaic of Broken Words, and a letter")
