@@ -25,6 +25,11 @@ spec fn Game.is_promised(self) -> Bool {
   @partner.knows_finish(@poem.heap()) and not @poem.heap().is_empty()
 }
 
+// The same, but the finish may be one word away, as a hint's is, or still to be searched for.
+spec fn Game.is_in_reach(self) -> Bool {
+  @partner.can_find_finish(@poem.heap()) and not @poem.heap().is_empty()
+}
+
 // The last thing that it said is the truth about the heap. The words are written out again here,
 // so that a slip in `verdict` can't go unnoticed.
 spec fn Game.ends_with_true_verdict(self) -> Bool {
@@ -74,9 +79,9 @@ pub fn Game.play(edit self, move: Command) {
 
   claim if succeeds and move is :lay(_) | :pass | :finish | :undo { @ends_with_true_verdict() }
 
-  // The partner keeps its promise.
-  claim if (old self).is_promised() and move is :finish { @poem.lines.size == lines.size + 1 }
-  claim if (old self).is_promised() and move is :pass {
+  // The partner keeps its promise, whether it made it of this heap or of what a word leaves.
+  claim if (old self).is_in_reach() and move is :finish { @poem.lines.size == lines.size + 1 }
+  claim if (old self).is_in_reach() and move is :pass {
     @poem.lines.size == lines.size + 1 or @is_promised()
   }
 
@@ -117,8 +122,7 @@ fn Game.partner_turn(edit self) {
   claim (old @poem.lines).is_prefix_of(@poem.lines)
 
   // The partner never spoils a line, even one that the player has only just left it.
-  claim if (old @partner).can_find_finish((old @poem).heap())
-      and not (old @poem).heap().is_empty() {
+  claim if (old self).is_in_reach() {
     @poem.lines.size == (old @poem.lines).size + 1 or @is_promised()
   }
 
@@ -185,7 +189,7 @@ table prospect(outlook: Outlook) -> Str {
 
 fn Game.finish(edit self) {
   claim (old @poem.lines).is_prefix_of(@poem.lines)
-  claim if (old self).is_promised() { @poem.lines.size == (old @poem.lines).size + 1 }
+  claim if (old self).is_in_reach() { @poem.lines.size == (old @poem.lines).size + 1 }
 
   // It lays a whole finish, made of its own words, or nothing.
   spec vocabulary = old @partner.vocabulary

@@ -286,3 +286,27 @@ test "what's printed agrees with a game on paper" (typings: List<Typing>) {
     expect poem.last_items(max(poem.size - 3, 0)).map(line => words_of(line)) == paper.lines
   }
 }
+
+fn is_own_word(word: Str) -> Bool { lexicon.find(word) is not none }
+
+// With no steps to search, all that the partner knows is what it has planned or seen laid.
+test "the partner knows of every finish that the game has shown it" (typings: List<Typing>) {
+  var game = Game.new("Rats eat nuts!", Partner.new(lexicon.words, :dreamy, search_steps: 0))
+  var is_promised = false
+  for typing in typings.first_items(16) {
+    before = game.poem
+    reply = game.answer(typing.typed) catch _ { continue }
+    if typing is :hint and reply.contains("leaves a finish") { is_promised = true }
+    if typing is :hint | :mood { continue }
+
+    was_promised = replace(edit is_promised, reply.ends_with("This line can be finished."))
+    if was_promised and typing is :finish { expect game.poem.lines.size > before.lines.size }
+    if was_promised and typing is :undo and before.draft.words().last() is some(word) {
+      expect is_promised or not is_own_word(word)
+    }
+
+    if game.poem.draft.is_empty() {
+      expect is_promised or not game.poem.lines.any(line => line.words().all(is_own_word))
+    }
+  }
+}

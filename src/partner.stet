@@ -32,9 +32,11 @@ pub data Suggestion { pick: Pick, outlook: Outlook }
 // It holds a finish of the heap, made of its own words.
 pub spec fn Partner.knows_finish(self, heap: Letters) -> Bool { @finishes.has(heap) }
 
-// It holds a finish already, or a search within its budget finds one.
+// It holds a finish of the heap, or of what one of its words leaves, or a search finds one.
 pub spec fn Partner.can_find_finish(self, heap: Letters) -> Bool {
-  @knows_finish(heap) or search.find_finish(heap, @vocabulary, @search_steps) is :finishable(_)
+  @knows_finish(heap)
+    or (any at in 0..@vocabulary.size { @keeps_finish(Pick { at }, heap) })
+    or search.find_finish(heap, @vocabulary, @search_steps) is :finishable(_)
 }
 
 // The outlook is true, and it promises a finish only if the partner holds one.
