@@ -234,6 +234,7 @@ fn Game.say_mood(edit self) {
 
 fn Game.celebrate(edit self) {
   @say("Every letter is used! The line joins the poem.")
+  @partner.note_line(@poem.lines[@poem.lines.size - 1])
   @partner.forget_rejections()
   @show_poem()
 }

@@ -11,8 +11,8 @@ pub type Partner {
   pub mood: Mood,
   search_steps: Int,
 
-  // Its words in lower case. A proof that reached `lexicon.find` instead would take minutes.
-  spellings: Set<Text>,
+  // Where each word is, by its lower case. A proof that reached `lexicon.find` would take minutes.
+  positions: Map<Text, Size>,
 
   // Each finish that it has spoken of, so that a later search that's cut short can't lose it.
   finishes: Map<Letters, List<Pick>> = Map(),
@@ -70,11 +70,11 @@ pub fn Partner.new(
 ) -> Partner {
   claim result.vocabulary == vocabulary
 
-  spellings = Set.of(vocabulary.map(word => lexicon.bare(word.text)))
-  Partner { vocabulary, mood, search_steps, spellings }
+  positions = Map.of(search.positions(vocabulary), at => (lexicon.bare(vocabulary[at].text), at))
+  Partner { vocabulary, mood, search_steps, positions }
 }
 
-pub fn Partner.knows_word(self, typed: Str) -> Bool { @spellings.has(lexicon.bare(typed)) }
+pub fn Partner.knows_word(self, typed: Str) -> Bool { @positions.has(lexicon.bare(typed)) }
 
 // Whatever the partner says about finishing comes from here.
 pub fn Partner.outlook(edit self, heap: Letters) -> Outlook {
@@ -83,9 +83,27 @@ pub fn Partner.outlook(edit self, heap: Letters) -> Outlook {
   claim (result is :finishable(_)) == (old self).can_find_finish(heap)
 
   if @finishes.get(heap) is some(picks) { return :finishable(picks) }
-  outlook = search.find_finish(heap, @vocabulary, @search_steps)
+  var outlook = search.find_finish(heap, @vocabulary, @search_steps)
+  if outlook is not :finishable(_) and @finish_one_word_away(heap) is some(picks) {
+    outlook = :finishable(picks)
+  }
+
   if outlook is :finishable(picks) { @remember(picks) }
   outlook
+}
+
+// A word, and then a finish that it holds of what that word leaves, as after a hint or an /undo.
+fn Partner.finish_one_word_away(self, heap: Letters) -> List<Pick>? {
+  claim if result is some(picks) { is_finish(picks, @vocabulary, heap) }
+  claim (result is not none) == any at in 0..@vocabulary.size { @keeps_finish(Pick { at }, heap) }
+
+  for at, word in @vocabulary {
+    if heap.covers(word.letters) and @finishes.get(heap.without(word.letters)) is some(rest) {
+      return [Pick { at }] + rest
+    }
+  }
+
+  none
 }
 
 // A finish is filed under the letters that it really has, so a faulty plan is never looked up.
@@ -98,6 +116,18 @@ fn Partner.remember(edit self, picks: [Pick]) {
 }
 
 pub fn Partner.word(self, pick: Pick) -> read Word { @vocabulary[pick.at] }
+
+// A finished line that's all in its own words is a finish of the next line too.
+pub fn Partner.note_line(edit self, line: Str) {
+  if @finishes.has(Letters.of(line)) { return }
+  var picks = List<Pick>()
+  for word in line.words() {
+    at = @positions.get(lexicon.bare(word)) else return
+    picks.push(Pick { at })
+  }
+
+  @remember(picks)
+}
 
 pub fn Partner.note_rejection(edit self, word: Str) { @rejected.add(lexicon.bare(word)) }
 pub fn Partner.forget_rejections(edit self) { @rejected = Set() }
