@@ -72,3 +72,12 @@ test "play goes on after /poem and /help, and stops at /quit" with scenarios {
     expect output.ends_with("~\n    dirty room\n    dirty room\n")
   })
 }
+
+test "an arrow key or a stray backspace adds no letter to the sentence or the line" with scenarios {
+  with_tool(() => {
+    input = "Emly\u{1b}[D\u{1b}[Di\ncay\u{8}t\nAda Lovelace\n\u{1b}[A\n"
+    output = run_command("", input: input).stdout
+    expect output.contains("Crash! \"Ada Lovelace\"")
+    expect output.count("Line 1:") == 1
+  })
+}
