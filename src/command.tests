@@ -1,0 +1,40 @@
+// What a terminal that doesn't edit lines itself hands over for each key, and the key's letter.
+table Keystroke | sent: Str     | letter: Str {
+  small_o       | "o"           | "o"
+  capital_d     | "D"           | "d"
+  space         | " "           | ""
+  tab           | "\t"          | ""
+  bracket       | "["           | ""
+  up            | "\u{1b}[A"    | ""
+  home          | "\u{1b}OH"    | ""
+  alt_left      | "\u{1b}b"     | ""
+  ctrl_left     | "\u{1b}[1;5D" | ""
+  left          | "\u{9b}D"     | ""
+  backspace     | "\u{8}"       | ""
+  delete        | "\u{7f}"      | ""
+}
+
+// The letters that the player meant to type.
+fn meant(keys: [Keystroke]) -> Letters {
+  var letters = List<Text>()
+  for key in keys {
+    if key is :backspace | :delete { _ = letters.pop() } else { letters.push(key.letter) }
+  }
+
+  Letters.of(letters.join(""))
+}
+
+test "a sentence has the letters that the player meant, or is refused" (keys: List<Keystroke>) {
+  sentence = parse_sentence(keys.map(key => key.sent).join("")) catch _ {
+    expect meant(keys).is_empty()
+      or keys.any(key => key is not :small_o | :capital_d | :space | :tab | :bracket)
+    return
+  }
+
+  expect Letters.of(sentence) == meant(keys)
+}
+
+test "a move has the letters that the player meant, or is refused" (keys: List<Keystroke>) {
+  move = parse(keys.map(key => key.sent).join("")) catch _ { return }
+  expect if move is :lay(words) { Letters.of(words) == meant(keys) } else { meant(keys).is_empty() }
+}
