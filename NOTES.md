@@ -19,6 +19,7 @@
 - Only letters count. Digits and punctuation take nothing from the heap, but each word that's laid
   needs a letter. ß, æ, œ and þ count as ss, ae, oe and th, and ø, ł, đ, ð and ı as o, l, d, d and i.
 - A sign that's drawn with letters, such as ™, Ⓐ or Ⅻ, counts as a space.
+- A line with an arrow key or another control character in it is refused. A tab counts as a space.
 - The original is the poem's title. The player starts each line, and may repeat an earlier one.
 - The mood starts as dreamy.
 - The partner passes in a dead end. When it doesn't know, it still lays its most promising word.

@@ -1,4 +1,5 @@
 // What the player can type. A command begins with a slash, so that any word can be laid.
+import unicode
 import ./letters { Letters }
 import ./lexicon { Mood }
 import ./spelling
@@ -28,8 +29,15 @@ pub const help_lines: List<Text> = [
   "/quit        read the poem and leave",
 ]
 
+// An arrow key arrives as a control character and a letter, which mustn't be taken for a tile.
+fn is_editing_key(char: Char) -> Bool { unicode.category(char) is :control and not char.is_space() }
+
 // Returns the text in plain ASCII, with single spaces between its words.
 fn tidy(typed: Str) -> Text {
+  if typed.chars.any(is_editing_key) {
+    fail Mistake { message: "I can't follow arrow or control keys. Please type that again." }
+  }
+
   text = spelling.plain(typed) catch e {
     fail Mistake { message: "I only have tiles for a to z. Please respell \"{e.letter}\"." }
   }
