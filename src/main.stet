@@ -51,7 +51,7 @@ fn run(options: Options) {
   sentence = if options.sentence.is_empty() {
     ask_for_sentence(edit input) else return
   } else {
-    command.parse_sentence(options.sentence.join(" "))
+    command.parse_sentence(decode(system.raw_name_bytes(options.sentence.join(" "))))
   }
 
   var game = Game.new(sentence, Partner.new(lexicon.words, options.mood))
