@@ -38,3 +38,8 @@ test "a move has the letters that the player meant, or is refused" (keys: List<K
   move = parse(keys.map(key => key.sent).join("")) catch _ { return }
   expect if move is :lay(words) { Letters.of(words) == meant(keys) } else { meant(keys).is_empty() }
 }
+
+test "words in curly quotes can be followed by a comma or a full stop" {
+  expect parse("“dirty”, room") == :lay("dirty, room")
+  expect parse("“Dirty room”.") == :lay("Dirty room.")
+}
