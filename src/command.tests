@@ -1,3 +1,5 @@
+import ./lexicon
+
 // What a terminal that doesn't edit lines itself hands over for each key, and the key's letter.
 table Keystroke | sent: Str     | letter: Str {
   small_o       | "o"           | "o"
@@ -42,4 +44,19 @@ test "a move has the letters that the player meant, or is refused" (keys: List<K
 test "words in curly quotes can be followed by a comma or a full stop" {
   expect parse("“dirty”, room") == :lay("dirty, room")
   expect parse("“Dirty room”.") == :lay("Dirty room.")
+}
+
+fn signs(picks: [u8]) -> Text {
+  chars = "“”«»—…¿™★’(),.!-7".char_list()
+  picks.map(pick => "{chars[Int(pick) % chars.size]}").join("")
+}
+
+test "words are laid one for one, whatever signs stand at their ends" (
+  ends: List<(List<u8>, List<u8>)>,
+) {
+  if ends.is_empty() { return }
+  typed = ends.map(((before, after)) => signs(before) + "owl" + signs(after)).join(" ")
+  expect parse(typed) is :lay(words)
+    and words.words().count() == ends.size
+    and words.words().all(word => lexicon.bare(word) == "owl")
 }
