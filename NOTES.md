@@ -18,7 +18,8 @@
 ## Other rules
 - Only letters count. Digits and punctuation take nothing from the heap, but each word that's laid
   needs a letter. ß, æ, œ and þ count as ss, ae, oe and th, and ø, ł, đ, ð and ı as o, l, d, d and i.
-- A sign that's drawn with letters, such as ™, Ⓐ or Ⅻ, counts as a space.
+- Any sign outside ASCII but an apostrophe counts as a space, even one that's drawn with letters,
+  such as ™, Ⓐ or Ⅻ. It never parts a word that's laid from its punctuation.
 - A line with an arrow key or another control character in it is refused. A tab counts as a space.
 - The original is the poem's title. The player starts each line, and may repeat an earlier one.
 - The mood starts as dreamy.

@@ -54,7 +54,7 @@ pub fn parse_sentence(typed: Str) -> Text {
 pub fn parse(typed: Str) -> Command {
   text = tidy(typed)
   if typed.is_blank() { return :pass }
-  if not text.starts_with("/") { return :lay(parse_words(text)) }
+  if not text.starts_with("/") { return :lay(parse_words(typed)) }
 
   lower = text.lower_ascii()
   if lower.strip_prefix("/mood ") is some(name) { return :mood(parse_mood(name)) }
@@ -75,7 +75,22 @@ fn parse_mood(name: Str) -> Mood {
   Mood.from_name(name) else fail Mistake { message: "I know no \"{name}\" mood. /mood lists them." }
 }
 
-fn parse_words(text: Str) -> Text {
+// A sign outside ASCII counts as a space, but it can't cut a word off from its punctuation.
+fn tidy_word(typed: Str) -> Text {
+  var text = "", has_letters = false
+  for piece in tidy(typed).words() {
+    is_word = not Letters.of(piece).is_empty()
+    if is_word and has_letters { text.add(" ") }
+    text.add(piece)
+    has_letters = has_letters or is_word
+  }
+
+  text
+}
+
+fn parse_words(typed: Str) -> Text {
+  words = unicode.words(typed).map(word => tidy_word(word))
+  text = words.filter(word => not word.is_empty()).join(" ")
   if text.is_empty() {
     fail Mistake { message: "Type a word from the heap, or /help." }
   }

@@ -46,6 +46,10 @@ test "words in curly quotes can be followed by a comma or a full stop" {
   expect parse("“Dirty room”.") == :lay("Dirty room.")
 }
 
+test "a dash outside ASCII parts two words, and isn't laid" {
+  expect parse(each("dirty—room", "dirty — room")) == :lay("dirty room")
+}
+
 fn signs(picks: [u8]) -> Text {
   chars = "“”«»—…¿™★’(),.!-7".char_list()
   picks.map(pick => "{chars[Int(pick) % chars.size]}").join("")
