@@ -20,3 +20,8 @@ test "an awkward mix is under more strain than an ordinary one" {
   awkward = each("jazzquiz", "strngths", "aeiouaei", "llllaaee")
   expect strain(Letters.of(awkward)) > strain(Letters.of("relation"))
 }
+
+test "ten z's draw a warning even in a long line" {
+  line = "we hear the lone sea moan in a tired old stone harbor at dawn and rest near it as rain"
+  expect advice_for(line + " eases on zzzzzzzzzz") == ["awkward letters are piling up: zzzzzzzzzz."]
+}
