@@ -25,3 +25,14 @@ test "ten z's draw a warning even in a long line" {
   line = "we hear the lone sea moan in a tired old stone harbor at dawn and rest near it as rain"
   expect advice_for(line + " eases on zzzzzzzzzz") == ["awkward letters are piling up: zzzzzzzzzz."]
 }
+
+test "a pile that draws a warning still does when its letter is a rarer one" (
+  repeats: u8,
+  count: u8,
+) {
+  rest = "the moon is a lantern ".repeat(Int(repeats) % 20)
+  rarer = each("j", "k", "q", "v", "x", "z").repeat(Int(count) % 50)
+  if advice_for(rest + "c".repeat(rarer.size)).any(advice => advice.starts_with("the c's")) {
+    expect advice_for(rest + rarer).has("awkward letters are piling up: {rarer}.")
+  }
+}
