@@ -36,7 +36,7 @@ pub type Warning =
 const rare = Letters.of("jkqvxz")
 
 pub fn warnings(heap: Letters) -> List<Warning> {
-  var found = List<Warning>(), rare_left = Letters {}
+  var found = List<Warning>(), rare_left = Letters {}, has_rare_pile = false
   size = heap.size()
   if heap.counts[q] > heap.counts[u] { found.push(:q_without_u) }
 
@@ -47,14 +47,17 @@ pub fn warnings(heap: Letters) -> List<Warning> {
 
   for letter in 0..26 {
     count = heap.counts[letter]
+    is_pile = F64(count) > 2.0 + 2.5 * shares[letter] * F64(size)
     if rare.counts[letter] > 0 {
       rare_left.counts[letter] = count
-    } else if F64(count) > 2.0 + 2.5 * shares[letter] * F64(size) {
+      has_rare_pile = has_rare_pile or is_pile
+    } else if is_pile {
       found.push(:pile(letter, count))
     }
   }
 
-  if rare_left.size() >= 2 and 8 * rare_left.size() >= size { found.push(:rare_letters(rare_left)) }
+  are_many_rare = rare_left.size() >= 2 and 8 * rare_left.size() >= size
+  if are_many_rare or has_rare_pile { found.push(:rare_letters(rare_left)) }
   found
 }
 
