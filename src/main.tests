@@ -81,3 +81,10 @@ test "an arrow key or a stray backspace adds no letter to the sentence or the li
     expect output.count("Line 1:") == 1
   })
 }
+
+test "a name keeps its capitals in the title and in the poem" with scenarios {
+  with_tool(() => {
+    output = run_command("Łukasz Ørsted", input: "Ørsted, Łukasz\n").stdout
+    expect output.ends_with("\n    Lukasz Orsted\n    ~~~~~~~~~~~~~\n    Orsted, Lukasz\n")
+  })
+}
