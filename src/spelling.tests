@@ -80,6 +80,15 @@ test "in all of Unicode, no letter is dropped, and nothing else becomes a letter
   }
 }
 
+test "in all of Unicode, a capital stays a capital, and a small letter stays small" {
+  for code in 0..0x11_0000 {
+    char = Char.of(u32(code)) else continue
+    if unicode.category(char) is not :uppercase_letter | :lowercase_letter { continue }
+    letters = letters_in(plain("{char}") catch _ { continue })
+    expect (letters[0] is 'A'..='Z') == (unicode.category(char) is :uppercase_letter)
+  }
+}
+
 test "a character is respelled the same way wherever it stands" (picks: List<u8>) {
   chars = "aZ ,7\téþÆ\u{301}\u{ad}’ﬁ™".char_list()
   typed = picks.map(pick => "{chars[Int(pick) % chars.size]}")
