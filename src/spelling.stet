@@ -33,7 +33,10 @@ pub fn plain(typed: Str) -> Text {
 
 fn plain_char(char: Char) -> Text {
   if char is ' '..='~' { return "{char}" }
-  if respelling(unicode.lower_char(char)) is some(ascii) { return ascii }
+  if respelling(unicode.lower_char(char)) is some(ascii) {
+    return if unicode.is_upper(char) { ascii[..1].upper_ascii() + ascii[1..] } else { ascii }
+  }
+
   if unicode.is_letter(char) { fail ForeignLetter { letter: char } }
   is_accent = unicode.category(char) is :nonspacing_mark
   if is_accent or unicode.is_default_ignorable(char) { "" } else { " " }
@@ -41,7 +44,7 @@ fn plain_char(char: Char) -> Text {
 
 expect plain("Zoë Brontë’s café") == "Zoe Bronte's cafe"
 expect plain("cafe\u{301}s") == "cafes"
-expect plain("Søren Straße, Ǽsop") == "Soren Strasse, aesop"
+expect plain("Søren Straße, Ǽsop") == "Soren Strasse, Aesop"
 expect plain("ﬁne\tＡrt™") == "fine Art "
 expect plain("rain\u{ad}bow\u{1b}") == "rainbow "
 expect plain("da, да") fails ForeignLetter { letter: 'д' }
