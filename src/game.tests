@@ -143,6 +143,13 @@ test "once the partner has laid a whole line, it knows that the next can be fini
   expect game.poem.lines.size == 1 and reply.ends_with("This line can be finished.")
 }
 
+test "the partner can spell the forms of abhor" {
+  (right, wrong) = each(("abhorred", "abhored"), ("abhorring", "abhoring"))
+  var game = new_game(right)
+  expect not game.answer(right).contains("is new to me")
+  expect game.answer(wrong).contains("is new to me")
+}
+
 test "the chosen mood shows in the partner's line" {
   mood = each(Mood.all.filter(other => other is not :plain))
   var game = new_game("Mosaic of Broken Words, and a letter")
