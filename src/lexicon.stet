@@ -166,9 +166,9 @@ test "every mood has plenty of words" {
 test "a verb that ends in one vowel and a consonant doubles it, unless it's known not to" {
   // These aren't stressed on their last syllable, so they don't double its consonant.
   unstressed = """
-    alter answer banter caper cover cower edit enter flicker flutter frolic gallop gather glimmer
-    glisten glitter happen hover linger listen murmur offer open orbit order pamper remember revel
-    scamper scatter sever shatter shelter shimmer shiver shudder slumber smother suffer summon
+    alter answer banter caper cover cower edit enter equal flicker flutter frolic gallop gather
+    glimmer glisten glitter happen hover linger listen murmur offer open orbit order pamper remember
+    revel scamper scatter sever shatter shelter shimmer shiver shudder slumber smother suffer summon
     thunder travel utter visit wander whimper whisper wither wonder yodel
     """
   for word in words {

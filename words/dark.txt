@@ -26,7 +26,8 @@ verb: bleed/bled break/broke burn cheat choke crack crumble crush doubt drown fe
 verb: forget/forgot/forgetting hide/hid hurt/hurt kill lament lose/lost mourn rot shatter
 verb: shrink/shrank sink/sank smash smother snarl starve steal/stole sting/stung tear/tore wither
 
-transitive: abhor betray blame bury curse damn deny desert destroy detest doom dread envy erase flog
+transitive: abhor/abhorred/abhorring
+transitive: betray blame bury curse damn deny desert destroy detest doom dread envy erase flog
 transitive: harm hate haunt jilt loathe maim mangle mar maul regret/regretted/regretting resent rue
 transitive: ruin scar scorn sever shame slash slay/slew smite/smote spurn stab stain strangle taint
 transitive: torment trap whip wound wreck wrong
