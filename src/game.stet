@@ -75,6 +75,15 @@ pub fn Game.play(edit self, move: Command) {
     lines.is_prefix_of(@poem.lines)
   }
 
+  // /undo takes one word off the line, and no more.
+  claim if move is :undo and succeeds {
+    line = if (old @poem.draft).is_empty() { lines[lines.size - 1] } else { old @poem.draft }
+    any word: Text {
+      not word.has(' ')
+        and (line == @poem.draft + " " + word or (line == word and @poem.draft.is_empty()))
+    }
+  }
+
   claim if move is :hint | :mood(_) | :show_poem | :help | :quit { @poem == old @poem }
 
   claim if succeeds and move is :lay(_) | :pass | :finish | :undo { @ends_with_true_verdict() }
@@ -82,6 +91,21 @@ pub fn Game.play(edit self, move: Command) {
   // The partner keeps its promise, whether it made it of this heap or of what a word leaves.
   claim if (old self).is_in_reach() and move is :finish { @poem.lines.size == lines.size + 1 }
   claim if (old self).is_in_reach() and move is :pass {
+    @poem.lines.size == lines.size + 1 or @is_promised()
+  }
+
+  // It doesn't keep that promise by sitting still.
+  claim if (old self).is_in_reach() and move is :pass {
+    @poem.lines.size == lines.size + 1 or any pick: Pick {
+      words = phrase.text([pick], @partner.vocabulary)
+      pick.at < @partner.vocabulary.size and @poem.draft == letters.joined(old @poem.draft, words)
+    }
+  }
+
+  // Nor does its answer to the player's words spoil the line.
+  claim if move is :lay(words)
+      and succeeds
+      and (old @partner).can_find_finish((old @poem).heap().without(Letters.of(words))) {
     @poem.lines.size == lines.size + 1 or @is_promised()
   }
 
