@@ -6,6 +6,15 @@
 - **What is a word?** SPEC.md names no dictionary. The partner has its own English vocabulary, but
   the player may lay anything that the heap can spell, since names and rare words are half the fun.
   So when the partner sees no finish, it speaks only of the words that it knows.
+- **Should signs outside ASCII be kept?** They count as spaces, so a poem loses its curly quotes and
+  long dashes, and "Henry Ⅷ" is smashed as "Henry". They could be kept, respelled or refused.
+- **May punctuation stand alone?** "dirty - room" is refused, since each word needs a letter. It
+  could be joined to the word before.
+- **Should the partner pass when every word that it tries is a dead end?** On "Khrushchev Krzysztof
+  Vivaldi" it doesn't know, lays its favorite anyway, and then says that the line is hopeless.
+- **Should a long sentence get a longer search?** On ordinary prose of some 1,400 letters it doesn't
+  know, and `/finish` lays nothing. A larger budget would make its replies slower.
+- **Should Ctrl-C read out the poem?** It ends the game at once, and nothing is saved.
 
 ## Rules that must always hold
 1. Every finished line uses exactly the letters of my original, each as many times.
@@ -24,7 +33,8 @@
 - The original is the poem's title. The player starts each line, and may repeat an earlier one.
 - The mood starts as dreamy.
 - The partner passes in a dead end. When it doesn't know, it still lays its most promising word.
-- It avoids the words of the title, of the poem so far, and those taken back from this line.
+- It avoids the words of the title, of the poem so far, and those taken back from this line, but
+  rule 5 comes first.
 - It puts a comma before a word that starts a new clause. Taking that word back leaves the comma.
 - `/undo` between lines reopens the last finished one. Only spaces part words, so it takes back
   "cat,dog" as one.

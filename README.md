@@ -47,9 +47,11 @@ replies that the game hands over to be printed. They hold for any vocabulary and
   `/undo` takes back just what follows the line's last space, or the whole line if it has none.
 - "This line can be finished" is said exactly when the partner holds a finish: a list of its own
   words with exactly the heap's letters. It never forgets that a heap has one.
-- After it says so with letters left, `/finish` completes the line, and `/pass` completes it or
-  leaves a heap that it holds a finish for. Its answer to your word does the same, if it holds a
-  finish of what you left or its search finds one. `/finish` lays only its own words.
+- After it says so with letters left, or holds a finish of what one of its words would leave,
+  `/finish` completes the line, using only its own words. `/pass` then completes it, or lays one of
+  its words and leaves a heap that it holds a finish for.
+- If it holds a finish of what your word leaves, or its search finds one, then after its answer the
+  line is complete, or it still holds a finish.
 - "None of my words will finish this line" is said only when no list of its words has the heap's
   letters. If it says neither of those, it says that it doesn't know.
 - The line that's written for a hint names one of its words that fits the heap, and is true in the
@@ -63,11 +65,15 @@ replies that the game hands over to be printed. They hold for any vocabulary and
 
 ## What's only tested
 - Respelling. Each respelling in NOTES.md and each accented letter of Latin-1 and Latin Extended-A
-  is tried, and so is every Unicode character, to see that no letter is dropped or invented.
-- Reading commands and the word lists, the exit codes, and printing the replies.
+  is tried, and so is every Unicode character, to see that no letter is dropped, invented or changed
+  in case.
+- Reading commands and punctuation, and refusing arrow keys and text that isn't UTF-8.
+- Reading the word lists, the endings of their words, the exit codes, and printing the replies.
 - How the line, the heap and the poem are shown. Generated games are compared with one on paper,
   which also checks that letters are always left to lay.
 - That the search does find finishes and dead ends, and doesn't just say that it doesn't know. It's
   compared with a slow model.
-- When the partner passes, which hints are listed, and "None of my words fits this heap".
+- That a finished line in the partner's own words counts as a finish of the next one.
+- When the partner passes if it has no finish, which hints are listed, and "None of my words fits
+  this heap".
 - The partner's taste: grammar, commas, moods, the words that it avoids, and warnings.
