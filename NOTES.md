@@ -1,20 +1,12 @@
 # Notes
 
 ## Open questions
-- **What is a letter?** SPEC.md doesn't say. Here it's a to z, in either case. Accents come off, so
-  "Zoë" gives z, o and e. A letter with no such spelling, such as я, is refused and never dropped.
-- **What is a word?** SPEC.md names no dictionary. The partner has its own English vocabulary, but
-  the player may lay anything that the heap can spell, since names and rare words are half the fun.
-  So when the partner sees no finish, it speaks only of the words that it knows.
 - **Should signs outside ASCII be kept?** They count as spaces, so a poem loses its curly quotes and
   long dashes, and "Henry Ⅷ" is smashed as "Henry". They could be kept, respelled or refused.
 - **May punctuation stand alone?** "dirty - room" is refused, since each word needs a letter. It
   could be joined to the word before.
 - **Should the partner pass when every word that it tries is a dead end?** On "Khrushchev Krzysztof
   Vivaldi" it doesn't know, lays its favorite anyway, and then says that the line is hopeless.
-- **Should a long sentence get a longer search?** On ordinary prose of some 1,400 letters it doesn't
-  know, and `/finish` lays nothing. A larger budget would make its replies slower.
-- **Should Ctrl-C read out the poem?** It ends the game at once, and nothing is saved.
 
 ## Rules that must always hold
 1. Every finished line uses exactly the letters of my original, each as many times.
@@ -25,6 +17,10 @@
 5. The partner never spoils a line: if it knows of a finish, the word that it lays keeps one open.
 
 ## Other rules
+- A letter is a to z, in either case. Accents come off, so "Zoë" gives z, o and e. A letter with no
+  such spelling, such as я, is refused and never dropped.
+- I may lay any word that the heap can spell. So when the partner sees no finish, it speaks only of
+  the words that it knows.
 - Only letters count. Digits and punctuation take nothing from the heap, but each word that's laid
   needs a letter. ß, æ, œ and þ count as ss, ae, oe and th, and ø, ł, đ, ð and ı as o, l, d, d and i.
 - Any sign outside ASCII but an apostrophe counts as a space, even one that's drawn with letters,
@@ -39,6 +35,8 @@
 - `/undo` between lines reopens the last finished one. Only spaces part words, so it takes back
   "cat,dog" as one.
 - The search's budget is counted in steps and not in time, so the same moves get the same replies.
+- That budget doesn't grow with the sentence. Not knowing is a fair answer on a page of prose.
 - A sentence can be of any length. Above 600 letters the partner stops planning its grammar ahead.
 - The end of the input counts as `/quit`. An unfinished line isn't part of the poem.
+- Ctrl-C ends the game at once. `/quit` is the way to leave with the poem.
 - The exit code is 2 for a command line that can't be used, and 1 if the input can't be read.
