@@ -1,4 +1,5 @@
 // These tests run the real main on a simulated machine.
+import shlex
 import server/scenarios { CommandResult, becomes_true, run_command, start_command }
 
 fn with_tool(scene: fn()) { scenarios.run(main, autostart: false, scene) }
@@ -86,5 +87,84 @@ test "a name keeps its capitals in the title and in the poem" with scenarios {
   with_tool(() => {
     output = run_command("Łukasz Ørsted", input: "Ørsted, Łukasz\n").stdout
     expect output.ends_with("\n    Lukasz Orsted\n    ~~~~~~~~~~~~~\n    Orsted, Lukasz\n")
+  })
+}
+
+// All that a game prints, without the last newline.
+fn transcript(sentence: Str, input: Str) -> Text {
+  result = run_command(shlex.join([sentence]), input: input)
+  expect result.exit_code == 0 and result.stderr.is_empty() and result.stdout.ends_with("\n")
+  result.stdout.trim_suffix("\n")
+}
+
+test "marks stay where they're typed" with scenarios {
+  with_tool(() => {
+    expect transcript("dormitory", "dirty - room\n( dirty room 101 ) !\n") == """
+      Crash! "dormitory" lies in 9 pieces.
+      I'm in a dreamy mood: moons and mirrors.
+      Lay a word from the heap, and I'll lay the next. /help lists the commands.
+
+        Line 1: ...
+        Heap:   d i m oo rr t y  (9)
+      This line can be finished.
+      Every letter is used! The line joins the poem.
+
+          dormitory
+          ~~~~~~~~~
+          dirty - room
+
+        Line 2: ...
+        Heap:   d i m oo rr t y  (9)
+      This line can be finished.
+      Every letter is used! The line joins the poem.
+
+          dormitory
+          ~~~~~~~~~
+          dirty - room
+          ( dirty room 101 ) !
+
+        Line 3: ...
+        Heap:   d i m oo rr t y  (9)
+      This line can be finished.
+
+          dormitory
+          ~~~~~~~~~
+          dirty - room
+          ( dirty room 101 ) !
+      """
+  })
+}
+
+test "/undo takes back a mark by itself" with scenarios {
+  with_tool(() => {
+    expect transcript("dormitory", "dirty - room\n/undo\n/undo\n") == """
+      Crash! "dormitory" lies in 9 pieces.
+      I'm in a dreamy mood: moons and mirrors.
+      Lay a word from the heap, and I'll lay the next. /help lists the commands.
+
+        Line 1: ...
+        Heap:   d i m oo rr t y  (9)
+      This line can be finished.
+      Every letter is used! The line joins the poem.
+
+          dormitory
+          ~~~~~~~~~
+          dirty - room
+
+        Line 2: ...
+        Heap:   d i m oo rr t y  (9)
+      This line can be finished.
+      "room" goes back on the heap.
+
+        Line 1: dirty - ...
+        Heap:   m oo r  (4)
+      This line can be finished.
+      "-" goes back on the heap.
+
+        Line 1: dirty ...
+        Heap:   m oo r  (4)
+      This line can be finished.
+      The poem has no lines yet.
+      """
   })
 }
