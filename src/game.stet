@@ -75,6 +75,13 @@ pub fn Game.play(edit self, move: Command) {
     lines.is_prefix_of(@poem.lines)
   }
 
+  // The player's words and marks go on the end of the line as they are, after a space.
+  claim if move is :lay(words) and succeeds and not words.is_empty() {
+    typed = if (old @poem.draft).is_empty() { words } else { old @poem.draft + " " + words }
+    line = if @poem.lines.size > lines.size { @poem.lines[lines.size] } else { @poem.draft }
+    typed.bytes.is_prefix_of(line.bytes)
+  }
+
   // /undo takes one word off the line, and no more.
   claim if move is :undo and succeeds {
     line = if (old @poem.draft).is_empty() { lines[lines.size - 1] } else { old @poem.draft }

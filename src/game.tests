@@ -242,7 +242,9 @@ fn Paper.lay(edit self, words: Str) {
 
 fn Paper.take_back(edit self) -> Text? {
   if @draft.is_empty() { @draft = try @lines.pop() }
-  @draft.pop()
+  latest = @draft.pop()
+  @lay("")  // A line that has lost only a mark still uses every letter.
+  latest
 }
 
 table Typing | typed: Str {
@@ -250,6 +252,9 @@ table Typing | typed: Str {
   two_words  | "Rat, eats"
   made_up    | ",t"
   whole_line | "tears stun at"
+  marked     | "( at -"
+  numbered   | "101 sun"
+  exclaimed  | "tears - stun at ! ?"
   too_much   | "star zebra"
   enter      | ""
   finish     | "/finish"
@@ -294,7 +299,9 @@ test "what's printed agrees with a game on paper" (typings: List<Typing>) {
   }
 }
 
-fn is_own_word(word: Str) -> Bool { lexicon.find(word) is not none }
+fn is_own_or_mark(word: Str) -> Bool {
+  lexicon.find(word) is not none or sorted_letters(word).is_empty()
+}
 
 // With no steps to search, all that the partner knows is what it has planned or seen laid.
 test "the partner knows of every finish that the game has shown it" (typings: List<Typing>) {
@@ -309,11 +316,43 @@ test "the partner knows of every finish that the game has shown it" (typings: Li
     was_promised = replace(edit is_promised, reply.ends_with("This line can be finished."))
     if was_promised and typing is :finish { expect game.poem.lines.size > before.lines.size }
     if was_promised and typing is :undo and before.draft.words().last() is some(word) {
-      expect is_promised or not is_own_word(word)
+      expect is_promised or not is_own_or_mark(word)
     }
 
     if game.poem.draft.is_empty() {
-      expect is_promised or not game.poem.lines.any(line => line.words().all(is_own_word))
+      expect is_promised or not game.poem.lines.any(line => line.words().all(is_own_or_mark))
     }
   }
+}
+
+// Any digit or punctuation in ASCII.
+fn mark_of(pick: u8) -> Text {
+  signs = `!"#$%&'()*+,-./0123456789:;<=>?@[\]^_{|}~` + "`"
+  "{Char(signs[Int(pick) % signs.size])}".repeat(1 + Int(pick) / 128)
+}
+
+// Each move is a word between two runs of marks. The partner has no words, so it always passes.
+test "marks stay where they're typed, are never new, and come back one at a time" (
+  moves: List<(List<u8>, List<u8>)>,
+) {
+  var game = Game.new("owl".repeat(moves.size + 1), Partner.new([], :plain))
+  var line = List<Text>()
+  for (before, after) in moves {
+    typed = before.map(mark_of) + ["owl"] + after.map(mark_of)
+    expect game.answer(typed.join(" ")).count("is new to me") == 1
+    line.extend(typed)
+    expect game.poem.draft == line.join(" ")
+  }
+
+  while line.pop() is some(latest) {
+    expect game.answer("/undo").starts_with("\"{latest}\" goes back on the heap.\n")
+    expect game.poem.draft == line.join(" ")
+  }
+}
+
+test "each mark can open a move, in the middle of a line too" {
+  mark = mark_of(u8(each(0..42)))
+  var game = Game.new("owl owl owl", Partner.new([], :plain))
+  for _ in 0..2 { _ = game.answer("{mark} owl") }
+  expect game.poem.draft == "{mark} owl {mark} owl"
 }
