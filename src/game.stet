@@ -2,7 +2,7 @@
 import ./balance
 import ./command { Command, Mistake }
 import ./letters { Letters }
-import ./lexicon { Mood }
+import ./lexicon { Mood, Word }
 import ./partner { Partner, Suggestion }
 import ./phrase { Pick }
 import ./poem { Poem }
@@ -42,6 +42,11 @@ spec fn Game.ends_with_true_verdict(self) -> Bool {
   said == "My search was cut short, so I don't know if there's a finish."
 }
 
+// The line once the partner has laid these words.
+spec fn followed_by(draft: Str, picks: [Pick], vocabulary: [Word]) -> Text {
+  letters.joined(draft, phrase.text(picks, vocabulary), picks.size > 0 and picks[0].needs_comma)
+}
+
 pub fn Game.new(sentence: Str, take partner: Partner) -> Game {
   claim result.poem == Poem.new(sentence)
   claim result.ends_with_true_verdict()
@@ -78,8 +83,7 @@ pub fn Game.play(edit self, move: Command) {
   // The player's words and marks go on the end of the line as they are, after a space.
   claim if move is :lay(words) and succeeds and not words.is_empty() {
     typed = if (old @poem.draft).is_empty() { words } else { old @poem.draft + " " + words }
-    line = if @poem.lines.size > lines.size { @poem.lines[lines.size] } else { @poem.draft }
-    typed.bytes.is_prefix_of(line.bytes)
+    typed.bytes.is_prefix_of(@poem.line(lines.size).bytes)
   }
 
   // /undo takes one word off the line, and no more.
@@ -104,8 +108,8 @@ pub fn Game.play(edit self, move: Command) {
   // It doesn't keep that promise by sitting still.
   claim if (old self).is_in_reach() and move is :pass {
     @poem.lines.size == lines.size + 1 or any pick: Pick {
-      words = phrase.text([pick], @partner.vocabulary)
-      pick.at < @partner.vocabulary.size and @poem.draft == letters.joined(old @poem.draft, words)
+      pick.at < @partner.vocabulary.size
+        and @poem.draft == followed_by(old @poem.draft, [pick], @partner.vocabulary)
     }
   }
 
@@ -151,6 +155,7 @@ fn Game.pass(edit self) {
 
 fn Game.partner_turn(edit self) {
   claim (old @poem.lines).is_prefix_of(@poem.lines)
+  claim (old @poem.draft).bytes.is_prefix_of(@poem.line((old @poem.lines).size).bytes)
 
   // The partner never spoils a line, even one that the player has only just left it.
   claim if (old self).is_in_reach() {
@@ -171,7 +176,8 @@ fn Game.partner_turn(edit self) {
 }
 
 fn Game.partner_lays(edit self, picks: [Pick]) {
-  spec line = letters.joined(old @poem.draft, phrase.text(picks, old @partner.vocabulary))
+  require not picks.is_empty()
+  spec line = followed_by(old @poem.draft, picks, old @partner.vocabulary)
   claim if phrase.is_finish(picks, @partner.vocabulary, (old @poem).heap()) {
     @poem.lines == old @poem.lines + [line]
   } else {
@@ -185,8 +191,11 @@ fn Game.partner_lays(edit self, picks: [Pick]) {
   }
 
   words = phrase.text(picks, @partner.vocabulary)
-  is_finished = @poem.lay(words) catch _ { panic("the partner's words come from the heap") }
-  @say("I lay \"{words.trim_prefix(", ")}\".")
+  is_finished = @poem.lay(words, picks[0].needs_comma) catch _ {
+    panic("the partner's words come from the heap")
+  }
+
+  @say("I lay \"{words}\".")
   if is_finished { @celebrate() }
 }
 
@@ -225,7 +234,7 @@ fn Game.finish(edit self) {
   // It lays a whole finish, made of its own words, or nothing.
   spec vocabulary = old @partner.vocabulary
   claim @poem == old @poem or any picks: List<Pick> {
-    line = letters.joined(old @poem.draft, phrase.text(picks, vocabulary))
+    line = followed_by(old @poem.draft, picks, vocabulary)
     phrase.is_finish(picks, vocabulary, (old @poem).heap())
       and @poem.lines == old @poem.lines + [line]
   }

@@ -59,16 +59,21 @@ pub fn Letters.without(self, part: Letters) -> Letters {
   rest
 }
 
-// Puts a space between two runs of words, unless one is empty or the second opens with ", ".
-pub fn joined(first: Str, second: Str) -> Text {
-  claim result == first + second or result == first + " " + second
+// Puts a space between two runs of words, unless one is empty, and a comma too if it's needed.
+pub fn joined(first: Str, second: Str, needs_comma: Bool = false) -> Text {
+  claim if first.is_empty() or second.is_empty() {
+    result == first + second
+  } else {
+    result == first + " " + second or (needs_comma and result == first + ", " + second)
+  }
+
   claim every letter in 0..26 {
     occurrences(result.bytes, letter)
       == occurrences(first.bytes, letter) + occurrences(second.bytes, letter)
   }
 
-  is_snug = first.is_empty() or second.is_empty() or second.starts_with(", ")
-  if is_snug { first + second } else { "{first} {second}" }
+  if first.is_empty() or second.is_empty() { return first + second }
+  if needs_comma { "{first}, {second}" } else { "{first} {second}" }
 }
 
 pub fn name(letter: Letter) -> Text { "{Char(u8(letter) + 'a')}" }
@@ -83,7 +88,8 @@ pub fn Letters.piles(self) -> Text {
   piles.join(" ")
 }
 
-expect joined("we sing", ", owls weep") == "we sing, owls weep"
+expect joined("we sing", "owls weep", needs_comma: true) == "we sing, owls weep"
+expect joined("we sing", ", owls weep") == "we sing , owls weep"
 expect joined("we sing", ",owls") == "we sing ,owls"
 expect Letters.of("Banana, 2 Zs!").piles() == "aaa b nn s z"
 expect Letters.of("@[`\{").is_empty()

@@ -23,7 +23,7 @@ pub spec fn is_finish(picks: [Pick], vocabulary: [Word], heap: Letters) -> Bool 
 pub spec fn written(picks: [Pick], vocabulary: [Word]) -> [u8] {
   last = picks.last() else return []
   word = vocabulary.get(last.at) else return []
-  gap = if last.needs_comma { ", " } else if picks.size > 1 { " " } else { "" }
+  gap = if picks.size == 1 { "" } else if last.needs_comma { ", " } else { " " }
   written(picks[..picks.size - 1], vocabulary) + gap.bytes + word.text.bytes
 }
 
@@ -38,7 +38,10 @@ pub fn text(picks: [Pick], vocabulary: [Word]) -> Text {
   for place, pick in picks {
     invariant line.bytes == written(picks[..place], vocabulary)
 
-    if pick.needs_comma { line.add(", ") } else if place > 0 { line.add(" ") }
+    if place > 0 {
+      line.add(if pick.needs_comma { ", " } else { " " })
+    }
+
     line.add(vocabulary[pick.at].text)
   }
 
@@ -56,6 +59,6 @@ test "a phrase is written with spaces, and a comma before each new clause" {
   vocabulary = [Word.new("owls"), Word.new("weep"), Word.new("I")]
   picks = [Pick { at: 0 }, Pick { at: 1 }, Pick { at: 2, needs_comma: true }, Pick { at: 1 }]
   expect text(picks, vocabulary) == "owls weep, I weep"
-  expect text(picks[2..], vocabulary) == ", I weep"
+  expect text(picks[2..], vocabulary) == "I weep"
   expect text([], vocabulary) == ""
 }

@@ -19,6 +19,9 @@ spec fn is_within(text: [u8], original: [u8]) -> Bool {
   every letter in 0..26 { occurrences(text, letter) <= occurrences(original, letter) }
 }
 
+// The finished line at that position, or else the one in progress.
+pub spec fn Poem.line(self, at: Int) -> Text { @lines.get(at) else @draft }
+
 pub data Shortage { missing: Letters }
 
 pub fn Poem.new(original: Str) -> Poem {
@@ -39,8 +42,8 @@ pub fn Poem.heap(self) -> Letters {
 }
 
 // Adds words to the line. If they empty the heap, the line joins the poem, and this returns true.
-pub fn Poem.lay(edit self, words: Str) -> Bool {
-  spec longer = letters.joined(old @draft, words)
+pub fn Poem.lay(edit self, words: Str, needs_comma: Bool = false) -> Bool {
+  spec longer = letters.joined(old @draft, words, needs_comma)
   claim succeeds == every letter in 0..26 {
     occurrences(old @draft.bytes, letter) + occurrences(words.bytes, letter)
       <= occurrences(@original.bytes, letter)
@@ -56,7 +59,7 @@ pub fn Poem.lay(edit self, words: Str) -> Bool {
   needed = Letters.of(words)
   if not heap.covers(needed) { fail Shortage { missing: needed.without(heap) } }
 
-  line = letters.joined(@draft, words)
+  line = letters.joined(@draft, words, needs_comma)
   is_finished = heap.without(needed).is_empty()
   if is_finished {
     @lines.push(line)

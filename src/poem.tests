@@ -41,6 +41,6 @@ test "between lines, only the last one is reopened" {
 
 test "a word that's taken back leaves the comma that came with it" {
   var poem = Poem.new("dormitory")
-  expect not poem.lay("dirty") and poem.lay(", room")
+  expect not poem.lay("dirty") and poem.lay("room", needs_comma: true)
   expect poem.take_back() == "room" and poem.draft == "dirty,"
 }
