@@ -3,8 +3,6 @@
 ## Open questions
 - **Should signs outside ASCII be kept?** They count as spaces, so a poem loses its curly quotes and
   long dashes, and "Henry Ⅷ" is smashed as "Henry". They could be kept, respelled or refused.
-- **May punctuation stand alone?** "dirty - room" is refused, since each word needs a letter. It
-  could be joined to the word before.
 - **Should the partner pass when every word that it tries is a dead end?** On "Khrushchev Krzysztof
   Vivaldi" it doesn't know, lays its favorite anyway, and then says that the line is hopeless.
 
@@ -15,14 +13,21 @@
 4. When its search is cut short, the partner says that it doesn't know. It never calls a line
    hopeless that its own words could finish.
 5. The partner never spoils a line: if it knows of a finish, the word that it lays keeps one open.
+6. Punctuation never takes a letter from the heap or adds one to it.
+7. The words and marks that I lay appear in the line as I typed them, apart from respelling, spacing
+   and the partner's commas.
 
 ## Other rules
 - A letter is a to z, in either case. Accents come off, so "Zoë" gives z, o and e. A letter with no
   such spelling, such as я, is refused and never dropped.
 - I may lay any word that the heap can spell. So when the partner sees no finish, it speaks only of
   the words that it knows.
-- Only letters count. Digits and punctuation take nothing from the heap, but each word that's laid
-  needs a letter. ß, æ, œ and þ count as ss, ae, oe and th, and ø, ł, đ, ð and ı as o, l, d, d and i.
+- ß, æ, œ and þ count as ss, ae, oe and th, and ø, ł, đ, ð and ı as o, l, d, d and i.
+- A mark is digits or punctuation that stand between spaces. It stays where I typed it, and is never
+  new to the partner. A move needs a letter somewhere, and one with none is refused.
+- A slash that stands apart in front of words is a mark, so "/ dirty" is laid and isn't a command.
+- The partner's grammar reads past a mark, unless it ends in one of , . ; : ! ? and so closes the
+  clause. A finished line of its own words is a finish that it knows, whatever marks stand in it.
 - Any sign outside ASCII but an apostrophe counts as a space, even one that's drawn with letters,
   such as ™, Ⓐ or Ⅻ. It never parts a word that's laid from its punctuation.
 - A line with an arrow key or another control character in it is refused. A tab counts as a space.
@@ -32,8 +37,9 @@
 - It avoids the words of the title, of the poem so far, and those taken back from this line, but
   rule 5 comes first.
 - It puts a comma before a word that starts a new clause. Taking that word back leaves the comma.
-- `/undo` between lines reopens the last finished one. Only spaces part words, so it takes back
-  "cat,dog" as one.
+- `/undo` takes back what follows the last space: a mark by itself, or "cat,dog" as one. Between
+  lines it reopens the last finished one, but a line that loses only a mark still uses every letter,
+  so it stays in the poem.
 - The search's budget is counted in steps and not in time, so the same moves get the same replies.
 - That budget doesn't grow with the sentence. Not knowing is a fair answer on a page of prose.
 - A sentence can be of any length. Above 600 letters the partner stops planning its grammar ahead.

@@ -1,6 +1,6 @@
 // What the player can type. A command begins with a slash, so that any word can be laid.
 import unicode
-import ./letters { Letters }
+import ./letters { Letters, is_mark }
 import ./lexicon { Mood }
 import ./spelling
 
@@ -54,8 +54,16 @@ pub fn parse_sentence(typed: Str) -> Text {
 pub fn parse(typed: Str) -> Command {
   text = tidy(typed)
   if typed.is_blank() { return :pass }
-  if not text.starts_with("/") { return :lay(parse_words(typed)) }
+  if is_command(text) { parse_command(text) } else { :lay(parse_words(typed)) }
+}
 
+// A slash that stands apart in front of words is a mark, as in "/ dirty room".
+fn is_command(text: Str) -> Bool {
+  text.starts_with("/") and (not is_mark(text.cut(' ').0) or Letters.of(text).is_empty())
+}
+
+pub fn parse_command(typed: Str) -> Command {
+  text = tidy(typed)
   lower = text.lower_ascii()
   if lower.strip_prefix("/mood ") is some(name) { return :mood(parse_mood(name)) }
   match lower {
@@ -79,7 +87,7 @@ fn parse_mood(name: Str) -> Mood {
 fn tidy_word(typed: Str) -> Text {
   var text = "", has_letters = false
   for piece in tidy(typed).words() {
-    is_word = not Letters.of(piece).is_empty()
+    is_word = not is_mark(piece)
     if is_word and has_letters { text.add(" ") }
     text.add(piece)
     has_letters = has_letters or is_word
@@ -95,8 +103,8 @@ fn parse_words(typed: Str) -> Text {
     fail Mistake { message: "Type a word from the heap, or /help." }
   }
 
-  if text.words().first_where(word => Letters.of(word).is_empty()) is some(word) {
-    fail Mistake { message: "There are no letters in \"{word}\"." }
+  if Letters.of(text).is_empty() {
+    fail Mistake { message: "There are no letters in \"{text.cut(' ').0}\"." }
   }
 
   text
@@ -107,7 +115,10 @@ expect parse(" ") == :pass
 expect parse("undo") == :lay("undo")
 expect parse(" /UNDO ") == :undo
 expect parse("/undo 2") fails Mistake { message: "I don't understand \"/undo 2\". Try /help." }
-expect parse("room 101") fails Mistake { message: "There are no letters in \"101\"." }
+expect parse("room 101") == :lay("room 101")
+expect parse("101 !") fails Mistake { message: "There are no letters in \"101\"." }
+expect parse("/ dirty") == :lay("/ dirty")
+expect parse("/") fails Mistake { message: "I don't understand \"/\". Try /help." }
 expect parse_sentence("1984!") fails Mistake { message: "There are no letters in that." }
 expect parse("/mood  Dark") == :mood(:dark)
 expect parse("/mood blue") fails Mistake { message: "I know no \"blue\" mood. /mood lists them." }

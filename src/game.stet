@@ -5,7 +5,7 @@ import ./letters { Letters }
 import ./lexicon { Mood, Word }
 import ./partner { Partner, Suggestion }
 import ./phrase { Pick }
-import ./poem { Poem }
+import ./poem { Poem, is_cut }
 import ./search { Outlook, is_hopeless }
 
 const hint_count = 6
@@ -73,9 +73,9 @@ pub fn Game.play(edit self, move: Command) {
     else => false
   }
 
-  // No finished line is lost or changed, except the last one, when /undo reopens it.
+  // No finished line is lost or changed, except the last one, by /undo between lines.
   claim if move is :undo and (old @poem.draft).is_empty() and succeeds {
-    @poem.lines == lines[..lines.size - 1]
+    @poem.ends_at(lines.size - 1, lines)
   } else {
     lines.is_prefix_of(@poem.lines)
   }
@@ -86,13 +86,10 @@ pub fn Game.play(edit self, move: Command) {
     typed.bytes.is_prefix_of(@poem.line(lines.size).bytes)
   }
 
-  // /undo takes one word off the line, and no more.
+  // /undo takes one word or mark off the line, and no more.
   claim if move is :undo and succeeds {
-    line = if (old @poem.draft).is_empty() { lines[lines.size - 1] } else { old @poem.draft }
-    any word: Text {
-      not word.has(' ')
-        and (line == @poem.draft + " " + word or (line == word and @poem.draft.is_empty()))
-    }
+    at = if (old @poem.draft).is_empty() { lines.size - 1 } else { lines.size }
+    any word: Text { is_cut((old @poem).line(at), @poem.line(at), word) }
   }
 
   claim if move is :hint | :mood(_) | :show_poem | :help | :quit { @poem == old @poem }
@@ -139,7 +136,7 @@ fn Game.player_turn(edit self, words: Str) {
   }
 
   for word in words.words() {
-    if not @partner.knows_word(word) {
+    if not letters.is_mark(word) and not @partner.knows_word(word) {
       @say("\"{word}\" is new to me, but I'll take your word for it.")
     }
   }

@@ -65,6 +65,26 @@ test "the partner puts a comma before a new clause, and doesn't read it out" {
   expect game.poem.lines == ["wolves weep, ho"]
 }
 
+test "the partner keeps its promise after a line's last mark is taken back" {
+  var game = new_game("dormitory")
+  _ = game.answer("dirty room !")
+  expect game.answer("/undo") == """
+    "!" goes back on the heap.
+
+      Line 2: ...
+      Heap:   d i m oo rr t y  (9)
+    This line can be finished.
+    """
+  _ = game.answer("/finish")
+  expect game.poem.lines.size == 2 and game.poem.lines[0] == "dirty room"
+}
+
+test "a finished line of the partner's words is a finish, whatever marks stand in it" {
+  var game = Game.new("dormitory", Partner.new(lexicon.words, :dreamy, search_steps: 0))
+  expect game.take_replies().last() == verdict(:unknown)
+  expect game.answer("( dirty - room 101").ends_with("This line can be finished.")
+}
+
 test "the same moves get the same replies" {
   var game = new_game("Margaret Thatcher"), again = new_game("Margaret Thatcher")
   for typed in ["/hint", "", "/undo", "the", "/finish"] {

@@ -1,5 +1,6 @@
 // A small grammar of English verse. It never forbids a word: it prices it, and a lower cost reads
 // better.
+import ./letters
 import ./lexicon { Form, Number, Object, Role }
 
 // How far the clause has come.
@@ -186,6 +187,12 @@ const guessed_roles: List<Role> = [:mass_noun, :noun(:one), :adjective]
 pub fn readings(line: Str) -> Map<Place, F64> {
   var places = Map.of_pairs([(start(), 0.0)])
   for typed in line.words() {
+    if is_punctuated(typed) {
+      places = Map.of_pairs([(start(), 0.0)])
+      continue
+    }
+
+    if letters.is_mark(typed) { continue }
     known = lexicon.find(typed)
     text = known?.text else typed.lower_ascii()
     roles = known?.roles else guessed_roles
@@ -200,7 +207,7 @@ pub fn readings(line: Str) -> Map<Place, F64> {
 
     cheapest = next.values().min() else panic("every word has a role")
     for _, edit cost in next { cost -= cheapest }
-    places = if is_punctuated(typed) { Map.of_pairs([(start(), 0.0)]) } else { next }
+    places = next
   }
 
   places

@@ -41,6 +41,11 @@ test "a word that can't continue the clause starts another, after a comma" {
 
 test "the player's punctuation closes a clause" { expect readings("the moon,") == readings("") }
 
+test "a mark isn't read as a word, but it can close a clause" {
+  expect readings("( the 101 - moon") == readings("the moon")
+  expect readings("the moon ;") == readings("")
+}
+
 test "an unknown word can be a subject" {
   expect readings("Zelda").get(Place { clause: :has_subject(:one), wanted: :nothing }) == 0.0
 }

@@ -59,6 +59,13 @@ pub fn Letters.without(self, part: Letters) -> Letters {
   rest
 }
 
+// A mark is digits or punctuation that stand between spaces, so it's a word with no letters.
+pub fn is_mark(word: Str) -> Bool {
+  claim result == every letter in 0..26 { occurrences(word.bytes, letter) == 0 }
+
+  Letters.of(word).is_empty()
+}
+
 // Puts a space between two runs of words, unless one is empty, and a comma too if it's needed.
 pub fn joined(first: Str, second: Str, needs_comma: Bool = false) -> Text {
   claim if first.is_empty() or second.is_empty() {

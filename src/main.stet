@@ -29,7 +29,7 @@ fn ask_for_sentence(edit input: io.Reader) -> Text? {
     {
       typed = decode(line)
       if not typed.trim().starts_with("/") { return command.parse_sentence(typed) }
-      if command.parse(typed) is :quit { return none }
+      if command.parse_command(typed) is :quit { return none }
     } catch e {
       Console.print(e.message)
     }

@@ -122,6 +122,7 @@ pub fn Partner.note_line(edit self, line: Str) {
   if @finishes.has(Letters.of(line)) { return }
   var picks = List<Pick>()
   for word in line.words() {
+    if letters.is_mark(word) { continue }
     at = @positions.get(lexicon.bare(word)) else return
     picks.push(Pick { at })
   }

@@ -10,6 +10,8 @@ pub type Poem {
   claim every line in @lines { is_anagram(line.bytes, @original.bytes) }
   // The line in progress never uses a letter more often than the original does.
   claim is_within(@draft.bytes, @original.bytes)
+  // Nor does it use them all, since there would be nothing left to finish it with.
+  claim @draft.is_empty() or not is_anagram(@draft.bytes, @original.bytes)
 
 spec fn is_anagram(text: [u8], original: [u8]) -> Bool {
   every letter in 0..26 { occurrences(text, letter) == occurrences(original, letter) }
@@ -71,26 +73,45 @@ pub fn Poem.lay(edit self, words: Str, needs_comma: Bool = false) -> Bool {
   is_finished
 }
 
-// Returns the latest word to the heap. Between lines, that reopens the last finished one.
+// Takes back the latest word or mark. Between lines, that's the end of the last finished one, which
+// is reopened if it loses a letter.
 pub fn Poem.take_back(edit self) -> Text? {
-  spec reopens = (old @draft).is_empty() and not (old @lines).is_empty()
-  spec latest = if reopens { (old @lines)[(old @lines).size - 1] } else { old @draft }
+  spec at = if (old @draft).is_empty() { (old @lines).size - 1 } else { (old @lines).size }
   claim @original == old @original
   claim (result is none) == ((old @draft).is_empty() and (old @lines).is_empty())
   claim if result is none { identical(self, old self) }
 
-  // Only the line that's reopened leaves the poem, and all that it loses is its last word.
-  claim if reopens { @lines + [latest] == old @lines } else { @lines == old @lines }
-  claim if result is some(word) {
-    not word.has(' ') and (latest == @draft + " " + word or (latest == word and @draft.is_empty()))
-  }
+  // Only the latest line changes, and all that it loses is what follows its last space.
+  claim if result is not none { @ends_at(at, old @lines) }
+  claim if not (old @draft).is_empty() { @lines == old @lines }
+  claim if result is some(word) { is_cut((old self).line(at), @line(at), word) }
 
-  line = if @draft.is_empty() { try @lines.pop() } else { copy @draft }
+  is_between_lines = @draft.is_empty()
+  line = if is_between_lines { try @lines.pop() } else { copy @draft }
   space = line.find_last(' ') else {
     @draft = ""
     return line
   }
 
-  @draft = line[..space]
-  line[space + 1..]
+  (rest, word) = (line[..space], line[space + 1..])
+  prove line.bytes == rest.bytes + [' '] + word.bytes
+  prove every letter in 0..26 {
+    occurrences(line.bytes, letter)
+      == occurrences(rest.bytes, letter) + occurrences(word.bytes, letter)
+  }
+
+  if is_between_lines and letters.is_mark(word) { @lines.push(rest) } else { @draft = rest }
+
+  word
+}
+
+// The line at that position is the poem's last, finished or not, and those before it are as given.
+pub spec fn Poem.ends_at(self, at: Int, lines: [Text]) -> Bool {
+  0 <= at <= lines.size
+    and (@lines == lines[..at] or (@lines == lines[..at] + [@line(at)] and @draft.is_empty()))
+}
+
+// The word is what follows the line's last space, or the whole line if it has none.
+pub spec fn is_cut(line: Str, rest: Str, word: Str) -> Bool {
+  not word.has(' ') and (line == rest + " " + word or (line == word and rest.is_empty()))
 }

@@ -44,3 +44,12 @@ test "a word that's taken back leaves the comma that came with it" {
   expect not poem.lay("dirty") and poem.lay("room", needs_comma: true)
   expect poem.take_back() == "room" and poem.draft == "dirty,"
 }
+
+test "a finished line that loses only a mark stays in the poem" {
+  var poem = Poem.new("dormitory")
+  expect poem.lay("( dirty room !")
+  expect poem.take_back() == "!"
+  expect poem.lines == ["( dirty room"] and poem.draft == ""
+  expect poem.take_back() == "room" and poem.take_back() == "dirty"
+  expect poem.lines.is_empty() and poem.draft == "("
+}
