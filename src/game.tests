@@ -65,6 +65,13 @@ test "the partner puts a comma before a new clause, and doesn't read it out" {
   expect game.poem.lines == ["wolves weep, ho"]
 }
 
+test "the partner puts no comma after a mark or a dash" {
+  typed = each("via -", "via-", "via 101")
+  var game = new_game("Zoe Davis")
+  expect game.answer(typed).starts_with("I lay \"dozes\".\n")
+  expect game.poem.lines == ["{typed} dozes"]
+}
+
 test "the partner keeps its promise after a line's last mark is taken back" {
   var game = new_game("dormitory")
   _ = game.answer("dirty room !")
