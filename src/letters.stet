@@ -66,12 +66,20 @@ pub fn is_mark(word: Str) -> Bool {
   Letters.of(word).is_empty()
 }
 
+// The line ends in a dash, or has no letter after its last space.
+pub spec fn ends_in_mark_or_dash(line: [u8]) -> Bool {
+  start = if line.find_last(' ') is some(space) { space + 1 } else { 0 }
+  line.last() == '-' or every letter in 0..26 { occurrences(line[start..], letter) == 0 }
+}
+
 // Puts a space between two runs of words, unless one is empty, and a comma too if it's needed.
 pub fn joined(first: Str, second: Str, needs_comma: Bool = false) -> Text {
   claim if first.is_empty() or second.is_empty() {
     result == first + second
+  } else if needs_comma and not ends_in_mark_or_dash(first.bytes) {
+    result == first + ", " + second
   } else {
-    result == first + " " + second or (needs_comma and result == first + ", " + second)
+    result == first + " " + second
   }
 
   claim every letter in 0..26 {
