@@ -36,7 +36,8 @@
 - The partner passes in a dead end. When it doesn't know, it still lays its most promising word.
 - It avoids the words of the title, of the poem so far, and those taken back from this line, but
   rule 5 comes first.
-- It puts a comma before a word that starts a new clause. Taking that word back leaves the comma.
+- It puts a comma before a word that starts a new clause, but never straight after a mark or a word
+  that ends in a dash. Taking that word back leaves the comma.
 - `/undo` takes back what follows the last space: a mark by itself, or "cat,dog" as one. Between
   lines it reopens the last finished one, but a line that loses only a mark still uses every letter,
   so it stays in the poem.

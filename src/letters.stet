@@ -72,7 +72,8 @@ pub spec fn ends_in_mark_or_dash(line: [u8]) -> Bool {
   line.last() == '-' or every letter in 0..26 { occurrences(line[start..], letter) == 0 }
 }
 
-// Puts a space between two runs of words, unless one is empty, and a comma too if it's needed.
+// Puts a space between two runs of words, unless one is empty. A comma that's needed goes before
+// the space, unless a mark or a dash is there already.
 pub fn joined(first: Str, second: Str, needs_comma: Bool = false) -> Text {
   claim if first.is_empty() or second.is_empty() {
     result == first + second
@@ -88,7 +89,12 @@ pub fn joined(first: Str, second: Str, needs_comma: Bool = false) -> Text {
   }
 
   if first.is_empty() or second.is_empty() { return first + second }
-  if needs_comma { "{first}, {second}" } else { "{first} {second}" }
+  if needs_comma and takes_comma(first) { "{first}, {second}" } else { "{first} {second}" }
+}
+
+fn takes_comma(line: Str) -> Bool {
+  last = line.cut_last(' ').1 else line
+  not is_mark(last) and not line.ends_with("-")
 }
 
 pub fn name(letter: Letter) -> Text { "{Char(u8(letter) + 'a')}" }
