@@ -168,3 +168,129 @@ test "/undo takes back a mark by itself" with scenarios {
       """
   })
 }
+
+test "a move with no letters is refused, and so is one that the heap is short for" with scenarios {
+  with_tool(() => {
+    expect transcript("dormitory", "-\n—\ndirty - rooms\n") == """
+      Crash! "dormitory" lies in 9 pieces.
+      I'm in a dreamy mood: moons and mirrors.
+      Lay a word from the heap, and I'll lay the next. /help lists the commands.
+
+        Line 1: ...
+        Heap:   d i m oo rr t y  (9)
+      This line can be finished.
+      There are no letters in "-".
+      There are no letters in "--".
+      The heap is short of s for that.
+      The poem has no lines yet.
+      """
+  })
+}
+
+test "pasted punctuation stays in the poem" with scenarios {
+  with_tool(() => {
+    expect transcript("dormitory", "“Dirty” — room…\n« dirty » – „room“\n") == """
+      Crash! "dormitory" lies in 9 pieces.
+      I'm in a dreamy mood: moons and mirrors.
+      Lay a word from the heap, and I'll lay the next. /help lists the commands.
+
+        Line 1: ...
+        Heap:   d i m oo rr t y  (9)
+      This line can be finished.
+      Every letter is used! The line joins the poem.
+
+          dormitory
+          ~~~~~~~~~
+          "Dirty" -- room...
+
+        Line 2: ...
+        Heap:   d i m oo rr t y  (9)
+      This line can be finished.
+      Every letter is used! The line joins the poem.
+
+          dormitory
+          ~~~~~~~~~
+          "Dirty" -- room...
+          " dirty " - "room"
+
+        Line 3: ...
+        Heap:   d i m oo rr t y  (9)
+      This line can be finished.
+
+          dormitory
+          ~~~~~~~~~
+          "Dirty" -- room...
+          " dirty " - "room"
+      """
+  })
+}
+
+test "pasted punctuation stays in the title, and other signs count as spaces" with scenarios {
+  with_tool(() => {
+    expect transcript("“Dor\u{2010}mi\u{2011}tory” — Ⅷ …", "dirty™ room\n") == """
+      Crash! ""Dor-mi-tory" -- ..." lies in 9 pieces.
+      I'm in a dreamy mood: moons and mirrors.
+      Lay a word from the heap, and I'll lay the next. /help lists the commands.
+
+        Line 1: ...
+        Heap:   d i m oo rr t y  (9)
+      This line can be finished.
+      Every letter is used! The line joins the poem.
+
+          "Dor-mi-tory" -- ...
+          ~~~~~~~~~~~~~~~~~~~~
+          dirty room
+
+        Line 2: ...
+        Heap:   d i m oo rr t y  (9)
+      This line can be finished.
+
+          "Dor-mi-tory" -- ...
+          ~~~~~~~~~~~~~~~~~~~~
+          dirty room
+      """
+  })
+}
+
+test "a pasted dash draws no comma, just as a typed one doesn't" with scenarios {
+  with_tool(() => {
+    expect transcript("Zoe Davis", "via -\nvia—\n") == """
+      Crash! "Zoe Davis" lies in 8 pieces.
+      I'm in a dreamy mood: moons and mirrors.
+      Lay a word from the heap, and I'll lay the next. /help lists the commands.
+
+        Line 1: ...
+        Heap:   a d e i o s v z  (8)
+      Careful: awkward letters are piling up: v z.
+      This line can be finished.
+      I lay "dozes".
+      Every letter is used! The line joins the poem.
+
+          Zoe Davis
+          ~~~~~~~~~
+          via - dozes
+
+        Line 2: ...
+        Heap:   a d e i o s v z  (8)
+      Careful: awkward letters are piling up: v z.
+      This line can be finished.
+      I lay "dozes".
+      Every letter is used! The line joins the poem.
+
+          Zoe Davis
+          ~~~~~~~~~
+          via - dozes
+          via-- dozes
+
+        Line 3: ...
+        Heap:   a d e i o s v z  (8)
+      Careful: awkward letters are piling up: v z.
+      This line can be finished.
+
+          Zoe Davis
+          ~~~~~~~~~
+          via - dozes
+          via-- dozes
+      """
+  })
+}
