@@ -64,3 +64,32 @@ test "words are laid one for one, whatever signs stand at their ends" (
     and words.words().count() == ends.size
     and words.words().all(word => lexicon.bare(word) == "owl")
 }
+
+// Part of a line as it's pasted, and as it would be typed.
+table Piece    | pasted: Str | typed: Str {
+  word         | "owl"       | "owl"
+  space        | " "         | " "
+  comma        | ","         | ","
+  slash        | "/"         | "/"
+  other_sign   | "™"         | "™"
+  left_quote   | "“"         | "\""
+  right_quote  | "”"         | "\""
+  low_quote    | "„"         | "\""
+  left_angle   | "«"         | "\""
+  right_angle  | "»"         | "\""
+  hyphen       | "\u{2010}"  | "-"
+  tight_hyphen | "\u{2011}"  | "-"
+  en_dash      | "–"         | "-"
+  em_dash      | "—"         | "--"
+  ellipsis     | "…"         | "..."
+}
+
+// What's made of a line as a move, and as a sentence, or why it's refused.
+fn readings_of(line: Str) -> (Text, Text) {
+  ("{parse(line)}" catch e { e.message }, parse_sentence(line) catch e { e.message })
+}
+
+test "a pasted line is read just as its plain spelling is" (pieces: List<Piece>) {
+  expect readings_of(pieces.map(piece => piece.pasted).join(""))
+    == readings_of(pieces.map(piece => piece.typed).join(""))
+}

@@ -94,3 +94,22 @@ test "a character is respelled the same way wherever it stands" (picks: List<u8>
   typed = picks.map(pick => "{chars[Int(pick) % chars.size]}")
   expect plain(typed.join("")) == typed.map(char => plain(char)).join("")
 }
+
+// The signs that have a plain spelling, by their code points.
+table plain_sign(code: Int) -> Str? {
+  0x2018 or 0x2019                           => "'"
+  0x201c or 0x201d or 0x201e or 0xab or 0xbb => "\""
+  0x2010 or 0x2011 or 0x2013                 => "-"
+  0x2014                                     => "--"
+  0x2026                                     => "..."
+  else                                       => none
+}
+
+test "in all of Unicode, a sign has its plain spelling, or else counts as a space" {
+  for code in 0x80..0x11_0000 {
+    char = Char.of(u32(code)) else continue
+    is_unseen = unicode.category(char) is :nonspacing_mark or unicode.is_default_ignorable(char)
+    if unicode.is_letter(char) or is_unseen { continue }
+    expect plain("{char}") == (plain_sign(code) else " ")
+  }
+}
