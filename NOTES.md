@@ -1,8 +1,6 @@
 # Notes
 
 ## Open questions
-- **Should signs outside ASCII be kept?** They count as spaces, so a poem loses its curly quotes and
-  long dashes, and "Henry Ⅷ" is smashed as "Henry". They could be kept, respelled or refused.
 - **Should the partner pass when every word that it tries is a dead end?** On "Khrushchev Krzysztof
   Vivaldi" it doesn't know, lays its favorite anyway, and then says that the line is hopeless.
 
@@ -28,8 +26,8 @@
 - A slash that stands apart in front of words is a mark, so "/ dirty" is laid and isn't a command.
 - The partner's grammar reads past a mark, unless it ends in one of , . ; : ! ? and so closes the
   clause. A finished line of its own words is a finish that it knows, whatever marks stand in it.
-- Any sign outside ASCII but an apostrophe counts as a space, even one that's drawn with letters,
-  such as ™, Ⓐ or Ⅻ. It never parts a word that's laid from its punctuation.
+- A sign that README.md says counts as a space never parts a word that's laid from its punctuation,
+  and never splits a mark, so "2×3" is laid as "23".
 - A line with an arrow key or another control character in it is refused. A tab counts as a space.
 - The original is the poem's title. The player starts each line, and may repeat an earlier one.
 - The mood starts as dreamy.

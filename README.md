@@ -33,6 +33,19 @@ With no sentence on the command line, it asks for one. Here the player types `no
 | `/mood`, `/mood NAME` | list the moods, or choose one: plain, tender, dark, merry, wild or dreamy |
 | `/poem`, `/help`, `/quit` | read the poem, list the commands, or read the poem and leave |
 
+In the sentence and in your words, these signs act just as if you had typed their plain spelling:
+
+| Signs | Plain spelling |
+|-|-|
+| ‘ ’ | `'` |
+| “ ” „ « » | `"` |
+| the hyphens U+2010 and U+2011, and the en dash – | `-` |
+| the em dash — | `--` |
+| the ellipsis … | `...` |
+
+Every other sign outside ASCII counts as a space, and is left out of the poem. That includes those
+drawn with letters, such as ™, Ⓐ and Ⅷ, so "Henry Ⅷ" is smashed as "Henry".
+
 The partner knows about 7,800 English words and inflections, from the lists in words/. You may lay
 words that it doesn't know. Nothing is saved.
 

@@ -83,7 +83,7 @@ fn parse_mood(name: Str) -> Mood {
   Mood.from_name(name) else fail Mistake { message: "I know no \"{name}\" mood. /mood lists them." }
 }
 
-// A sign outside ASCII counts as a space, but it can't cut a word off from its punctuation.
+// A sign with no respelling counts as a space, but it can't cut a word off from its punctuation.
 fn tidy_word(typed: Str) -> Text {
   var text = "", has_letters = false
   for piece in tidy(typed).words() {

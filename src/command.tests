@@ -42,12 +42,18 @@ test "a move has the letters that the player meant, or is refused" (keys: List<K
 }
 
 test "words in curly quotes can be followed by a comma or a full stop" {
-  expect parse("“dirty”, room") == :lay("dirty, room")
-  expect parse("“Dirty room”.") == :lay("Dirty room.")
+  expect parse("“dirty”, room") == :lay("\"dirty\", room")
+  expect parse("“Dirty room”.") == :lay("\"Dirty room\".")
 }
 
-test "a dash outside ASCII parts two words, and isn't laid" {
-  expect parse(each("dirty—room", "dirty — room")) == :lay("dirty room")
+test "a long dash is laid as two hyphens, and parts no words" {
+  expect parse("dirty—room") == :lay("dirty--room")
+  expect parse("dirty — room") == :lay("dirty -- room")
+}
+
+test "a sign with no plain spelling parts two words, but not a word from its punctuation" {
+  expect parse(each("dirty★room", "dirty ★ room")) == :lay("dirty room")
+  expect parse("‹dirty›, room™.") == :lay("dirty, room.")
 }
 
 fn signs(picks: [u8]) -> Text {

@@ -5,19 +5,23 @@ pub data ForeignLetter { letter: Char }
 
 // The letters and signs that don't come apart into an ASCII letter and its accents.
 table respelling(lower_case: Char) -> Str? {
-  'ß'                      => "ss"
-  'æ'                      => "ae"
-  'œ'                      => "oe"
-  'þ'                      => "th"
-  'ø'                      => "o"
-  'ł'                      => "l"
-  'đ' or 'ð'               => "d"
-  'ı'                      => "i"
-  '‘' or '’' or 'ʼ' or 'ʻ' => "'"
-  else                     => none
+  'ß'                             => "ss"
+  'æ'                             => "ae"
+  'œ'                             => "oe"
+  'þ'                             => "th"
+  'ø'                             => "o"
+  'ł'                             => "l"
+  'đ' or 'ð'                      => "d"
+  'ı'                             => "i"
+  '‘' or '’' or 'ʼ' or 'ʻ'        => "'"
+  '“' or '”' or '„' or '«' or '»' => "\""
+  '\u{2010}' or '\u{2011}' or '–' => "-"
+  '—'                             => "--"
+  '…'                             => "..."
+  else                            => none
 }
 
-// Takes off accents, and turns control characters and signs outside ASCII into spaces.
+// Takes off accents, and turns control characters and signs with no respelling into spaces.
 pub fn plain(typed: Str) -> Text {
   var text = ""
   for char in typed.chars {
