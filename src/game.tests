@@ -37,6 +37,13 @@ test "in a dead end the partner passes, and the player's own word can still fini
   expect game.poem.lines == ["deal Zuqiz"]
 }
 
+test "the partner passes rather than answer a word with a dead end, and the word stays laid" {
+  var game = new_game("owl Khrushchev Krzysztof Vivaldi")
+  reply = game.answer("owl")
+  expect reply.starts_with("I pass. I see no word that would help.\n")
+  expect reply.ends_with(verdict(:unknown)) and game.poem.draft == "owl"
+}
+
 test "a partner whose search is cut short says that it doesn't know" {
   var game = Game.new("quiz Zelda", Partner.new(lexicon.words, :dreamy, search_steps: 10))
   expect game.take_replies().last()

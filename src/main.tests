@@ -294,3 +294,25 @@ test "a pasted dash draws no comma, just as a typed one doesn't" with scenarios 
       """
   })
 }
+
+test "the partner passes rather than lay a dead end" with scenarios {
+  with_tool(() => {
+    expect transcript("Khrushchev Krzysztof Vivaldi", "\n") == """
+      Crash! "Khrushchev Krzysztof Vivaldi" lies in 26 pieces.
+      I'm in a dreamy mood: moons and mirrors.
+      Lay a word from the heap, and I'll lay the next. /help lists the commands.
+
+        Line 1: ...
+        Heap:   a c d e f hhh ii kk l o rr ss t u vvv y zz  (26)
+      Careful: awkward letters are piling up: kk vvv zz.
+      My search was cut short, so I don't know if there's a finish.
+      I pass. I see no word that would help.
+
+        Line 1: ...
+        Heap:   a c d e f hhh ii kk l o rr ss t u vvv y zz  (26)
+      Careful: awkward letters are piling up: kk vvv zz.
+      My search was cut short, so I don't know if there's a finish.
+      The poem has no lines yet.
+      """
+  })
+}
