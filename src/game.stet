@@ -42,6 +42,10 @@ spec fn Game.ends_with_true_verdict(self) -> Bool {
   said == "My search was cut short, so I don't know if there's a finish."
 }
 
+spec fn Game.ends_by_giving_up(self) -> Bool {
+  @replies.last() == "None of my words will finish this line. Use one of your own, or /undo."
+}
+
 // The line once the partner has laid these words.
 spec fn followed_by(draft: Str, picks: [Pick], vocabulary: [Word]) -> Text {
   letters.joined(draft, phrase.text(picks, vocabulary), picks.size > 0 and picks[0].needs_comma)
@@ -117,6 +121,12 @@ pub fn Game.play(edit self, move: Command) {
     @poem.lines.size == lines.size + 1 or @is_promised()
   }
 
+  // It never lays a word and then calls what that word leaves hopeless.
+  claim if succeeds and @poem.lines.size == lines.size and @ends_by_giving_up() {
+    (if move is :pass | :finish { @poem == old @poem })
+      and if move is :lay(words) { @poem.draft == letters.joined(old @poem.draft, words) }
+  }
+
   match move {
     :lay(words) => @player_turn(words)
     :pass => @pass()
@@ -153,6 +163,9 @@ fn Game.pass(edit self) {
 fn Game.partner_turn(edit self) {
   claim (old @poem.lines).is_prefix_of(@poem.lines)
   claim (old @poem.draft).bytes.is_prefix_of(@poem.line((old @poem.lines).size).bytes)
+  claim if @poem.lines.size == (old @poem.lines).size {
+    @poem == old @poem or @partner.has_hope(@poem.heap())
+  }
 
   // The partner never spoils a line, even one that the player has only just left it.
   claim if (old self).is_in_reach() {
@@ -278,6 +291,7 @@ fn Game.celebrate(edit self) {
 
 fn Game.show_board(edit self) {
   claim @ends_with_true_verdict()
+  claim if (old @partner).has_hope(@poem.heap()) { not @ends_by_giving_up() }
   claim @poem == old @poem
 
   heap = @poem.heap()

@@ -23,7 +23,9 @@ pub type Partner {
   claim every heap, picks in @finishes { is_finish(picks, @vocabulary, heap) }
   // It never forgets a finish.
   claim every method {
-    @vocabulary == old @vocabulary and every heap, _ in old @finishes { @finishes.has(heap) }
+    @vocabulary == old @vocabulary
+      and @search_steps == old @search_steps
+      and every heap, _ in old @finishes { @finishes.has(heap) }
   }
 
 // A word to lay next, and the outlook for the heap that it leaves.
@@ -39,9 +41,17 @@ pub spec fn Partner.can_find_finish(self, heap: Letters) -> Bool {
     or search.find_finish(heap, @vocabulary, @search_steps) is :finishable(_)
 }
 
-// The outlook is true, and it promises a finish only if the partner holds one.
+// It won't call the heap hopeless, since it holds a finish or its search can't rule one out.
+pub spec fn Partner.has_hope(self, heap: Letters) -> Bool {
+  @knows_finish(heap) or search.find_finish(heap, @vocabulary, @search_steps) is not :dead_end
+}
+
+// The outlook is true, it promises a finish only if the partner holds one, and it hides no dead
+// end.
 pub spec fn Partner.can_say(self, outlook: Outlook, heap: Letters) -> Bool {
-  is_truthful(outlook, heap, @vocabulary) and if outlook is :finishable(_) { @knows_finish(heap) }
+  is_truthful(outlook, heap, @vocabulary)
+    and (if outlook is :finishable(_) { @knows_finish(heap) })
+    and if outlook is :unknown { @has_hope(heap) }
 }
 
 pub spec fn can_lay(pick: Pick, heap: Letters, vocabulary: [Word]) -> Bool {
@@ -81,6 +91,7 @@ pub fn Partner.outlook(edit self, heap: Letters) -> Outlook {
   claim @can_say(result, heap)
   claim (result is :finishable(_)) == @knows_finish(heap)
   claim (result is :finishable(_)) == (old self).can_find_finish(heap)
+  claim if (old self).has_hope(heap) { result is not :dead_end }
 
   if @finishes.get(heap) is some(picks) { return :finishable(picks) }
   var outlook = search.find_finish(heap, @vocabulary, @search_steps)
@@ -136,6 +147,7 @@ pub fn Partner.forget_rejections(edit self) { @rejected = Set() }
 // The word that it would lay now. It passes in a dead end, and keeps out of one if it can.
 pub fn Partner.choose(edit self, poem: Poem) -> Suggestion? {
   claim if result is some(choice) { @can_offer(choice, poem.heap()) }
+  claim if result is some(choice) { choice.outlook is not :dead_end }
 
   // It never spoils a line that it can find a finish for.
   claim if (old self).can_find_finish(poem.heap()) and not poem.heap().is_empty() {
