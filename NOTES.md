@@ -1,8 +1,7 @@
 # Notes
 
 ## Open questions
-- **Should the partner pass when every word that it tries is a dead end?** On "Khrushchev Krzysztof
-  Vivaldi" it doesn't know, lays its favorite anyway, and then says that the line is hopeless.
+None.
 
 ## Rules that must always hold
 1. Every finished line uses exactly the letters of my original, each as many times.
@@ -14,6 +13,7 @@
 6. Punctuation never takes a letter from the heap or adds one to it.
 7. The words and marks that I lay appear in the line as I typed them, apart from respelling, spacing
    and the partner's commas.
+8. The partner never lays a word and then calls what that word leaves hopeless.
 
 ## Other rules
 - A letter is a to z, in either case. Accents come off, so "Zoë" gives z, o and e. A letter with no
@@ -31,7 +31,9 @@
 - A line with an arrow key or another control character in it is refused. A tab counts as a space.
 - The original is the poem's title. The player starts each line, and may repeat an earlier one.
 - The mood starts as dreamy.
-- The partner passes in a dead end. When it doesn't know, it still lays its most promising word.
+- The partner passes in a dead end, and when every word that it tries leaves one. The board and the
+  verdict then stay as they were. Where it doesn't know what a word leads to, it still lays it.
+  `/hint` may list dead ends, marked as such.
 - It avoids the words of the title, of the poem so far, and those taken back from this line, but
   rule 5 comes first.
 - It puts a comma before a word that starts a new clause, but never straight after a mark or a word

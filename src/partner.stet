@@ -144,7 +144,7 @@ pub fn Partner.note_line(edit self, line: Str) {
 pub fn Partner.note_rejection(edit self, word: Str) { @rejected.add(lexicon.bare(word)) }
 pub fn Partner.forget_rejections(edit self) { @rejected = Set() }
 
-// The word that it would lay now. It passes in a dead end, and keeps out of one if it can.
+// The word that it would lay now. It passes in a dead end, and rather than make one.
 pub fn Partner.choose(edit self, poem: Poem) -> Suggestion? {
   claim if result is some(choice) { @can_offer(choice, poem.heap()) }
   claim if result is some(choice) { choice.outlook is not :dead_end }
@@ -169,7 +169,7 @@ pub fn Partner.choose(edit self, poem: Poem) -> Suggestion? {
     if other.outlook is not :dead_end { return other }
   }
 
-  best
+  none
 }
 
 fn Partner.weigh(edit self, pick: Pick, heap: Letters) -> Suggestion {

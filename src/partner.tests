@@ -70,10 +70,10 @@ test "a search that's cut short leaves it with no finish to promise" {
   expect partner.outlook(heap) == :unknown
 }
 
-test "when it doesn't know, it lays a word, even if its favorites are all dead ends" {
+test "when it doesn't know, it looks past its favorites for a word that isn't a dead end" {
   (sentence, outlook) = each(
-    ("Brzezinski Grzegorz Schwartz Rostropovich", Outlook.unknown),
-    ("Rostropovich Szczepanski Jovovich", Outlook.dead_end),  // So is every other word.
+    ("Brzezinski Grzegorz Schwartz Rostropovich", some(Outlook.unknown)),
+    ("Rostropovich Szczepanski Jovovich", none),  // Every other word is one too.
   )
   var partner = Partner.new(lexicon.words, :dreamy)
   poem = Poem.new(sentence)
@@ -92,7 +92,7 @@ fn can_be_finished(heap: Letters, words: [Word]) -> Bool {
 
 const few_words = lexicon.words.filter(word => Letters.of("aaeettsn").covers(word.letters))
 
-test "on any budget, it passes just when it sees a dead end, and never knowingly makes one" (
+test "on any budget, it passes just when it sees only dead ends, and never knowingly makes one" (
   tiles: [u8; 8],
   steps: u8,
 ) {
@@ -100,8 +100,24 @@ test "on any budget, it passes just when it sees a dead end, and never knowingly
   var partner = Partner.new(few_words, :plain, Int(steps))
   is_dead_end = partner.outlook(poem.heap()) is :dead_end
   choice = partner.choose(poem)
-  expect (choice is none)
-    == (is_dead_end or not few_words.any(word => poem.heap().covers(word.letters)))
+  hopeful = few_words.filter(word => {
+    poem.heap().covers(word.letters)
+      and partner.outlook(poem.heap().without(word.letters)) is not :dead_end
+  })
+
+  // A letter is stranded if every word that could take it leaves a dead end.
+  has_stranded_letter = poem.original.bytes.any(letter => {
+    not hopeful.any(word => word.text.lower_ascii().has(letter))
+  })
+
+  if choice is some(chosen) {
+    expect not is_dead_end and hopeful.has(partner.word(chosen.pick))
+  } else {
+    favorites = partner.suggest(poem, max_unplanned)
+    expect is_dead_end
+      or (has_stranded_letter and favorites.all(favorite => favorite.outlook is :dead_end))
+  }
+
   if can_be_finished(poem.heap(), few_words) {
     expect choice?.outlook is some(:finishable(_) | :unknown)
   }
