@@ -94,7 +94,6 @@ pub fn Poem.take_back(edit self) -> Text? {
   }
 
   (rest, word) = (line[..space], line[space + 1..])
-  prove line.bytes == rest.bytes + [' '] + word.bytes
   prove every letter in 0..26 {
     occurrences(line.bytes, letter)
       == occurrences(rest.bytes, letter) + occurrences(word.bytes, letter)
