@@ -26,6 +26,14 @@ grep -q '^I lay' out
 [ "$(grep -c "I don't know" out)" = 2 ]
 [ "$(grep -c 'can be finished' out)" = 0 ]
 
+# A book keeps its pasted punctuation, and a long move keeps every one of its marks.
+{
+  repeated '“Call me Ishmael” — and pass the salt…' 20000; echo
+  repeated 'ship — 1 !' 5000; echo
+} | "$PROGRAM" > out
+grep -q '^Crash! ""Call me Ishmael" -- and pass the salt\.\.\. "Call' out
+[ "$(grep '^  Line 1: ship' out | grep -o 'ship -- 1 ! ' | wc -l)" -eq 5000 ]
+
 # A folder can't be read as input.
 code=0
 "$PROGRAM" Ada < . > out 2> errors || code=$?
