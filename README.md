@@ -25,13 +25,16 @@ With no sentence on the command line, it asks for one. Here the player types `no
 
 | Type | To |
 |-|-|
-| one word or more | lay them, with any capitals and punctuation |
-| nothing, or `/pass` | let the partner lay the next word |
+| one word or more | lay them, with any capitals, digits and punctuation, as in `dirty - room` |
+| nothing, or `/pass` | let the partner lay the next word, unless it sees only dead ends |
 | `/hint` | see the words that it would lay, and where they lead |
 | `/finish` | let it lay the rest of the line |
-| `/undo` | put the latest word back on the heap, whoever laid it |
+| `/undo` | take back the latest word or mark, whoever laid it |
 | `/mood`, `/mood NAME` | list the moods, or choose one: plain, tender, dark, merry, wild or dreamy |
 | `/poem`, `/help`, `/quit` | read the poem, list the commands, or read the poem and leave |
+
+A mark is digits or punctuation that stand between spaces. It stays where you type it, and takes
+nothing from the heap, but a move needs a letter somewhere.
 
 In the sentence and in your words, these signs act just as if you had typed their plain spelling:
 
@@ -55,8 +58,12 @@ replies that the game hands over to be printed. They hold for any vocabulary and
 
 - Every line of the poem has exactly the original's letters a to z, each as many times.
 - Every letter of the original is either in the heap or in the line being laid. Words are accepted
-  exactly when the heap has their letters, and a move that the game refuses changes nothing.
-- No move loses or changes a finished line, except that `/undo` between lines reopens the last one.
+  exactly when the heap has their letters, whatever punctuation comes with them, and a move that the
+  game refuses changes nothing. A line that's being laid always has letters left to lay.
+- Your words and marks go on the end of the line exactly as they were read, with a space after what
+  was there.
+- The partner puts no comma straight after a mark, or after a word that ends in a dash.
+- No move loses or changes a finished line, except that `/undo` between lines works on the last one.
   `/undo` takes back just what follows the line's last space, or the whole line if it has none.
 - "This line can be finished" is said exactly when the partner holds a finish: a list of its own
   words with exactly the heap's letters. It never forgets that a heap has one.
@@ -67,6 +74,8 @@ replies that the game hands over to be printed. They hold for any vocabulary and
   line is complete, or it still holds a finish.
 - "None of my words will finish this line" is said only when no list of its words has the heap's
   letters. If it says neither of those, it says that it doesn't know.
+- The partner never lays a word and, in the same reply, says that none of its words will finish
+  that line.
 - The line that's written for a hint names one of its words that fits the heap, and is true in the
   same way of what that word leaves.
 
@@ -79,14 +88,16 @@ replies that the game hands over to be printed. They hold for any vocabulary and
 ## What's only tested
 - Respelling. Each respelling in NOTES.md and each accented letter of Latin-1 and Latin Extended-A
   is tried, and so is every Unicode character, to see that no letter is dropped, invented or changed
-  in case.
-- Reading commands and punctuation, and refusing arrow keys and text that isn't UTF-8.
+  in case, and that each sign gets its plain spelling or a space.
+- Reading commands, marks and punctuation, and refusing a move with no letters, arrow keys and text
+  that isn't UTF-8.
 - Reading the word lists, the endings of their words, the exit codes, and printing the replies.
-- How the line, the heap and the poem are shown. Generated games are compared with one on paper,
-  which also checks that letters are always left to lay.
+- How the line, the heap and the poem are shown. Generated games are compared with one on paper.
 - That the search does find finishes and dead ends, and doesn't just say that it doesn't know. It's
   compared with a slow model.
-- That a finished line in the partner's own words counts as a finish of the next one.
-- When the partner passes if it has no finish, which hints are listed, and "None of my words fits
-  this heap".
-- The partner's taste: grammar, commas, moods, the words that it avoids, and warnings.
+- That a finished line in the partner's own words counts as a finish of the next one, whatever marks
+  stand in it, and that a mark is never "new to me".
+- That without a finish the partner still lays a word when it doesn't know where that leads, which
+  hints are listed, and "None of my words fits this heap".
+- The partner's taste: grammar, where a clause needs a comma, moods, the words that it avoids, and
+  warnings.

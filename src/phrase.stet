@@ -19,7 +19,8 @@ pub spec fn is_finish(picks: [Pick], vocabulary: [Word], heap: Letters) -> Bool 
     and every letter in 0..26 { tally(picks, vocabulary, letter) == heap.counts[letter] }
 }
 
-// The picked words in order, with a comma or a space between each two.
+// The picked words in order, with a comma or a space between each two. A comma before the first
+// is left to the line that they join.
 pub spec fn written(picks: [Pick], vocabulary: [Word]) -> [u8] {
   last = picks.last() else return []
   word = vocabulary.get(last.at) else return []
