@@ -7,13 +7,19 @@ None.
 1. Every finished line uses exactly the letters of my original, each as many times.
 2. No letter is lost or invented while we play. A move that's refused changes nothing.
 3. When the partner says that the line can be finished, it has a finish, and will lay it if I ask.
+   A ban may withdraw that promise, but a finish that it holds with no banned word still stands.
 4. When its search is cut short, the partner says that it doesn't know. It never calls a line
    hopeless that its own words could finish.
 5. The partner never spoils a line: if it knows of a finish, the word that it lays keeps one open.
 6. Punctuation never takes a letter from the heap or adds one to it.
 7. The words and marks that I lay appear in the line as I typed them, apart from respelling, spacing
    and the partner's commas.
-8. The partner never lays a word and then calls what that word leaves hopeless.
+8. The partner never lays a word and then calls what that word leaves hopeless, unless I ban a word
+   in between.
+9. The partner never lays or hints a banned word, nor promises a finish that needs one.
+10. Every verdict and hint is true of the words that it may lay at that moment.
+11. The next game with my book and list knows and bans just what this one did.
+12. If a game opens with "This line can be finished", it does with a word list too.
 
 ## Other rules
 - A letter is a to z, in either case. Accents come off, so "Zoë" gives z, o and e. A letter with no
@@ -26,6 +32,7 @@ None.
 - A slash that stands apart in front of words is a mark, so "/ dirty" is laid and isn't a command.
 - The partner's grammar reads past a mark, unless it ends in one of , . ; : ! ? and so closes the
   clause. A finished line of its own words is a finish that it knows, whatever marks stand in it.
+  That includes words taught since, and leaves out a line with a word that's banned now.
 - A sign that README.md says counts as a space never parts a word that's laid from its punctuation,
   and never splits a mark, so "2×3" is laid as "23".
 - A line with an arrow key or another control character in it is refused. A tab counts as a space.
@@ -41,9 +48,24 @@ None.
 - `/undo` takes back what follows the last space: a mark by itself, or "cat,dog" as one. Between
   lines it reopens the last finished one, but a line that loses only a mark still uses every letter,
   so it stays in the poem.
+- A kind is in any case, and has a space after it. A noun may have one irregular form and a verb
+  two, as in `begin/began/beginning`. An entry with more, or with an empty one, isn't a word.
+- An ending is in lower case, and what comes before it keeps its capitals: `noun: Kim` gives "Kims".
+- A `/learn` or `/ban` with a letter that can't be respelled, or with a control character, is refused
+  as any such line is. Before there's a sentence they do nothing, like the other commands.
+- A kind in a `/ban` only chooses the forms to ban, and teaches no grammar. Nor does a ban fix how a
+  word is spelled. A ban is of whole words, so banning "rat" leaves "rats" and "rat-race".
+- A word with no kind is taken for a name, a noun or an adjective, until it's given one.
+- Of the finishes that it finds, the partner takes one with the fewest words of no kind, even if that
+  repeats the title or the poem. Only avoiding a word that I took back comes before that.
+- In a word list, a repeated word or one that the partner knew counts as read. A line that isn't
+  UTF-8 or can't be respelled is skipped. A list or a book may begin with a byte-order mark.
+- The book gets each command respelled, with single spaces. Games that share a book each add their
+  lines, and see the other's only when they next start.
 - The search's budget is counted in steps and not in time, so the same moves get the same replies.
 - That budget doesn't grow with the sentence. Not knowing is a fair answer on a page of prose.
 - A sentence can be of any length. Above 600 letters the partner stops planning its grammar ahead.
 - The end of the input counts as `/quit`. An unfinished line isn't part of the poem.
 - Ctrl-C ends the game at once. `/quit` is the way to leave with the poem.
-- The exit code is 2 for a command line that can't be used, and 1 if the input can't be read.
+- The exit code is 2 for a command line, list or book that can't be used, and 1 if the input can't
+  be read.
