@@ -14,7 +14,7 @@ pub type Game { pub readonly poem: Poem, partner: Partner, replies: List<Text> =
   // The sentence never changes, and a finish that was promised is never forgotten.
   claim every method {
     @poem.original == old @poem.original
-      and @partner.vocabulary == old @partner.vocabulary
+      and identical(@partner.vocabulary, old @partner.vocabulary)
       and every heap: Letters {
         if (old @partner).knows_finish(heap) { @partner.knows_finish(heap) }
       }
@@ -36,7 +36,7 @@ spec fn Game.ends_with_true_verdict(self) -> Bool {
   said = @replies.last() else return false
   if @partner.knows_finish(@poem.heap()) { return said == "This line can be finished." }
   if said == "None of my words will finish this line. Use one of your own, or /undo." {
-    return is_hopeless(@poem.heap(), @partner.vocabulary)
+    return is_hopeless(@poem.heap(), @partner.vocabulary.words)
   }
 
   said == "My search was cut short, so I don't know if there's a finish."
@@ -109,8 +109,8 @@ pub fn Game.play(edit self, move: Command) {
   // It doesn't keep that promise by sitting still.
   claim if (old self).is_in_reach() and move is :pass {
     @poem.lines.size == lines.size + 1 or any pick: Pick {
-      pick.at < @partner.vocabulary.size
-        and @poem.draft == followed_by(old @poem.draft, [pick], @partner.vocabulary)
+      pick.at < @partner.vocabulary.words.size
+        and @poem.draft == followed_by(old @poem.draft, [pick], @partner.vocabulary.words)
     }
   }
 
@@ -173,7 +173,7 @@ fn Game.partner_turn(edit self) {
   }
 
   if @partner.choose(@poem) is some(choice) {
-    spec rest = @poem.heap().without(@partner.vocabulary[choice.pick.at].letters)
+    spec rest = @poem.heap().without(@partner.vocabulary.words[choice.pick.at].letters)
     @partner_lays([choice.pick])
 
     // The heap that's left is the one whose outlook came with the choice.
@@ -187,20 +187,20 @@ fn Game.partner_turn(edit self) {
 
 fn Game.partner_lays(edit self, picks: [Pick]) {
   require not picks.is_empty()
-  spec line = followed_by(old @poem.draft, picks, old @partner.vocabulary)
-  claim if phrase.is_finish(picks, @partner.vocabulary, (old @poem).heap()) {
+  spec line = followed_by(old @poem.draft, picks, old @partner.vocabulary.words)
+  claim if phrase.is_finish(picks, @partner.vocabulary.words, (old @poem).heap()) {
     @poem.lines == old @poem.lines + [line]
   } else {
     @poem.lines == old @poem.lines
       and @poem.draft == line
       and not @poem.heap().is_empty()
       and every letter in 0..26 {
-        @poem.heap().counts[letter] + phrase.tally(picks, @partner.vocabulary, letter)
+        @poem.heap().counts[letter] + phrase.tally(picks, @partner.vocabulary.words, letter)
           == (old @poem).heap().counts[letter]
       }
   }
 
-  words = phrase.text(picks, @partner.vocabulary)
+  words = phrase.text(picks, @partner.vocabulary.words)
   is_finished = @poem.lay(words, picks[0].needs_comma) catch _ {
     panic("the partner's words come from the heap")
   }
@@ -217,14 +217,15 @@ fn Game.hint(edit self) {
 
 fn Game.hint_line(self, suggestion: Suggestion) -> Text {
   proved require @partner.can_offer(suggestion, @poem.heap())
-  spec word = @partner.vocabulary[suggestion.pick.at]
+  spec word = @partner.vocabulary.words[suggestion.pick.at]
   spec rest = @poem.heap().without(word.letters)
 
   // A hint promises only a finish that the partner holds, and gives up only on a hopeless heap.
   spec start = "  " + word.text.pad_end(14) + " "
   claim (result == start + "uses the last letter" and rest.is_empty())
     or (result == start + "leaves a finish" and @partner.knows_finish(rest))
-    or (result == start + "leaves no finish in my words" and is_hopeless(rest, @partner.vocabulary))
+    or (result == start + "leaves no finish in my words"
+      and is_hopeless(rest, @partner.vocabulary.words))
     or result == start + "I don't know where it leads"
 
   "  {@partner.word(suggestion.pick).text.pad_end(14)} {prospect(suggestion.outlook)}"
@@ -242,7 +243,7 @@ fn Game.finish(edit self) {
   claim if (old self).is_in_reach() { @poem.lines.size == (old @poem.lines).size + 1 }
 
   // It lays a whole finish, made of its own words, or nothing.
-  spec vocabulary = old @partner.vocabulary
+  spec vocabulary = old @partner.vocabulary.words
   claim @poem == old @poem or any picks: List<Pick> {
     line = followed_by(old @poem.draft, picks, vocabulary)
     phrase.is_finish(picks, vocabulary, (old @poem).heap())
@@ -250,7 +251,7 @@ fn Game.finish(edit self) {
   }
 
   if @partner.choose(@poem) is some(choice) and choice.outlook is :finishable(rest) {
-    prove phrase.is_finish([choice.pick] + rest, @partner.vocabulary, @poem.heap())
+    prove phrase.is_finish([choice.pick] + rest, @partner.vocabulary.words, @poem.heap())
     @partner_lays([choice.pick] + rest)
   } else {
     @say("I have no finish to lay.")

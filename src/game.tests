@@ -1,3 +1,5 @@
+import ./samples { built_in }
+
 fn new_game(sentence: Str) -> Game { Game.new(sentence, Partner.new(lexicon.words, :dreamy)) }
 
 // Plays one typed line, and returns what the game says to it.
@@ -191,7 +193,7 @@ test "the chosen mood shows in the partner's line" {
   expect game.answer("/mood").contains("* {mood.name}")
   _ = game.answer("/finish")
   suited = game.poem.lines[0].words()
-    .filter(word => lexicon.find(word) is some(known) and known.moods.has(mood))
+    .filter(word => built_in.find(word) is some(known) and known.moods.has(mood))
   expect suited.size >= 2
 }
 
@@ -334,7 +336,7 @@ test "what's printed agrees with a game on paper" (typings: List<Typing>) {
 }
 
 fn is_own_or_mark(word: Str) -> Bool {
-  lexicon.find(word) is not none or sorted_letters(word).is_empty()
+  built_in.find(word) is not none or sorted_letters(word).is_empty()
 }
 
 // With no steps to search, all that the partner knows is what it has planned or seen laid.

@@ -2,6 +2,7 @@
 // better.
 import ./letters
 import ./lexicon { Form, Number, Object, Role }
+import ./vocabulary { Vocabulary }
 
 // How far the clause has come.
 type Clause =
@@ -184,7 +185,7 @@ const guessed_roles: List<Role> = [:mass_noun, :noun(:one), :adjective]
 
 // Every place that the line may have reached, since a word can have several roles. Each comes with
 // how much more it costs than the best reading does.
-pub fn readings(line: Str) -> Map<Place, F64> {
+pub fn readings(line: Str, vocabulary: Vocabulary) -> Map<Place, F64> {
   var places = Map.of_pairs([(start(), 0.0)])
   for typed in line.words() {
     if is_punctuated(typed) {
@@ -193,7 +194,7 @@ pub fn readings(line: Str) -> Map<Place, F64> {
     }
 
     if letters.is_mark(typed) { continue }
-    known = lexicon.find(typed)
+    known = vocabulary.find(typed)
     text = known?.text else typed.lower_ascii()
     roles = known?.roles else guessed_roles
     var next = Map<Place, F64>()

@@ -1,7 +1,9 @@
+import ./samples { built_in }
+
 // The cost of the best reading of a whole line.
 fn cost_from(place: Place, words: [Str]) -> F64 {
   [first, ..] = words else return place.ending_cost()
-  word = lexicon.find(first) else panic("{first} isn't in the vocabulary")
+  word = built_in.find(first) else panic("{first} isn't in the vocabulary")
   costs = word.roles.map(role => {
     step = place.step(word.text, role)
     step.cost + cost_from(step.place, words[1..])
@@ -33,19 +35,22 @@ test "good English costs less than its near miss" {
 }
 
 test "a word that can't continue the clause starts another, after a comma" {
-  expect readings("wolves weep")
+  expect readings("wolves weep", built_in)
     .all((place, _) => place.step("we", :subject_pronoun(:many)).needs_comma)
-  expect readings("wolves")
+  expect readings("wolves", built_in)
     .all((place, _) => not place.step("weep", :verb(:base, :refused)).needs_comma)
 }
 
-test "the player's punctuation closes a clause" { expect readings("the moon,") == readings("") }
+test "the player's punctuation closes a clause" {
+  expect readings("the moon,", built_in) == readings("", built_in)
+}
 
 test "a mark isn't read as a word, but it can close a clause" {
-  expect readings("( the 101 - moon") == readings("the moon")
-  expect readings("the moon ;") == readings("")
+  expect readings("( the 101 - moon", built_in) == readings("the moon", built_in)
+  expect readings("the moon ;", built_in) == readings("", built_in)
 }
 
 test "an unknown word can be a subject" {
-  expect readings("Zelda").get(Place { clause: :has_subject(:one), wanted: :nothing }) == 0.0
+  expect readings("Zelda", built_in).get(Place { clause: :has_subject(:one), wanted: :nothing })
+    == 0.0
 }

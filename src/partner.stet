@@ -5,14 +5,12 @@ import ./phrase { Pick, is_finish }
 import ./planner { Plan, Taste }
 import ./poem { Poem }
 import ./search { Outlook, fits, is_truthful }
+import ./vocabulary { Vocabulary }
 
 pub type Partner {
-  pub readonly vocabulary: List<Word>,
+  pub readonly vocabulary: Vocabulary,
   pub mood: Mood,
   search_steps: Int,
-
-  // Where each word is, by its lower case. A proof that reached `lexicon.find` would take minutes.
-  positions: Map<Text, Size>,
 
   // Each finish that it has spoken of, so that a later search that's cut short can't lose it.
   finishes: Map<Letters, List<Pick>> = Map(),
@@ -20,10 +18,10 @@ pub type Partner {
   // Words that the player took back from this line.
   rejected: Set<Text> = Set(),
 }
-  claim every heap, picks in @finishes { is_finish(picks, @vocabulary, heap) }
+  claim every heap, picks in @finishes { is_finish(picks, @vocabulary.words, heap) }
   // It never forgets a finish.
   claim every method {
-    @vocabulary == old @vocabulary
+    identical(@vocabulary, old @vocabulary)
       and @search_steps == old @search_steps
       and every heap, _ in old @finishes { @finishes.has(heap) }
   }
@@ -37,19 +35,19 @@ pub spec fn Partner.knows_finish(self, heap: Letters) -> Bool { @finishes.has(he
 // It holds a finish of the heap, or of what one of its words leaves, or a search finds one.
 pub spec fn Partner.can_find_finish(self, heap: Letters) -> Bool {
   @knows_finish(heap)
-    or (any at in 0..@vocabulary.size { @keeps_finish(Pick { at }, heap) })
-    or search.find_finish(heap, @vocabulary, @search_steps) is :finishable(_)
+    or (any at in 0..@vocabulary.words.size { @keeps_finish(Pick { at }, heap) })
+    or search.find_finish(heap, @vocabulary.words, @search_steps) is :finishable(_)
 }
 
 // It won't call the heap hopeless, since it holds a finish or its search can't rule one out.
 pub spec fn Partner.has_hope(self, heap: Letters) -> Bool {
-  @knows_finish(heap) or search.find_finish(heap, @vocabulary, @search_steps) is not :dead_end
+  @knows_finish(heap) or search.find_finish(heap, @vocabulary.words, @search_steps) is not :dead_end
 }
 
 // The outlook is true, it promises a finish only if the partner holds one, and it hides no dead
 // end.
 pub spec fn Partner.can_say(self, outlook: Outlook, heap: Letters) -> Bool {
-  is_truthful(outlook, heap, @vocabulary)
+  is_truthful(outlook, heap, @vocabulary.words)
     and (if outlook is :finishable(_) { @knows_finish(heap) })
     and if outlook is :unknown { @has_hope(heap) }
 }
@@ -60,12 +58,13 @@ pub spec fn can_lay(pick: Pick, heap: Letters, vocabulary: [Word]) -> Bool {
 
 // The word is one of its own, the heap has its letters, and the outlook is true of what's left.
 pub spec fn Partner.can_offer(self, suggestion: Suggestion, heap: Letters) -> Bool {
-  can_lay(suggestion.pick, heap, @vocabulary)
-    and @can_say(suggestion.outlook, heap.without(@vocabulary[suggestion.pick.at].letters))
+  can_lay(suggestion.pick, heap, @vocabulary.words)
+    and @can_say(suggestion.outlook, heap.without(@vocabulary.words[suggestion.pick.at].letters))
 }
 
 spec fn Partner.keeps_finish(self, pick: Pick, heap: Letters) -> Bool {
-  can_lay(pick, heap, @vocabulary) and @knows_finish(heap.without(@vocabulary[pick.at].letters))
+  can_lay(pick, heap, @vocabulary.words)
+    and @knows_finish(heap.without(@vocabulary.words[pick.at].letters))
 }
 
 // How many words it will search behind, beyond those that it has plans for.
@@ -73,18 +72,13 @@ const max_unplanned = 8
 
 pub const usual_search_steps = 1_000_000
 
-pub fn Partner.new(
-  vocabulary: [Word],
-  mood: Mood,
-  search_steps: Int = usual_search_steps,
-) -> Partner {
-  claim result.vocabulary == vocabulary
+pub fn Partner.new(words: [Word], mood: Mood, search_steps: Int = usual_search_steps) -> Partner {
+  claim result.vocabulary.words == words
 
-  positions = Map.of(search.positions(vocabulary), at => (lexicon.bare(vocabulary[at].text), at))
-  Partner { vocabulary, mood, search_steps, positions }
+  Partner { vocabulary: Vocabulary.new(words), mood, search_steps }
 }
 
-pub fn Partner.knows_word(self, typed: Str) -> Bool { @positions.has(lexicon.bare(typed)) }
+pub fn Partner.knows_word(self, typed: Str) -> Bool { @vocabulary.position(typed) is not none }
 
 // Whatever the partner says about finishing comes from here.
 pub fn Partner.outlook(edit self, heap: Letters) -> Outlook {
@@ -94,7 +88,7 @@ pub fn Partner.outlook(edit self, heap: Letters) -> Outlook {
   claim if (old self).has_hope(heap) { result is not :dead_end }
 
   if @finishes.get(heap) is some(picks) { return :finishable(picks) }
-  var outlook = search.find_finish(heap, @vocabulary, @search_steps)
+  var outlook = search.find_finish(heap, @vocabulary.words, @search_steps)
   if outlook is not :finishable(_) and @finish_one_word_away(heap) is some(picks) {
     outlook = :finishable(picks)
   }
@@ -105,10 +99,11 @@ pub fn Partner.outlook(edit self, heap: Letters) -> Outlook {
 
 // A word, and then a finish that it holds of what that word leaves, as after a hint or an /undo.
 fn Partner.finish_one_word_away(self, heap: Letters) -> List<Pick>? {
-  claim if result is some(picks) { is_finish(picks, @vocabulary, heap) }
-  claim (result is not none) == any at in 0..@vocabulary.size { @keeps_finish(Pick { at }, heap) }
+  claim if result is some(picks) { is_finish(picks, @vocabulary.words, heap) }
+  claim (result is not none)
+    == any at in 0..@vocabulary.words.size { @keeps_finish(Pick { at }, heap) }
 
-  for at, word in @vocabulary {
+  for at, word in @vocabulary.words {
     if heap.covers(word.letters) and @finishes.get(heap.without(word.letters)) is some(rest) {
       return [Pick { at }] + rest
     }
@@ -120,13 +115,13 @@ fn Partner.finish_one_word_away(self, heap: Letters) -> List<Pick>? {
 // A finish is filed under the letters that it really has, so a faulty plan is never looked up.
 fn Partner.remember(edit self, picks: [Pick]) {
   claim every heap: Letters {
-    if is_finish(picks, @vocabulary, heap) { @knows_finish(heap) }
+    if is_finish(picks, @vocabulary.words, heap) { @knows_finish(heap) }
   }
 
-  @finishes[phrase.letters_of(picks, @vocabulary)] = picks
+  @finishes[phrase.letters_of(picks, @vocabulary.words)] = picks
 }
 
-pub fn Partner.word(self, pick: Pick) -> read Word { @vocabulary[pick.at] }
+pub fn Partner.word(self, pick: Pick) -> read Word { @vocabulary.words[pick.at] }
 
 // A finished line that's all in its own words is a finish of the next line too.
 pub fn Partner.note_line(edit self, line: Str) {
@@ -134,7 +129,7 @@ pub fn Partner.note_line(edit self, line: Str) {
   var picks = List<Pick>()
   for word in line.words() {
     if letters.is_mark(word) { continue }
-    at = @positions.get(lexicon.bare(word)) else return
+    at = @vocabulary.position(word) else return
     picks.push(Pick { at })
   }
 
@@ -162,8 +157,8 @@ pub fn Partner.choose(edit self, poem: Poem) -> Suggestion? {
   // Its favorite words are all dead ends, but the line may not be, so it goes on down the list.
   // Every finish has a word with the scarcest letter, so it's enough to try those.
   unplanned = planner.next_words(poem.draft, heap, @taste(poem), @vocabulary)
-  letter = search.scarcest_letter(heap, @vocabulary, unplanned.map(pick => pick.at))
-  for pick in layable(unplanned, heap, @vocabulary) {
+  letter = search.scarcest_letter(heap, @vocabulary.words, unplanned.map(pick => pick.at))
+  for pick in layable(unplanned, heap, @vocabulary.words) {
     if @word(pick).letters.counts[letter] == 0 { continue }
     other = @weigh(pick, heap)
     if other.outlook is not :dead_end { return other }
@@ -174,7 +169,7 @@ pub fn Partner.choose(edit self, poem: Poem) -> Suggestion? {
 
 fn Partner.weigh(edit self, pick: Pick, heap: Letters) -> Suggestion {
   claim result.pick == pick
-  claim if can_lay(pick, heap, @vocabulary) { @can_offer(result, heap) }
+  claim if can_lay(pick, heap, @vocabulary.words) { @can_offer(result, heap) }
   claim if (old self).keeps_finish(pick, heap) { result.outlook is :finishable(_) }
 
   Suggestion { pick, outlook: @outlook(heap.without(@word(pick).letters)) }
@@ -216,7 +211,7 @@ table gloom(outlook: Outlook) -> Int {
 // Words that fit the heap, with the most appealing first. If a finish is known, one of them begins
 // it.
 fn Partner.candidates(edit self, poem: Poem) -> List<Pick> {
-  claim every pick in result { can_lay(pick, poem.heap(), @vocabulary) }
+  claim every pick in result { can_lay(pick, poem.heap(), @vocabulary.words) }
   claim if (old self).knows_finish(poem.heap()) and not poem.heap().is_empty() {
     any pick in result { @keeps_finish(pick, poem.heap()) }
   }
@@ -232,8 +227,12 @@ fn Partner.candidates(edit self, poem: Poem) -> List<Pick> {
 
   // What follows the first word of a finish is a finish too.
   prove every plan in known {
-    can_lay(plan.first, heap, @vocabulary)
-      and is_finish(plan.rest, @vocabulary, heap.without(@vocabulary[plan.first.at].letters))
+    can_lay(plan.first, heap, @vocabulary.words)
+      and is_finish(
+        plan.rest,
+        @vocabulary.words,
+        heap.without(@vocabulary.words[plan.first.at].letters),
+      )
   }
 
   // Two plans can leave the same letters, so the best goes last, to replace the others.
@@ -251,7 +250,7 @@ fn Partner.candidates(edit self, poem: Poem) -> List<Pick> {
   picks.extend(known.map(plan => plan.first))
 
   prove known.is_empty() or picks[picks.size - 1] == known[0].first
-  picks = layable(picks, heap, @vocabulary)
+  picks = layable(picks, heap, @vocabulary.words)
   prove known.is_empty() or any pick in picks { @keeps_finish(pick, heap) }
   picks.sort_by(pick => @rejected.has(lexicon.bare(@word(pick).text)))
   picks
@@ -280,7 +279,7 @@ fn layable(proposed: [Pick], heap: Letters, vocabulary: [Word]) -> List<Pick> {
 
 fn Partner.adopt(edit self, plan: Plan) {
   claim every heap: Letters {
-    if is_finish(plan.rest, @vocabulary, heap) { @knows_finish(heap) }
+    if is_finish(plan.rest, @vocabulary.words, heap) { @knows_finish(heap) }
   }
 
   @remember([plan.first] + plan.rest)

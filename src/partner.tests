@@ -59,7 +59,7 @@ test "the finish behind its word is the best plan's, even if another word has th
       "rats eat nuts",
     )
   )
-  best = planner.plans("", poem.heap(), partner.taste(poem), lexicon.words)[0]
+  best = planner.plans("", poem.heap(), partner.taste(poem), partner.vocabulary)[0]
   expect partner.choose(poem) == Suggestion { pick: best.first, outlook: :finishable(best.rest) }
 }
 

@@ -8,6 +8,7 @@ import ./letters { Letters }
 import ./lexicon { Mood, Word }
 import ./phrase { Pick }
 import ./search
+import ./vocabulary { Vocabulary }
 
 // `stale` has the words that the player has seen enough of, in lower case.
 pub data Taste { mood: Mood, stale: Set<Text> = Set() }
@@ -59,10 +60,11 @@ fn Taste.is_stale(self, word: Word) -> Bool { @stale.has(word.text.lower_ascii()
 fn strain_weight(letters_left: Int) -> F64 { 0.05 + 0.002 * F64(letters_left) }
 
 // Starts a search, with a branch for each word that could come next.
-fn Beam.new(line: Str, heap: Letters, taste: Taste, vocabulary: [Word]) -> Beam {
-  var beam = Beam { vocabulary, word_costs: vocabulary.map(word => taste.cost(word)) }
-  usable = search.fitting(heap, vocabulary, search.positions(vocabulary))
-  for place, cost in grammar.readings(line) {
+fn Beam.new(line: Str, heap: Letters, taste: Taste, vocabulary: Vocabulary) -> Beam {
+  words = vocabulary.words
+  var beam = Beam { vocabulary: words, word_costs: words.map(word => taste.cost(word)) }
+  usable = search.fitting(heap, words, search.positions(words))
+  for place, cost in grammar.readings(line, vocabulary) {
     beam.visit(Visit { branch: none, heap, usable }, place, cost)
   }
 
@@ -128,7 +130,7 @@ fn Beam.path(self, last: Branch) -> List<Branch> {
 fn Branch.pick(self) -> Pick { Pick { at: @word, needs_comma: @needs_comma } }
 
 // The best finish that was found for each first word, with the best of those first.
-pub fn plans(line: Str, heap: Letters, taste: Taste, vocabulary: [Word]) -> List<Plan> {
+pub fn plans(line: Str, heap: Letters, taste: Taste, vocabulary: Vocabulary) -> List<Plan> {
   size = heap.size()
   if size > max_letters { return [] }
   var beam = Beam.new(line, heap, taste, vocabulary), best = Map<Size, Plan>()
@@ -147,7 +149,7 @@ pub fn plans(line: Str, heap: Letters, taste: Taste, vocabulary: [Word]) -> List
 }
 
 // Every word that could come next, with the best first, judged without looking ahead.
-pub fn next_words(line: Str, heap: Letters, taste: Taste, vocabulary: [Word]) -> List<Pick> {
+pub fn next_words(line: Str, heap: Letters, taste: Taste, vocabulary: Vocabulary) -> List<Pick> {
   beam = Beam.new(line, heap, taste, vocabulary)
   var branches = beam.buckets.values().join([]), seen = Set<Size>()
   branches.sort_by(branch => branch.rank)

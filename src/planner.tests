@@ -1,7 +1,9 @@
+import ./samples { built_in }
+
 fn Plan.text(self) -> Text { phrase.text([@first] + @rest, lexicon.words) }
 
 fn best_finish(line: Str, heap: Str, taste: Taste) -> Text {
-  best = plans(line, Letters.of(heap), taste, lexicon.words).first() else panic("no plan was found")
+  best = plans(line, Letters.of(heap), taste, built_in).first() else panic("no plan was found")
   best.text()
 }
 
@@ -9,7 +11,7 @@ const plain_taste = Taste { mood: :plain }
 
 test "every plan uses up the heap, and no two begin alike" {
   heap = Letters.of("Ada Lovelace")
-  found = plans("", heap, plain_taste, lexicon.words)
+  found = plans("", heap, plain_taste, built_in)
   expect found.size > 5 and Set.of(found.map(plan => plan.first.at)).size == found.size
   expect found.all(plan => Letters.of(plan.text()) == heap)
   expect found.all(plan => not plan.text().starts_with(","))
@@ -31,7 +33,7 @@ test "a stale word gives way to a fresh one" {
 }
 
 test "without looking ahead, it prefers the word that takes an awkward letter" {
-  words = next_words("a", Letters.of("quiet rose in the sand"), plain_taste, lexicon.words)
+  words = next_words("a", Letters.of("quiet rose in the sand"), plain_taste, built_in)
   expect lexicon.words[words[0].at].text.contains("qu")
 }
 
@@ -41,7 +43,7 @@ test "plans a long sentence to its end" {
 }
 
 test "it plans ahead for 600 letters, and no more" {
-  vocabulary = lexicon.words.filter(word => word.text is "I" | "sing")
+  vocabulary = Vocabulary.new(lexicon.words.filter(word => word.text is "I" | "sing"))
   sentence = "I sing ".repeat(120)
   expect not plans("", Letters.of(sentence), plain_taste, vocabulary).is_empty()
   expect plans("", Letters.of(sentence + "I"), plain_taste, vocabulary).is_empty()
