@@ -1,5 +1,6 @@
 // What the player can type. A command begins with a slash, so that any word can be laid.
 import unicode
+import ./lesson { Lesson }
 import ./letters { Letters, is_mark }
 import ./lexicon { Mood }
 import ./spelling
@@ -11,6 +12,7 @@ pub type Command =
   | finish
   | undo
   | mood(Mood?)
+  | teach(Lesson)
   | show_poem
   | help
   | quit
@@ -25,6 +27,7 @@ pub const help_lines: List<Text> = [
   "/finish      let your partner lay the rest of the line",
   "/undo        put the latest word back on the heap, whoever laid it",
   "/mood [NAME] list the moods, or choose one for your partner",
+  "/learn WORDS teach words, perhaps after noun:, verb:, adjective: or adverb:",
   "/poem        read the poem so far",
   "/quit        read the poem and leave",
 ]
@@ -65,7 +68,9 @@ fn is_command(text: Str) -> Bool {
 pub fn parse_command(typed: Str) -> Command {
   text = tidy(typed)
   lower = text.lower_ascii()
-  if lower.strip_prefix("/mood ") is some(name) { return :mood(parse_mood(name)) }
+  if lower.strip_prefix("/mood ") is some(mood) { return :mood(parse_mood(mood)) }
+  (name, words) = text.cut(' ')
+  if name.equals_no_case_ascii("/learn") { return :teach(parse_lesson(words else "")) }
   match lower {
     "/mood" => :mood(none)
     "/pass" => :pass
@@ -81,6 +86,17 @@ pub fn parse_command(typed: Str) -> Command {
 
 fn parse_mood(name: Str) -> Mood {
   Mood.from_name(name) else fail Mistake { message: "I know no \"{name}\" mood. /mood lists them." }
+}
+
+fn parse_lesson(words: Str) -> Lesson {
+  lesson.parse(words) catch flaw {
+    fail Mistake {
+      message: match flaw {
+        :no_words => "Name a word or more. Try /help."
+        :not_a_word(entry) => "\"{entry}\" isn't a word."
+      },
+    }
+  }
 }
 
 // A sign with no respelling counts as a space, but it can't cut a word off from its punctuation.
@@ -123,3 +139,7 @@ expect parse_sentence("1984!") fails Mistake { message: "There are no letters in
 expect parse("/mood  Dark") == :mood(:dark)
 expect parse("/mood blue") fails Mistake { message: "I know no \"blue\" mood. /mood lists them." }
 expect parse("★") fails Mistake { message: "Type a word from the heap, or /help." }
+expect parse("/LEARN Zoë’s") is :teach(taught) and taught.forms[0].text == "Zoe's"
+expect parse("/learn") fails Mistake { message: "Name a word or more. Try /help." }
+expect parse("/learn R2d2") fails Mistake { message: "\"R2d2\" isn't a word." }
+expect parse("/learned") fails Mistake { message: "I don't understand \"/learned\". Try /help." }

@@ -1,6 +1,7 @@
 // Carries out the player's commands, and words the replies. It uses no ports.
 import ./balance
 import ./command { Command, Mistake }
+import ./lesson { Lesson }
 import ./letters { Letters }
 import ./lexicon { Mood, Word }
 import ./partner { Partner, Suggestion }
@@ -11,14 +12,17 @@ import ./search { Outlook, is_hopeless }
 const hint_count = 6
 
 pub type Game { pub readonly poem: Poem, partner: Partner, replies: List<Text> = [] }
-  // The sentence never changes, and a finish that was promised is never forgotten.
-  claim every method {
-    @poem.original == old @poem.original
-      and identical(@partner.vocabulary, old @partner.vocabulary)
-      and every heap: Letters {
-        if (old @partner).knows_finish(heap) { @partner.knows_finish(heap) }
-      }
+  // The sentence never changes.
+  claim every method { @poem.original == old @poem.original }
+  // `play` claims this of every move but a lesson.
+  claim every method except [play, teach] { @keeps_words_and_finishes(old @partner) }
+
+// The partner has the same words, and a finish that was promised isn't forgotten.
+spec fn Game.keeps_words_and_finishes(self, before: Partner) -> Bool {
+  identical(@partner.vocabulary, before.vocabulary) and every heap: Letters {
+    if before.knows_finish(heap) { @partner.knows_finish(heap) }
   }
+}
 
 // There are letters left to lay, and the partner holds a finish for them.
 spec fn Game.is_promised(self) -> Bool {
@@ -96,9 +100,12 @@ pub fn Game.play(edit self, move: Command) {
     any word: Text { is_cut((old @poem).line(at), @poem.line(at), word) }
   }
 
-  claim if move is :hint | :mood(_) | :show_poem | :help | :quit { @poem == old @poem }
+  claim if move is :hint | :mood(_) | :teach(_) | :show_poem | :help | :quit { @poem == old @poem }
+  claim if move is not :teach(_) { @keeps_words_and_finishes(old @partner) }
 
-  claim if succeeds and move is :lay(_) | :pass | :finish | :undo { @ends_with_true_verdict() }
+  claim if succeeds and move is :lay(_) | :pass | :finish | :undo | :teach(_) {
+    @ends_with_true_verdict()
+  }
 
   // The partner keeps its promise, whether it made it of this heap or of what a word leaves.
   claim if (old self).is_in_reach() and move is :finish { @poem.lines.size == lines.size + 1 }
@@ -135,6 +142,7 @@ pub fn Game.play(edit self, move: Command) {
     :undo => @undo()
     :mood(none) => @list_moods()
     :mood(some(mood)) => @set_mood(mood)
+    :teach(taught) => @teach(taught)
     :show_poem | :quit => @show_poem()
     :help => @replies.extend(command.help_lines)
   }
@@ -264,6 +272,15 @@ fn Game.undo(edit self) {
   word = @poem.take_back() else fail Mistake { message: "There's nothing to take back." }
   @partner.note_rejection(word)
   @say("\"{word}\" goes back on the heap.")
+  @show_board()
+}
+
+fn Game.teach(edit self, taught: Lesson) {
+  @partner.teach(taught)
+
+  // A finished line may only now be all in its own words.
+  for line in @poem.lines { @partner.note_line(line) }
+  @say("I know: {taught.names().join(" ")}.")
   @show_board()
 }
 

@@ -1,3 +1,5 @@
+import ./grammar
+import ./planner
 import ./samples { built_in }
 
 fn new_game(sentence: Str) -> Game { Game.new(sentence, Partner.new(lexicon.words, :dreamy)) }
@@ -391,4 +393,58 @@ test "each mark can open a move, in the middle of a line too" {
   var game = Game.new("owl owl owl", Partner.new([], :plain))
   for _ in 0..2 { _ = game.answer("{mark} owl") }
   expect game.poem.draft == "{mark} owl {mark} owl"
+}
+
+test "a word that's learned is the partner's own, spelled as it was first" {
+  var game = new_game("Kim")
+  expect game.answer("/learn Kim MIK KIM") == """
+    I know: kim mik.
+
+      Line 1: ...
+      Heap:   i k m  (3)
+    This line can be finished.
+    """
+  _ = game.answer("/learn noun: kIM")
+  expect game.answer("/hint").contains("  Kim            uses the last letter")
+  expect not game.answer("mik").contains("is new to me")
+}
+
+test "an apostrophe or a hyphen in a learned word takes no letter" {
+  var game = Game.new("I'm hi-fi", Partner.new([], :plain))
+  _ = game.answer("/learn I'm hi-fi")
+  hints = game.answer("/hint")
+  expect hints.contains("  I'm            leaves a finish")
+  expect hints.contains("  hi-fi          leaves a finish")
+  expect planner.plans(
+    "",
+    Letters.of("im"),
+    planner.Taste { mood: :plain },
+    game.partner.vocabulary,
+  ).size == 1
+}
+
+test "the partner's grammar uses a learned word by its kind, whoever lays it" {
+  var game = new_game("zorbs tea")
+  _ = game.answer("/learn noun: zorb")
+  expect grammar.readings("the zorbs", game.partner.vocabulary)
+    == grammar.readings("the owls", built_in)
+  for (kind, line) in [("noun", "we, zorb"), ("verb", "we zorb")] {
+    game = new_game("we zorb")
+    _ = game.answer("/learn {kind}: zorb")
+    _ = game.answer("we")
+    expect game.poem.lines == [line]
+  }
+}
+
+test "a learned word's capital doesn't hide its vowel from \"an\"" {
+  var game = new_game("an Uzq")
+  _ = game.answer("/learn noun: Uzq")
+  _ = game.answer("an")
+  expect game.poem.lines == ["an Uzq"]
+}
+
+test "a finished line is a finish once its words are learned" {
+  var game = Game.new("zorb quix", Partner.new(lexicon.words, :dreamy, search_steps: 0))
+  expect game.answer("quix zorb").ends_with(verdict(:unknown))
+  expect game.answer("/learn zorb quix").ends_with("This line can be finished.")
 }

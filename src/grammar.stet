@@ -1,7 +1,7 @@
 // A small grammar of English verse. It never forbids a word: it prices it, and a lower cost reads
 // better.
 import ./letters
-import ./lexicon { Form, Number, Object, Role }
+import ./lexicon { Form, Number, Object, Role, Word }
 import ./vocabulary { Vocabulary }
 
 // How far the clause has come.
@@ -174,14 +174,19 @@ fn onset_after(word: Str) -> Onset {
   }
 }
 
-fn onset_of(word: Str) -> Onset {
+fn onset_of(text: Str) -> Onset {
+  word = text.lower_ascii()
   if ["hour", "honest"].any(prefix => word.starts_with(prefix)) { return :vowel }
   if ["uni", "use", "usu", "ewe"].any(prefix => word.starts_with(prefix)) { return :consonant }
   if word.get(0) is some('a' | 'e' | 'i' | 'o' | 'u') { :vowel } else { :consonant }
 }
 
-// A word that the partner doesn't know is taken for a name, a noun or an adjective.
+// A word whose kind the partner doesn't know is taken for a name, a noun or an adjective.
 const guessed_roles: List<Role> = [:mass_noun, :noun(:one), :adjective]
+
+pub fn roles_of(word: Word) -> [Role] {
+  if word.roles.is_empty() { guessed_roles } else { word.roles }
+}
 
 // Every place that the line may have reached, since a word can have several roles. Each comes with
 // how much more it costs than the best reading does.
@@ -194,13 +199,11 @@ pub fn readings(line: Str, vocabulary: Vocabulary) -> Map<Place, F64> {
     }
 
     if letters.is_mark(typed) { continue }
-    known = vocabulary.find(typed)
-    text = known?.text else typed.lower_ascii()
-    roles = known?.roles else guessed_roles
+    word = vocabulary.find(typed) else Word.new(typed.lower_ascii())
     var next = Map<Place, F64>()
     for place, cost in places {
-      for role in roles {
-        step = place.step(text, role)
+      for role in roles_of(word) {
+        step = place.step(word.text, role)
         edit best = next.get_or_insert(step.place, F64.infinity())
         best = min(best, cost + step.cost)
       }

@@ -45,6 +45,8 @@ pub type Word {
 
 pub fn Word.new(text: Str) -> Word { Word { text, letters: Letters.of(text) } }
 
+pub fn Word.add_role(edit self, role: Role) { @roles.push_unique(role) }
+
 // Whether it's one of the small words that hold a sentence together.
 pub fn Word.is_glue(self) -> Bool {
   @roles.any(role => {
@@ -76,7 +78,7 @@ fn read_files() -> List<Word> {
       for entry in entries.words() {
         for (text, role) in forms(kind, entry) {
           edit word = by_text.get_or_insert(text, Word.new(text))
-          word.roles.push_unique(role)
+          word.add_role(role)
           word.moods.push_unique(mood)
         }
       }
@@ -86,7 +88,7 @@ fn read_files() -> List<Word> {
   by_text.values()
 }
 
-fn forms(kind: Str, entry: Str) -> List<(Text, Role)> {
+pub fn forms(kind: Str, entry: Str) -> List<(Text, Role)> {
   parts = entry.split('/').map(part => "{part}")
   match kind {
     "noun" => [(parts[0], :noun(:one)), (parts.get(1) else inflect.with_s(entry), :noun(:many))]

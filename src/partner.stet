@@ -1,4 +1,5 @@
 // The partner: what it knows about finishing a heap, and which words it would lay.
+import ./lesson { Lesson }
 import ./letters { Letters }
 import ./lexicon { Mood, Word }
 import ./phrase { Pick, is_finish }
@@ -19,8 +20,8 @@ pub type Partner {
   rejected: Set<Text> = Set(),
 }
   claim every heap, picks in @finishes { is_finish(picks, @vocabulary.words, heap) }
-  // It never forgets a finish.
-  claim every method {
+  // Only a lesson changes its words, and nothing else makes it forget a finish.
+  claim every method except [teach] {
     identical(@vocabulary, old @vocabulary)
       and @search_steps == old @search_steps
       and every heap, _ in old @finishes { @finishes.has(heap) }
@@ -79,6 +80,12 @@ pub fn Partner.new(words: [Word], mood: Mood, search_steps: Int = usual_search_s
 }
 
 pub fn Partner.knows_word(self, typed: Str) -> Bool { @vocabulary.position(typed) is not none }
+
+pub fn Partner.teach(edit self, taught: Lesson) {
+  claim every heap, _ in old @finishes { @finishes.has(heap) }
+
+  @vocabulary.teach(taught)
+}
 
 // Whatever the partner says about finishing comes from here.
 pub fn Partner.outlook(edit self, heap: Letters) -> Outlook {

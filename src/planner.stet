@@ -76,11 +76,11 @@ fn Beam.visit(edit self, take visit: Visit, place: Place, cost_so_far: F64) {
   size = visit.heap.size()
   for at in visit.usable {
     word = @vocabulary[at]
-    letters_left = size - word.text.size
+    letters_left = size - word.letters.size()
     strain = balance.strain(visit.heap.without(word.letters))
     repetition = if used.has(at) { repeat_cost } else { 0.0 }
     edit bucket = @buckets.get_or_insert(letters_left, [])
-    for role in word.roles {
+    for role in grammar.roles_of(word) {
       step = place.step(word.text, role)
       ending = if letters_left == 0 { step.place.ending_cost() } else { 0.0 }
       cost = cost_so_far + step.cost + @word_costs[at] + repetition + ending

@@ -1,4 +1,5 @@
 // The words that the partner has in this game.
+import ./lesson { Form, Lesson }
 import ./lexicon { Word, bare }
 
 pub type Vocabulary {
@@ -29,3 +30,14 @@ fn Vocabulary.add(edit self, take word: Word) {
 pub fn Vocabulary.position(self, typed: Str) -> Size? { try @positions.get(bare(typed)) }
 
 pub fn Vocabulary.find(self, typed: Str) -> read Word? { @words[try @position(typed)] }
+
+pub fn Vocabulary.teach(edit self, taught: Lesson) {
+  for form in taught.forms { @learn(form) }
+}
+
+// A word keeps its position, its spelling and the uses that it had.
+fn Vocabulary.learn(edit self, form: Form) {
+  at = @position(form.text) else @words.size
+  if at == @words.size { @add(Word.new(form.text)) }
+  if form.role is some(role) { @words[at].add_role(role) }
+}
