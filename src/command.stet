@@ -1,6 +1,6 @@
 // What the player can type. A command begins with a slash, so that any word can be laid.
 import unicode
-import ./lesson { Lesson }
+import ./lesson { Lesson, Standing }
 import ./letters { Letters, is_mark }
 import ./lexicon { Mood }
 import ./spelling
@@ -13,6 +13,7 @@ pub type Command =
   | undo
   | mood(Mood?)
   | teach(Lesson)
+  | show_words
   | show_poem
   | help
   | quit
@@ -28,6 +29,8 @@ pub const help_lines: List<Text> = [
   "/undo        put the latest word back on the heap, whoever laid it",
   "/mood [NAME] list the moods, or choose one for your partner",
   "/learn WORDS teach words, perhaps after noun:, verb:, adjective: or adverb:",
+  "/ban WORDS   keep your partner from laying words, until you /learn them",
+  "/words       list the words that you've taught and banned",
   "/poem        read the poem so far",
   "/quit        read the poem and leave",
 ]
@@ -70,13 +73,15 @@ pub fn parse_command(typed: Str) -> Command {
   lower = text.lower_ascii()
   if lower.strip_prefix("/mood ") is some(mood) { return :mood(parse_mood(mood)) }
   (name, words) = text.cut(' ')
-  if name.equals_no_case_ascii("/learn") { return :teach(parse_lesson(words else "")) }
+  if name.equals_no_case_ascii("/learn") { return :teach(parse_lesson(:learned, words else "")) }
+  if name.equals_no_case_ascii("/ban") { return :teach(parse_lesson(:banned, words else "")) }
   match lower {
     "/mood" => :mood(none)
     "/pass" => :pass
     "/hint" => :hint
     "/finish" => :finish
     "/undo" => :undo
+    "/words" => :show_words
     "/poem" => :show_poem
     "/help" => :help
     "/quit" => :quit
@@ -88,8 +93,8 @@ fn parse_mood(name: Str) -> Mood {
   Mood.from_name(name) else fail Mistake { message: "I know no \"{name}\" mood. /mood lists them." }
 }
 
-fn parse_lesson(words: Str) -> Lesson {
-  lesson.parse(words) catch flaw {
+fn parse_lesson(standing: Standing, words: Str) -> Lesson {
+  lesson.parse(standing, words) catch flaw {
     fail Mistake {
       message: match flaw {
         :no_words => "Name a word or more. Try /help."

@@ -1,7 +1,7 @@
 // Carries out the player's commands, and words the replies. It uses no ports.
 import ./balance
 import ./command { Command, Mistake }
-import ./lesson { Lesson }
+import ./lesson { Lesson, Standing }
 import ./letters { Letters }
 import ./lexicon { Mood, Word }
 import ./partner { Partner, Suggestion }
@@ -100,7 +100,10 @@ pub fn Game.play(edit self, move: Command) {
     any word: Text { is_cut((old @poem).line(at), @poem.line(at), word) }
   }
 
-  claim if move is :hint | :mood(_) | :teach(_) | :show_poem | :help | :quit { @poem == old @poem }
+  claim if move is :hint | :mood(_) | :teach(_) | :show_words | :show_poem | :help | :quit {
+    @poem == old @poem
+  }
+
   claim if move is not :teach(_) { @keeps_words_and_finishes(old @partner) }
 
   claim if succeeds and move is :lay(_) | :pass | :finish | :undo | :teach(_) {
@@ -143,6 +146,7 @@ pub fn Game.play(edit self, move: Command) {
     :mood(none) => @list_moods()
     :mood(some(mood)) => @set_mood(mood)
     :teach(taught) => @teach(taught)
+    :show_words => @show_words()
     :show_poem | :quit => @show_poem()
     :help => @replies.extend(command.help_lines)
   }
@@ -278,10 +282,24 @@ fn Game.undo(edit self) {
 fn Game.teach(edit self, taught: Lesson) {
   @partner.teach(taught)
 
-  // A finished line may only now be all in its own words.
+  // A finished line may only now be all in its own words, or be needed for a finish that's lost.
   for line in @poem.lines { @partner.note_line(line) }
-  @say("I know: {taught.names().join(" ")}.")
+  @say("{answer_to(taught.standing)}: {taught.names().join(" ")}.")
   @show_board()
+}
+
+table answer_to(standing: Standing) -> Str {
+  :learned => "I know"
+  :banned  => "I won't lay"
+}
+
+fn Game.show_words(edit self) {
+  @say("Learned: {listed(@partner.vocabulary.named(:learned))}")
+  @say("Banned: {listed(@partner.vocabulary.named(:banned))}")
+}
+
+fn listed(names: [Text]) -> Text {
+  if names.is_empty() { "none" } else { names.join(" ") }
 }
 
 fn Game.list_moods(edit self) {

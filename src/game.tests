@@ -448,3 +448,112 @@ test "a finished line is a finish once its words are learned" {
   expect game.answer("quix zorb").ends_with(verdict(:unknown))
   expect game.answer("/learn zorb quix").ends_with("This line can be finished.")
 }
+
+test "a banned word stays laid, and isn't new when the player lays it" {
+  var game = new_game("zorb rat rat zorb")
+  _ = game.answer("rat")
+  expect game.answer("/ban rat zorb").starts_with("I won't lay: rat zorb.\n\n  Line 1: rat ")
+  while not game.poem.draft.is_empty() { _ = game.answer("/undo") }
+  expect not game.answer("Zorb, rat rat zorb").contains("is new to me")
+  expect game.answer("/words") == "Learned: none\nBanned: rat zorb"
+}
+
+test "a finish that has no banned word outlasts a ban, though no search could find it again" {
+  var game = Game.new("Ada Lovelace", Partner.new(lexicon.words, :dreamy, search_steps: 0))
+  hints = game.answer("/hint").lines().map(hint => "{hint.trim().cut(' ').0}")
+  expect game.answer("/ban {hints[0]}").ends_with("This line can be finished.")
+  _ = game.answer("/finish")
+  expect game.poem.lines.size == 1 and not words_of(game.poem.lines[0]).has(hints[0])
+}
+
+test "a finished line is a finish just while none of its words is banned" {
+  var game = Game.new("dormitory", Partner.new(lexicon.words, :dreamy, search_steps: 0))
+  for line in ["dirty room", "my rid root"] { _ = game.answer(line) }
+  expect game.answer("/ban room").ends_with("This line can be finished.")
+  expect game.answer("/ban root").ends_with(verdict(:unknown))
+  expect game.answer("/learn room").ends_with("This line can be finished.")
+}
+
+// The slow model, which knows the words that may be laid only by their texts.
+fn can_finish(heap: [u8], words: [Text]) -> Bool {
+  heap.is_empty()
+    or words.any(word => crossed_off(heap, word) is some(rest) and can_finish(rest, words))
+}
+
+fn crossed_off(heap: [u8], word: Str) -> List<u8>? {
+  var left = copy heap
+  for letter in sorted_letters(word) { left.remove(try left.find(letter)) }
+  left
+}
+
+const pool: List<Text> = ["at", "sat", "tea", "eat", "set", "a", "Te's", "a-t", "AT", "Stae", "t"]
+
+type Turn = learn(u8) | ban(u8) | lay(u8) | pass | finish | undo | hint
+
+fn pooled(choice: u8) -> Text { pool[Int(choice) % pool.size] }
+
+fn Turn.typed(self) -> Text {
+  match self {
+    :learn(choice) => "/learn {pooled(choice)}"
+    :ban(choice) => "/ban {pooled(choice)}"
+    :lay(choice) => pooled(choice)
+    :pass => "/pass"
+    :finish => "/finish"
+    :undo => "/undo"
+    :hint => "/hint"
+  }
+}
+
+fn expect_true_hint(hint: Str, heap: [u8], allowed: [Text]) {
+  if hint == "None of my words fits this heap." {
+    expect allowed.all(word => crossed_off(heap, word) is none)
+    return
+  }
+
+  word = hint.trim().cut(' ').0
+  rest = crossed_off(heap, word) else panic("\"{word}\" isn't in the heap")
+  expect allowed.has(word.lower_ascii())
+  expect can_finish(rest, allowed) != hint.ends_with("leaves no finish in my words")
+}
+
+test "whatever is taught and banned, all that it says is true of the words it may lay" (
+  turns: List<Turn>,
+) {
+  var allowed = Set.of(pool[..5]), latest = Map<Text, Bool>()
+  words = lexicon.words.filter(word => allowed.has(word.text))
+  var game = Game.new("a state", Partner.new(words, :plain))
+  for turn in turns.first_items(24) {
+    if turn is :learn(choice) | :ban(choice) {
+      name = pooled(choice).lower_ascii()
+      latest[name] = turn is :learn(_)
+      if turn is :learn(_) { allowed.add(name) } else { allowed.swap_remove(name) }
+    }
+
+    before = game.poem
+    reply = game.answer(turn.typed()) catch _ { continue }
+    heap = sorted_letters(game.poem.heap().piles())
+    if turn is :hint {
+      for hint in reply.lines() { expect_true_hint(hint, heap, allowed.keys()) }
+      continue
+    }
+
+    expect reply.ends_with(
+      verdict(if can_finish(heap, allowed.keys()) { :finishable([]) } else { :dead_end })
+    )
+    if turn is :finish {
+      expect (game.poem != before)
+        == can_finish(sorted_letters(before.heap().piles()), allowed.keys())
+    }
+
+    for line in reply.lines() {
+      laid = line.strip_prefix("I lay \"")?.trim_suffix("\".") else ""
+      expect words_of(laid).all(word => allowed.has(word.lower_ascii()))
+    }
+  }
+
+  lines = [true, false].map(is_learned => {
+    listed(latest.keys().filter(name => latest.get(name) == is_learned).sorted())
+  })
+
+  expect game.answer("/words") == "Learned: {lines[0]}\nBanned: {lines[1]}"
+}

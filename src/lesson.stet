@@ -1,10 +1,12 @@
-// Reads the words of a /learn, once they've been respelled.
+// Reads the words of a /learn or a /ban, once they've been respelled.
 import ./lexicon { Role }
 
 // A word that's named, or one of its endings. It has no role if no kind was given.
 pub data Form { text: Text, role: Role? = none }
 
-pub data Lesson { forms: List<Form> }
+pub type Standing = learned | banned
+
+pub data Lesson { standing: Standing, forms: List<Form> }
 
 pub type Flaw = no_words | not_a_word(Text)
 
@@ -16,7 +18,7 @@ table Kind  | max_parts: Int {
   adverb    | 1
 }
 
-pub fn parse(text: Str) -> Lesson {
+pub fn parse(standing: Standing, text: Str) -> Lesson {
   entries = text.words().list()
   kind = kind_named(entries.first() else "")
   var forms = List<Form>()
@@ -25,7 +27,7 @@ pub fn parse(text: Str) -> Lesson {
   }
 
   if forms.is_empty() { fail Flaw.no_words }
-  Lesson { forms }
+  Lesson { standing, forms }
 }
 
 fn kind_named(label: Str) -> Kind? { Kind.from_name((try label.strip_suffix(":")).lower_ascii()) }

@@ -1,15 +1,17 @@
-fn texts(typed: Str) -> Text { parse(typed).forms.map(form => form.text).join(" ") }
+fn texts(typed: Str) -> Text {
+  parse(:learned, typed).forms.map(form => form.text).join(" ")
+}
 
 expect texts("I'm jack-o'-lantern") fails Flaw.not_a_word("jack-o'-lantern")
 expect texts("I'm K mother-in-law o'clock") == "I'm K mother-in-law o'clock"
 expect texts("noun: action elf/elves") == "action actions elf elves"
 expect texts("VERB: zap sing/sang") == "zap zaps zapped zapping sing sings sang singing"
 expect texts("verb: begin/began/beginning") == "begin begins began beginning"
-expect parse("adjective: odd").forms == [Form { text: "odd", role: :adjective }]
-expect parse("adverb: oddly").forms == [Form { text: "oddly", role: :adverb }]
-expect parse("noun").forms == [Form { text: "noun" }]
+expect parse(:learned, "adjective: odd").forms == [Form { text: "odd", role: :adjective }]
+expect parse(:learned, "adverb: oddly").forms == [Form { text: "oddly", role: :adverb }]
+expect parse(:learned, "noun").forms == [Form { text: "noun" }]
 
-expect parse("verb: Put/put zap PUT/put").names()
+expect parse(:learned, "verb: Put/put zap PUT/put").names()
   == ["put", "puts", "putting", "zap", "zapped", "zapping", "zaps"]
 
 test "capitals are kept, and don't change an ending" {
@@ -17,7 +19,7 @@ test "capitals are kept, and don't change an ending" {
   expect texts("verb: Edge/edged ZAP") == "Edge Edges edged Edging ZAP ZAPs ZAPped ZAPping"
 }
 
-test "a lesson needs a word" { expect parse(each("", "noun:")) fails :no_words }
+test "a lesson needs a word" { expect parse(:learned, each("", "noun:")) fails :no_words }
 
 test "the first thing that isn't a word is named" {
   (typed, culprit) = each(
@@ -36,7 +38,7 @@ test "the first thing that isn't a word is named" {
     ("verb: go/went/going/gone", "go/went/going/gone"),
     ("adjective: good/better", "good/better"),
   )
-  expect parse(typed) fails Flaw.not_a_word(named) and named == culprit
+  expect parse(:learned, typed) fails Flaw.not_a_word(named) and named == culprit
 }
 
 fn spell(picks: [u8]) -> Text {
@@ -52,7 +54,7 @@ test "a word is runs of letters with one sign between each two" (picks: List<u8>
 
 test "every form is a word, and case doesn't change which" (kind: Kind, picks: List<u8>) {
   typed = "{kind.name}: {spell(picks)}"
-  lesson = parse(typed) catch _ { return }
+  lesson = parse(:learned, typed) catch _ { return }
   expect lesson.forms.all(form => is_word(form.text))
-  expect lesson.names() == parse(typed.lower_ascii()).names()
+  expect lesson.names() == parse(:learned, typed.lower_ascii()).names()
 }

@@ -41,11 +41,15 @@ pub type Word {
   pub readonly letters: Letters,
   pub readonly roles: List<Role> = [],
   pub readonly moods: List<Mood> = [],
+  pub is_banned: Bool = false,
 } where letters == Letters.of(text)
 
 pub fn Word.new(text: Str) -> Word { Word { text, letters: Letters.of(text) } }
 
 pub fn Word.add_role(edit self, role: Role) { @roles.push_unique(role) }
+
+// The partner may lay it, and the heap has its letters.
+pub fn Word.is_usable(self, heap: Letters) -> Bool { not @is_banned and heap.covers(@letters) }
 
 // Whether it's one of the small words that hold a sentence together.
 pub fn Word.is_glue(self) -> Bool {

@@ -79,12 +79,16 @@ pub fn Partner.new(words: [Word], mood: Mood, search_steps: Int = usual_search_s
   Partner { vocabulary: Vocabulary.new(words), mood, search_steps }
 }
 
-pub fn Partner.knows_word(self, typed: Str) -> Bool { @vocabulary.position(typed) is not none }
+pub fn Partner.knows_word(self, typed: Str) -> Bool { @vocabulary.has_heard_of(typed) }
 
 pub fn Partner.teach(edit self, taught: Lesson) {
-  claim every heap, _ in old @finishes { @finishes.has(heap) }
+  // Any finish with no banned word still stands.
+  claim every heap, picks in old @finishes {
+    phrase.has_banned(picks, @vocabulary.words) or @finishes.has(heap)
+  }
 
   @vocabulary.teach(taught)
+  @finishes.retain((_, picks) => not phrase.has_banned(picks, @vocabulary.words))
 }
 
 // Whatever the partner says about finishing comes from here.
@@ -111,7 +115,7 @@ fn Partner.finish_one_word_away(self, heap: Letters) -> List<Pick>? {
     == any at in 0..@vocabulary.words.size { @keeps_finish(Pick { at }, heap) }
 
   for at, word in @vocabulary.words {
-    if heap.covers(word.letters) and @finishes.get(heap.without(word.letters)) is some(rest) {
+    if word.is_usable(heap) and @finishes.get(heap.without(word.letters)) is some(rest) {
       return [Pick { at }] + rest
     }
   }
@@ -120,11 +124,13 @@ fn Partner.finish_one_word_away(self, heap: Letters) -> List<Pick>? {
 }
 
 // A finish is filed under the letters that it really has, so a faulty plan is never looked up.
+// Words of which one is banned are no finish at all.
 fn Partner.remember(edit self, picks: [Pick]) {
   claim every heap: Letters {
     if is_finish(picks, @vocabulary.words, heap) { @knows_finish(heap) }
   }
 
+  if phrase.has_banned(picks, @vocabulary.words) { return }
   @finishes[phrase.letters_of(picks, @vocabulary.words)] = picks
 }
 
@@ -278,7 +284,7 @@ fn layable(proposed: [Pick], heap: Letters, vocabulary: [Word]) -> List<Pick> {
       any kept in picks { kept.at == at }
     }
 
-    if heap.covers(vocabulary[pick.at].letters) and seen.add(pick.at) { picks.push(pick) }
+    if vocabulary[pick.at].is_usable(heap) and seen.add(pick.at) { picks.push(pick) }
   }
 
   picks

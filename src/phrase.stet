@@ -13,10 +13,12 @@ pub spec fn tally(picks: [Pick], vocabulary: [Word], letter: Int) -> Int {
   })
 }
 
-// These are words of the vocabulary, and together they have exactly the heap's letters.
+// These are words of the vocabulary, none is banned, and together they have exactly the heap's
+// letters.
 pub spec fn is_finish(picks: [Pick], vocabulary: [Word], heap: Letters) -> Bool {
-  (every pick in picks { pick.at < vocabulary.size })
-    and every letter in 0..26 { tally(picks, vocabulary, letter) == heap.counts[letter] }
+  (every pick in picks {
+    pick.at < vocabulary.size and not vocabulary[pick.at].is_banned
+  }) and every letter in 0..26 { tally(picks, vocabulary, letter) == heap.counts[letter] }
 }
 
 // The picked words in order, with a comma or a space between each two. A comma before the first
@@ -49,9 +51,13 @@ pub fn text(picks: [Pick], vocabulary: [Word]) -> Text {
   line
 }
 
+pub fn has_banned(picks: [Pick], vocabulary: [Word]) -> Bool {
+  picks.any(pick => vocabulary[pick.at].is_banned)
+}
+
 // The heap that these words would finish.
 pub fn letters_of(picks: [Pick], vocabulary: [Word]) -> Letters {
-  claim is_finish(picks, vocabulary, result)
+  claim has_banned(picks, vocabulary) or is_finish(picks, vocabulary, result)
 
   Letters.of(text(picks, vocabulary))
 }

@@ -12,7 +12,7 @@ pub type Outlook =
 // A search that gets this many words deep is cut short, so that it can't overflow the stack.
 const max_words = 2_000
 
-// No list of the vocabulary's words, however long, has exactly the heap's letters.
+// No list of the words that aren't banned, however long, has exactly the heap's letters.
 pub spec fn is_hopeless(heap: Letters, vocabulary: [Word]) -> Bool {
   every picks: List<Pick> { not is_finish(picks, vocabulary, heap) }
 }
@@ -27,7 +27,8 @@ pub spec fn is_truthful(outlook: Outlook, heap: Letters, vocabulary: [Word]) -> 
 }
 
 pub spec fn fits(word: Word, heap: Letters) -> Bool {
-  every letter in 0..26 { word.letters.counts[letter] <= heap.counts[letter] }
+  not word.is_banned
+    and every letter in 0..26 { word.letters.counts[letter] <= heap.counts[letter] }
 }
 
 spec fn has_all_that_fit(among: [Size], vocabulary: [Word], heap: Letters) -> Bool {
@@ -36,12 +37,12 @@ spec fn has_all_that_fit(among: [Size], vocabulary: [Word], heap: Letters) -> Bo
   }
 }
 
-// Returns those of the positions in `among` whose words can be spelled from the heap.
+// Returns those of the positions in `among` whose words can be laid from the heap.
 pub fn fitting(heap: Letters, vocabulary: [Word], among: [Size]) -> List<Size> {
   claim every at in result { at < vocabulary.size and fits(vocabulary[at], heap) }
   claim if has_all_that_fit(among, vocabulary, heap) { has_all_that_fit(result, vocabulary, heap) }
 
-  among.filter(at => heap.covers(vocabulary[at].letters))
+  among.filter(at => vocabulary[at].is_usable(heap))
 }
 
 pub fn positions(vocabulary: [Word]) -> List<Size> { List.filled_by(vocabulary.size, at => at) }

@@ -1,5 +1,5 @@
 // The words that the partner has in this game.
-import ./lesson { Form, Lesson }
+import ./lesson { Form, Lesson, Standing }
 import ./lexicon { Word, bare }
 
 pub type Vocabulary {
@@ -7,6 +7,10 @@ pub type Vocabulary {
 
   // Where each word is, by its lower case.
   positions: Map<Text, Size> = Map(),
+
+  // The latest lesson on each form that the player has named, by its lower case. A banned form
+  // needn't be among the words.
+  standings: Map<Text, Standing> = Map(),
 }
 
 pub fn Vocabulary.new(words: [Word]) -> Vocabulary {
@@ -31,13 +35,34 @@ pub fn Vocabulary.position(self, typed: Str) -> Size? { try @positions.get(bare(
 
 pub fn Vocabulary.find(self, typed: Str) -> read Word? { @words[try @position(typed)] }
 
-pub fn Vocabulary.teach(edit self, taught: Lesson) {
-  for form in taught.forms { @learn(form) }
+pub fn Vocabulary.has_heard_of(self, typed: Str) -> Bool {
+  @positions.has(bare(typed)) or @standings.has(bare(typed))
 }
 
-// A word keeps its position, its spelling and the uses that it had.
+// The forms whose latest lesson gave them this standing, in lower case, sorted.
+pub fn Vocabulary.named(self, standing: Standing) -> List<Text> {
+  @standings.keys().filter(name => @standings.get(name) == standing).sorted()
+}
+
+// A word keeps its position, its spelling, its moods and the uses that it had.
+pub fn Vocabulary.teach(edit self, taught: Lesson) {
+  for form in taught.forms {
+    match taught.standing {
+      :learned => @learn(form)
+      :banned => @ban(form.text)
+    }
+  }
+}
+
 fn Vocabulary.learn(edit self, form: Form) {
   at = @position(form.text) else @words.size
   if at == @words.size { @add(Word.new(form.text)) }
   if form.role is some(role) { @words[at].add_role(role) }
+  @words[at].is_banned = false
+  @standings[bare(form.text)] = :learned
+}
+
+fn Vocabulary.ban(edit self, text: Str) {
+  if @position(text) is some(at) { @words[at].is_banned = true }
+  @standings[bare(text)] = :banned
 }
