@@ -185,7 +185,7 @@ fn onset_of(text: Str) -> Onset {
 const guessed_roles: List<Role> = [:mass_noun, :noun(:one), :adjective]
 
 pub fn roles_of(word: Word) -> [Role] {
-  if word.roles.is_empty() { guessed_roles } else { word.roles }
+  if word.has_kind() { word.roles } else { guessed_roles }
 }
 
 // Every place that the line may have reached, since a word can have several roles. Each comes with

@@ -48,6 +48,8 @@ pub fn Word.new(text: Str) -> Word { Word { text, letters: Letters.of(text) } }
 
 pub fn Word.add_role(edit self, role: Role) { @roles.push_unique(role) }
 
+pub fn Word.has_kind(self) -> Bool { not @roles.is_empty() }
+
 // The partner may lay it, and the heap has its letters.
 pub fn Word.is_usable(self, heap: Letters) -> Bool { not @is_banned and heap.covers(@letters) }
 

@@ -131,8 +131,12 @@ fn Partner.remember(edit self, picks: [Pick]) {
   }
 
   if phrase.has_banned(picks, @vocabulary.words) { return }
-  @finishes[phrase.letters_of(picks, @vocabulary.words)] = picks
+  used = phrase.letters_of(picks, @vocabulary.words)
+  if @finishes.get(used) is some(held) and @guesses(held) < @guesses(picks) { return }
+  @finishes[used] = picks
 }
+
+fn Partner.guesses(self, picks: [Pick]) -> Int { phrase.guesses(picks, @vocabulary.words) }
 
 pub fn Partner.word(self, pick: Pick) -> read Word { @vocabulary.words[pick.at] }
 
@@ -196,7 +200,7 @@ pub fn Partner.suggest(edit self, poem: Poem, wanted: Size) -> List<Suggestion> 
   }
 
   heap = poem.heap()
-  var suggestions = List<Suggestion>()
+  var suggestions = List<Suggestion>(), flawless = 0
   candidates = @candidates(poem)
   spec before = self
   for tried, pick in candidates {
@@ -206,14 +210,25 @@ pub fn Partner.suggest(edit self, poem: Poem, wanted: Size) -> List<Suggestion> 
       any suggestion in suggestions { suggestion.outlook is :finishable(_) }
     }
 
-    if suggestions.count(found => found.outlook is :finishable(_)) == wanted { break }
-    suggestions.push(@weigh(pick, heap))
+    if flawless == wanted { break }
+    found = @weigh(pick, heap)
+    if found.outlook is :finishable(_) and @guesses_behind(found) == 0 { flawless += 1 }
+    suggestions.push(found)
   }
 
-  suggestions.sort_by(suggestion => gloom(suggestion.outlook))
+  suggestions.sort_by(found => (@is_rejected(found.pick), @guesses_behind(found)))
+  suggestions.sort_by(found => gloom(found.outlook))
   suggestions.truncate(wanted)
   suggestions
 }
+
+// How many words of no kind there are in the suggestion, and in the finish that it begins.
+fn Partner.guesses_behind(self, suggestion: Suggestion) -> Int {
+  @guesses([suggestion.pick])
+    + if suggestion.outlook is :finishable(rest) { @guesses(rest) } else { 0 }
+}
+
+fn Partner.is_rejected(self, pick: Pick) -> Bool { @rejected.has(lexicon.bare(@word(pick).text)) }
 
 table gloom(outlook: Outlook) -> Int {
   :finishable(_) => 0
@@ -265,7 +280,7 @@ fn Partner.candidates(edit self, poem: Poem) -> List<Pick> {
   prove known.is_empty() or picks[picks.size - 1] == known[0].first
   picks = layable(picks, heap, @vocabulary.words)
   prove known.is_empty() or any pick in picks { @keeps_finish(pick, heap) }
-  picks.sort_by(pick => @rejected.has(lexicon.bare(@word(pick).text)))
+  picks.sort_by(pick => @is_rejected(pick))
   picks
 }
 

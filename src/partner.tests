@@ -1,3 +1,5 @@
+import ./lesson
+
 fn chosen_word(edit partner: Partner, poem: Poem) -> Text {
   choice = partner.choose(poem) else panic("the partner has no word")
   partner.word(choice.pick).text
@@ -153,4 +155,40 @@ test "it knows its own words, in any case and with any punctuation" {
   partner = Partner.new([Word.new("owl"), Word.new("I")], :plain)
   expect partner.knows_word("\"Owl,") and partner.knows_word("i")
   expect not partner.knows_word("low")
+}
+
+fn taught(words: Str) -> Partner {
+  var partner = Partner.new(lexicon.words, :dreamy)
+  partner.teach(lesson.parse(:learned, words))
+  partner
+}
+
+test "words of no kind don't change a line that can do without them" {
+  poem = Poem.new(each("Ada Lovelace", "Emily Dickinson", "Dormitory"))
+  var plain = Partner.new(lexicon.words, :dreamy)
+  var partner = taught("lovelaceada ecal ada dickinsonemily yl nos ick rotyimrod dor ito")
+  expect partner.suggest(poem, 2) == plain.suggest(poem, 2)
+}
+
+test "a word of no kind is offered last, unless the others have been taken back" {
+  var partner = taught("wlo")
+  poem = Poem.new("owl")
+  words = partner.suggest(poem, 3).map(found => partner.word(found.pick).text)
+  expect words == ["owl", "low", "wlo"]
+  for word in ["low", "owl"] { partner.note_rejection(word) }
+  expect chosen_word(edit partner, poem) == "wlo"
+}
+
+test "a finish that needs a word of no kind has as few as it can" {
+  var partner = taught("Zq qz on mo moonz")
+  partner.teach(lesson.parse(:learned, "q"))
+  choice = partner.choose(Poem.new("z moon q")) else panic("there's a finish")
+  expect partner.guesses_behind(choice) == 1 and choice.outlook is :finishable(_)
+}
+
+test "a finish is never replaced by one with more words of no kind" {
+  var partner = taught("wlo")
+  partner.remember([pick_of("owl")])
+  partner.remember([Pick { at: lexicon.words.size }])
+  expect partner.outlook(Letters.of("owl")) == :finishable([pick_of("owl")])
 }

@@ -55,6 +55,11 @@ pub fn has_banned(picks: [Pick], vocabulary: [Word]) -> Bool {
   picks.any(pick => vocabulary[pick.at].is_banned)
 }
 
+// How many of the words the grammar has to guess at.
+pub fn guesses(picks: [Pick], vocabulary: [Word]) -> Int {
+  picks.count(pick => not vocabulary[pick.at].has_kind())
+}
+
 // The heap that these words would finish.
 pub fn letters_of(picks: [Pick], vocabulary: [Word]) -> Letters {
   claim has_banned(picks, vocabulary) or is_finish(picks, vocabulary, result)

@@ -19,6 +19,7 @@ pub data Plan { first: Pick, rest: List<Pick> }
 const word_cost = 1.5
 const repeat_cost = 6.0
 const stale_cost = 5.0
+const guess_cost = 30.0
 const mood_reward_per_letter = 0.6
 
 // The steps are shared evenly among the buckets, so the beam widens as fewer words fit.
@@ -51,7 +52,8 @@ fn Taste.cost(self, word: Word) -> F64 {
     return word_cost / 2.0 + if @is_stale(word) { 1.0 } else { 0.0 }
   }
 
-  word_cost + if @is_stale(word) { stale_cost } else { -reward }
+  (if word.has_kind() { word_cost } else { guess_cost })
+    + if @is_stale(word) { stale_cost } else { -reward }
 }
 
 fn Taste.is_stale(self, word: Word) -> Bool { @stale.has(word.text.lower_ascii()) }
@@ -59,11 +61,17 @@ fn Taste.is_stale(self, word: Word) -> Bool { @stale.has(word.text.lower_ascii()
 // A long line is tempted to spend its good letters early, and leave the dregs for its end.
 fn strain_weight(letters_left: Int) -> F64 { 0.05 + 0.002 * F64(letters_left) }
 
-// Starts a search, with a branch for each word that could come next.
-fn Beam.new(line: Str, heap: Letters, taste: Taste, vocabulary: Vocabulary) -> Beam {
+// Starts a search, with a branch for each of the usable words.
+fn Beam.new(
+  line: Str,
+  heap: Letters,
+  taste: Taste,
+  vocabulary: Vocabulary,
+  usable: [Size],
+) -> Beam {
   words = vocabulary.words
-  var beam = Beam { vocabulary: words, word_costs: words.map(word => taste.cost(word)) }
-  usable = search.fitting(heap, words, search.positions(words))
+  var beam = Beam { vocabulary: words, word_costs: List.filled(words.size, 0.0) }
+  for at in usable { beam.word_costs[at] = taste.cost(words[at]) }
   for place, cost in grammar.readings(line, vocabulary) {
     beam.visit(Visit { branch: none, heap, usable }, place, cost)
   }
@@ -129,30 +137,46 @@ fn Beam.path(self, last: Branch) -> List<Branch> {
 
 fn Branch.pick(self) -> Pick { Pick { at: @word, needs_comma: @needs_comma } }
 
+fn usable_words(heap: Letters, words: [Word]) -> List<Size> {
+  search.fitting(heap, words, search.positions(words))
+}
+
 // The best finish that was found for each first word, with the best of those first.
 pub fn plans(line: Str, heap: Letters, taste: Taste, vocabulary: Vocabulary) -> List<Plan> {
-  size = heap.size()
-  if size > max_letters { return [] }
-  var beam = Beam.new(line, heap, taste, vocabulary), best = Map<Size, Plan>()
-  for letters_left in reverse 1..size {
-    steps = if letters_left <= endgame_letters { endgame_steps } else { total_steps / size }
-    beam.advance(letters_left, steps)
-  }
+  if heap.size() > max_letters { return [] }
+  usable = usable_words(heap, vocabulary.words)
 
-  for last in beam.take_bucket(0) {
-    path = beam.path(last)
-    if best.has(path[0].word) { continue }
-    best[path[0].word] = Plan { first: path[0].pick(), rest: path[1..].map(step => step.pick()) }
+  // The words with a kind get a search to themselves, so that a long list can't crowd them out.
+  with_kind = usable.filter(at => vocabulary.words[at].has_kind())
+  var best = Map<Size, Plan>()
+  Beam.new(line, heap, taste, vocabulary, with_kind).add_plans(heap.size(), edit best)
+  if with_kind.size < usable.size {
+    Beam.new(line, heap, taste, vocabulary, usable).add_plans(heap.size(), edit best)
   }
 
   best.values()
 }
 
-// Every word that could come next, with the best first, judged without looking ahead.
+// Searches to the end of the line, and adds a plan for each first word that has none yet.
+fn Beam.add_plans(take self, size: Int, edit best: Map<Size, Plan>) {
+  for letters_left in reverse 1..size {
+    steps = if letters_left <= endgame_letters { endgame_steps } else { total_steps / size }
+    @advance(letters_left, steps)
+  }
+
+  for last in @take_bucket(0) {
+    path = @path(last)
+    if best.has(path[0].word) { continue }
+    best[path[0].word] = Plan { first: path[0].pick(), rest: path[1..].map(step => step.pick()) }
+  }
+}
+
+// Every word that could come next, with the best first, judged without looking ahead. Those with no
+// kind come last.
 pub fn next_words(line: Str, heap: Letters, taste: Taste, vocabulary: Vocabulary) -> List<Pick> {
-  beam = Beam.new(line, heap, taste, vocabulary)
+  beam = Beam.new(line, heap, taste, vocabulary, usable_words(heap, vocabulary.words))
   var branches = beam.buckets.values().join([]), seen = Set<Size>()
-  branches.sort_by(branch => branch.rank)
+  branches.sort_by(branch => (not vocabulary.words[branch.word].has_kind(), branch.rank))
   var words = List<Pick>()
   for branch in branches {
     if not seen.has(branch.word) { words.push(branch.pick()) }
