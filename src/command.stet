@@ -39,7 +39,7 @@ pub const help_lines: List<Text> = [
 fn is_editing_key(char: Char) -> Bool { unicode.category(char) is :control and not char.is_space() }
 
 // Returns the text in plain ASCII, with single spaces between its words.
-fn tidy(typed: Str) -> Text {
+pub fn tidy(typed: Str) -> Text {
   if typed.chars.any(is_editing_key) {
     fail Mistake { message: "I can't follow arrow or control keys. Please type that again." }
   }

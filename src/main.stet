@@ -1,4 +1,4 @@
-// mosaic [--mood MOOD] [SENTENCE...]
+// mosaic [--mood MOOD] [--words FILE] [SENTENCE...]
 //
 // Reads the player's lines and prints the game's replies.
 import cli
@@ -8,14 +8,18 @@ import ./command { Command, Mistake }
 import ./game { Game }
 import ./lexicon { Mood }
 import ./partner { Partner }
+import ./word_list { WordList }
 
 // Smash a name or a sentence into letters, and rebuild it with a partner.
 data Options {
   sentence: List<Text>,  // what to smash; without it, you're asked
   mood: Mood = :dreamy,  // the words that your partner favors
+  words: cli.File?,      // a list of more words for your partner, one on each line
 }
 
-Options is cli.Cli { sentence as "SENTENCE", mood as "-m --mood" }
+Options is cli.Cli {
+  sentence as "SENTENCE", mood as "-m --mood", words as "--words FILE"
+}
 
 fn decode(line: [u8]) -> Str {
   line.utf8() else fail Mistake { message: "That isn't UTF-8 text." }
@@ -46,7 +50,28 @@ fn print_replies(edit game: Game) {
   for line in game.take_replies() { Console.print(line) }
 }
 
+fn read_word_list(path: Path) -> WordList {
+  var list = WordList.new()
+  io.reader(path).each_line(line => list.add_line(line)) catch e {
+    fail Mistake { message: "can't read the word list {e}" }
+  }
+
+  list
+}
+
+fn prepare_partner(options: Options) -> Partner {
+  var partner = Partner.new(lexicon.words, options.mood)
+  if options.words is some(file) {
+    list = read_word_list(file.path())
+    partner.add_list(list.words)
+    Console.print(list.summary())
+  }
+
+  partner
+}
+
 fn run(options: Options) {
+  partner = prepare_partner(options)
   var input = io.stdin()
   sentence = if options.sentence.is_empty() {
     ask_for_sentence(edit input) else return
@@ -54,7 +79,7 @@ fn run(options: Options) {
     command.parse_sentence(decode(system.raw_name_bytes(options.sentence.join(" "))))
   }
 
-  var game = Game.new(sentence, Partner.new(lexicon.words, options.mood))
+  var game = Game.new(sentence, partner)
   print_replies(edit game)
   loop {
     {

@@ -1,6 +1,6 @@
 // These tests run the real main on a simulated machine.
 import shlex
-import server/scenarios { CommandResult, becomes_true, run_command, start_command }
+import server/scenarios { CommandResult, becomes_true, run_command, start_command, write_file }
 
 fn with_tool(scene: fn()) { scenarios.run(main, autostart: false, scene) }
 
@@ -314,5 +314,22 @@ test "the partner passes rather than lay a dead end" with scenarios {
       My search was cut short, so I don't know if there's a finish.
       The poem has no lines yet.
       """
+  })
+}
+
+test "a list's count comes before the question, and a byte-order mark is ignored" with scenarios {
+  with_tool(() => {
+    write_file("list.txt", "\u{feff}zorb\n")
+    expect run_command("--words list.txt").stdout
+      == "Word list: 1 read, 0 skipped.\nType a name or a sentence to smash, or /quit.\n"
+  })
+}
+
+test "a list that can't be read stops the program before play" with scenarios {
+  with_tool(() => {
+    expect run_command("--words lost.txt Ada") == CommandResult {
+      exit_code: 2,
+      stderr: "mosaic: can't read the word list \"lost.txt\": no such file or folder\n",
+    }
   })
 }

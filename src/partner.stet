@@ -20,8 +20,8 @@ pub type Partner {
   rejected: Set<Text> = Set(),
 }
   claim every heap, picks in @finishes { is_finish(picks, @vocabulary.words, heap) }
-  // Only a lesson changes its words, and nothing else makes it forget a finish.
-  claim every method except [teach] {
+  // Only a lesson or a list changes its words, and nothing else makes it forget a finish.
+  claim every method except [teach, add_list] {
     identical(@vocabulary, old @vocabulary)
       and @search_steps == old @search_steps
       and every heap, _ in old @finishes { @finishes.has(heap) }
@@ -37,12 +37,12 @@ pub spec fn Partner.knows_finish(self, heap: Letters) -> Bool { @finishes.has(he
 pub spec fn Partner.can_find_finish(self, heap: Letters) -> Bool {
   @knows_finish(heap)
     or (any at in 0..@vocabulary.words.size { @keeps_finish(Pick { at }, heap) })
-    or search.find_finish(heap, @vocabulary.words, @search_steps) is :finishable(_)
+    or search.find_finish(heap, @vocabulary, @search_steps) is :finishable(_)
 }
 
 // It won't call the heap hopeless, since it holds a finish or its search can't rule one out.
 pub spec fn Partner.has_hope(self, heap: Letters) -> Bool {
-  @knows_finish(heap) or search.find_finish(heap, @vocabulary.words, @search_steps) is not :dead_end
+  @knows_finish(heap) or search.find_finish(heap, @vocabulary, @search_steps) is not :dead_end
 }
 
 // The outlook is true, it promises a finish only if the partner holds one, and it hides no dead
@@ -81,6 +81,12 @@ pub fn Partner.new(words: [Word], mood: Mood, search_steps: Int = usual_search_s
 
 pub fn Partner.knows_word(self, typed: Str) -> Bool { @vocabulary.has_heard_of(typed) }
 
+pub fn Partner.add_list(edit self, texts: [Text]) {
+  claim every heap, _ in old @finishes { @finishes.has(heap) }
+
+  @vocabulary.add_list(texts)
+}
+
 pub fn Partner.teach(edit self, taught: Lesson) {
   // Any finish with no banned word still stands.
   claim every heap, picks in old @finishes {
@@ -99,7 +105,7 @@ pub fn Partner.outlook(edit self, heap: Letters) -> Outlook {
   claim if (old self).has_hope(heap) { result is not :dead_end }
 
   if @finishes.get(heap) is some(picks) { return :finishable(picks) }
-  var outlook = search.find_finish(heap, @vocabulary.words, @search_steps)
+  var outlook = search.find_finish(heap, @vocabulary, @search_steps)
   if outlook is not :finishable(_) and @finish_one_word_away(heap) is some(picks) {
     outlook = :finishable(picks)
   }

@@ -3,6 +3,7 @@ import ./balance
 import ./letters { Letter, Letters }
 import ./lexicon { Word }
 import ./phrase { Pick, is_finish, tally }
+import ./vocabulary { Vocabulary }
 
 pub type Outlook =
   | finishable(picks: List<Pick>)
@@ -40,6 +41,10 @@ spec fn has_all_that_fit(among: [Size], vocabulary: [Word], heap: Letters) -> Bo
 // Returns those of the positions in `among` whose words can be laid from the heap.
 pub fn fitting(heap: Letters, vocabulary: [Word], among: [Size]) -> List<Size> {
   claim every at in result { at < vocabulary.size and fits(vocabulary[at], heap) }
+  claim every at in among {
+    if fits(vocabulary[at], heap) { result.has(at) }
+  }
+
   claim if has_all_that_fit(among, vocabulary, heap) { has_all_that_fit(result, vocabulary, heap) }
 
   among.filter(at => vocabulary[at].is_usable(heap))
@@ -48,11 +53,30 @@ pub fn fitting(heap: Letters, vocabulary: [Word], among: [Size]) -> List<Size> {
 pub fn positions(vocabulary: [Word]) -> List<Size> { List.filled_by(vocabulary.size, at => at) }
 
 // A step is one word tried against one heap. A word may be used any number of times.
-pub fn find_finish(heap: Letters, vocabulary: [Word], steps: Int) -> Outlook {
-  claim is_truthful(result, heap, vocabulary)
+//
+// A list's words would use up the steps, so it first searches just as it would without them.
+pub fn find_finish(heap: Letters, vocabulary: Vocabulary, steps: Int) -> Outlook {
+  claim is_truthful(result, heap, vocabulary.words)
+  claim if search_among(heap, vocabulary.words, vocabulary.core, steps) is :finishable(_) {
+    result is :finishable(_)
+  }
+
+  words = vocabulary.words
+  outlook = search_among(heap, words, vocabulary.core, steps)
+  if outlook is :finishable(_) { return outlook }
+  listed = fitting(heap, words, vocabulary.listed.keys())
+  if listed.is_empty() { return outlook }
+  search_among(heap, words, fitting(heap, words, vocabulary.core) + listed, steps)
+}
+
+// A dead end here is only a true one if no word that fits was left out.
+fn search_among(heap: Letters, vocabulary: [Word], among: [Size], steps: Int) -> Outlook {
+  claim if result is :finishable(_) or has_all_that_fit(among, vocabulary, heap) {
+    is_truthful(result, heap, vocabulary)
+  }
 
   var steps_left = steps, dead_ends = Set<Letters>()
-  explore(heap, vocabulary, positions(vocabulary), max_words, edit steps_left, edit dead_ends)
+  explore(heap, vocabulary, among, max_words, edit steps_left, edit dead_ends)
 }
 
 // Every finish has a word with the scarcest letter, so it's enough to try each of those first.
@@ -64,10 +88,13 @@ fn explore(
   edit steps_left: Int,
   edit dead_ends: Set<Letters>,
 ) -> Outlook {
-  proved require has_all_that_fit(among, vocabulary, heap)
-  proved require every known in dead_ends { is_hopeless(known, vocabulary) }
-  claim every known in dead_ends { is_hopeless(known, vocabulary) }
-  claim is_truthful(result, heap, vocabulary)
+  spec is_thorough = has_all_that_fit(among, vocabulary, heap)
+    and every known in old dead_ends { is_hopeless(known, vocabulary) }
+  claim if is_thorough {
+    every known in dead_ends { is_hopeless(known, vocabulary) }
+  }
+
+  claim if is_thorough or result is :finishable(_) { is_truthful(result, heap, vocabulary) }
 
   if heap.is_empty() { return :finishable([]) }
   if dead_ends.has(heap) { return :dead_end }
@@ -78,8 +105,14 @@ fn explore(
   letter = scarcest_letter(heap, vocabulary, usable)
   choices = openers(heap, letter, vocabulary, usable)
   for tried, at in choices {
-    invariant every earlier in choices[..tried] {
-      is_hopeless(heap.without(vocabulary[earlier].letters), vocabulary)
+    invariant if is_thorough {
+      every known in dead_ends { is_hopeless(known, vocabulary) }
+    }
+
+    invariant if is_thorough {
+      every earlier in choices[..tried] {
+        is_hopeless(heap.without(vocabulary[earlier].letters), vocabulary)
+      }
     }
 
     rest = heap.without(vocabulary[at].letters)
@@ -90,7 +123,10 @@ fn explore(
     }
   }
 
-  proof no_opener_helps(heap, letter, vocabulary)
+  prove if is_thorough { is_hopeless(heap, vocabulary) } by {
+    no_opener_helps(heap, letter, vocabulary)
+  }
+
   dead_ends.add(heap)
   :dead_end
 }

@@ -1,9 +1,13 @@
+import ./lesson
+import ./lexicon
+import ./samples { built_in }
+
 type Tile = a | b | c | d
 type Tiles = List<Tile> where 1 <= it.size <= 4
 
 fn spell(tiles: [Tile]) -> Text { tiles.map(tile => tile.name).join("") }
 
-fn vocabulary_of(texts: [Text]) -> List<Word> { texts.map(text => Word.new(text)) }
+fn vocabulary_of(texts: [Text]) -> Vocabulary { Vocabulary.new(texts.map(text => Word.new(text))) }
 
 // The slow model: cross off each word's letters in turn, in every possible order.
 fn can_be_finished(heap: Str, words: [Text]) -> Bool {
@@ -29,10 +33,12 @@ test "agrees with a slow model, or admits that it was cut short" (
   heap = spell(heap_halves.0 + heap_halves.1)
   texts = Set.of(word_tiles.first_items(8).map(tiles => spell(tiles))).keys()
   budget = each(Int(steps), 1_000_000)
-  vocabulary = vocabulary_of(texts)
+  core_size = each(texts.size, texts.size / 2)
+  var vocabulary = vocabulary_of(texts[..core_size])
+  vocabulary.add_list(texts[core_size..])
   match find_finish(Letters.of(heap), vocabulary, budget) {
     :finishable(picks) => {
-      finish = phrase.text(picks, vocabulary)
+      finish = phrase.text(picks, vocabulary.words)
       expect finish.words().all(word => texts.has(word))
       expect crossed_off(heap, finish.replace(" ", "")) == ""
     }
@@ -60,6 +66,25 @@ test "finishes real sentences with the real vocabulary" {
       "It was the best of times, it was the worst of times, it was the age of wisdom",
     )
   )
-  expect find_finish(heap, lexicon.words, 200_000) is :finishable(picks)
+  expect find_finish(heap, built_in, 200_000) is :finishable(picks)
     and Letters.of(phrase.text(picks, lexicon.words)) == heap
+}
+
+test "a list never changes a finish that's found without it, whatever is taught after it" (
+  heap_halves: (Tiles, Tiles),
+  listed: List<Tiles>,
+  lessons: List<(lesson.Standing, Tiles)>,
+  steps: u8,
+) {
+  heap = Letters.of(spell(heap_halves.0 + heap_halves.1))
+  var plain = vocabulary_of(["a", "bc", "d", "cab"]), long = copy plain
+  long.add_list(listed.map(tiles => spell(tiles)))
+  for (standing, tiles) in lessons.first_items(12) {
+    plain.teach(lesson.parse(standing, spell(tiles)))
+    long.teach(lesson.parse(standing, spell(tiles)))
+  }
+
+  :finishable(picks) = find_finish(heap, plain, Int(steps)) else return
+  expect find_finish(heap, long, Int(steps)) is :finishable(same)
+    and phrase.text(same, long.words) == phrase.text(picks, plain.words)
 }

@@ -5,6 +5,12 @@ import ./lexicon { Word, bare }
 pub type Vocabulary {
   pub readonly words: List<Word> = [],
 
+  // The positions of the words that it would have without a list, in the order it would have them.
+  pub readonly core: List<Size> = [],
+
+  // The positions of the rest.
+  pub readonly listed: Set<Size> = Set(),
+
   // Where each word is, by its lower case.
   positions: Map<Text, Size> = Map(),
 
@@ -12,6 +18,7 @@ pub type Vocabulary {
   // needn't be among the words.
   standings: Map<Text, Standing> = Map(),
 }
+  claim every at in 0..@words.size { @core.has(at) or @listed.has(at) }
 
 pub fn Vocabulary.new(words: [Word]) -> Vocabulary {
   claim result.words == words
@@ -20,6 +27,7 @@ pub fn Vocabulary.new(words: [Word]) -> Vocabulary {
   for word in words {
     if vocabulary.position(word.text) is not none { panic("no word is given twice") }
     vocabulary.add(word)
+    vocabulary.make_core(vocabulary.words.size - 1)
   }
 
   vocabulary
@@ -27,7 +35,19 @@ pub fn Vocabulary.new(words: [Word]) -> Vocabulary {
 
 fn Vocabulary.add(edit self, take word: Word) {
   @positions[bare(word.text)] = @words.size
+  @listed.add(@words.size)
   @words.push(word)
+}
+
+fn Vocabulary.make_core(edit self, at: Size) {
+  if @listed.swap_remove(at) { @core.push(at) }
+}
+
+// Adds those that it hasn't heard of, with no kind.
+pub fn Vocabulary.add_list(edit self, texts: [Text]) {
+  for text in texts {
+    if not @has_heard_of(text) { @add(Word.new(text)) }
+  }
 }
 
 // Finds a word in any case, and with any punctuation around it.
@@ -57,6 +77,7 @@ pub fn Vocabulary.teach(edit self, taught: Lesson) {
 fn Vocabulary.learn(edit self, form: Form) {
   at = @position(form.text) else @words.size
   if at == @words.size { @add(Word.new(form.text)) }
+  @make_core(at)
   if form.role is some(role) { @words[at].add_role(role) }
   @words[at].is_banned = false
   @standings[bare(form.text)] = :learned
