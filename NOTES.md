@@ -40,7 +40,8 @@ None.
 - The mood starts as dreamy.
 - The partner passes in a dead end, and when every word that it tries leaves one. The board and the
   verdict then stay as they were. Where it doesn't know what a word leads to, it still lays it.
-  `/hint` may list dead ends, marked as such.
+  `/hint` may list dead ends, marked as such. With a long list it tries fewer words before it
+  passes, so as to answer in time.
 - It avoids the words of the title, of the poem so far, and those taken back from this line, but
   rule 5 comes first.
 - It puts a comma before a word that starts a new clause, but never straight after a mark or a word

@@ -184,8 +184,15 @@ fn onset_of(text: Str) -> Onset {
 // A word whose kind the partner doesn't know is taken for a name, a noun or an adjective.
 const guessed_roles: List<Role> = [:mass_noun, :noun(:one), :adjective]
 
-pub fn roles_of(word: Word) -> [Role] {
+fn roles_of(word: Word) -> [Role] {
   if word.has_kind() { word.roles } else { guessed_roles }
+}
+
+// The roles in which to try laying a word here. A list's words are too many to try every guess.
+pub fn Place.roles_to_try(self, word: Word) -> [Role] {
+  if word.has_kind() { return word.roles }
+  best = guessed_roles.find_min_by(role => @step(word.text, role).cost) else panic("it has guesses")
+  guessed_roles[best..best + 1]
 }
 
 // Every place that the line may have reached, since a word can have several roles. Each comes with

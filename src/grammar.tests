@@ -54,3 +54,10 @@ test "an unknown word can be a subject" {
   expect readings("Zelda", built_in).get(Place { clause: :has_subject(:one), wanted: :nothing })
     == 0.0
 }
+
+test "a word of no kind is laid in a role that needs no comma, if it has one" {
+  zorb = Word.new("zorb")
+  for place, _ in readings(each("", "a", "the", "we adore", "those"), built_in) {
+    expect place.roles_to_try(zorb).all(role => not place.step("zorb", role).needs_comma)
+  }
+}

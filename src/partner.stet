@@ -71,6 +71,10 @@ spec fn Partner.keeps_finish(self, pick: Pick, heap: Letters) -> Bool {
 // How many words it will search behind, beyond those that it has plans for.
 const max_unplanned = 8
 
+// Each search behind a word goes through the whole of any list, so with a long one it can't try
+// every word before it passes. With 200,000 words, this allows five more than its favorites.
+const last_resort_steps = 1_000_000
+
 pub const usual_search_steps = 1_000_000
 
 pub fn Partner.new(words: [Word], mood: Mood, search_steps: Int = usual_search_steps) -> Partner {
@@ -181,8 +185,11 @@ pub fn Partner.choose(edit self, poem: Poem) -> Suggestion? {
   // Every finish has a word with the scarcest letter, so it's enough to try those.
   unplanned = planner.next_words(poem.draft, heap, @taste(poem), @vocabulary)
   letter = search.scarcest_letter(heap, @vocabulary.words, unplanned.map(pick => pick.at))
+  var steps_left = last_resort_steps
   for pick in layable(unplanned, heap, @vocabulary.words) {
     if @word(pick).letters.counts[letter] == 0 { continue }
+    if steps_left <= 0 { break }
+    steps_left -= @vocabulary.listed.size
     other = @weigh(pick, heap)
     if other.outlook is not :dead_end { return other }
   }

@@ -88,7 +88,7 @@ fn Beam.visit(edit self, take visit: Visit, place: Place, cost_so_far: F64) {
     strain = balance.strain(visit.heap.without(word.letters))
     repetition = if used.has(at) { repeat_cost } else { 0.0 }
     edit bucket = @buckets.get_or_insert(letters_left, [])
-    for role in grammar.roles_of(word) {
+    for role in place.roles_to_try(word) {
       step = place.step(word.text, role)
       ending = if letters_left == 0 { step.place.ending_cost() } else { 0.0 }
       cost = cost_so_far + step.cost + @word_costs[at] + repetition + ending

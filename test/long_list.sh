@@ -1,0 +1,42 @@
+#!/bin/sh
+# Plays the built program, $PROGRAM, with lists of 200,000 words and names of 30 letters.
+set -eu
+
+# Prints words made of the given letters. Every 30th begins with the prefix.
+word_list() {
+  awk -v letters="$1" -v prefix="$2" 'BEGIN {
+    seed = 1
+    while (count < 200000) {
+      word = count % 30 == 0 ? prefix : ""
+      left = letters
+      for (size = 4 + seed % 5; size > 0; size--) {
+        seed = seed * 16807 % 2147483647
+        at = seed % length(left) + 1
+        word = word substr(left, at, 1)
+        left = substr(left, 1, at - 1) substr(left, at + 1)
+      }
+      if (!(word in seen)) { seen[word]; print word; count++ }
+    }
+  }'
+}
+
+# Starting and each reply should take a second at most. The limit leaves room for a busy machine.
+play() { printf "$2" | timeout 20 "$PROGRAM" --words list "$1"; }
+
+# Every word fits the heap, but the verse is what it would be without them.
+name='Lexandria Constantinopoulos Mira'
+word_list lexandriaconstantinopoulosmira '' > list
+play "$name" '/hint\n\n/finish\n' > out
+[ "$(head -n 1 out)" = 'Word list: 200000 read, 0 skipped.' ]
+printf '/hint\n\n/finish\n' | "$PROGRAM" "$name" > without
+tail -n +2 out | cmp - without
+
+# Only the list can finish this name.
+word_list khrushchevkrzysztofvivaldizqxj '' > list
+play 'Khrushchev Krzysztof Vivaldi Zqxj' '/finish\n' > out
+grep -q '^Every letter is used' out
+
+# Two q's share one u, so thousands of words are dead ends. Trying each would take minutes.
+word_list alexandriaconstantinopolism qu > list
+play 'Alexandria Constantinopolism Qqu' '\n' > out
+grep -q '^I pass' out
