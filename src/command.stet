@@ -35,6 +35,10 @@ pub const help_lines: List<Text> = [
   "/quit        read the poem and leave",
 ]
 
+pub fn decode(line: [u8]) -> Str {
+  line.utf8() else fail Mistake { message: "That isn't UTF-8 text." }
+}
+
 // An arrow key arrives as a control character and a letter, which mustn't be taken for a tile.
 fn is_editing_key(char: Char) -> Bool { unicode.category(char) is :control and not char.is_space() }
 
@@ -73,8 +77,12 @@ pub fn parse_command(typed: Str) -> Command {
   lower = text.lower_ascii()
   if lower.strip_prefix("/mood ") is some(mood) { return :mood(parse_mood(mood)) }
   (name, words) = text.cut(' ')
-  if name.equals_no_case_ascii("/learn") { return :teach(parse_lesson(:learned, words else "")) }
-  if name.equals_no_case_ascii("/ban") { return :teach(parse_lesson(:banned, words else "")) }
+  for standing in Standing.all {
+    if name.lower_ascii() == standing.command {
+      return :teach(parse_lesson(standing, words else ""))
+    }
+  }
+
   match lower {
     "/mood" => :mood(none)
     "/pass" => :pass

@@ -4,9 +4,13 @@ import ./lexicon { Role }
 // A word that's named, or one of its endings. It has no role if no kind was given.
 pub data Form { text: Text, role: Role? = none }
 
-pub type Standing = learned | banned
+pub table Standing | command: Str {
+  learned          | "/learn"
+  banned           | "/ban"
+}
 
-pub data Lesson { standing: Standing, forms: List<Form> }
+// `line` is the command that gives this lesson again.
+pub data Lesson { standing: Standing, forms: List<Form>, line: Text }
 
 pub type Flaw = no_words | not_a_word(Text)
 
@@ -27,7 +31,7 @@ pub fn parse(standing: Standing, text: Str) -> Lesson {
   }
 
   if forms.is_empty() { fail Flaw.no_words }
-  Lesson { standing, forms }
+  Lesson { standing, forms, line: "{standing.command} {text}" }
 }
 
 fn kind_named(label: Str) -> Kind? { Kind.from_name((try label.strip_suffix(":")).lower_ascii()) }

@@ -1,10 +1,11 @@
-// mosaic [--mood MOOD] [--words FILE] [SENTENCE...]
+// mosaic [--mood MOOD] [--words FILE] [--book FILE] [SENTENCE...]
 //
 // Reads the player's lines and prints the game's replies.
 import cli
 import io
 import system
-import ./command { Command, Mistake }
+import ./book
+import ./command { Command, Mistake, decode }
 import ./game { Game }
 import ./lexicon { Mood }
 import ./partner { Partner }
@@ -15,14 +16,11 @@ data Options {
   sentence: List<Text>,  // what to smash; without it, you're asked
   mood: Mood = :dreamy,  // the words that your partner favors
   words: cli.File?,      // a list of more words for your partner, one on each line
+  book: cli.File?,       // where to keep what you /learn and /ban between games
 }
 
 Options is cli.Cli {
-  sentence as "SENTENCE", mood as "-m --mood", words as "--words FILE"
-}
-
-fn decode(line: [u8]) -> Str {
-  line.utf8() else fail Mistake { message: "That isn't UTF-8 text." }
+  sentence as "SENTENCE", mood as "-m --mood", words as "--words FILE", book as "--book FILE"
 }
 
 // Asks until it has a sentence. Returns none if the player leaves first.
@@ -61,13 +59,26 @@ fn read_word_list(path: Path) -> WordList {
 
 fn prepare_partner(options: Options) -> Partner {
   var partner = Partner.new(lexicon.words, options.mood)
+  lessons = if options.book is some(file) { book.read(file.path()) } else { [] }
   if options.words is some(file) {
     list = read_word_list(file.path())
     partner.add_list(list.words)
     Console.print(list.summary())
   }
 
+  for taught in lessons { partner.teach(taught) }
   partner
+}
+
+// A lesson goes in the book first, so that one that can't be kept is refused.
+fn take_turn(edit game: Game, move: Command, book_path: Path?) {
+  claim before Game.play(_, played) {
+    if played is :teach(taught) and book_path is some(path) { book.add(path, taught) returned _ }
+  }
+
+  if move is :teach(taught) and book_path is some(path) { book.add(path, taught) }
+  game.play(move)
+  print_replies(edit game)
 }
 
 fn run(options: Options) {
@@ -84,8 +95,7 @@ fn run(options: Options) {
   loop {
     {
       move = read_command(edit input)
-      game.play(move)
-      print_replies(edit game)
+      take_turn(edit game, move, options.book?.path())
       if move is :quit { return }
     } catch Mistake(mistake) {
       Console.print(mistake.message)

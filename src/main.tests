@@ -1,6 +1,8 @@
 // These tests run the real main on a simulated machine.
 import shlex
-import server/scenarios { CommandResult, becomes_true, run_command, start_command, write_file }
+import server/scenarios {
+  CommandResult, becomes_true, main_host, read_file, run_command, start_command, write_file,
+}
 
 fn with_tool(scene: fn()) { scenarios.run(main, autostart: false, scene) }
 
@@ -331,5 +333,112 @@ test "a list that can't be read stops the program before play" with scenarios {
       exit_code: 2,
       stderr: "mosaic: can't read the word list \"lost.txt\": no such file or folder\n",
     }
+  })
+}
+
+test "a missing book is made at the first change, and Ctrl-C loses no line" with scenarios {
+  with_tool(() => {
+    expect run_command("--book b evil", input: "/ban r2d2\n/words\n").exit_code == 0
+    expect read_file("b") is none
+    process = start_command("--book b evil")
+    process.type_text("/LEARN  noun: Zoë\n/ban evil\n")
+    expect becomes_true(1s, () => process.stdout().contains("I won't lay: evil."))
+    process.signal(:int)
+    expect read_file("b") == "/learn noun: Zoe\n/ban evil\n"
+  })
+}
+
+test "an edited book is followed after the list, and added to on a new line" with scenarios {
+  with_tool(() => {
+    write_file("list", "Zorb\nborz\n")
+    write_file("b", "\u{feff}/learn ZORB\r\n \r\n  /ban borz")
+    output = run_command("--book b --words list zorb", input: "/hint\n/ban um\n").stdout
+    expect output.contains("  Zorb           uses the last letter") and not output.contains("borz")
+    expect run_command("--book b zorb", input: "/words\n").stdout
+      .contains("Learned: zorb\nBanned: borz um\n")
+  })
+}
+
+test "a bad line in the book stops the program, and the book is left alone" with scenarios {
+  with_tool(() => {
+    (line, reason) = each(
+      ("/ban r2d2", "\"r2d2\" isn't a word."),
+      ("/learn noun:", "Name a word or more. Try /help."),
+      ("/lern owl", "I don't understand \"/lern owl\". Try /help."),
+      ("/words", "A book has only /learn and /ban lines."),
+      ("owl", "A book has only /learn and /ban lines."),
+    )
+    write_file("list", "zorb\n")
+    write_file("b", "/ban um\n\n{line}\n/ban er")
+    expect run_command("--words list --book b Ada", input: "/ban ad\n")
+      == CommandResult { exit_code: 2, stderr: "mosaic: \"b\", line 3: {reason}\n" }
+    expect read_file("b") == "/ban um\n\n{line}\n/ban er"
+  })
+}
+
+test "a book that can't be read stops the program" with scenarios {
+  with_tool(() => {
+    write_file("shelf/b", [0xff])
+    expect run_command("--book shelf/b Ada") == CommandResult {
+      exit_code: 2,
+      stderr: "mosaic: \"shelf/b\", line 1: That isn't UTF-8 text.\n",
+    }
+
+    result = run_command("--book shelf Ada")
+    expect result.exit_code == 2 and result.stdout.is_empty()
+    expect result.stderr.starts_with("mosaic: can't read the book \"shelf\": ")
+  })
+}
+
+test "a lesson that can't be written is refused, and play goes on" with scenarios {
+  with_tool(() => {
+    write_file("b", "/ban evil\n")
+    main_host().edit_disk(disk => disk.free_bytes = 3)
+    result = run_command("--book b evil", input: "/learn evil\n/words\n")
+    expect result.exit_code == 0 and read_file("b") == "/ban evil\n"
+    expect result.stdout.lines().last_items(4) == [
+      "Nothing has changed, as I can't write to your book \"b\": the disk is full.",
+      "Learned: none",
+      "Banned: evil",
+      "The poem has no lines yet.",
+    ]
+  })
+}
+
+test "two games that share a book both keep their lessons" with scenarios {
+  with_tool(() => {
+    (first, second) = (start_command("--book b evil"), start_command("--book b evil"))
+    first.type_text("/ban um\n/learn zorb\n/quit\n")
+    second.type_text("/ban er\n/learn quix\n/quit\n")
+    expect first.wait_for_exit(5s) == 0 and second.wait_for_exit(5s) == 0
+    expect run_command("--book b evil", input: "/words\n").stdout
+      .contains("Learned: quix zorb\nBanned: er um\n")
+  })
+}
+
+table Teaching | typed: Str {
+  learn        | "/learn Wlo"
+  learn_again  | "/Learn  WLO l’ow"
+  noun         | "/learn NOUN: olw/Łow"
+  verb         | "/learn verb: ow"
+  ban          | "/ban wlo★owl"
+  ban_noun     | "/ban noun: low/olw"
+  lift         | "/learn owl low"
+  refused      | "/ban owl r2d2"
+  undo         | "/undo"
+}
+
+test "the next game knows and bans just what this one did" (teachings: List<Teaching>)
+    with scenarios {
+  with_tool(() => {
+    write_file("list", "WOL\nwlo\n")
+    questions = "/words\n/hint\n/finish\n"
+    input = teachings.first_items(6).map(teaching => "{teaching.typed}\n").join("")
+    answers = [input + questions, questions].map(typed => {
+      output = run_command("--words list --book b owl", input: typed).stdout
+      "{output.cut_text("Learned: ").1 else panic("/words wasn't answered")}"
+    })
+
+    expect answers[0] == answers[1]
   })
 }
