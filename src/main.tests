@@ -93,8 +93,8 @@ test "a name keeps its capitals in the title and in the poem" with scenarios {
 }
 
 // All that a game prints, without the last newline.
-fn transcript(sentence: Str, input: Str) -> Text {
-  result = run_command(shlex.join([sentence]), input: input)
+fn transcript(sentence: Str, input: Str, options: Str = "") -> Text {
+  result = run_command("{options} {shlex.join([sentence])}", input: input)
   expect result.exit_code == 0 and result.stderr.is_empty() and result.stdout.ends_with("\n")
   result.stdout.trim_suffix("\n")
 }
@@ -440,5 +440,339 @@ test "the next game knows and bans just what this one did" (teachings: List<Teac
     })
 
     expect answers[0] == answers[1]
+  })
+}
+
+test "lessons change the verdict, and a word is laid as it was first learned" with scenarios {
+  with_tool(() => {
+    input = "/ban I\n/hint\n/learn I’m K\n/ban k i'm\n/learn Kim\n/learn KIM\n/hint\n/finish\nkim\n"
+    expect transcript("Kim", input) == """
+      Crash! "Kim" lies in 3 pieces.
+      I'm in a dreamy mood: moons and mirrors.
+      Lay a word from the heap, and I'll lay the next. /help lists the commands.
+
+        Line 1: ...
+        Heap:   i k m  (3)
+      None of my words will finish this line. Use one of your own, or /undo.
+      I won't lay: i.
+
+        Line 1: ...
+        Heap:   i k m  (3)
+      None of my words will finish this line. Use one of your own, or /undo.
+      None of my words fits this heap.
+      I know: i'm k.
+
+        Line 1: ...
+        Heap:   i k m  (3)
+      This line can be finished.
+      I won't lay: i'm k.
+
+        Line 1: ...
+        Heap:   i k m  (3)
+      None of my words will finish this line. Use one of your own, or /undo.
+      I know: kim.
+
+        Line 1: ...
+        Heap:   i k m  (3)
+      This line can be finished.
+      I know: kim.
+
+        Line 1: ...
+        Heap:   i k m  (3)
+      This line can be finished.
+        Kim            uses the last letter
+      I lay "Kim".
+      Every letter is used! The line joins the poem.
+
+          Kim
+          ~~~
+          Kim
+
+        Line 2: ...
+        Heap:   i k m  (3)
+      This line can be finished.
+      Every letter is used! The line joins the poem.
+
+          Kim
+          ~~~
+          Kim
+          kim
+
+        Line 3: ...
+        Heap:   i k m  (3)
+      This line can be finished.
+
+          Kim
+          ~~~
+          Kim
+          kim
+      """
+  })
+}
+
+test "nouns and verbs bring their endings" with scenarios {
+  with_tool(() => {
+    input = "/learn verb: zap\n/finish\n/learn noun: action elf/elves\n/ban verb: sing/sang\n/ban actions\n/words\n"
+    expect transcript("zapped", input) == """
+      Crash! "zapped" lies in 6 pieces.
+      I'm in a dreamy mood: moons and mirrors.
+      Lay a word from the heap, and I'll lay the next. /help lists the commands.
+
+        Line 1: ...
+        Heap:   a d e pp z  (6)
+      None of my words will finish this line. Use one of your own, or /undo.
+      I know: zap zapped zapping zaps.
+
+        Line 1: ...
+        Heap:   a d e pp z  (6)
+      This line can be finished.
+      I lay "zapped".
+      Every letter is used! The line joins the poem.
+
+          zapped
+          ~~~~~~
+          zapped
+
+        Line 2: ...
+        Heap:   a d e pp z  (6)
+      This line can be finished.
+      I know: action actions elf elves.
+
+        Line 2: ...
+        Heap:   a d e pp z  (6)
+      This line can be finished.
+      I won't lay: sang sing singing sings.
+
+        Line 2: ...
+        Heap:   a d e pp z  (6)
+      This line can be finished.
+      I won't lay: actions.
+
+        Line 2: ...
+        Heap:   a d e pp z  (6)
+      This line can be finished.
+      Learned: action elf elves zap zapped zapping zaps
+      Banned: actions sang sing singing sings
+
+          zapped
+          ~~~~~~
+          zapped
+      """
+  })
+}
+
+test "a ban withdraws a promise, even of a finished line" with scenarios {
+  with_tool(() => {
+    input = "/ban dozes\n/finish\nvia dozes\n/learn Dozes\nvia -\n"
+    expect transcript("Zoe Davis", input) == """
+      Crash! "Zoe Davis" lies in 8 pieces.
+      I'm in a dreamy mood: moons and mirrors.
+      Lay a word from the heap, and I'll lay the next. /help lists the commands.
+
+        Line 1: ...
+        Heap:   a d e i o s v z  (8)
+      Careful: awkward letters are piling up: v z.
+      This line can be finished.
+      I won't lay: dozes.
+
+        Line 1: ...
+        Heap:   a d e i o s v z  (8)
+      Careful: awkward letters are piling up: v z.
+      None of my words will finish this line. Use one of your own, or /undo.
+      I have no finish to lay.
+
+        Line 1: ...
+        Heap:   a d e i o s v z  (8)
+      Careful: awkward letters are piling up: v z.
+      None of my words will finish this line. Use one of your own, or /undo.
+      Every letter is used! The line joins the poem.
+
+          Zoe Davis
+          ~~~~~~~~~
+          via dozes
+
+        Line 2: ...
+        Heap:   a d e i o s v z  (8)
+      Careful: awkward letters are piling up: v z.
+      None of my words will finish this line. Use one of your own, or /undo.
+      I know: dozes.
+
+        Line 2: ...
+        Heap:   a d e i o s v z  (8)
+      Careful: awkward letters are piling up: v z.
+      This line can be finished.
+      I lay "dozes".
+      Every letter is used! The line joins the poem.
+
+          Zoe Davis
+          ~~~~~~~~~
+          via dozes
+          via - dozes
+
+        Line 3: ...
+        Heap:   a d e i o s v z  (8)
+      Careful: awkward letters are piling up: v z.
+      This line can be finished.
+
+          Zoe Davis
+          ~~~~~~~~~
+          via dozes
+          via - dozes
+      """
+  })
+}
+
+test "a lesson that's refused changes nothing" with scenarios {
+  with_tool(() => {
+    input = "/learn\n/ban noun:\n/learn Liz r2d2 x-\n/learn pronoun: Liz\n/ban elf/elves\n/learn jack--daw\n/undo\n/words\n/finish\n"
+    expect transcript("Liz", input) == """
+      Crash! "Liz" lies in 3 pieces.
+      I'm in a dreamy mood: moons and mirrors.
+      Lay a word from the heap, and I'll lay the next. /help lists the commands.
+
+        Line 1: ...
+        Heap:   i l z  (3)
+      None of my words will finish this line. Use one of your own, or /undo.
+      Name a word or more. Try /help.
+      Name a word or more. Try /help.
+      "r2d2" isn't a word.
+      "pronoun:" isn't a word.
+      "elf/elves" isn't a word.
+      "jack--daw" isn't a word.
+      There's nothing to take back.
+      Learned: none
+      Banned: none
+      I have no finish to lay.
+
+        Line 1: ...
+        Heap:   i l z  (3)
+      None of my words will finish this line. Use one of your own, or /undo.
+      The poem has no lines yet.
+      """
+  })
+}
+
+test "a list's words are the partner's, but aren't among those that were named" with scenarios {
+  with_tool(() => {
+    write_file("list.txt", "Liz\r\nl\r\n\r\n  Zoë \r\nice cream\r\nz\r\nr2d2\r\nowl")
+    input = "/finish\n/words\n/ban liz\n"
+    expect transcript("Liz", input, options: "--words list.txt") == """
+      Word list: 3 read, 4 skipped.
+      Crash! "Liz" lies in 3 pieces.
+      I'm in a dreamy mood: moons and mirrors.
+      Lay a word from the heap, and I'll lay the next. /help lists the commands.
+
+        Line 1: ...
+        Heap:   i l z  (3)
+      This line can be finished.
+      I lay "Liz".
+      Every letter is used! The line joins the poem.
+
+          Liz
+          ~~~
+          Liz
+
+        Line 2: ...
+        Heap:   i l z  (3)
+      This line can be finished.
+      Learned: none
+      Banned: none
+      I won't lay: liz.
+
+        Line 2: ...
+        Heap:   i l z  (3)
+      None of my words will finish this line. Use one of your own, or /undo.
+
+          Liz
+          ~~~
+          Liz
+      """
+  })
+}
+
+test "the book carries lessons to the next game" with scenarios {
+  with_tool(() => {
+    write_file("book.txt", "/ban evil\n\n/learn noun: action\n")
+    input = "/ban live VEIL\n/ban r2d2\n/finish\n"
+    expect transcript("evil", input, options: "--book book.txt") == """
+      Crash! "evil" lies in 4 pieces.
+      I'm in a dreamy mood: moons and mirrors.
+      Lay a word from the heap, and I'll lay the next. /help lists the commands.
+
+        Line 1: ...
+        Heap:   e i l v  (4)
+      This line can be finished.
+      I won't lay: live veil.
+
+        Line 1: ...
+        Heap:   e i l v  (4)
+      This line can be finished.
+      "r2d2" isn't a word.
+      I lay "vile".
+      Every letter is used! The line joins the poem.
+
+          evil
+          ~~~~
+          vile
+
+        Line 2: ...
+        Heap:   e i l v  (4)
+      This line can be finished.
+
+          evil
+          ~~~~
+          vile
+      """
+
+    next_input = "/words\n/ban vile\n/learn veil\n/finish\n"
+    expect transcript("evil", next_input, options: "--book book.txt") == """
+      Crash! "evil" lies in 4 pieces.
+      I'm in a dreamy mood: moons and mirrors.
+      Lay a word from the heap, and I'll lay the next. /help lists the commands.
+
+        Line 1: ...
+        Heap:   e i l v  (4)
+      This line can be finished.
+      Learned: action actions
+      Banned: evil live veil
+      I won't lay: vile.
+
+        Line 1: ...
+        Heap:   e i l v  (4)
+      None of my words will finish this line. Use one of your own, or /undo.
+      I know: veil.
+
+        Line 1: ...
+        Heap:   e i l v  (4)
+      This line can be finished.
+      I lay "veil".
+      Every letter is used! The line joins the poem.
+
+          evil
+          ~~~~
+          veil
+
+        Line 2: ...
+        Heap:   e i l v  (4)
+      This line can be finished.
+
+          evil
+          ~~~~
+          veil
+      """
+  })
+}
+
+test "a book with another move in it is refused by name" with scenarios {
+  with_tool(() => {
+    write_file("mine.txt", "/ban evil\n/finish\n")
+    result = run_command("--book mine.txt evil", input: "/words\n")
+    expect result.exit_code == 2 and result.stdout.is_empty() and result.stderr.contains("mine.txt")
+  })
+}
+
+test "/help lists the commands for teaching" with scenarios {
+  with_tool(() => {
+    expect transcript("Ada", "/help\n").contains(each("\n/learn ", "\n/ban ", "\n/words "))
   })
 }
