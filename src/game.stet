@@ -106,6 +106,12 @@ pub fn Game.play(edit self, move: Command) {
 
   claim if move is not :teach(_) { @keeps_words_and_finishes(old @partner) }
 
+  // A lesson is followed, and any finish with no banned word still stands.
+  claim if move is :teach(taught) {
+    @partner.vocabulary.has_followed(taught, old @partner.vocabulary)
+      and @partner.keeps_allowed_finishes(old @partner)
+  }
+
   claim if succeeds and move is :lay(_) | :pass | :finish | :undo | :teach(_) {
     @ends_with_true_verdict()
   }
@@ -199,6 +205,9 @@ fn Game.partner_turn(edit self) {
 
 fn Game.partner_lays(edit self, picks: [Pick]) {
   require not picks.is_empty()
+
+  // All that the partner lays comes through here.
+  proved require phrase.is_allowed(picks, @partner.vocabulary.words)
   spec line = followed_by(old @poem.draft, picks, old @partner.vocabulary.words)
   claim if phrase.is_finish(picks, @partner.vocabulary.words, (old @poem).heap()) {
     @poem.lines == old @poem.lines + [line]

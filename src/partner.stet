@@ -33,6 +33,13 @@ pub data Suggestion { pick: Pick, outlook: Outlook }
 // It holds a finish of the heap, made of its own words.
 pub spec fn Partner.knows_finish(self, heap: Letters) -> Bool { @finishes.has(heap) }
 
+// It still knows a finish wherever the one that it held has no word that's banned now.
+pub spec fn Partner.keeps_allowed_finishes(self, before: Partner) -> Bool {
+  every heap, picks in before.finishes {
+    if phrase.is_allowed(picks, @vocabulary.words) { @knows_finish(heap) }
+  }
+}
+
 // It holds a finish of the heap, or of what one of its words leaves, or a search finds one.
 pub spec fn Partner.can_find_finish(self, heap: Letters) -> Bool {
   @knows_finish(heap)
@@ -92,10 +99,8 @@ pub fn Partner.add_list(edit self, texts: [Text]) {
 }
 
 pub fn Partner.teach(edit self, taught: Lesson) {
-  // Any finish with no banned word still stands.
-  claim every heap, picks in old @finishes {
-    phrase.has_banned(picks, @vocabulary.words) or @finishes.has(heap)
-  }
+  claim @keeps_allowed_finishes(old self)
+  claim @vocabulary.has_followed(taught, old @vocabulary)
 
   @vocabulary.teach(taught)
   @finishes.retain((_, picks) => not phrase.has_banned(picks, @vocabulary.words))
@@ -219,6 +224,10 @@ pub fn Partner.suggest(edit self, poem: Poem, wanted: Size) -> List<Suggestion> 
   for tried, pick in candidates {
     invariant every known, _ in before.finishes { @finishes.has(known) }
     invariant every suggestion in suggestions { @can_offer(suggestion, heap) }
+    invariant if flawless > 0 {
+      any suggestion in suggestions { suggestion.outlook is :finishable(_) }
+    }
+
     invariant if any earlier in candidates[..tried] { before.keeps_finish(earlier, heap) } {
       any suggestion in suggestions { suggestion.outlook is :finishable(_) }
     }

@@ -13,8 +13,14 @@ pub spec fn tally(picks: [Pick], vocabulary: [Word], letter: Int) -> Int {
   })
 }
 
-// These are words of the vocabulary, none is banned, and together they have exactly the heap's
-// letters.
+// These are words of the vocabulary, and none is banned.
+pub spec fn is_allowed(picks: [Pick], vocabulary: [Word]) -> Bool {
+  every pick in picks {
+    pick.at < vocabulary.size and not vocabulary[pick.at].is_banned
+  }
+}
+
+// The partner may lay these words, and together they have exactly the heap's letters.
 pub spec fn is_finish(picks: [Pick], vocabulary: [Word], heap: Letters) -> Bool {
   (every pick in picks {
     pick.at < vocabulary.size and not vocabulary[pick.at].is_banned
@@ -52,6 +58,8 @@ pub fn text(picks: [Pick], vocabulary: [Word]) -> Text {
 }
 
 pub fn has_banned(picks: [Pick], vocabulary: [Word]) -> Bool {
+  claim result != is_allowed(picks, vocabulary)
+
   picks.any(pick => vocabulary[pick.at].is_banned)
 }
 
@@ -62,7 +70,7 @@ pub fn guesses(picks: [Pick], vocabulary: [Word]) -> Int {
 
 // The heap that these words would finish.
 pub fn letters_of(picks: [Pick], vocabulary: [Word]) -> Letters {
-  claim has_banned(picks, vocabulary) or is_finish(picks, vocabulary, result)
+  claim if is_allowed(picks, vocabulary) { is_finish(picks, vocabulary, result) }
 
   Letters.of(text(picks, vocabulary))
 }

@@ -19,8 +19,45 @@ pub type Vocabulary {
   standings: Map<Text, Standing> = Map(),
 }
   claim every at in 0..@words.size { @core.has(at) or @listed.has(at) }
+  claim every at, word in @words { @positions.get(bare(word.text)) == at }
+  claim every name, at in @positions { at < @words.size and bare(@words[at].text) == name }
+  // The words that the partner won't lay are just those that the player has banned.
+  claim every word in @words { word.is_banned == (@standing(bare(word.text)) == :banned) }
+
+pub spec fn Vocabulary.standing(self, name: Str) -> Standing? { @standings.get(name) }
+
+// Each form of the lesson has its standing, and no other word's has changed. One that's learned is
+// among the words, and no word has lost its place, spelling, moods or uses.
+pub spec fn Vocabulary.has_followed(self, taught: Lesson, before: Vocabulary) -> Bool {
+  @has_standings(taught.standing, taught.forms, before) and @keeps_words(before)
+}
+
+spec fn Vocabulary.has_standings(
+  self,
+  standing: Standing,
+  forms: [Form],
+  before: Vocabulary,
+) -> Bool {
+  (every form in forms {
+    @standing(bare(form.text)) == standing
+      and (standing is :banned or @positions.has(bare(form.text)))
+  })
+    and every name: Text {
+      @standing(name) == before.standing(name) or any form in forms { bare(form.text) == name }
+    }
+}
+
+spec fn Vocabulary.keeps_words(self, before: Vocabulary) -> Bool {
+  before.words.size <= @words.size and every at, word in before.words {
+    @words[at].text == word.text
+      and @words[at].letters == word.letters
+      and @words[at].moods == word.moods
+      and word.roles.is_prefix_of(@words[at].roles)
+  }
+}
 
 pub fn Vocabulary.new(words: [Word]) -> Vocabulary {
+  require every word in words { not word.is_banned }
   claim result.words == words
 
   var vocabulary = Vocabulary {}
@@ -34,6 +71,9 @@ pub fn Vocabulary.new(words: [Word]) -> Vocabulary {
 }
 
 fn Vocabulary.add(edit self, take word: Word) {
+  proved require not @positions.has(bare(word.text))
+  proved require not word.is_banned and @standing(bare(word.text)) != :banned
+
   @positions[bare(word.text)] = @words.size
   @listed.add(@words.size)
   @words.push(word)
@@ -45,6 +85,10 @@ fn Vocabulary.make_core(edit self, at: Size) {
 
 // Adds those that it hasn't heard of, with no kind.
 pub fn Vocabulary.add_list(edit self, texts: [Text]) {
+  claim @keeps_words(old self)
+  claim every at, word in old @words { @words[at] == word }
+  claim @core == old @core and @standings == old @standings
+
   for text in texts {
     if not @has_heard_of(text) { @add(Word.new(text)) }
   }
@@ -64,26 +108,31 @@ pub fn Vocabulary.named(self, standing: Standing) -> List<Text> {
   @standings.keys().filter(name => @standings.get(name) == standing).sorted()
 }
 
-// A word keeps its position, its spelling, its moods and the uses that it had.
 pub fn Vocabulary.teach(edit self, taught: Lesson) {
-  for form in taught.forms {
+  claim @has_followed(taught, old self)
+
+  for done, form in taught.forms {
+    invariant @has_standings(taught.standing, taught.forms[..done], old self)
+    invariant @keeps_words(old self)
+
     match taught.standing {
       :learned => @learn(form)
-      :banned => @ban(form.text)
+      :banned => @set_standing(form.text, :banned)
     }
   }
 }
 
 fn Vocabulary.learn(edit self, form: Form) {
+  claim @has_standings(:learned, [form], old self) and @keeps_words(old self)
+
+  @set_standing(form.text, :learned)
   at = @position(form.text) else @words.size
   if at == @words.size { @add(Word.new(form.text)) }
   @make_core(at)
   if form.role is some(role) { @words[at].add_role(role) }
-  @words[at].is_banned = false
-  @standings[bare(form.text)] = :learned
 }
 
-fn Vocabulary.ban(edit self, text: Str) {
-  if @position(text) is some(at) { @words[at].is_banned = true }
-  @standings[bare(text)] = :banned
+fn Vocabulary.set_standing(edit self, text: Str, standing: Standing) {
+  if @position(text) is some(at) { @words[at].is_banned = standing is :banned }
+  @standings[bare(text)] = standing
 }
