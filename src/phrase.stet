@@ -22,9 +22,8 @@ pub spec fn is_allowed(picks: [Pick], vocabulary: [Word]) -> Bool {
 
 // The partner may lay these words, and together they have exactly the heap's letters.
 pub spec fn is_finish(picks: [Pick], vocabulary: [Word], heap: Letters) -> Bool {
-  (every pick in picks {
-    pick.at < vocabulary.size and not vocabulary[pick.at].is_banned
-  }) and every letter in 0..26 { tally(picks, vocabulary, letter) == heap.counts[letter] }
+  is_allowed(picks, vocabulary)
+    and every letter in 0..26 { tally(picks, vocabulary, letter) == heap.counts[letter] }
 }
 
 // The picked words in order, with a comma or a space between each two. A comma before the first
