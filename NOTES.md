@@ -52,13 +52,13 @@ None.
 - A kind is in any case, and has a space after it. A noun may have one irregular form and a verb
   two, as in `begin/began/beginning`. An entry with more, or with an empty one, isn't a word.
 - An ending is in lower case, and what comes before it keeps its capitals: `noun: Kim` gives "Kims".
-- A `/learn` or `/ban` with a letter that can't be respelled, or with a control character, is refused
-  as any such line is. Before there's a sentence they do nothing, like the other commands.
+- A `/learn` or `/ban` with a letter that can't be respelled, or with a control character, is
+  refused as any such line is. Before there's a sentence they do nothing, like the other commands.
 - A kind in a `/ban` only chooses the forms to ban, and teaches no grammar. Nor does a ban fix how a
   word is spelled. A ban is of whole words, so banning "rat" leaves "rats" and "rat-race".
 - A word with no kind is taken for a name, a noun or an adjective, until it's given one.
-- Of the finishes that it finds, the partner takes one with the fewest words of no kind, even if that
-  repeats the title or the poem. Only avoiding a word that I took back comes before that.
+- Of the finishes that it finds, the partner takes one with the fewest words of no kind, even if
+  that repeats the title or the poem. Only avoiding a word that I took back comes before that.
 - In a word list, a repeated word or one that the partner knew counts as read. A line that isn't
   UTF-8 or can't be respelled is skipped. A list or a book may begin with a byte-order mark.
 - The book gets each command respelled, with single spaces. Games that share a book each add their

@@ -31,6 +31,8 @@ With no sentence on the command line, it asks for one. Here the player types `no
 | `/finish` | let it lay the rest of the line |
 | `/undo` | take back the latest word or mark, whoever laid it |
 | `/mood`, `/mood NAME` | list the moods, or choose one: plain, tender, dark, merry, wild or dreamy |
+| `/learn WORDS`, `/ban WORDS` | teach it words, or keep it from laying them |
+| `/words` | list the words that you've taught and banned |
 | `/poem`, `/help`, `/quit` | read the poem, list the commands, or read the poem and leave |
 
 A mark is digits or punctuation that stand between spaces. It stays where you type it, and takes
@@ -50,11 +52,38 @@ Every other sign outside ASCII counts as a space, and is left out of the poem. T
 drawn with letters, such as ™, Ⓐ and Ⅷ, so "Henry Ⅷ" is smashed as "Henry".
 
 The partner knows about 7,800 English words and inflections, from the lists in words/. You may lay
-words that it doesn't know. Nothing is saved.
+words that it doesn't know. Nothing is saved but your book, if you name one.
+
+## Your own words
+    /learn I'm hi-fi
+    /learn noun: action elf/elves
+    /learn verb: zap begin/began/beginning
+    /ban um
+
+A word is letters, perhaps with single apostrophes or hyphens between them. Case doesn't tell words
+apart, and the partner lays a word as it first learned it. A kind may come first: `noun:`, `verb:`,
+`adjective:` or `adverb:`. Nouns and verbs bring their endings, with irregular ones after a slash.
+The partner prefers words whose kind it knows, and turns to the others when it finds no finish
+without them.
+
+`/ban` takes the same form. You may still lay a banned word yourself, and `/learn` lifts the ban.
+`/undo` takes back neither command.
+
+    tmp/main --words dictionary.txt --book mine.txt John Wilson
+
+- `--words FILE` teaches a word from each line, with no kind. A line that isn't one word of two
+  letters or more is skipped. With 200,000 words and a name of 30 letters, a reply takes about a
+  third of a second, and about a second if every one of those words fits the name.
+- `--book FILE` gets a line for each `/learn` and `/ban`, and the next game follows those lines,
+  after any list. You may edit it. A command that can't be written there is refused. A power cut
+  during a write can leave part of that one line.
+
+A list or a book that can't be read, or a bad line in the book, stops the program with exit code 2.
 
 ## What's proved
 The proofs begin once what you type has been respelled in a to z and read as a move, and end at the
 replies that the game hands over to be printed. They hold for any vocabulary and any search budget.
+"Its words" are those that it knows and that aren't banned at that moment.
 
 - Every line of the poem has exactly the original's letters a to z, each as many times.
 - Every letter of the original is either in the heap or in the line being laid. Words are accepted
@@ -66,10 +95,11 @@ replies that the game hands over to be printed. They hold for any vocabulary and
 - No move loses or changes a finished line, except that `/undo` between lines works on the last one.
   `/undo` takes back just what follows the line's last space, or the whole line if it has none.
 - "This line can be finished" is said exactly when the partner holds a finish: a list of its own
-  words with exactly the heap's letters. It never forgets that a heap has one.
+  words with exactly the heap's letters. It never forgets that a heap has one, unless a word of the
+  finish that it holds is banned.
 - After it says so with letters left, or holds a finish of what one of its words would leave,
   `/finish` completes the line, using only its own words. `/pass` then completes it, or lays one of
-  its words and leaves a heap that it holds a finish for.
+  its words and leaves a heap that it holds a finish for. Only a ban in between can withdraw that.
 - If it holds a finish of what your word leaves, or its search finds one, then after its answer the
   line is complete, or it still holds a finish.
 - "None of my words will finish this line" is said only when no list of its words has the heap's
@@ -78,10 +108,18 @@ replies that the game hands over to be printed. They hold for any vocabulary and
   that line.
 - The line that's written for a hint names one of its words that fits the heap, and is true in the
   same way of what that word leaves.
+- The partner never lays or hints a word whose latest command was `/ban`, nor holds a finish with
+  one. That two spellings are the same word, whatever their case, is only tested.
+- A `/learn` makes each form that it names one of the partner's words, a `/ban` bans each, and
+  neither bans or frees any other. No word loses its spelling, moods or a kind that it had. The poem
+  stays as it is, and the reply ends with a verdict that's true in the ways above. No other move
+  changes the partner's words.
+- With a book, a `/learn` or `/ban` in play is carried out only after a write to the book has
+  succeeded. What's written, and reading it back, are only tested.
 
 ## What's checked as it runs
 - The planner, which looks for finishes that read well, isn't proved. Each finish from it is filed
-  under the letters that it really has, and each word is checked against the heap.
+  under the letters that it really has, and each word is checked against the heap and the bans.
 - The proofs say nothing of a run that crashes or never ends. An index that's out of range, or a
   word of the partner's that the heap refuses, would stop the game.
 
@@ -92,6 +130,12 @@ replies that the game hands over to be printed. They hold for any vocabulary and
 - Reading commands, marks and punctuation, and refusing a move with no letters, arrow keys and text
   that isn't UTF-8.
 - Reading the word lists, the endings of their words, the exit codes, and printing the replies.
+- Reading `/learn`, `/ban` and a dictionary, the kinds and endings that they teach, `/words`, and
+  that a banned word isn't "new to me". Generated games with lessons are compared with a slow model.
+- That the next game with your book and list knows and bans just what this one did, that a bad book
+  or a full disk leaves the book as it was, and that two games can share one.
+- That a list never costs a game its opening "This line can be finished".
+- That 200,000 words don't make a reply take many seconds. The times above were measured by hand.
 - How the line, the heap and the poem are shown. Generated games are compared with one on paper.
 - That the search does find finishes and dead ends, and doesn't just say that it doesn't know. It's
   compared with a slow model.
@@ -99,5 +143,5 @@ replies that the game hands over to be printed. They hold for any vocabulary and
   stand in it, and that a mark is never "new to me".
 - That without a finish the partner still lays a word when it doesn't know where that leads, which
   hints are listed, and "None of my words fits this heap".
-- The partner's taste: grammar, where a clause needs a comma, moods, the words that it avoids, and
-  warnings.
+- The partner's taste: grammar, where a clause needs a comma, moods, the words that it avoids, its
+  preference for words with a kind, and warnings.
