@@ -1,7 +1,11 @@
 # Notes
 
 ## Open questions
-None.
+- What should happen when the only finishes left are repeats, as on `zapped` after one `/finish`?
+  Rules 3 and 13 clash there. The ticket on repeats doesn't name rule 3, and your earlier cases say
+  "This line can be finished" on such a board. So that promise stands: `/finish` lays the repeat,
+  and `/pass`, which has always kept the promise too, lays its next word. Would you rather have a
+  fourth verdict, such as "I can only repeat a line", and no repeat at all?
 
 ## Rules that must always hold
 1. Every finished line uses exactly the letters of my original, each as many times.
@@ -20,6 +24,9 @@ None.
 10. Every verdict and hint is true of the words that it may lay at that moment.
 11. The next game with my book and list knows and bans just what this one did.
 12. If a game opens with "This line can be finished", it does with a word list too.
+13. The partner doesn't complete a line that the poem already has. The one exception is rule 3: I ask
+    with `/finish` or `/pass`, it has promised a finish, and it finds no new one.
+14. I may still lay any line that the heap can spell, even a repeat.
 
 ## Other rules
 - A letter is a to z, in either case. Accents come off, so "Zoë" gives z, o and e. A letter with no
@@ -36,14 +43,21 @@ None.
 - A sign that README.md says counts as a space never parts a word that's laid from its punctuation,
   and never splits a mark, so "2×3" is laid as "23".
 - A line with an arrow key or another control character in it is refused. A tab counts as a space.
-- The original is the poem's title. The player starts each line, and may repeat an earlier one.
+- The original is the poem's title. The player starts each line.
+- Two lines are the same if they have the same words and marks in the same order, ignoring capitals
+  and reading each of , . ; : ! ? as a space. Only finished lines count, so not the title, nor a
+  line that `/undo` has reopened.
+- A new line comes before all of the partner's taste. When it finds only repeats, it answers my words
+  with a pass, since I haven't asked for its finish. A verdict counts a repeat as a finish.
+- `/hint` leaves out a word that would complete a repeat, and says so if that leaves none. A word
+  that it can only follow with a repeat still "leaves a finish", but comes after those with a new one.
 - The mood starts as dreamy.
 - The partner passes in a dead end, and when every word that it tries leaves one. The board and the
   verdict then stay as they were. Where it doesn't know what a word leads to, it still lays it.
   `/hint` may list dead ends, marked as such. With a long list it tries fewer words before it
   passes, so as to answer in time.
 - It avoids the words of the title, of the poem so far, and those taken back from this line, but
-  rule 5 comes first.
+  rules 5 and 13 come first.
 - It puts a comma before a word that starts a new clause, but never straight after a mark or a word
   that ends in a dash. Taking that word back leaves the comma.
 - `/undo` takes back what follows the last space: a mark by itself, or "cat,dog" as one. Between
@@ -57,8 +71,8 @@ None.
 - A kind in a `/ban` only chooses the forms to ban, and teaches no grammar. Nor does a ban fix how a
   word is spelled. A ban is of whole words, so banning "rat" leaves "rats" and "rat-race".
 - A word with no kind is taken for a name, a noun or an adjective, until it's given one.
-- Of the finishes that it finds, the partner takes one with the fewest words of no kind, even if
-  that repeats the title or the poem. Only avoiding a word that I took back comes before that.
+- Of the new lines that it finds, the partner takes one with the fewest words of no kind, even if
+  that uses words of the title or the poem. Only avoiding a word that I took back comes before that.
 - In a word list, a repeated word or one that the partner knew counts as read. A line that isn't
   UTF-8 or can't be respelled is skipped. A list or a book may begin with a byte-order mark.
 - The book gets each command respelled, with single spaces. Games that share a book each add their
