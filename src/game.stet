@@ -232,7 +232,12 @@ fn Game.partner_lays(edit self, picks: [Pick]) {
 
 fn Game.hint(edit self) {
   suggestions = @partner.suggest(@poem, hint_count)
-  if suggestions.is_empty() { @say("None of my words fits this heap.") }
+  if not @partner.has_word_for(@poem.heap()) {
+    @say("None of my words fits this heap.")
+  } else if suggestions.is_empty() {
+    @say("Any word of mine that fits this heap would repeat a line.")
+  }
+
   @replies.extend(suggestions.map(suggestion => @hint_line(suggestion)))
 }
 

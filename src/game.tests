@@ -486,6 +486,17 @@ fn crossed_off(heap: [u8], word: Str) -> List<u8>? {
   left
 }
 
+// The ticket's rule for comparing lines, written without the game's own code.
+fn plainly(line: Str) -> Text {
+  var text = line.lower_ascii()
+  for stop in [",", ".", ";", ":", "!", "?"] { text = text.replace(stop, " ") }
+  text.words().list().join(" ")
+}
+
+fn has_line(poem: Poem, line: Str) -> Bool { poem.lines.any(had => plainly(had) == plainly(line)) }
+
+const only_repeats_fit = "Any word of mine that fits this heap would repeat a line."
+
 const pool: List<Text> = ["at", "sat", "tea", "eat", "set", "a", "Te's", "a-t", "AT", "Stae", "t"]
 
 type Turn = learn(u8) | ban(u8) | lay(u8) | pass | finish | undo | hint
@@ -504,13 +515,21 @@ fn Turn.typed(self) -> Text {
   }
 }
 
-fn expect_true_hint(hint: Str, heap: [u8], allowed: [Text]) {
+fn expect_true_hint(hint: Str, poem: Poem, allowed: [Text]) {
+  heap = sorted_letters(poem.heap().piles())
   if hint == "None of my words fits this heap." {
     expect allowed.all(word => crossed_off(heap, word) is none)
     return
   }
 
+  if hint == only_repeats_fit {
+    fitting = allowed.filter(word => crossed_off(heap, word) is not none)
+    expect not fitting.is_empty() and fitting.all(word => has_line(poem, "{poem.draft} {word}"))
+    return
+  }
+
   word = hint.trim().cut(' ').0
+  expect not has_line(poem, "{poem.draft} {word}")
   rest = crossed_off(heap, word) else panic("\"{word}\" isn't in the heap")
   expect allowed.has(word.lower_ascii())
   expect can_finish(rest, allowed) != hint.ends_with("leaves no finish in my words")
@@ -533,7 +552,7 @@ test "whatever is taught and banned, all that it says is true of the words it ma
     reply = game.answer(turn.typed()) catch _ { continue }
     heap = sorted_letters(game.poem.heap().piles())
     if turn is :hint {
-      for hint in reply.lines() { expect_true_hint(hint, heap, allowed.keys()) }
+      for hint in reply.lines() { expect_true_hint(hint, game.poem, allowed.keys()) }
       continue
     }
 
@@ -556,4 +575,21 @@ test "whatever is taught and banned, all that it says is true of the words it ma
   })
 
   expect game.answer("/words") == "Learned: {lines[0]}\nBanned: {lines[1]}"
+}
+
+fn Game.hinted(edit self) -> List<Text> {
+  @answer("/hint").lines().map(hint => "{hint.trim().cut(' ').0}")
+}
+
+test "a hint leaves out a word that would complete a repeat, and lists another in its place" {
+  var game = new_game("listen")
+  expect game.hinted().has("tinsel")
+  _ = game.answer("Tinsel!")
+  expect game.hinted().size == hint_count and not game.hinted().has("tinsel")
+}
+
+test "a hint doesn't say that no word fits when the only one would repeat a line" {
+  var game = new_game("I")
+  _ = game.answer("i")
+  expect game.answer("/hint") == only_repeats_fit
 }

@@ -5,6 +5,7 @@ import ./lexicon { Mood, Word }
 import ./phrase { Pick, is_finish }
 import ./planner { Plan, Taste }
 import ./poem { Poem }
+import ./repeats { Repeats }
 import ./search { Outlook, fits, is_truthful }
 import ./vocabulary { Vocabulary }
 
@@ -183,7 +184,7 @@ pub fn Partner.choose(edit self, poem: Poem) -> Suggestion? {
 
   heap = poem.heap()
   if @outlook(heap) is :dead_end { return none }
-  best = try @suggest(poem, 1).first()
+  best = try @rank(poem, Repeats.of(poem, @vocabulary), 1).first()
   if best.outlook is not :dead_end { return best }
 
   // Its favorite words are all dead ends, but the line may not be, so it goes on down the list.
@@ -210,8 +211,26 @@ fn Partner.weigh(edit self, pick: Pick, heap: Letters) -> Suggestion {
   Suggestion { pick, outlook: @outlook(heap.without(@word(pick).letters)) }
 }
 
-// Returns up to `wanted` words. Those with a known finish come first, and dead ends last.
+// Returns up to `wanted` words, with the best first, and none that would complete a repeat.
 pub fn Partner.suggest(edit self, poem: Poem, wanted: Size) -> List<Suggestion> {
+  claim every suggestion in result { @can_offer(suggestion, poem.heap()) }
+
+  var suggestions = @rank(poem, Repeats.of(poem, @vocabulary), wanted)
+  suggestions.retain(found => {
+    found.outlook != :finishable([]) or not poem.is_repeated_by(@word(found.pick).text)
+  })
+
+  suggestions.truncate(wanted)
+  suggestions
+}
+
+pub fn Partner.has_word_for(self, heap: Letters) -> Bool {
+  @vocabulary.words.any(word => word.is_usable(heap))
+}
+
+// Weighs words until `wanted` are flawless. Those with a known finish come first, and dead ends
+// last.
+fn Partner.rank(edit self, poem: Poem, repeats: Repeats, wanted: Size) -> List<Suggestion> {
   claim every suggestion in result { @can_offer(suggestion, poem.heap()) }
   claim if (old self).knows_finish(poem.heap()) and not poem.heap().is_empty() and wanted > 0 {
     result.size > 0 and result[0].outlook is :finishable(_)
@@ -219,7 +238,7 @@ pub fn Partner.suggest(edit self, poem: Poem, wanted: Size) -> List<Suggestion> 
 
   heap = poem.heap()
   var suggestions = List<Suggestion>(), flawless = 0
-  candidates = @candidates(poem)
+  candidates = @candidates(poem, repeats)
   spec before = self
   for tried, pick in candidates {
     invariant every known, _ in before.finishes { @finishes.has(known) }
@@ -234,13 +253,13 @@ pub fn Partner.suggest(edit self, poem: Poem, wanted: Size) -> List<Suggestion> 
 
     if flawless == wanted { break }
     found = @weigh(pick, heap)
-    if found.outlook is :finishable(_) and @guesses_behind(found) == 0 { flawless += 1 }
+    is_new = found.outlook is :finishable(_) and not repeats.has([pick])
+    if is_new and @guesses_behind(found) == 0 { flawless += 1 }
     suggestions.push(found)
   }
 
   suggestions.sort_by(found => (@is_rejected(found.pick), @guesses_behind(found)))
   suggestions.sort_by(found => gloom(found.outlook))
-  suggestions.truncate(wanted)
   suggestions
 }
 
@@ -260,7 +279,7 @@ table gloom(outlook: Outlook) -> Int {
 
 // Words that fit the heap, with the most appealing first. If a finish is known, one of them begins
 // it.
-fn Partner.candidates(edit self, poem: Poem) -> List<Pick> {
+fn Partner.candidates(edit self, poem: Poem, repeats: Repeats) -> List<Pick> {
   claim every pick in result { can_lay(pick, poem.heap(), @vocabulary.words) }
   claim if (old self).knows_finish(poem.heap()) and not poem.heap().is_empty() {
     any pick in result { @keeps_finish(pick, poem.heap()) }
@@ -294,7 +313,8 @@ fn Partner.candidates(edit self, poem: Poem) -> List<Pick> {
     @adopt(plan)
   }
 
-  unplanned = planner.next_words(poem.draft, heap, taste, @vocabulary)
+  var unplanned = planner.next_words(poem.draft, heap, taste, @vocabulary)
+  unplanned.retain(pick => not repeats.has([pick]))
   var picks = planned.map(plan => plan.first)
   picks.extend(unplanned.first_items(max_unplanned))
   picks.extend(known.map(plan => plan.first))

@@ -43,6 +43,19 @@ pub fn Poem.heap(self) -> Letters {
   Letters.of(@original).without(Letters.of(@draft))
 }
 
+const stops = ascii_set(" ,.;:!?")
+
+// The words and marks by which lines are compared: in lower case, with , . ; : ! ? read as spaces.
+pub fn wording(line: Str) -> List<Text> {
+  line.split_in(stops).filter(part => not part.is_empty()).map(part => part.lower_ascii())
+}
+
+// Whether these words would make the line in progress the same as a finished one.
+pub fn Poem.is_repeated_by(self, words: Str) -> Bool {
+  longer = wording(letters.joined(@draft, words))
+  @lines.any(line => wording(line) == longer)
+}
+
 // Adds words to the line. If they empty the heap, the line joins the poem, and this returns true.
 pub fn Poem.lay(edit self, words: Str, needs_comma: Bool = false) -> Bool {
   spec longer = letters.joined(old @draft, words, needs_comma)

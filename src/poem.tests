@@ -53,3 +53,25 @@ test "a finished line that loses only a mark stays in the poem" {
   expect poem.take_back() == "room" and poem.take_back() == "dirty"
   expect poem.lines.is_empty() and poem.draft == "("
 }
+
+test "lines are the same whatever their capitals and stops, but not their order or other marks" {
+  var poem = Poem.new("Dormitory")
+  expect poem.lay("Dirty, room!")
+  for same in ["dirty room", "DIRTY;ROOM", "? dirty : room ...", "dirty.room"] {
+    expect poem.is_repeated_by(same)
+  }
+
+  for new in ["room dirty", "dirty - room", "dirty room 1", "(dirty room)", "dirty-room"] {
+    expect not poem.is_repeated_by(new)
+  }
+
+  expect not poem.lay("dirty")
+  expect poem.is_repeated_by("room") and not poem.is_repeated_by("moor")
+}
+
+test "neither the title nor a reopened line can be repeated" {
+  var poem = Poem.new("dirty room")
+  expect not poem.is_repeated_by("dirty room")
+  expect poem.lay("dirty room") and poem.take_back() == "room"
+  expect not poem.is_repeated_by("room")
+}

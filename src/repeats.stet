@@ -1,0 +1,61 @@
+// The ways in which the partner's words could turn the line in progress into one that the poem has.
+// They're kept as a tree, so that a search can follow them word by word, however long the poem.
+import ./phrase { Pick }
+import ./poem { Poem, wording }
+import ./vocabulary { Vocabulary }
+
+// How far some words have followed the poem's lines. It's none once they've left them all.
+pub type Trail = Size?
+
+// Where the line in progress stands.
+pub const start: Trail = 0
+
+pub type Repeats {
+  // Where a word, by its position in the vocabulary, leads from each point.
+  next: Map<(Size, Size), Size> = Map(),
+  ends: Set<Size> = Set(),
+}
+
+pub fn Repeats.of(poem: Poem, vocabulary: Vocabulary) -> Repeats {
+  var repeats = Repeats {}
+  if poem.lines.is_empty() { return repeats }
+  laid = wording(poem.draft)
+  for line in poem.lines {
+    words = wording(line)
+    if words.first_items(laid.size) != laid { continue }
+    repeats.add(own_words(words[laid.size..], vocabulary) else continue)
+  }
+
+  repeats
+}
+
+// Returns none if the partner couldn't lay just these, as with a mark or a word in quotes.
+fn own_words(words: [Text], vocabulary: Vocabulary) -> List<Size>? {
+  var positions = List<Size>()
+  for word in words {
+    at = try vocabulary.position(word)
+    if not vocabulary.words[at].text.equals_no_case_ascii(word) { return none }
+    positions.push(at)
+  }
+
+  positions
+}
+
+fn Repeats.add(edit self, ending: [Size]) {
+  var point: Size = 0
+  for at in ending {
+    unused = @next.size + 1
+    point = @next.get_or_insert((point, at), unused)
+  }
+
+  @ends.add(point)
+}
+
+pub fn Repeats.follow(self, trail: Trail, at: Size) -> Trail { try @next.get((try trail, at)) }
+
+// Whether these words would complete a line that the poem has.
+pub fn Repeats.has(self, picks: [Pick]) -> Bool {
+  var trail = start
+  for pick in picks { trail = @follow(trail, pick.at) }
+  trail is some(point) and @ends.has(point)
+}
