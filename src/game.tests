@@ -593,3 +593,27 @@ test "a hint doesn't say that no word fits when the only one would repeat a line
   _ = game.answer("i")
   expect game.answer("/hint") == only_repeats_fit
 }
+
+test "ten times /finish on listen gives ten lines, and begins as it always did" {
+  var game = new_game("listen")
+  for _ in 0..10 { _ = game.answer("/finish") }
+  expect game.poem.lines[..3] == ["tinsel", "inlets", "let sin"]
+  expect Set.of(game.poem.lines.map(plainly)).size == 10
+  expect game.poem.lines.has("silent") and game.poem.lines.has("lets in")
+}
+
+test "for a new line it leaves its mood, and lays a word of the title or one that was taken back" {
+  var game = Game.new("earth", Partner.new(words_named(["earth", "heart"]), :tender))
+  for typed in ["heart", "earth", "/undo"] { _ = game.answer(typed) }
+  _ = game.answer(each("/finish", "/pass"))
+  expect game.poem.lines == ["heart", "earth"]
+}
+
+fn words_named(texts: [Str]) -> List<Word> { lexicon.words.filter(word => texts.has(word.text)) }
+
+test "a word that can only lead to a repeat is hinted after those that lead to a new line" {
+  var game = Game.new("dormitory", Partner.new(words_named(["dirty", "room", "moor"]), :plain))
+  for typed in ["dirty room", "dirty moor"] { _ = game.answer(typed) }
+  expect game.hinted().size == 3
+  expect game.answer("/hint").ends_with("  dirty          leaves a finish")
+}

@@ -152,6 +152,12 @@ fn Partner.remember(edit self, picks: [Pick]) {
   @finishes[used] = picks
 }
 
+// Remembers a finish even in place of one with fewer words of no kind.
+fn Partner.insist_on(edit self, picks: [Pick]) {
+  if phrase.has_banned(picks, @vocabulary.words) { return }
+  @finishes[phrase.letters_of(picks, @vocabulary.words)] = picks
+}
+
 fn Partner.guesses(self, picks: [Pick]) -> Int { phrase.guesses(picks, @vocabulary.words) }
 
 pub fn Partner.word(self, pick: Pick) -> read Word { @vocabulary.words[pick.at] }
@@ -238,7 +244,7 @@ fn Partner.rank(edit self, poem: Poem, repeats: Repeats, wanted: Size) -> List<S
 
   heap = poem.heap()
   var suggestions = List<Suggestion>(), flawless = 0
-  candidates = @candidates(poem, repeats)
+  (candidates, plans) = @candidates(poem, repeats)
   spec before = self
   for tried, pick in candidates {
     invariant every known, _ in before.finishes { @finishes.has(known) }
@@ -252,15 +258,30 @@ fn Partner.rank(edit self, poem: Poem, repeats: Repeats, wanted: Size) -> List<S
     }
 
     if flawless == wanted { break }
-    found = @weigh(pick, heap)
-    is_new = found.outlook is :finishable(_) and not repeats.has([pick])
+    var found = @weigh(pick, heap)
+
+    // It holds one finish for each heap, and that may be new only after some other word.
+    if found.is_repeat(repeats)
+        and plans.first_where(plan => plan.first.at == pick.at) is some(own) {
+      @insist_on(own.rest)
+      found = @weigh(pick, heap)
+    }
+
+    is_new = found.outlook is :finishable(_) and not found.is_repeat(repeats)
     if is_new and @guesses_behind(found) == 0 { flawless += 1 }
     suggestions.push(found)
   }
 
-  suggestions.sort_by(found => (@is_rejected(found.pick), @guesses_behind(found)))
+  suggestions.sort_by(found => {
+    (found.is_repeat(repeats), @is_rejected(found.pick), @guesses_behind(found))
+  })
+
   suggestions.sort_by(found => gloom(found.outlook))
   suggestions
+}
+
+fn Suggestion.is_repeat(self, repeats: Repeats) -> Bool {
+  @outlook is :finishable(rest) and repeats.has([@pick] + rest)
 }
 
 // How many words of no kind there are in the suggestion, and in the finish that it begins.
@@ -277,17 +298,17 @@ table gloom(outlook: Outlook) -> Int {
   :dead_end      => 2
 }
 
-// Words that fit the heap, with the most appealing first. If a finish is known, one of them begins
-// it.
-fn Partner.candidates(edit self, poem: Poem, repeats: Repeats) -> List<Pick> {
-  claim every pick in result { can_lay(pick, poem.heap(), @vocabulary.words) }
+// Words that fit the heap, with the most appealing first, and the plans that it has for them. If a
+// finish is known, one of them begins it.
+fn Partner.candidates(edit self, poem: Poem, repeats: Repeats) -> (List<Pick>, List<Plan>) {
+  claim every pick in result.0 { can_lay(pick, poem.heap(), @vocabulary.words) }
   claim if (old self).knows_finish(poem.heap()) and not poem.heap().is_empty() {
-    any pick in result { @keeps_finish(pick, poem.heap()) }
+    any pick in result.0 { @keeps_finish(pick, poem.heap()) }
   }
 
   heap = poem.heap()
   taste = @taste(poem)
-  planned = planner.plans(poem.draft, heap, taste, @vocabulary)
+  planned = planner.plans(poem.draft, heap, taste, @vocabulary, repeats)
   var known = List<Plan>()
   if @outlook(heap) is :finishable(picks) and picks.first() is some(first) {
     // It may have been planned to follow other words, so it loses any comma.
@@ -323,7 +344,7 @@ fn Partner.candidates(edit self, poem: Poem, repeats: Repeats) -> List<Pick> {
   picks = layable(picks, heap, @vocabulary.words)
   prove known.is_empty() or any pick in picks { @keeps_finish(pick, heap) }
   picks.sort_by(pick => @is_rejected(pick))
-  picks
+  (picks, planned + known)
 }
 
 // The planner isn't proved, so what it proposes is checked here. This also drops repeated words.

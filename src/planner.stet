@@ -7,6 +7,7 @@ import ./grammar { Place }
 import ./letters { Letters }
 import ./lexicon { Mood, Word }
 import ./phrase { Pick }
+import ./repeats { Repeats, Trail }
 import ./search
 import ./vocabulary { Vocabulary }
 
@@ -36,7 +37,7 @@ const max_letters = 600
 type Branch { parent: Size, word: Size, place: Place, needs_comma: Bool, cost: F64, rank: F64 }
 
 // A line whose next words have been tried. It has no branch if it's where the search began.
-type Visit { branch: Branch?, heap: Letters, usable: List<Size> }
+type Visit { branch: Branch?, heap: Letters, usable: List<Size>, trail: Trail }
 
 type Beam {
   vocabulary: [Word],
@@ -73,7 +74,7 @@ fn Beam.new(
   var beam = Beam { vocabulary: words, word_costs: List.filled(words.size, 0.0) }
   for at in usable { beam.word_costs[at] = taste.cost(words[at]) }
   for place, cost in grammar.readings(line, vocabulary) {
-    beam.visit(Visit { branch: none, heap, usable }, place, cost)
+    beam.visit(Visit { branch: none, heap, usable, trail: Repeats.start() }, place, cost)
   }
 
   beam
@@ -107,17 +108,27 @@ fn Beam.visit(edit self, take visit: Visit, place: Place, cost_so_far: F64) {
 }
 
 // Visits the bucket's best lines until its steps run out.
-fn Beam.advance(edit self, letters_left: Int, steps: Int) {
-  var steps_left = steps, seen = Set<(Letters, Place)>()
+//
+// A line hides any worse one with the same heap and place, unless it may yet end as a repeat. Then
+// the worse one is visited on spare steps, so that it crowds out no other.
+fn Beam.advance(edit self, letters_left: Int, steps: Int, repeats: Repeats) {
+  var steps_left = steps, spare_steps = steps, seen = Map<(Letters, Place), List<Trail>>()
   for branch in @take_bucket(letters_left) {
     if steps_left <= 0 { return }
     parent = @visits[branch.parent]
     heap = parent.heap.without(@vocabulary[branch.word].letters)
-    if seen.has((heap, branch.place)) { continue }
-    seen.add((heap, branch.place))
-    steps_left -= parent.usable.size
+    trail = repeats.follow(parent.trail, branch.word)
+    edit better = seen.get_or_insert((heap, branch.place), [])
+    if better.is_empty() {
+      steps_left -= parent.usable.size
+    } else {
+      if better.has(none) or better.has(trail) or spare_steps <= 0 { continue }
+      spare_steps -= parent.usable.size
+    }
+
+    better.push(trail)
     usable = search.fitting(heap, @vocabulary, parent.usable)
-    @visit(Visit { branch, heap, usable }, branch.place, branch.cost)
+    @visit(Visit { branch, heap, usable, trail }, branch.place, branch.cost)
   }
 }
 
@@ -141,33 +152,42 @@ fn usable_words(heap: Letters, words: [Word]) -> List<Size> {
   search.fitting(heap, words, search.positions(words))
 }
 
-// The best finish that was found for each first word, with the best of those first.
-pub fn plans(line: Str, heap: Letters, taste: Taste, vocabulary: Vocabulary) -> List<Plan> {
+// The best new finish that was found for each first word, with the best of those first.
+pub fn plans(
+  line: Str,
+  heap: Letters,
+  taste: Taste,
+  vocabulary: Vocabulary,
+  repeats: Repeats = Repeats.new(),
+) -> List<Plan> {
   if heap.size() > max_letters { return [] }
   usable = usable_words(heap, vocabulary.words)
 
   // The words with a kind get a search to themselves, so that a long list can't crowd them out.
   with_kind = usable.filter(at => vocabulary.words[at].has_kind())
   var best = Map<Size, Plan>()
-  Beam.new(line, heap, taste, vocabulary, with_kind).add_plans(heap.size(), edit best)
+  Beam.new(line, heap, taste, vocabulary, with_kind).add_plans(heap.size(), repeats, edit best)
   if with_kind.size < usable.size {
-    Beam.new(line, heap, taste, vocabulary, usable).add_plans(heap.size(), edit best)
+    Beam.new(line, heap, taste, vocabulary, usable).add_plans(heap.size(), repeats, edit best)
   }
 
   best.values()
 }
 
 // Searches to the end of the line, and adds a plan for each first word that has none yet.
-fn Beam.add_plans(take self, size: Int, edit best: Map<Size, Plan>) {
+fn Beam.add_plans(take self, size: Int, repeats: Repeats, edit best: Map<Size, Plan>) {
   for letters_left in reverse 1..size {
     steps = if letters_left <= endgame_letters { endgame_steps } else { total_steps / size }
-    @advance(letters_left, steps)
+    @advance(letters_left, steps, repeats)
   }
 
   for last in @take_bucket(0) {
     path = @path(last)
     if best.has(path[0].word) { continue }
-    best[path[0].word] = Plan { first: path[0].pick(), rest: path[1..].map(step => step.pick()) }
+    picks = path.map(step => step.pick())
+    if not repeats.has(picks) {
+      best[path[0].word] = Plan { first: picks[0], rest: picks[1..] }
+    }
   }
 }
 

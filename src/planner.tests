@@ -1,3 +1,4 @@
+import ./poem { Poem }
 import ./samples { built_in }
 
 fn Plan.text(self) -> Text { phrase.text([@first] + @rest, lexicon.words) }
@@ -47,4 +48,16 @@ test "it plans ahead for 600 letters, and no more" {
   sentence = "I sing ".repeat(120)
   expect not plans("", Letters.of(sentence), plain_taste, vocabulary).is_empty()
   expect plans("", Letters.of(sentence + "I"), plain_taste, vocabulary).is_empty()
+}
+
+test "a line that can only end as a repeat doesn't hide one that reads the same" {
+  vocabulary = Vocabulary.new(lexicon.words.filter(word => word.text is "rats" | "arts" | "sing"))
+  var poem = Poem.new("rats sing"), planned = Set<Text>()
+  for _ in 0..4 {
+    best = plans("", poem.heap(), plain_taste, vocabulary, Repeats.of(poem, vocabulary))[0]
+    line = phrase.text([best.first] + best.rest, vocabulary.words)
+    expect poem.lay(line) and planned.add(line)
+  }
+
+  expect plans("", poem.heap(), plain_taste, vocabulary, Repeats.of(poem, vocabulary)).is_empty()
 }

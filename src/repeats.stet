@@ -7,17 +7,19 @@ import ./vocabulary { Vocabulary }
 // How far some words have followed the poem's lines. It's none once they've left them all.
 pub type Trail = Size?
 
-// Where the line in progress stands.
-pub const start: Trail = 0
-
 pub type Repeats {
   // Where a word, by its position in the vocabulary, leads from each point.
   next: Map<(Size, Size), Size> = Map(),
   ends: Set<Size> = Set(),
 }
 
+pub fn Repeats.new() -> Repeats { Repeats {} }
+
+// Where the line in progress stands.
+pub fn Repeats.start() -> Trail { 0 }
+
 pub fn Repeats.of(poem: Poem, vocabulary: Vocabulary) -> Repeats {
-  var repeats = Repeats {}
+  var repeats = Repeats.new()
   if poem.lines.is_empty() { return repeats }
   laid = wording(poem.draft)
   for line in poem.lines {
@@ -55,7 +57,7 @@ pub fn Repeats.follow(self, trail: Trail, at: Size) -> Trail { try @next.get((tr
 
 // Whether these words would complete a line that the poem has.
 pub fn Repeats.has(self, picks: [Pick]) -> Bool {
-  var trail = start
+  var trail = Repeats.start()
   for pick in picks { trail = @follow(trail, pick.at) }
   trail is some(point) and @ends.has(point)
 }
