@@ -617,3 +617,20 @@ test "a word that can only lead to a repeat is hinted after those that lead to a
   expect game.hinted().size == 3
   expect game.answer("/hint").ends_with("  dirty          leaves a finish")
 }
+
+test "when it can neither plan nor search, it puts a line's words in a new order" {
+  line = "jazz quiz ".repeat(100) + "box"
+  var game = Game.new(line, Partner.new(lexicon.words, :plain, search_steps: 0))
+  _ = game.answer(line)
+  for _ in 0..2 { _ = game.answer("/finish") }
+  expect Set.of(game.poem.lines).size == 3
+}
+
+test "when it can't plan and no order is new, it searches for other words" {
+  // Its favorite words are all dead ends, and the line is too long to plan.
+  var game = Game.new("ab".repeat(301), Partner.new([], :plain))
+  _ = game.answer("/learn {"ab".repeat(301)} {"ba".repeat(301)}")
+  _ = game.answer("/learn noun: {List.filled_by(9, at => "a".repeat(at + 1)).join(" ")}")
+  for _ in 0..2 { _ = game.answer(each("/finish", "/pass")) }
+  expect game.poem.lines.sorted() == ["ab".repeat(301), "ba".repeat(301)]
+}

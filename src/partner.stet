@@ -178,8 +178,30 @@ pub fn Partner.note_line(edit self, line: Str) {
 pub fn Partner.note_rejection(edit self, word: Str) { @rejected.add(lexicon.bare(word)) }
 pub fn Partner.forget_rejections(edit self) { @rejected = Set() }
 
-// The word that it would lay now. It passes in a dead end, and rather than make one.
+// The word that it would lay now, which leads to a new line if it can find one.
 pub fn Partner.choose(edit self, poem: Poem) -> Suggestion? {
+  claim if result is some(choice) { @can_offer(choice, poem.heap()) }
+  claim if result is some(choice) { choice.outlook is not :dead_end }
+
+  // It never spoils a line that it can find a finish for.
+  claim if (old self).can_find_finish(poem.heap()) and not poem.heap().is_empty() {
+    result is some(choice) and choice.outlook is :finishable(_)
+  }
+
+  repeats = Repeats.of(poem, @vocabulary)
+  var choice = try @best_word(poem, repeats)
+  if choice.is_repeat(repeats)
+      and search.find_new_finish(poem.heap(), @vocabulary, repeats, @search_steps) is some(picks) {
+    choice = Suggestion { pick: picks[0], outlook: :finishable(picks[1..]) }
+  }
+
+  // It may not find that line again next turn.
+  if choice.outlook is :finishable(rest) { @insist_on(rest) }
+  choice
+}
+
+// It passes in a dead end, and rather than make one.
+fn Partner.best_word(edit self, poem: Poem, repeats: Repeats) -> Suggestion? {
   claim if result is some(choice) { @can_offer(choice, poem.heap()) }
   claim if result is some(choice) { choice.outlook is not :dead_end }
 
@@ -190,7 +212,7 @@ pub fn Partner.choose(edit self, poem: Poem) -> Suggestion? {
 
   heap = poem.heap()
   if @outlook(heap) is :dead_end { return none }
-  best = try @rank(poem, Repeats.of(poem, @vocabulary), 1).first()
+  best = try @rank(poem, repeats, 1).first()
   if best.outlook is not :dead_end { return best }
 
   // Its favorite words are all dead ends, but the line may not be, so it goes on down the list.
@@ -310,9 +332,13 @@ fn Partner.candidates(edit self, poem: Poem, repeats: Repeats) -> (List<Pick>, L
   taste = @taste(poem)
   planned = planner.plans(poem.draft, heap, taste, @vocabulary, repeats)
   var known = List<Plan>()
-  if @outlook(heap) is :finishable(picks) and picks.first() is some(first) {
+  if @outlook(heap) is :finishable(held) {
+    picks = repeats.new_order(held) else held
+
     // It may have been planned to follow other words, so it loses any comma.
-    known.push(Plan { first: Pick { at: first.at }, rest: picks[1..] })
+    if picks.first() is some(first) {
+      known.push(Plan { first: Pick { at: first.at }, rest: picks[1..] })
+    }
   }
 
   // What follows the first word of a finish is a finish too.

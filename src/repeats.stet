@@ -61,3 +61,30 @@ pub fn Repeats.has(self, picks: [Pick]) -> Bool {
   for pick in picks { trail = @follow(trail, pick.at) }
   trail is some(point) and @ends.has(point)
 }
+
+// The same words in an order that makes a new line, which is their own if that will do. Each order
+// that fails is a line of the poem, so it never tries many more than the poem has lines.
+pub fn Repeats.new_order(self, picks: [Pick]) -> List<Pick>? {
+  if not @has(picks) { return picks }
+
+  // Their commas were meant for the old order.
+  first = picks.map(pick => Pick { at: pick.at })
+  var order = copy first
+  loop {
+    advance(edit order)
+    if order == first { return none }
+    if not @has(order) { return order }
+  }
+}
+
+// Goes to the next order, as a dictionary would list them, and from the last back to the first.
+fn advance(edit order: [Pick]) {
+  if order.is_empty() { return }
+  var tail = order.size - 1
+  while tail > 0 and order[tail - 1].at >= order[tail].at { tail -= 1 }
+  order[tail..].reverse()
+  if tail == 0 { return }
+  var larger = tail
+  while order[larger].at <= order[tail - 1].at { larger += 1 }
+  order.swap(tail - 1, larger)
+}

@@ -3,6 +3,7 @@ import ./balance
 import ./letters { Letter, Letters }
 import ./lexicon { Word }
 import ./phrase { Pick, is_finish, tally }
+import ./repeats { Repeats }
 import ./vocabulary { Vocabulary }
 
 pub type Outlook =
@@ -129,6 +130,53 @@ fn explore(
 
   dead_ends.add(heap)
   :dead_end
+}
+
+// Goes through the heap's finishes, within the same budget, until one makes a new line.
+pub fn find_new_finish(
+  heap: Letters,
+  vocabulary: Vocabulary,
+  repeats: Repeats,
+  steps: Int,
+) -> List<Pick>? {
+  words = vocabulary.words
+  core = fitting(heap, words, vocabulary.core)
+  var hunt = Hunt { vocabulary: words, repeats, steps_left: steps }
+  if hunt.explore([], heap, core) is some(picks) { return picks }
+  listed = fitting(heap, words, vocabulary.listed.keys())
+  if listed.is_empty() { return none }
+  hunt = Hunt { vocabulary: words, repeats, steps_left: steps }
+  hunt.explore([], heap, core + listed)
+}
+
+type Hunt {
+  vocabulary: [Word],
+  repeats: read Repeats,
+  steps_left: Int,
+  finishes_met: Int = 0,
+  dead_ends: Set<Letters> = Set(),
+}
+
+// Like `explore`, it takes the words in one order only. The others are tried once it has them all.
+fn Hunt.explore(edit self, taken: [Pick], heap: Letters, among: [Size]) -> List<Pick>? {
+  if heap.is_empty() {
+    @finishes_met += 1
+    return @repeats.new_order(taken)
+  }
+
+  if @dead_ends.has(heap) or taken.size >= max_words { return none }
+  @steps_left -= among.size
+  met_before = @finishes_met
+  usable = fitting(heap, @vocabulary, among)
+  for at in openers(heap, scarcest_letter(heap, @vocabulary, usable), @vocabulary, usable) {
+    if @steps_left < 0 { return none }
+    rest = heap.without(@vocabulary[at].letters)
+    if @explore(taken + [Pick { at }], rest, usable) is some(picks) { return picks }
+  }
+
+  // A heap that gave only repeats isn't a dead end, since it may give a new line after other words.
+  if @finishes_met == met_before { @dead_ends.add(heap) }
+  none
 }
 
 // A heap is hopeless if every word that could take one of its letters leaves a hopeless heap.

@@ -1,5 +1,6 @@
 import ./lesson
 import ./lexicon
+import ./poem { Poem }
 import ./samples { built_in }
 
 type Tile = a | b | c | d
@@ -87,4 +88,42 @@ test "a list never changes a finish that's found without it, whatever is taught 
   :finishable(picks) = find_finish(heap, plain, Int(steps)) else return
   expect find_finish(heap, long, Int(steps)) is :finishable(same)
     and phrase.text(same, long.words) == phrase.text(picks, plain.words)
+}
+
+// The slow model: every run of the words that has just the heap's letters.
+fn all_lines(heap: Str, words: [Text]) -> List<Text> {
+  if heap.is_empty() { return [""] }
+  words.flat_map(word => {
+    rest = crossed_off(heap, word) else return List<Text>()
+    all_lines(rest, words).map(line => letters.joined(word, line))
+  })
+}
+
+test "finds each line that a slow model does, once, and then no more" (
+  word_tiles: List<Tiles>,
+  heap_halves: (u8, u8),
+) {
+  texts = Set.of(["a", "bc"] + word_tiles.first_items(6).map(tiles => spell(tiles))).keys()
+  heap =
+    (texts[Int(heap_halves.0) % texts.size] + texts[Int(heap_halves.1) % texts.size]).first_bytes(6)
+  core_size = each(texts.size, texts.size / 2)
+  var vocabulary = vocabulary_of(texts[..core_size]), poem = Poem.new(heap)
+  vocabulary.add_list(texts[core_size..])
+  wanted = all_lines(heap, texts).sorted()
+  for _ in 0..=min(wanted.size, 60) {
+    repeats = Repeats.of(poem, vocabulary)
+    picks = find_new_finish(poem.heap(), vocabulary, repeats, 1_000_000) else {
+      expect poem.lines.sorted() == wanted
+      return
+    }
+
+    line = phrase.text(picks, vocabulary.words)
+    expect not poem.lines.has(line) and wanted.has(line) and poem.lay(line)
+  }
+}
+
+test "the search for a new line keeps to its budget" {
+  heap = Letters.of("Krzysztof Szczepanski".repeat(3))
+  expect find_new_finish(heap, built_in, Repeats.new(), 100_000) is none
+  expect find_new_finish(Letters.of("owl"), built_in, Repeats.new(), 0) is none
 }
