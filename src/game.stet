@@ -169,16 +169,16 @@ fn Game.player_turn(edit self, words: Str) {
     }
   }
 
-  if is_finished { @celebrate() } else { @partner_turn() }
+  if is_finished { @celebrate() } else { @partner_turn(is_asked: false) }
   @show_board()
 }
 
 fn Game.pass(edit self) {
-  @partner_turn()
+  @partner_turn(is_asked: true)
   @show_board()
 }
 
-fn Game.partner_turn(edit self) {
+fn Game.partner_turn(edit self, is_asked: Bool) {
   claim (old @poem.lines).is_prefix_of(@poem.lines)
   claim (old @poem.draft).bytes.is_prefix_of(@poem.line((old @poem.lines).size).bytes)
   claim if @poem.lines.size == (old @poem.lines).size {
@@ -190,7 +190,7 @@ fn Game.partner_turn(edit self) {
     @poem.lines.size == (old @poem.lines).size + 1 or @is_promised()
   }
 
-  if @partner.choose(@poem) is some(choice) {
+  if @partner.choose(@poem, is_asked) is some(choice) {
     spec rest = @poem.heap().without(@partner.vocabulary.words[choice.pick.at].letters)
     @partner_lays([choice.pick])
 
@@ -276,7 +276,8 @@ fn Game.finish(edit self) {
       and @poem.lines == old @poem.lines + [line]
   }
 
-  if @partner.choose(@poem) is some(choice) and choice.outlook is :finishable(rest) {
+  if @partner.choose(@poem, is_asked: true) is some(choice)
+      and choice.outlook is :finishable(rest) {
     prove phrase.is_finish([choice.pick] + rest, @partner.vocabulary.words, @poem.heap())
     @partner_lays([choice.pick] + rest)
   } else {

@@ -634,3 +634,83 @@ test "when it can't plan and no order is new, it searches for other words" {
   for _ in 0..2 { _ = game.answer(each("/finish", "/pass")) }
   expect game.poem.lines.sorted() == ["ab".repeat(301), "ba".repeat(301)]
 }
+
+test "with only repeats left it answers with a pass, but keeps its promise when it's asked" {
+  var game = new_game("dormitory")
+  for typed in ["dirty room", "dirty moor"] { _ = game.answer(typed) }
+  expect game.answer("dirty") == """
+    I pass. I see no word that would help.
+
+      Line 3: dirty ...
+      Heap:   m oo r  (4)
+    This line can be finished.
+    """
+  _ = game.answer(each("/finish", "/pass", "room"))
+  expect game.poem.lines.size == 3 and game.poem.lines[2] is "dirty room" | "dirty moor"
+}
+
+test "it doesn't answer with a word that can only lead to a repeat" {
+  var game = Game.new("my rid root", Partner.new(words_named(["my", "rid", "root"]), :plain))
+  for typed in ["my rid root", "my root rid"] { _ = game.answer(typed) }
+  expect game.answer("my").starts_with("I pass.")
+  expect game.answer("/hint").count("leaves a finish") == 2
+}
+
+// Every line that the words could make of this one.
+fn completions(line: Str, heap: [u8], words: [Text]) -> List<Text> {
+  if heap.is_empty() { return [line] }
+  words.flat_map(word => {
+    rest = crossed_off(heap, word) else return List<Text>()
+    completions("{line} {word}", rest, words)
+  })
+}
+
+fn can_be_new(poem: Poem, line: Str, words: [Text]) -> Bool {
+  heap = crossed_off(sorted_letters(poem.original), line) else panic("it's in the heap")
+  completions(line, heap, words).any(whole => not has_line(poem, whole))
+}
+
+table Verse  | typed: Str {
+  finish     | "/finish"
+  finish_too | "/FINISH"
+  pass       | "/pass"
+  enter      | ""
+  undo       | "/undo"
+  hint       | "/hint"
+  word       | "at"
+  stopped    | "Tea!"
+  marked     | "at -"
+  whole_line | "eat,At"
+  learn      | "/learn Ta"
+  ban        | "/ban tea"
+}
+
+// The heap has so few lines that they soon run out.
+test "it repeats a line only when it's asked and a slow model has no new one" (
+  verses: List<Verse>,
+) {
+  var words = Set<Text>.of(["at", "tea", "eat"])
+  var game = Game.new("at tea", Partner.new(words_named(["at", "tea", "eat"]), :plain))
+  for verse in verses.first_items(40) {
+    if verse is :learn { words.add("ta") }
+    if verse is :ban { words.swap_remove("tea") }
+    before = game.poem
+    reply = game.answer(verse.typed) catch _ { continue }
+    if verse is :hint {
+      for hint in reply.lines() { expect_true_hint(hint, before, words.keys()) }
+    }
+
+    if verse is :hint | :undo | :learn | :ban { continue }
+    is_asked = verse is :finish | :finish_too | :pass | :enter
+    given = if is_asked { before.draft } else { letters.joined(before.draft, verse.typed) }
+    line = game.poem.lines.get(before.lines.size) else game.poem.draft
+    if can_be_new(before, given, words.keys()) {
+      expect can_be_new(before, line, words.keys())
+      expect line != given or sorted_letters(given) == sorted_letters(before.original)
+    } else if is_asked {
+      expect (line != given) == can_finish(sorted_letters(before.heap().piles()), words.keys())
+    } else {
+      expect line == given
+    }
+  }
+}

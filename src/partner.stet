@@ -178,21 +178,30 @@ pub fn Partner.note_line(edit self, line: Str) {
 pub fn Partner.note_rejection(edit self, word: Str) { @rejected.add(lexicon.bare(word)) }
 pub fn Partner.forget_rejections(edit self) { @rejected = Set() }
 
-// The word that it would lay now, which leads to a new line if it can find one.
-pub fn Partner.choose(edit self, poem: Poem) -> Suggestion? {
+// The word that it would lay now. It passes in a dead end, and rather than make one. It also passes
+// rather than head for a repeat, unless it's asked for a finish that it has promised.
+pub fn Partner.choose(edit self, poem: Poem, is_asked: Bool = false) -> Suggestion? {
   claim if result is some(choice) { @can_offer(choice, poem.heap()) }
   claim if result is some(choice) { choice.outlook is not :dead_end }
 
-  // It never spoils a line that it can find a finish for.
+  // It never spoils a line that it can find a finish for, and passes on one only to avoid a repeat.
   claim if (old self).can_find_finish(poem.heap()) and not poem.heap().is_empty() {
-    result is some(choice) and choice.outlook is :finishable(_)
+    if result is some(choice) {
+      choice.outlook is :finishable(_)
+    } else {
+      not is_asked and not poem.lines.is_empty() and @knows_finish(poem.heap())
+    }
   }
 
-  repeats = Repeats.of(poem, @vocabulary)
-  var choice = try @best_word(poem, repeats)
-  if choice.is_repeat(repeats)
-      and search.find_new_finish(poem.heap(), @vocabulary, repeats, @search_steps) is some(picks) {
-    choice = Suggestion { pick: picks[0], outlook: :finishable(picks[1..]) }
+  outlook = @outlook(poem.heap())
+  if outlook is :dead_end { return none }
+  var choice = try @best_word(poem)
+  if @leads_to_repeat(choice, poem) {
+    if @search_for_new_line(poem) is some(other) {
+      choice = other
+    } else if not (is_asked and outlook is :finishable(_)) {
+      return none
+    }
   }
 
   // It may not find that line again next turn.
@@ -200,19 +209,33 @@ pub fn Partner.choose(edit self, poem: Poem) -> Suggestion? {
   choice
 }
 
-// It passes in a dead end, and rather than make one.
-fn Partner.best_word(edit self, poem: Poem, repeats: Repeats) -> Suggestion? {
+// The tree of repeats only guides the searches. What's laid is checked against the poem itself.
+fn Partner.leads_to_repeat(self, suggestion: Suggestion, poem: Poem) -> Bool {
+  @would_repeat([suggestion.pick], poem)
+    or (suggestion.outlook is :finishable(rest) and @would_repeat([suggestion.pick] + rest, poem))
+}
+
+fn Partner.would_repeat(self, picks: [Pick], poem: Poem) -> Bool {
+  poem.is_repeated_by(phrase.text(picks, @vocabulary.words), picks[0].needs_comma)
+}
+
+fn Partner.search_for_new_line(self, poem: Poem) -> Suggestion? {
+  repeats = Repeats.of(poem, @vocabulary)
+  picks = try search.find_new_finish(poem.heap(), @vocabulary, repeats, @search_steps)
+  found = Suggestion { pick: try picks.first(), outlook: :finishable(picks[1..]) }
+  if @leads_to_repeat(found, poem) { none } else { found }
+}
+
+// The best word that isn't a dead end.
+fn Partner.best_word(edit self, poem: Poem) -> Suggestion? {
   claim if result is some(choice) { @can_offer(choice, poem.heap()) }
   claim if result is some(choice) { choice.outlook is not :dead_end }
-
-  // It never spoils a line that it can find a finish for.
-  claim if (old self).can_find_finish(poem.heap()) and not poem.heap().is_empty() {
+  claim if (old self).knows_finish(poem.heap()) and not poem.heap().is_empty() {
     result is some(choice) and choice.outlook is :finishable(_)
   }
 
   heap = poem.heap()
-  if @outlook(heap) is :dead_end { return none }
-  best = try @rank(poem, repeats, 1).first()
+  best = try @rank(poem, 1).first()
   if best.outlook is not :dead_end { return best }
 
   // Its favorite words are all dead ends, but the line may not be, so it goes on down the list.
@@ -243,12 +266,12 @@ fn Partner.weigh(edit self, pick: Pick, heap: Letters) -> Suggestion {
 pub fn Partner.suggest(edit self, poem: Poem, wanted: Size) -> List<Suggestion> {
   claim every suggestion in result { @can_offer(suggestion, poem.heap()) }
 
-  var suggestions = @rank(poem, Repeats.of(poem, @vocabulary), wanted)
-  suggestions.retain(found => {
-    found.outlook != :finishable([]) or not poem.is_repeated_by(@word(found.pick).text)
-  })
+  var suggestions = List<Suggestion>()
+  for found in @rank(poem, wanted) {
+    if suggestions.size == wanted { break }
+    if not @would_repeat([found.pick], poem) { suggestions.push(found) }
+  }
 
-  suggestions.truncate(wanted)
   suggestions
 }
 
@@ -258,7 +281,7 @@ pub fn Partner.has_word_for(self, heap: Letters) -> Bool {
 
 // Weighs words until `wanted` are flawless. Those with a known finish come first, and dead ends
 // last.
-fn Partner.rank(edit self, poem: Poem, repeats: Repeats, wanted: Size) -> List<Suggestion> {
+fn Partner.rank(edit self, poem: Poem, wanted: Size) -> List<Suggestion> {
   claim every suggestion in result { @can_offer(suggestion, poem.heap()) }
   claim if (old self).knows_finish(poem.heap()) and not poem.heap().is_empty() and wanted > 0 {
     result.size > 0 and result[0].outlook is :finishable(_)
@@ -266,6 +289,7 @@ fn Partner.rank(edit self, poem: Poem, repeats: Repeats, wanted: Size) -> List<S
 
   heap = poem.heap()
   var suggestions = List<Suggestion>(), flawless = 0
+  repeats = Repeats.of(poem, @vocabulary)
   (candidates, plans) = @candidates(poem, repeats)
   spec before = self
   for tried, pick in candidates {

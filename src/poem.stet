@@ -51,8 +51,8 @@ pub fn wording(line: Str) -> List<Text> {
 }
 
 // Whether these words would make the line in progress the same as a finished one.
-pub fn Poem.is_repeated_by(self, words: Str) -> Bool {
-  longer = wording(letters.joined(@draft, words))
+pub fn Poem.is_repeated_by(self, words: Str, needs_comma: Bool = false) -> Bool {
+  longer = wording(letters.joined(@draft, words, needs_comma))
   @lines.any(line => wording(line) == longer)
 }
 
