@@ -776,3 +776,414 @@ test "/help lists the commands for teaching" with scenarios {
     expect transcript("Ada", "/help\n").contains(each("\n/learn ", "\n/ban ", "\n/words "))
   })
 }
+
+test "its answer doesn't repeat a line of the player's" with scenarios {
+  with_tool(() => {
+    expect transcript("dormitory", "dirty room\nmoor dirty\ndirty\n") == """
+      Crash! "dormitory" lies in 9 pieces.
+      I'm in a dreamy mood: moons and mirrors.
+      Lay a word from the heap, and I'll lay the next. /help lists the commands.
+
+        Line 1: ...
+        Heap:   d i m oo rr t y  (9)
+      This line can be finished.
+      Every letter is used! The line joins the poem.
+
+          dormitory
+          ~~~~~~~~~
+          dirty room
+
+        Line 2: ...
+        Heap:   d i m oo rr t y  (9)
+      This line can be finished.
+      Every letter is used! The line joins the poem.
+
+          dormitory
+          ~~~~~~~~~
+          dirty room
+          moor dirty
+
+        Line 3: ...
+        Heap:   d i m oo rr t y  (9)
+      This line can be finished.
+      I lay "moor".
+      Every letter is used! The line joins the poem.
+
+          dormitory
+          ~~~~~~~~~
+          dirty room
+          moor dirty
+          dirty moor
+
+        Line 4: ...
+        Heap:   d i m oo rr t y  (9)
+      This line can be finished.
+
+          dormitory
+          ~~~~~~~~~
+          dirty room
+          moor dirty
+          dirty moor
+      """
+  })
+}
+
+test "capitals and stops don't make a line new" with scenarios {
+  with_tool(() => {
+    expect transcript("dormitory", "Dirty, ROOM!\nmoor dirty\ndirty\n") == """
+      Crash! "dormitory" lies in 9 pieces.
+      I'm in a dreamy mood: moons and mirrors.
+      Lay a word from the heap, and I'll lay the next. /help lists the commands.
+
+        Line 1: ...
+        Heap:   d i m oo rr t y  (9)
+      This line can be finished.
+      Every letter is used! The line joins the poem.
+
+          dormitory
+          ~~~~~~~~~
+          Dirty, ROOM!
+
+        Line 2: ...
+        Heap:   d i m oo rr t y  (9)
+      This line can be finished.
+      Every letter is used! The line joins the poem.
+
+          dormitory
+          ~~~~~~~~~
+          Dirty, ROOM!
+          moor dirty
+
+        Line 3: ...
+        Heap:   d i m oo rr t y  (9)
+      This line can be finished.
+      I lay "moor".
+      Every letter is used! The line joins the poem.
+
+          dormitory
+          ~~~~~~~~~
+          Dirty, ROOM!
+          moor dirty
+          dirty moor
+
+        Line 4: ...
+        Heap:   d i m oo rr t y  (9)
+      This line can be finished.
+
+          dormitory
+          ~~~~~~~~~
+          Dirty, ROOM!
+          moor dirty
+          dirty moor
+      """
+  })
+}
+
+test "a mark makes a line new, and the player may repeat one" with scenarios {
+  with_tool(() => {
+    expect transcript("dormitory", "dirty - room\ndirty moor\ndirty\ndirty room\n") == """
+      Crash! "dormitory" lies in 9 pieces.
+      I'm in a dreamy mood: moons and mirrors.
+      Lay a word from the heap, and I'll lay the next. /help lists the commands.
+
+        Line 1: ...
+        Heap:   d i m oo rr t y  (9)
+      This line can be finished.
+      Every letter is used! The line joins the poem.
+
+          dormitory
+          ~~~~~~~~~
+          dirty - room
+
+        Line 2: ...
+        Heap:   d i m oo rr t y  (9)
+      This line can be finished.
+      Every letter is used! The line joins the poem.
+
+          dormitory
+          ~~~~~~~~~
+          dirty - room
+          dirty moor
+
+        Line 3: ...
+        Heap:   d i m oo rr t y  (9)
+      This line can be finished.
+      I lay "room".
+      Every letter is used! The line joins the poem.
+
+          dormitory
+          ~~~~~~~~~
+          dirty - room
+          dirty moor
+          dirty room
+
+        Line 4: ...
+        Heap:   d i m oo rr t y  (9)
+      This line can be finished.
+      Every letter is used! The line joins the poem.
+
+          dormitory
+          ~~~~~~~~~
+          dirty - room
+          dirty moor
+          dirty room
+          dirty room
+
+        Line 5: ...
+        Heap:   d i m oo rr t y  (9)
+      This line can be finished.
+
+          dormitory
+          ~~~~~~~~~
+          dirty - room
+          dirty moor
+          dirty room
+          dirty room
+      """
+  })
+}
+
+test "/finish may lay a reopened line again" with scenarios {
+  with_tool(() => {
+    expect transcript("dormitory", "dirty room\ndirty moor\n/undo\n/finish\n") == """
+      Crash! "dormitory" lies in 9 pieces.
+      I'm in a dreamy mood: moons and mirrors.
+      Lay a word from the heap, and I'll lay the next. /help lists the commands.
+
+        Line 1: ...
+        Heap:   d i m oo rr t y  (9)
+      This line can be finished.
+      Every letter is used! The line joins the poem.
+
+          dormitory
+          ~~~~~~~~~
+          dirty room
+
+        Line 2: ...
+        Heap:   d i m oo rr t y  (9)
+      This line can be finished.
+      Every letter is used! The line joins the poem.
+
+          dormitory
+          ~~~~~~~~~
+          dirty room
+          dirty moor
+
+        Line 3: ...
+        Heap:   d i m oo rr t y  (9)
+      This line can be finished.
+      "moor" goes back on the heap.
+
+        Line 2: dirty ...
+        Heap:   m oo r  (4)
+      This line can be finished.
+      I lay "moor".
+      Every letter is used! The line joins the poem.
+
+          dormitory
+          ~~~~~~~~~
+          dirty room
+          dirty moor
+
+        Line 3: ...
+        Heap:   d i m oo rr t y  (9)
+      This line can be finished.
+
+          dormitory
+          ~~~~~~~~~
+          dirty room
+          dirty moor
+      """
+  })
+}
+
+test "/pass may lay a reopened line again" with scenarios {
+  with_tool(() => {
+    expect transcript("dormitory", "dirty moor\ndirty room\n/undo\n/pass\n") == """
+      Crash! "dormitory" lies in 9 pieces.
+      I'm in a dreamy mood: moons and mirrors.
+      Lay a word from the heap, and I'll lay the next. /help lists the commands.
+
+        Line 1: ...
+        Heap:   d i m oo rr t y  (9)
+      This line can be finished.
+      Every letter is used! The line joins the poem.
+
+          dormitory
+          ~~~~~~~~~
+          dirty moor
+
+        Line 2: ...
+        Heap:   d i m oo rr t y  (9)
+      This line can be finished.
+      Every letter is used! The line joins the poem.
+
+          dormitory
+          ~~~~~~~~~
+          dirty moor
+          dirty room
+
+        Line 3: ...
+        Heap:   d i m oo rr t y  (9)
+      This line can be finished.
+      "room" goes back on the heap.
+
+        Line 2: dirty ...
+        Heap:   m oo r  (4)
+      This line can be finished.
+      I lay "room".
+      Every letter is used! The line joins the poem.
+
+          dormitory
+          ~~~~~~~~~
+          dirty moor
+          dirty room
+
+        Line 3: ...
+        Heap:   d i m oo rr t y  (9)
+      This line can be finished.
+
+          dormitory
+          ~~~~~~~~~
+          dirty moor
+          dirty room
+      """
+  })
+}
+
+test "one word at a time, it heads for a new line" with scenarios {
+  with_tool(() => {
+    expect transcript("dormitory", "room - dirty\nroom - dry it\nroom -\n") == """
+      Crash! "dormitory" lies in 9 pieces.
+      I'm in a dreamy mood: moons and mirrors.
+      Lay a word from the heap, and I'll lay the next. /help lists the commands.
+
+        Line 1: ...
+        Heap:   d i m oo rr t y  (9)
+      This line can be finished.
+      Every letter is used! The line joins the poem.
+
+          dormitory
+          ~~~~~~~~~
+          room - dirty
+
+        Line 2: ...
+        Heap:   d i m oo rr t y  (9)
+      This line can be finished.
+      Every letter is used! The line joins the poem.
+
+          dormitory
+          ~~~~~~~~~
+          room - dirty
+          room - dry it
+
+        Line 3: ...
+        Heap:   d i m oo rr t y  (9)
+      This line can be finished.
+      I lay "it".
+
+        Line 3: room - it ...
+        Heap:   d r y  (3)
+      This line can be finished.
+
+          dormitory
+          ~~~~~~~~~
+          room - dirty
+          room - dry it
+      """
+  })
+}
+
+test "for a new line it turns to a word with no kind" with scenarios {
+  with_tool(() => {
+    expect transcript("dormitory", "/learn Moro\ndirty room\ndirty moor\ndirty\n") == """
+      Crash! "dormitory" lies in 9 pieces.
+      I'm in a dreamy mood: moons and mirrors.
+      Lay a word from the heap, and I'll lay the next. /help lists the commands.
+
+        Line 1: ...
+        Heap:   d i m oo rr t y  (9)
+      This line can be finished.
+      I know: moro.
+
+        Line 1: ...
+        Heap:   d i m oo rr t y  (9)
+      This line can be finished.
+      Every letter is used! The line joins the poem.
+
+          dormitory
+          ~~~~~~~~~
+          dirty room
+
+        Line 2: ...
+        Heap:   d i m oo rr t y  (9)
+      This line can be finished.
+      Every letter is used! The line joins the poem.
+
+          dormitory
+          ~~~~~~~~~
+          dirty room
+          dirty moor
+
+        Line 3: ...
+        Heap:   d i m oo rr t y  (9)
+      This line can be finished.
+      I lay "Moro".
+      Every letter is used! The line joins the poem.
+
+          dormitory
+          ~~~~~~~~~
+          dirty room
+          dirty moor
+          dirty Moro
+
+        Line 4: ...
+        Heap:   d i m oo rr t y  (9)
+      This line can be finished.
+
+          dormitory
+          ~~~~~~~~~
+          dirty room
+          dirty moor
+          dirty Moro
+      """
+  })
+}
+
+test "a hint leaves out a repeat" with scenarios {
+  with_tool(() => {
+    expect transcript("Kim", "/ban I\n/learn Kim Mik\nKim\n/hint\n") == """
+      Crash! "Kim" lies in 3 pieces.
+      I'm in a dreamy mood: moons and mirrors.
+      Lay a word from the heap, and I'll lay the next. /help lists the commands.
+
+        Line 1: ...
+        Heap:   i k m  (3)
+      None of my words will finish this line. Use one of your own, or /undo.
+      I won't lay: i.
+
+        Line 1: ...
+        Heap:   i k m  (3)
+      None of my words will finish this line. Use one of your own, or /undo.
+      I know: kim mik.
+
+        Line 1: ...
+        Heap:   i k m  (3)
+      This line can be finished.
+      Every letter is used! The line joins the poem.
+
+          Kim
+          ~~~
+          Kim
+
+        Line 2: ...
+        Heap:   i k m  (3)
+      This line can be finished.
+        Mik            uses the last letter
+
+          Kim
+          ~~~
+          Kim
+      """
+  })
+}
