@@ -714,3 +714,9 @@ test "it repeats a line only when it's asked and a slow model has no new one" (
     }
   }
 }
+
+test "a word that can only lead to a repeat is still hinted before a dead end" {
+  var game = new_game("earth")
+  for typed in ["at her", "eh art", "heart", "/mood dark"] { _ = game.answer(typed) }
+  expect game.hinted().has("at") and not game.answer("/hint").contains("no finish")
+}

@@ -388,6 +388,10 @@ fn Partner.candidates(edit self, poem: Poem, repeats: Repeats) -> (List<Pick>, L
   unplanned.retain(pick => not repeats.has([pick]))
   var picks = planned.map(plan => plan.first)
   picks.extend(unplanned.first_items(max_unplanned))
+
+  // A word that leads only to repeats has no plan, but it's a better hint than a dead end.
+  retraced = unplanned.filter(pick => repeats.follow(Repeats.start(), pick.at) is not none)
+  picks.extend(retraced.first_items(max_unplanned))
   picks.extend(known.map(plan => plan.first))
 
   prove known.is_empty() or picks[picks.size - 1] == known[0].first
