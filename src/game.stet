@@ -50,6 +50,16 @@ spec fn Game.ends_by_giving_up(self) -> Bool {
   @replies.last() == "None of my words will finish this line. Use one of your own, or /undo."
 }
 
+// Since then, a line has joined the poem that was in it already.
+spec fn Game.has_repeated(self, before: Poem) -> Bool {
+  @poem.lines.size > before.lines.size and before.has_line(@poem.lines[before.lines.size])
+}
+
+// It has a finish to promise, and its search finds none that's new.
+spec fn Game.owes_repeat(self) -> Bool {
+  @partner.can_find_finish(@poem.heap()) and @partner.sees_no_new_line(@poem)
+}
+
 // The line once the partner has laid these words.
 spec fn followed_by(draft: Str, picks: [Pick], vocabulary: [Word]) -> Text {
   letters.joined(draft, phrase.text(picks, vocabulary), picks.size > 0 and picks[0].needs_comma)
@@ -143,6 +153,15 @@ pub fn Game.play(edit self, move: Command) {
       and if move is :lay(words) { @poem.draft == letters.joined(old @poem.draft, words) }
   }
 
+  // A line is repeated only by the player's own words, or to keep a promise when the player asks.
+  claim if @has_repeated(old @poem) {
+    match move {
+      :lay(words) => @poem.lines[lines.size] == letters.joined(old @poem.draft, words)
+      :pass | :finish => (old self).owes_repeat()
+      else => false
+    }
+  }
+
   match move {
     :lay(words) => @player_turn(words)
     :pass => @pass()
@@ -189,6 +208,8 @@ fn Game.partner_turn(edit self, is_asked: Bool) {
   claim if (old self).is_in_reach() {
     @poem.lines.size == (old @poem.lines).size + 1 or @is_promised()
   }
+
+  claim if @has_repeated(old @poem) { is_asked and (old self).owes_repeat() }
 
   if @partner.choose(@poem, is_asked) is some(choice) {
     spec rest = @poem.heap().without(@partner.vocabulary.words[choice.pick.at].letters)
@@ -243,6 +264,7 @@ fn Game.hint(edit self) {
 
 fn Game.hint_line(self, suggestion: Suggestion) -> Text {
   proved require @partner.can_offer(suggestion, @poem.heap())
+  proved require not @partner.would_repeat([suggestion.pick], @poem)
   spec word = @partner.vocabulary.words[suggestion.pick.at]
   spec rest = @poem.heap().without(word.letters)
 
@@ -267,6 +289,7 @@ table prospect(outlook: Outlook) -> Str {
 fn Game.finish(edit self) {
   claim (old @poem.lines).is_prefix_of(@poem.lines)
   claim if (old self).is_in_reach() { @poem.lines.size == (old @poem.lines).size + 1 }
+  claim if @has_repeated(old @poem) { (old self).owes_repeat() }
 
   // It lays a whole finish, made of its own words, or nothing.
   spec vocabulary = old @partner.vocabulary.words

@@ -76,6 +76,10 @@ spec fn Partner.keeps_finish(self, pick: Pick, heap: Letters) -> Bool {
     and @knows_finish(heap.without(@vocabulary.words[pick.at].letters))
 }
 
+pub spec fn Partner.sees_no_new_line(self, poem: Poem) -> Bool {
+  @search_for_new_line(poem) is none
+}
+
 // How many words it will search behind, beyond those that it has plans for.
 const max_unplanned = 8
 
@@ -154,6 +158,10 @@ fn Partner.remember(edit self, picks: [Pick]) {
 
 // Remembers a finish even in place of one with fewer words of no kind.
 fn Partner.insist_on(edit self, picks: [Pick]) {
+  claim every heap: Letters {
+    if is_finish(picks, @vocabulary.words, heap) { @knows_finish(heap) }
+  }
+
   if phrase.has_banned(picks, @vocabulary.words) { return }
   @finishes[phrase.letters_of(picks, @vocabulary.words)] = picks
 }
@@ -193,6 +201,10 @@ pub fn Partner.choose(edit self, poem: Poem, is_asked: Bool = false) -> Suggesti
     }
   }
 
+  claim if result is some(choice) and @leads_to_repeat(choice, poem) {
+    is_asked and (old self).can_find_finish(poem.heap()) and (old self).sees_no_new_line(poem)
+  }
+
   outlook = @outlook(poem.heap())
   if outlook is :dead_end { return none }
   var choice = try @best_word(poem)
@@ -215,7 +227,7 @@ fn Partner.leads_to_repeat(self, suggestion: Suggestion, poem: Poem) -> Bool {
     or (suggestion.outlook is :finishable(rest) and @would_repeat([suggestion.pick] + rest, poem))
 }
 
-fn Partner.would_repeat(self, picks: [Pick], poem: Poem) -> Bool {
+pub fn Partner.would_repeat(self, picks: [Pick], poem: Poem) -> Bool {
   poem.is_repeated_by(phrase.text(picks, @vocabulary.words), picks[0].needs_comma)
 }
 
@@ -265,6 +277,7 @@ fn Partner.weigh(edit self, pick: Pick, heap: Letters) -> Suggestion {
 // Returns up to `wanted` words, with the best first, and none that would complete a repeat.
 pub fn Partner.suggest(edit self, poem: Poem, wanted: Size) -> List<Suggestion> {
   claim every suggestion in result { @can_offer(suggestion, poem.heap()) }
+  claim every suggestion in result { not @would_repeat([suggestion.pick], poem) }
 
   var suggestions = List<Suggestion>()
   for found in @rank(poem, wanted) {

@@ -50,8 +50,15 @@ pub fn wording(line: Str) -> List<Text> {
   line.split_in(stops).filter(part => not part.is_empty()).map(part => part.lower_ascii())
 }
 
+// One of the finished lines is the same as this one.
+pub spec fn Poem.has_line(self, line: Str) -> Bool {
+  any had in @lines { wording(had) == wording(line) }
+}
+
 // Whether these words would make the line in progress the same as a finished one.
 pub fn Poem.is_repeated_by(self, words: Str, needs_comma: Bool = false) -> Bool {
+  claim result == @has_line(letters.joined(@draft, words, needs_comma))
+
   longer = wording(letters.joined(@draft, words, needs_comma))
   @lines.any(line => wording(line) == longer)
 }

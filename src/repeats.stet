@@ -1,6 +1,8 @@
 // The ways in which the partner's words could turn the line in progress into one that the poem has.
 // They're kept as a tree, so that a search can follow them word by word, however long the poem.
-import ./phrase { Pick }
+import ./letters { Letters }
+import ./lexicon { Word }
+import ./phrase { Pick, is_finish }
 import ./poem { Poem, wording }
 import ./vocabulary { Vocabulary }
 
@@ -65,20 +67,33 @@ pub fn Repeats.has(self, picks: [Pick]) -> Bool {
 // The same words in an order that makes a new line, which is their own if that will do. Each order
 // that fails is a line of the poem, so it never tries many more than the poem has lines.
 pub fn Repeats.new_order(self, picks: [Pick]) -> List<Pick>? {
+  claim if result is some(order) { finishes_alike(order, picks) }
+
   if not @has(picks) { return picks }
 
   // Their commas were meant for the old order.
   first = picks.map(pick => Pick { at: pick.at })
   var order = copy first
   loop {
+    invariant is_permutation(order, first)
+
     advance(edit order)
     if order == first { return none }
     if not @has(order) { return order }
   }
 }
 
+// The one finishes any heap that the other does.
+pub spec fn finishes_alike(order: [Pick], picks: [Pick]) -> Bool {
+  every vocabulary: List<Word>, heap: Letters {
+    if is_finish(picks, vocabulary, heap) { is_finish(order, vocabulary, heap) }
+  }
+}
+
 // Goes to the next order, as a dictionary would list them, and from the last back to the first.
 fn advance(edit order: [Pick]) {
+  claim is_permutation(order, old order)
+
   if order.is_empty() { return }
   var tail = order.size - 1
   while tail > 0 and order[tail - 1].at >= order[tail].at { tail -= 1 }

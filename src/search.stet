@@ -139,6 +139,8 @@ pub fn find_new_finish(
   repeats: Repeats,
   steps: Int,
 ) -> List<Pick>? {
+  claim if result is some(picks) { is_finish(picks, vocabulary.words, heap) }
+
   words = vocabulary.words
   core = fitting(heap, words, vocabulary.core)
   var hunt = Hunt { vocabulary: words, repeats, steps_left: steps }
@@ -159,6 +161,13 @@ type Hunt {
 
 // Like `explore`, it takes the words in one order only. The others are tried once it has them all.
 fn Hunt.explore(edit self, taken: [Pick], heap: Letters, among: [Size]) -> List<Pick>? {
+  claim identical(@vocabulary, old @vocabulary)
+  claim if result is some(picks) and phrase.is_allowed(taken, @vocabulary) {
+    phrase.is_allowed(picks, @vocabulary) and every letter in 0..26 {
+      tally(picks, @vocabulary, letter) == tally(taken, @vocabulary, letter) + heap.counts[letter]
+    }
+  }
+
   if heap.is_empty() {
     @finishes_met += 1
     return @repeats.new_order(taken)
