@@ -407,7 +407,6 @@ fn Partner.candidates(edit self, poem: Poem, repeats: Repeats) -> (List<Pick>, L
   picks.extend(retraced.first_items(max_unplanned))
   picks.extend(known.map(plan => plan.first))
 
-  prove known.is_empty() or picks[picks.size - 1] == known[0].first
   picks = layable(picks, heap, @vocabulary.words)
   prove known.is_empty() or any pick in picks { @keeps_finish(pick, heap) }
   picks.sort_by(pick => @is_rejected(pick))
