@@ -31,10 +31,11 @@ play "$name" '/hint\n\n/finish\n' > out
 printf '/hint\n\n/finish\n' | "$PROGRAM" "$name" > without
 tail -n +2 out | cmp - without
 
-# Only the list can finish this name.
+# Only the list can finish this name, and it does so in a new way each time.
 word_list khrushchevkrzysztofvivaldizqxj '' > list
-play 'Khrushchev Krzysztof Vivaldi Zqxj' '/finish\n' > out
-grep -q '^Every letter is used' out
+play 'Khrushchev Krzysztof Vivaldi Zqxj' '/finish\n/finish\n/finish\n/finish\n' > out
+[ "$(grep -c '^Every letter is used' out)" -eq 4 ]
+[ "$(tail -n 4 out | tr -d , | sort -u | wc -l)" -eq 4 ]
 
 # Two q's share one u, so thousands of words are dead ends. Trying each would take minutes.
 word_list alexandriaconstantinopolism qu > list

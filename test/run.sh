@@ -34,6 +34,19 @@ grep -q '^I lay' out
 grep -q '^Crash! ""Call me Ishmael" -- and pass the salt\.\.\. "Call' out
 [ "$(grep '^  Line 1: ship' out | grep -o 'ship -- 1 ! ' | wc -l)" -eq 5000 ]
 
+# How many different lines the poem has, when it has that many in all.
+different_lines() { tail -n "$1" out | tr -d ',.' | tr 'A-Z' 'a-z' | sort -u | wc -l; }
+
+# A long poem doesn't repeat itself, even when it needs every line that the words can make.
+yes /finish | head -n 850 | timeout 60 "$PROGRAM" Ada Lovelace > out
+[ "$(different_lines 850)" -eq 850 ]
+
+# Nor does one whose line is a book, which is too long to plan or search.
+book=$(repeated 'Call me old, and pass the salt.' 20000)
+printf '%s\n%s\n/finish\n\n/finish\n' "$book" "$book" | timeout 60 "$PROGRAM" > out
+[ "$(grep -c '^Every letter is used' out)" -eq 3 ]
+[ "$(different_lines 3)" -eq 3 ]
+
 # A folder can't be read as input.
 code=0
 "$PROGRAM" Ada < . > out 2> errors || code=$?
