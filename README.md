@@ -54,6 +54,15 @@ drawn with letters, such as ™, Ⓐ and Ⅷ, so "Henry Ⅷ" is smashed as "Henr
 The partner knows about 7,800 English words and inflections, from the lists in words/. You may lay
 words that it doesn't know. Nothing is saved but your book, if you name one.
 
+## No line twice
+The partner looks for a line that the poem doesn't have yet, whoever laid the others, and that
+matters more to it than its mood or its other tastes. Capitals and `, . ; : ! ?` don't make a line
+new, so "Dirty, room!" repeats "dirty room", but "room dirty" and "dirty - room" don't. `/hint` leaves
+out a word that would complete a repeat. You may repeat any line yourself.
+
+When it finds only repeats, it answers your words with a pass. It still says "This line can be
+finished", and keeps that promise if you ask: `/finish` or `/pass` then lays the repeat.
+
 ## Your own words
     /learn I'm hi-fi
     /learn noun: action elf/elves
@@ -106,6 +115,10 @@ replies that the game hands over to be printed. They hold for any vocabulary and
   letters. If it says neither of those, it says that it doesn't know.
 - The partner never lays a word and, in the same reply, says that none of its words will finish
   that line.
+- The partner's answer to your words never completes a line that the poem has. `/finish` and `/pass`
+  do so only when it has a finish to promise and its search for a new line finds none. No hint names
+  a word that would complete a repeat. That the search misses no new line, and which lines count as
+  the same, are only tested.
 - The line that's written for a hint names one of its words that fits the heap, and is true in the
   same way of what that word leaves.
 - The partner never lays or hints a word whose latest command was `/ban`, nor holds a finish with
@@ -120,6 +133,8 @@ replies that the game hands over to be printed. They hold for any vocabulary and
 ## What's checked as it runs
 - The planner, which looks for finishes that read well, isn't proved. Each finish from it is filed
   under the letters that it really has, and each word is checked against the heap and the bans.
+- The searches' way of steering clear of repeats isn't proved either. The rule on repeats holds
+  because each choice and each hint is checked against the poem's lines.
 - The proofs say nothing of a run that crashes or never ends. An index that's out of range, or a
   word of the partner's that the heap refuses, would stop the game.
 
@@ -135,13 +150,16 @@ replies that the game hands over to be printed. They hold for any vocabulary and
 - That the next game with your book and list knows and bans just what this one did, that a bad book
   or a full disk leaves the book as it was, and that two games can share one.
 - That a list never costs a game its opening "This line can be finished".
-- That 200,000 words don't make a reply take many seconds. The times above were measured by hand.
+- That 200,000 words or a long poem don't make a reply take many seconds. The times above were measured by hand.
 - How the line, the heap and the poem are shown. Generated games are compared with one on paper.
 - That the search does find finishes and dead ends, and doesn't just say that it doesn't know. It's
   compared with a slow model.
+- That the partner finds a new line while there is one, and keeps heading for it word by word. Short
+  heaps are played until their lines run out, and compared with a slow model. On a hard heap the
+  search may be cut short first.
 - That a finished line in the partner's own words counts as a finish of the next one, whatever marks
   stand in it, and that a mark is never "new to me".
 - That without a finish the partner still lays a word when it doesn't know where that leads, which
-  hints are listed, and "None of my words fits this heap".
+  hints are listed, and what `/hint` says when it lists none.
 - The partner's taste: grammar, where a clause needs a comma, moods, the words that it avoids, its
   preference for words with a kind, and warnings.
