@@ -24,8 +24,8 @@
 10. Every verdict and hint is true of the words that it may lay at that moment.
 11. The next game with my book and list knows and bans just what this one did.
 12. If a game opens with "This line can be finished", it does with a word list too.
-13. The partner doesn't complete a line that the poem already has. The one exception is rule 3: I ask
-    with `/finish` or `/pass`, it has promised a finish, and it finds no new one.
+13. The partner doesn't complete a line that the poem already has. The one exception is rule 3: I
+    ask with `/finish` or `/pass`, it has promised a finish, and it finds no new one.
 14. I may still lay any line that the heap can spell, even a repeat.
 
 ## Other rules
@@ -47,10 +47,11 @@
 - Two lines are the same if they have the same words and marks in the same order, ignoring capitals
   and reading each of , . ; : ! ? as a space. Only finished lines count, so not the title, nor a
   line that `/undo` has reopened.
-- A new line comes before all of the partner's taste. When it finds only repeats, it answers my words
-  with a pass, since I haven't asked for its finish. A verdict counts a repeat as a finish.
+- A new line comes before all of the partner's taste. When it finds only repeats, it answers my
+  words with a pass, since I haven't asked for its finish. A verdict counts a repeat as a finish.
 - `/hint` leaves out a word that would complete a repeat, and says so if that leaves none. A word
-  that it can only follow with a repeat still "leaves a finish", but comes after those with a new one.
+  that it can only follow with a repeat still "leaves a finish", but comes after those with a new
+  one.
 - The mood starts as dreamy.
 - The partner passes in a dead end, and when every word that it tries leaves one. The board and the
   verdict then stay as they were. Where it doesn't know what a word leads to, it still lays it.

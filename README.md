@@ -57,11 +57,11 @@ words that it doesn't know. Nothing is saved but your book, if you name one.
 ## No line twice
 The partner looks for a line that the poem doesn't have yet, whoever laid the others, and that
 matters more to it than its mood or its other tastes. Capitals and `, . ; : ! ?` don't make a line
-new, so "Dirty, room!" repeats "dirty room", but "room dirty" and "dirty - room" don't. `/hint` leaves
-out a word that would complete a repeat. You may repeat any line yourself.
+new, so "Dirty, room!" repeats "dirty room", but "room dirty" and "dirty - room" don't. `/hint`
+leaves out a word that would complete a repeat. You may repeat any line yourself.
 
 When it finds only repeats, it answers your words with a pass. It still says "This line can be
-finished", and keeps that promise if you ask: `/finish` or `/pass` then lays the repeat.
+finished", and keeps that promise if you ask: `/finish` lays the repeat, and `/pass` its next word.
 
 ## Your own words
     /learn I'm hi-fi
@@ -150,7 +150,8 @@ replies that the game hands over to be printed. They hold for any vocabulary and
 - That the next game with your book and list knows and bans just what this one did, that a bad book
   or a full disk leaves the book as it was, and that two games can share one.
 - That a list never costs a game its opening "This line can be finished".
-- That 200,000 words or a long poem don't make a reply take many seconds. The times above were measured by hand.
+- That 200,000 words or a long poem don't make a reply take many seconds. The times above were
+  measured by hand.
 - How the line, the heap and the poem are shown. Generated games are compared with one on paper.
 - That the search does find finishes and dead ends, and doesn't just say that it doesn't know. It's
   compared with a slow model.
