@@ -90,44 +90,55 @@ without them.
 A list or a book that can't be read, or a bad line in the book, stops the program with exit code 2.
 
 ## What's proved
-The proofs begin once what you type has been respelled in a to z and read as a move, and end at the
-replies that the game hands over to be printed. They hold for any vocabulary and any search budget.
-"Its words" are those that it knows and that aren't banned at that moment.
+The proofs cover the game from the point where what you type has been respelled in a to z and read
+as a move. Of what it prints, they cover only the verdict under the heap and the lines of a hint.
+They hold for any vocabulary and any search budget.
 
+"Its words" are those that the partner knows and that aren't banned at that moment. A "finish" is a
+list of its words with exactly the heap's letters. It "holds" one that it has found and kept.
+
+The proofs don't say that the partner's searches find anything. That they do find finishes, dead
+ends and new lines is only tested, and on a hard heap they can be cut short.
+
+Your letters and lines:
 - Every line of the poem has exactly the original's letters a to z, each as many times.
-- Every letter of the original is either in the heap or in the line being laid. Words are accepted
-  exactly when the heap has their letters, whatever punctuation comes with them, and a move that the
-  game refuses changes nothing. A line that's being laid always has letters left to lay.
+- Every letter of the original is either in the heap or in the line being laid. A line that's being
+  laid always has letters left to lay.
+- Your words are accepted exactly when the heap has their letters, whatever punctuation comes with
+  them. A move that the game refuses changes nothing.
 - Your words and marks go on the end of the line exactly as they were read, with a space after what
   was there.
 - The partner puts no comma straight after a mark, or after a word that ends in a dash.
 - No move loses or changes a finished line, except that `/undo` between lines works on the last one.
   `/undo` takes back just what follows the line's last space, or the whole line if it has none.
-- "This line can be finished" is said exactly when the partner holds a finish: a list of its own
-  words with exactly the heap's letters. It never forgets that a heap has one, unless a word of the
-  finish that it holds is banned.
-- After it says so with letters left, or holds a finish of what one of its words would leave,
-  `/finish` completes the line, using only its own words. `/pass` then completes it, or lays one of
-  its words and leaves a heap that it holds a finish for. Only a ban in between can withdraw that.
-- If it holds a finish of what your word leaves, or its search finds one, then after its answer the
-  line is complete, or it still holds a finish.
-- "None of my words will finish this line" is said only when no list of its words has the heap's
-  letters. If it says neither of those, it says that it doesn't know.
-- The partner never lays a word and, in the same reply, says that none of its words will finish
-  that line.
-- The partner's answer to your words never completes a line that the poem has. `/finish` and `/pass`
-  do so only when it has a finish to promise and its search for a new line finds none. No hint names
-  a word that would complete a repeat. That the search misses no new line, and which lines count as
-  the same, are only tested.
-- The line that's written for a hint names one of its words that fits the heap, and is true in the
-  same way of what that word leaves.
+
+Verdicts and hints:
+- The partner says "This line can be finished" exactly when it holds a finish. It says "None of my
+  words will finish this line" only when there's no finish. Otherwise it says that it doesn't know.
+- A hint names one of its words that fits the heap. What it says of the letters that the word would
+  leave is true in the same way.
+- Once it has said that a line can be finished, `/finish` completes the line with its own words.
+  `/pass` completes it too, or lays one of its words and still holds a finish. The same goes when a
+  hint has said that a word leaves a finish.
+- It never forgets that a heap has a finish. Only a ban on a word of the finish that it holds can
+  withdraw the promise.
+- Its answer to your words doesn't spoil the line. If it holds or finds a finish of what you leave,
+  then afterward the line is complete, or it still holds a finish. That answer may be a pass.
+- It never lays a word and, in the same reply, says that none of its words will finish that line.
+
+Repeats (which lines count as the same is only tested):
+- The partner's answer to your words never completes a line that the poem has, and no hint names a
+  word that would.
+- `/finish` and `/pass` can complete a repeat, but only when the partner has a finish to promise and
+  its search finds no new line.
+
+Teaching and banning (that case doesn't tell words apart is only tested):
 - The partner never lays or hints a word whose latest command was `/ban`, nor holds a finish with
-  one. That two spellings are the same word, whatever their case, is only tested.
-- A `/learn` makes each form that it names one of the partner's words, a `/ban` bans each, and
-  neither bans or frees any other. No word loses its spelling, moods or a kind that it had. The poem
-  stays as it is, and the reply ends with a verdict that's true in the ways above. No other move
-  changes the partner's words.
-- With a book, a `/learn` or `/ban` in play is carried out only after a write to the book has
+  one.
+- `/learn` makes each word that it names one of the partner's words, and `/ban` bans each. Neither
+  bans or frees any other word, and no word loses its spelling, its moods or a kind that it had. The
+  poem stays as it is, and the reply ends with a true verdict. No other move changes its words.
+- With a book, a `/learn` or `/ban` that you type is carried out only after a write to the book has
   succeeded. What's written, and reading it back, are only tested.
 
 ## What's checked as it runs
