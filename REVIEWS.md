@@ -61,3 +61,65 @@ This one is small.
   folder, written with a byte-order mark and Windows line ends, or 200,000 lines long. Lists from a
   pipe, in UTF-16 or with bare carriage returns. Pasted punctuation, accents, and the program piped
   into itself.
+
+## 2027-01-09, at 70a4128
+A second look at the same code, where the review above didn't go. Three small bugs were seen. None
+loses a letter, a line or a lesson, or gives a false verdict.
+
+### Bugs, worst first
+**1. The partner goes back and forth between two endings that I've taken back.**
+- Input: on `listen`, `/finish`, `/undo`, `/finish`, `/undo`, `/finish`, and so on.
+- Right: the third try is a new one, such as "silent". NOTES.md says that it avoids the words "taken
+  back from this line", and this is still line 1. The poem is empty, so no repeat is at stake. It
+  gets this right in the middle of a line: on `Emily Dickinson`, Enter and `/undo` by turns give
+  "milky", "no", "one", "I" and "my".
+- Seen: "tinsel", "inlets", "tinsel", "inlets", "tinsel". `/hint` after the second `/undo` puts
+  "tinsel" first. On `Emily Dickinson`, taking back each whole `/finish` gives "milky coins dine",
+  "no inky mice slid", and then "milky coins dine" again. The third try was the first one again on
+  all 25 names and phrases that I tried.
+
+**2. `/finish` lays a word that I've just taken back, when it needn't.**
+- Input: on `start wrong`, `/finish` ("grown tarts"), `/undo` twice, and `/finish`.
+- Right: a line with neither word. NOTES.md puts only rules 5 and 13 ahead of avoiding them, and
+  neither is at stake. After `/ban grown tarts` it finds "grant worst".
+- Seen: "wrong tarts", which has a word that I took back and a word of the title. On 138 of 1,500
+  random pairs of words, the second `/finish` reused a word although a line without any was there.
+  Most of those words had three letters or fewer.
+
+**3. The partner doubles the punctuation at the end of a quotation.**
+- Input: on `Mark Twain`, `"ink,"` with its quotes, and then `/finish`.
+- Right: `"ink," raw mat`, or any line with no second comma. My comma has closed the clause, and
+  without the quotes it adds none after a comma or a full stop.
+- Seen: `"ink,", raw mat`. On `wolves weep oh`, `"wolves weep."` gives `"wolves weep.", ho`, and
+  pasted curly quotes do the same. `/undo` leaves that comma, so I have to retype my own word.
+
+### For the owner to decide
+- **A command at the opening prompt is dropped without a word.** With `--book`, type `/ban tinsel`,
+  `listen` and `/finish`. It lays "tinsel", and the book gets nothing. `/mood dark` and `/help` only
+  bring the prompt back too. NOTES.md says so, but the player isn't told.
+- **A kind ignores the irregular forms that the partner already knows.** `/ban noun: wolf` bans
+  "wolf" and "wolfs", and it still hints "wolves" on `vowels`. `/learn noun: child` teaches "childs",
+  which it then lays. The reply does list the forms.
+- **Two words joined by an em dash count as one.** On `dormitory`, `dirty—room` is "new to me", and
+  `/undo` takes back both words. That's the usual way to print that dash.
+- **A sign inside a number changes the number.** `1½`, `3⁄4` and `5−2` join the poem as "1", "34" and
+  "52", with no warning. NOTES.md gives this rule for "2×3".
+- **A terminal cuts a long pasted sentence.** Of 6,000 characters pasted at the prompt, the first
+  4,095 were smashed, with no warning. That's the terminal's limit on a line, and a pipe has none.
+  NOTES.md says that a sentence can be of any length.
+
+### Tried, with nothing else found
+- About 1,200 random games (53,000 moves) on heaps of two to six words, mostly awkward names, with
+  bans, moods, marks and half-retyped earlier lines, and a quarter of them with a list. There was no
+  panic, wrong letter, banned word or broken promise, and no reply took over 4 s. No answer to my
+  words was a repeat, and nor was a `/finish` whose words would have made a new line in reverse.
+- 600 random games against the program from before the ticket on repeats, half with a list. Up to
+  the poem's first line, they printed just the same.
+- 400 hard sentences with no list, with 200,000 words, and with a book as well. The list never cost
+  the opening promise.
+- Books that teach 5,000 to 200,000 words. The slowest reply took 6 s, for a pass on "Iraqi and
+  Qatari ministers are in a long dispute on oil" with the largest, against 0.4 s with the same words
+  as a list.
+- A book with no last line end, or with only a byte-order mark. Odd entries for `/learn`, single
+  letters, and finishes of 2,000 words. Dashes and empty paths on the command line, a closed input
+  and a full output. Ctrl-D, backspace and arrow keys on a real terminal. Each mood on eight names.
