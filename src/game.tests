@@ -83,6 +83,12 @@ test "the partner puts no comma after a mark or a dash" {
   expect game.poem.lines == ["{typed} dozes"]
 }
 
+test "the partner doesn't double a comma that's inside quotes" {
+  var game = new_game("Mark Twain")
+  for typed in [`"ink,"`, "/finish"] { _ = game.answer(typed) }
+  expect game.poem.lines[0].starts_with(`"ink," `)
+}
+
 test "the partner keeps its promise after a line's last mark is taken back" {
   var game = new_game("dormitory")
   _ = game.answer("dirty room !")

@@ -1187,3 +1187,86 @@ test "a hint leaves out a repeat" with scenarios {
       """
   })
 }
+
+test "a stop or a dash inside quotes or brackets draws no comma" with scenarios {
+  with_tool(() => {
+    input = "\"wolves weep.\"\n(wolves weep!)\n“wolves weep—”\n['wolves weep?']\n\"wolves weep\"\n"
+    expect transcript("I sweep vowel", input) == """
+      Crash! "I sweep vowel" lies in 11 pieces.
+      I'm in a dreamy mood: moons and mirrors.
+      Lay a word from the heap, and I'll lay the next. /help lists the commands.
+
+        Line 1: ...
+        Heap:   eee i l o p s v ww  (11)
+      This line can be finished.
+      I lay "I".
+      Every letter is used! The line joins the poem.
+
+          I sweep vowel
+          ~~~~~~~~~~~~~
+          "wolves weep." I
+
+        Line 2: ...
+        Heap:   eee i l o p s v ww  (11)
+      This line can be finished.
+      I lay "I".
+      Every letter is used! The line joins the poem.
+
+          I sweep vowel
+          ~~~~~~~~~~~~~
+          "wolves weep." I
+          (wolves weep!) I
+
+        Line 3: ...
+        Heap:   eee i l o p s v ww  (11)
+      This line can be finished.
+      I lay "I".
+      Every letter is used! The line joins the poem.
+
+          I sweep vowel
+          ~~~~~~~~~~~~~
+          "wolves weep." I
+          (wolves weep!) I
+          "wolves weep--" I
+
+        Line 4: ...
+        Heap:   eee i l o p s v ww  (11)
+      This line can be finished.
+      I lay "I".
+      Every letter is used! The line joins the poem.
+
+          I sweep vowel
+          ~~~~~~~~~~~~~
+          "wolves weep." I
+          (wolves weep!) I
+          "wolves weep--" I
+          ['wolves weep?'] I
+
+        Line 5: ...
+        Heap:   eee i l o p s v ww  (11)
+      This line can be finished.
+      I lay "I".
+      Every letter is used! The line joins the poem.
+
+          I sweep vowel
+          ~~~~~~~~~~~~~
+          "wolves weep." I
+          (wolves weep!) I
+          "wolves weep--" I
+          ['wolves weep?'] I
+          "wolves weep", I
+
+        Line 6: ...
+        Heap:   eee i l o p s v ww  (11)
+      This line can be finished.
+
+          I sweep vowel
+          ~~~~~~~~~~~~~
+          "wolves weep." I
+          (wolves weep!) I
+          "wolves weep--" I
+          ['wolves weep?'] I
+          "wolves weep", I
+      """
+  })
+}
