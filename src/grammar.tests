@@ -50,6 +50,21 @@ test "a mark isn't read as a word, but it can close a clause" {
   expect readings("the moon ;", built_in) == readings("", built_in)
 }
 
+table Closer | text: Str {
+  quote      | "\""
+  apostrophe | "'"
+  round      | ")"
+  square     | "]"
+}
+
+test "closing quotes and brackets don't change how a word or a mark is read" (
+  closers: List<Closer>,
+) {
+  line = each("the moon", "the moon ") + each("", ",", ".", ";", ":", "!", "?", "-", ".-", ".1")
+  closed = line + closers.map(closer => closer.text).join("")
+  expect readings(closed, built_in) == readings(line, built_in)
+}
+
 test "an unknown word can be a subject" {
   expect readings("Zelda", built_in).get(Place { clause: :has_subject(:one), wanted: :nothing })
     == 0.0

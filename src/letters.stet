@@ -66,18 +66,26 @@ pub fn is_mark(word: Str) -> Bool {
   Letters.of(word).is_empty()
 }
 
-// The line ends in a dash, or has no letter after its last space.
-pub spec fn ends_in_mark_or_dash(line: [u8]) -> Bool {
+// The line has no letter after its last space.
+pub spec fn ends_in_mark(line: [u8]) -> Bool {
   start = if line.find_last(' ') is some(space) { space + 1 } else { 0 }
-  line.last() == '-' or every letter in 0..26 { occurrences(line[start..], letter) == 0 }
+  every letter in 0..26 { occurrences(line[start..], letter) == 0 }
+}
+
+// The line ends in a stop or a dash, and then perhaps some closing quotes and brackets.
+pub spec fn ends_in_stop_or_dash(line: [u8]) -> Bool {
+  any at in 0..line.size {
+    line[at] is ',' | '.' | ';' | ':' | '!' | '?' | '-'
+      and every later in at + 1..line.size { line[later] is '"' | '\'' | ')' | ']' }
+  }
 }
 
 // Puts a space between two runs of words, unless one is empty. A comma that's needed goes before
-// the space, unless a mark or a dash is there already.
+// the space, unless a mark, a stop or a dash is there already.
 pub fn joined(first: Str, second: Str, needs_comma: Bool = false) -> Text {
   claim if first.is_empty() or second.is_empty() {
     result == first + second
-  } else if needs_comma and not ends_in_mark_or_dash(first.bytes) {
+  } else if needs_comma and not ends_in_mark(first.bytes) and not ends_in_stop_or_dash(first.bytes) {
     result == first + ", " + second
   } else {
     result == first + " " + second
