@@ -27,6 +27,8 @@
 13. The partner doesn't complete a line that the poem already has. The one exception is rule 3: I
     ask with `/finish` or `/pass`, it has promised a finish, and it finds no new one.
 14. I may still lay any line that the heap can spell, even a repeat.
+15. The partner adds no comma after my own , . ; : ! ? or dash, even when quotes or brackets close
+    behind it.
 
 ## Other rules
 - A letter is a to z, in either case. Accents come off, so "Zoë" gives z, o and e. A letter with no
@@ -37,9 +39,10 @@
 - A mark is digits or punctuation that stand between spaces. It stays where I typed it, and is never
   new to the partner. A move needs a letter somewhere, and one with none is refused.
 - A slash that stands apart in front of words is a mark, so "/ dirty" is laid and isn't a command.
-- The partner's grammar reads past a mark, unless it ends in one of , . ; : ! ? and so closes the
-  clause. A finished line of its own words is a finish that it knows, whatever marks stand in it.
-  That includes words taught since, and leaves out a line with a word that's banned now.
+- The partner's grammar reads past a mark, and past any of " ' ) ] at the end of a word or a mark.
+  One that then ends in , . ; : ! ? closes the clause.
+- A finished line of its own words is a finish that it knows, whatever marks stand in it. That
+  includes words taught since, and leaves out a line with a word that's banned now.
 - A sign that README.md says counts as a space never parts a word that's laid from its punctuation,
   and never splits a mark, so "2×3" is laid as "23".
 - A line with an arrow key or another control character in it is refused. A tab counts as a space.
@@ -59,8 +62,8 @@
   passes, so as to answer in time.
 - It avoids the words of the title, of the poem so far, and those taken back from this line, but
   rules 5 and 13 come first.
-- It puts a comma before a word that starts a new clause, but never straight after a mark or a word
-  that ends in a dash. Taking that word back leaves the comma.
+- It puts a comma before a word that starts a new clause, but never straight after a mark, nor
+  against rule 15. So `"wolves weep", I` has one. Taking that word back leaves the comma.
 - `/undo` takes back what follows the last space: a mark by itself, or "cat,dog" as one. Between
   lines it reopens the last finished one, but a line that loses only a mark still uses every letter,
   so it stays in the poem.

@@ -108,7 +108,8 @@ Your letters and lines:
   them. A move that the game refuses changes nothing.
 - Your words and marks go on the end of the line exactly as they were read, with a space after what
   was there.
-- The partner puts no comma straight after a mark, or after a word that ends in a dash.
+- The partner puts no comma straight after a mark, or after a word that ends in a dash or one of
+  `, . ; : ! ?`, even with any of `" ' ) ]` behind it.
 - No move loses or changes a finished line, except that `/undo` between lines works on the last one.
   `/undo` takes back just what follows the line's last space, or the whole line if it has none.
 

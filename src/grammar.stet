@@ -200,7 +200,7 @@ pub fn Place.roles_to_try(self, word: Word) -> [Role] {
 pub fn readings(line: Str, vocabulary: Vocabulary) -> Map<Place, F64> {
   var places = Map.of_pairs([(start(), 0.0)])
   for typed in line.words() {
-    if is_punctuated(typed) {
+    if letters.ends_clause(typed) {
       places = Map.of_pairs([(start(), 0.0)])
       continue
     }
@@ -222,9 +222,4 @@ pub fn readings(line: Str, vocabulary: Vocabulary) -> Map<Place, F64> {
   }
 
   places
-}
-
-// Whether the text ends with a mark that closes its clause.
-pub fn is_punctuated(text: Str) -> Bool {
-  text.bytes.last() is some(',' | '.' | ';' | ':' | '!' | '?')
 }

@@ -85,7 +85,9 @@ pub spec fn ends_in_stop_or_dash(line: [u8]) -> Bool {
 pub fn joined(first: Str, second: Str, needs_comma: Bool = false) -> Text {
   claim if first.is_empty() or second.is_empty() {
     result == first + second
-  } else if needs_comma and not ends_in_mark(first.bytes) and not ends_in_stop_or_dash(first.bytes) {
+  } else if needs_comma
+      and not ends_in_mark(first.bytes)
+      and not ends_in_stop_or_dash(first.bytes) {
     result == first + ", " + second
   } else {
     result == first + " " + second
@@ -102,7 +104,16 @@ pub fn joined(first: Str, second: Str, needs_comma: Bool = false) -> Text {
 
 fn takes_comma(line: Str) -> Bool {
   last = line.cut_last(' ').1 else line
-  not is_mark(last) and not line.ends_with("-")
+  not is_mark(last) and not ends_clause(line) and not before_closers(line).ends_with("-")
+}
+
+const closers = ascii_set(`"')]`)
+
+fn before_closers(text: Str) -> Str { text.trim_end_chars(closers) }
+
+// Whether the text ends in a stop, perhaps with quotes or brackets closing behind it.
+pub fn ends_clause(text: Str) -> Bool {
+  before_closers(text).bytes.last() is some(',' | '.' | ';' | ':' | '!' | '?')
 }
 
 pub fn name(letter: Letter) -> Text { "{Char(u8(letter) + 'a')}" }
@@ -118,6 +129,7 @@ pub fn Letters.piles(self) -> Text {
 }
 
 expect joined("we sing", "owls weep", needs_comma: true) == "we sing, owls weep"
+expect joined("(we sing)", "owls weep", needs_comma: true) == "(we sing), owls weep"
 expect joined("we sing", ", owls weep") == "we sing , owls weep"
 expect joined("we sing", ",owls") == "we sing ,owls"
 expect Letters.of("Banana, 2 Zs!").piles() == "aaa b nn s z"
