@@ -726,3 +726,12 @@ test "a word that can only lead to a repeat is still hinted before a dead end" {
   for typed in ["at her", "eh art", "heart", "/mood dark"] { _ = game.answer(typed) }
   expect game.hinted().has("at") and not game.answer("/hint").contains("no finish")
 }
+
+test "/finish and /undo by turns give a new ending each time" {
+  var game = new_game("listen"), endings = Set<Text>()
+  for _ in 0..3 {
+    _ = game.answer("/finish")
+    expect endings.add(game.poem.lines[0])
+    _ = game.answer("/undo")
+  }
+}

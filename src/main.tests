@@ -1270,3 +1270,278 @@ test "a stop or a dash inside quotes or brackets draws no comma" with scenarios 
       """
   })
 }
+
+test "a line that's finished again keeps the words that were taken back from it" with scenarios {
+  with_tool(() => {
+    expect transcript("later", "alert\n/undo\nalter\n/undo\n/finish\n") == """
+      Crash! "later" lies in 5 pieces.
+      I'm in a dreamy mood: moons and mirrors.
+      Lay a word from the heap, and I'll lay the next. /help lists the commands.
+
+        Line 1: ...
+        Heap:   a e l r t  (5)
+      This line can be finished.
+      Every letter is used! The line joins the poem.
+
+          later
+          ~~~~~
+          alert
+
+        Line 2: ...
+        Heap:   a e l r t  (5)
+      This line can be finished.
+      "alert" goes back on the heap.
+
+        Line 1: ...
+        Heap:   a e l r t  (5)
+      This line can be finished.
+      Every letter is used! The line joins the poem.
+
+          later
+          ~~~~~
+          alter
+
+        Line 2: ...
+        Heap:   a e l r t  (5)
+      This line can be finished.
+      "alter" goes back on the heap.
+
+        Line 1: ...
+        Heap:   a e l r t  (5)
+      This line can be finished.
+      I lay "later".
+      Every letter is used! The line joins the poem.
+
+          later
+          ~~~~~
+          later
+
+        Line 2: ...
+        Heap:   a e l r t  (5)
+      This line can be finished.
+
+          later
+          ~~~~~
+          later
+      """
+  })
+}
+
+test "each line has its own words that were taken back" with scenarios {
+  with_tool(() => {
+    input = "/learn Pesca\npaces\n/undo\nspace\ncapes\n/finish\n/undo\n/undo\n/undo\n/finish\n"
+    expect transcript("space", input) == """
+      Crash! "space" lies in 5 pieces.
+      I'm in a dreamy mood: moons and mirrors.
+      Lay a word from the heap, and I'll lay the next. /help lists the commands.
+
+        Line 1: ...
+        Heap:   a c e p s  (5)
+      This line can be finished.
+      I know: pesca.
+
+        Line 1: ...
+        Heap:   a c e p s  (5)
+      This line can be finished.
+      Every letter is used! The line joins the poem.
+
+          space
+          ~~~~~
+          paces
+
+        Line 2: ...
+        Heap:   a c e p s  (5)
+      This line can be finished.
+      "paces" goes back on the heap.
+
+        Line 1: ...
+        Heap:   a c e p s  (5)
+      This line can be finished.
+      Every letter is used! The line joins the poem.
+
+          space
+          ~~~~~
+          space
+
+        Line 2: ...
+        Heap:   a c e p s  (5)
+      This line can be finished.
+      Every letter is used! The line joins the poem.
+
+          space
+          ~~~~~
+          space
+          capes
+
+        Line 3: ...
+        Heap:   a c e p s  (5)
+      This line can be finished.
+      I lay "paces".
+      Every letter is used! The line joins the poem.
+
+          space
+          ~~~~~
+          space
+          capes
+          paces
+
+        Line 4: ...
+        Heap:   a c e p s  (5)
+      This line can be finished.
+      "paces" goes back on the heap.
+
+        Line 3: ...
+        Heap:   a c e p s  (5)
+      This line can be finished.
+      "capes" goes back on the heap.
+
+        Line 2: ...
+        Heap:   a c e p s  (5)
+      This line can be finished.
+      "space" goes back on the heap.
+
+        Line 1: ...
+        Heap:   a c e p s  (5)
+      This line can be finished.
+      I lay "capes".
+      Every letter is used! The line joins the poem.
+
+          space
+          ~~~~~
+          capes
+
+        Line 2: ...
+        Heap:   a c e p s  (5)
+      This line can be finished.
+
+          space
+          ~~~~~
+          capes
+      """
+  })
+}
+
+test "a reopened line's words are hinted last, and not laid" with scenarios {
+  with_tool(() => {
+    input = "/ban a ale are art at ate ear earl eat era late let rat rate real tale tar tea tear\nalter\nalert\n/undo\nalter\n/undo\n/hint\n/pass\n"
+    expect transcript("later", input) == """
+      Crash! "later" lies in 5 pieces.
+      I'm in a dreamy mood: moons and mirrors.
+      Lay a word from the heap, and I'll lay the next. /help lists the commands.
+
+        Line 1: ...
+        Heap:   a e l r t  (5)
+      This line can be finished.
+      I won't lay: a ale are art at ate ear earl eat era late let rat rate real tale tar tea tear.
+
+        Line 1: ...
+        Heap:   a e l r t  (5)
+      This line can be finished.
+      Every letter is used! The line joins the poem.
+
+          later
+          ~~~~~
+          alter
+
+        Line 2: ...
+        Heap:   a e l r t  (5)
+      This line can be finished.
+      Every letter is used! The line joins the poem.
+
+          later
+          ~~~~~
+          alter
+          alert
+
+        Line 3: ...
+        Heap:   a e l r t  (5)
+      This line can be finished.
+      "alert" goes back on the heap.
+
+        Line 2: ...
+        Heap:   a e l r t  (5)
+      This line can be finished.
+      Every letter is used! The line joins the poem.
+
+          later
+          ~~~~~
+          alter
+          alter
+
+        Line 3: ...
+        Heap:   a e l r t  (5)
+      This line can be finished.
+      "alter" goes back on the heap.
+
+        Line 2: ...
+        Heap:   a e l r t  (5)
+      This line can be finished.
+        later          uses the last letter
+        alert          uses the last letter
+      I lay "later".
+      Every letter is used! The line joins the poem.
+
+          later
+          ~~~~~
+          alter
+          later
+
+        Line 3: ...
+        Heap:   a e l r t  (5)
+      This line can be finished.
+
+          later
+          ~~~~~
+          alter
+          later
+      """
+  })
+}
+
+test "a word that was taken back is laid when no other will do" with scenarios {
+  with_tool(() => {
+    expect transcript("later", "/ban alter later\n/finish\n/undo\n/finish\n") == """
+      Crash! "later" lies in 5 pieces.
+      I'm in a dreamy mood: moons and mirrors.
+      Lay a word from the heap, and I'll lay the next. /help lists the commands.
+
+        Line 1: ...
+        Heap:   a e l r t  (5)
+      This line can be finished.
+      I won't lay: alter later.
+
+        Line 1: ...
+        Heap:   a e l r t  (5)
+      This line can be finished.
+      I lay "alert".
+      Every letter is used! The line joins the poem.
+
+          later
+          ~~~~~
+          alert
+
+        Line 2: ...
+        Heap:   a e l r t  (5)
+      This line can be finished.
+      "alert" goes back on the heap.
+
+        Line 1: ...
+        Heap:   a e l r t  (5)
+      This line can be finished.
+      I lay "alert".
+      Every letter is used! The line joins the poem.
+
+          later
+          ~~~~~
+          alert
+
+        Line 2: ...
+        Heap:   a e l r t  (5)
+      This line can be finished.
+
+          later
+          ~~~~~
+          alert
+      """
+  })
+}
