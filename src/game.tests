@@ -735,3 +735,40 @@ test "/finish and /undo by turns give a new ending each time" {
     _ = game.answer("/undo")
   }
 }
+
+const anagrams: List<Str> = ["tinsel", "inlets", "silent", "listen"]
+
+fn anagram_game() -> Game {
+  Game.new("listen", Partner.new(words_named(anagrams), :dreamy))
+}
+
+type Retry = lay(u8) | finish | undo
+
+// Each line is one word, so any word that's taken back reopens a line.
+test "each line keeps what's taken back from it, and no other line minds" (retries: List<Retry>) {
+  var game = anagram_game(), taken_back = Map<Int, List<Text>>()
+  for retry in retries.first_items(30) {
+    lines = game.poem.lines
+    match retry {
+      :lay(choice) => _ = game.answer(anagrams[Int(choice) % anagrams.size])
+      :undo => {
+        word = lines.last() else continue
+        taken_back.get_or_insert(lines.size - 1, []).push(word)
+        _ = game.answer("/undo")
+      }
+      :finish => {
+        unwanted = taken_back.get(lines.size) else []
+        fresh = anagrams.filter(word => not lines.has(word) and not unwanted.has(word))
+
+        // In this game, no word has been taken back from any other line.
+        var twin = anagram_game()
+        for typed in lines + unwanted.flat_map(word => [word, "/undo"]) { _ = twin.answer(typed) }
+        _ = game.answer("/finish")
+        _ = twin.answer("/finish")
+        if not fresh.is_empty() {
+          expect fresh.has(game.poem.lines[lines.size]) and game.poem == twin.poem
+        }
+      }
+    }
+  }
+}
