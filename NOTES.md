@@ -60,6 +60,8 @@
   verdict then stay as they were. Where it doesn't know what a word leads to, it still lays it.
   `/hint` may list dead ends, marked as such. With a long list it tries fewer words before it
   passes, so as to answer in time.
+- Each line, by its number, keeps the words that were taken back from it for the whole game, even
+  when it's finished and reopened. They don't count against any other line.
 - It avoids the words of the title, of the poem so far, and those taken back from this line, but
   rules 5 and 13 come first.
 - It puts a comma before a word that starts a new clause, but never straight after a mark, nor

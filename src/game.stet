@@ -312,7 +312,7 @@ fn Game.finish(edit self) {
 
 fn Game.undo(edit self) {
   word = @poem.take_back() else fail Mistake { message: "There's nothing to take back." }
-  @partner.note_rejection(word)
+  @partner.note_rejection(word, @poem)
   @say("\"{word}\" goes back on the heap.")
   @show_board()
 }
@@ -359,7 +359,6 @@ fn Game.say_mood(edit self) {
 fn Game.celebrate(edit self) {
   @say("Every letter is used! The line joins the poem.")
   @partner.note_line(@poem.lines[@poem.lines.size - 1])
-  @partner.forget_rejections()
   @show_poem()
 }
 

@@ -63,7 +63,7 @@ test "a word that's taken back isn't laid again at once" {
   expect game.poem.draft != first and not game.poem.draft.is_empty()
 }
 
-test "a word that's taken back is avoided only until the line is finished" {
+test "a word that's taken back from one line isn't avoided in the next" {
   var game = new_game("Emily Dickinson"), fresh = new_game("Emily Dickinson")
   for typed in ["", "/undo", "Emily Dickinson"] { _ = game.answer(typed) }
   _ = fresh.answer("Emily Dickinson")

@@ -17,8 +17,8 @@ pub type Partner {
   // Each finish that it has spoken of, so that a later search that's cut short can't lose it.
   finishes: Map<Letters, List<Pick>> = Map(),
 
-  // Words that the player took back from this line.
-  rejected: Set<Text> = Set(),
+  // Each word that the player has taken back, in lower case, after the position of its line.
+  rejected: Set<(Size, Text)> = Set(),
 }
   claim every heap, picks in @finishes { is_finish(picks, @vocabulary.words, heap) }
   // Only a lesson or a list changes its words, and nothing else makes it forget a finish.
@@ -183,8 +183,14 @@ pub fn Partner.note_line(edit self, line: Str) {
   @remember(picks)
 }
 
-pub fn Partner.note_rejection(edit self, word: Str) { @rejected.add(lexicon.bare(word)) }
-pub fn Partner.forget_rejections(edit self) { @rejected = Set() }
+// The word has been taken back from the poem's line in progress.
+pub fn Partner.note_rejection(edit self, word: Str, poem: Poem) {
+  @rejected.add((poem.lines.size, lexicon.bare(word)))
+}
+
+fn Partner.rejected_words(self, poem: Poem) -> List<Text> {
+  @rejected.filter(((line, _)) => line == poem.lines.size).map(((_, word)) => word)
+}
 
 // The word that it would lay now. It passes in a dead end, and rather than make one. It also passes
 // rather than head for a repeat, unless it's asked for a finish that it has promised.
@@ -332,7 +338,7 @@ fn Partner.rank(edit self, poem: Poem, wanted: Size) -> List<Suggestion> {
   }
 
   suggestions.sort_by(found => {
-    (found.is_repeat(repeats), @is_rejected(found.pick), @guesses_behind(found))
+    (found.is_repeat(repeats), @is_rejected(found.pick, poem), @guesses_behind(found))
   })
 
   suggestions.sort_by(found => gloom(found.outlook))
@@ -349,7 +355,9 @@ fn Partner.guesses_behind(self, suggestion: Suggestion) -> Int {
     + if suggestion.outlook is :finishable(rest) { @guesses(rest) } else { 0 }
 }
 
-fn Partner.is_rejected(self, pick: Pick) -> Bool { @rejected.has(lexicon.bare(@word(pick).text)) }
+fn Partner.is_rejected(self, pick: Pick, poem: Poem) -> Bool {
+  @rejected.has((poem.lines.size, lexicon.bare(@word(pick).text)))
+}
 
 table gloom(outlook: Outlook) -> Int {
   :finishable(_) => 0
@@ -409,7 +417,7 @@ fn Partner.candidates(edit self, poem: Poem, repeats: Repeats) -> (List<Pick>, L
 
   picks = layable(picks, heap, @vocabulary.words)
   prove known.is_empty() or any pick in picks { @keeps_finish(pick, heap) }
-  picks.sort_by(pick => @is_rejected(pick))
+  picks.sort_by(pick => @is_rejected(pick, poem))
   (picks, planned + known)
 }
 
@@ -445,7 +453,7 @@ fn Partner.adopt(edit self, plan: Plan) {
 
 // A poem shouldn't repeat itself or its title.
 fn Partner.taste(self, poem: Poem) -> Taste {
-  var stale = copy @rejected
+  var stale = Set.of(@rejected_words(poem))
   for line in poem.lines + [poem.original, poem.draft] {
     for word in line.words() { stale.add(lexicon.bare(word)) }
   }

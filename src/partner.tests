@@ -45,7 +45,7 @@ test "it offers another word after one is taken back" {
   var partner = Partner.new(lexicon.words, :dreamy)
   poem = Poem.new("Emily Dickinson")
   first = chosen_word(edit partner, poem)
-  partner.note_rejection(first)
+  partner.note_rejection(first, poem)
   expect chosen_word(edit partner, poem) != first
 }
 
@@ -128,7 +128,7 @@ test "on any budget, it passes just when it sees only dead ends, and never knowi
 test "it avoids the words of the title, of the poem, and those taken back from this line" {
   var partner = Partner.new(lexicon.words, :plain), poem = Poem.new("Dirty room")
   expect poem.lay("Dormitory!") and not poem.lay("my")
-  partner.note_rejection("Root,")
+  partner.note_rejection("Root,", poem)
   expect partner.taste(poem).stale == Set.of(["dirty", "room", "dormitory", "my", "root"])
 }
 
@@ -136,7 +136,7 @@ test "a word that's taken back comes last, however well it reads" {
   vocabulary = lexicon.words.filter(word => word.text is "owl" | "low")
   var partner = Partner.new(vocabulary, :plain), poem = Poem.new("an owl")
   expect not poem.lay("an") and chosen_word(edit partner, poem) == "owl"
-  partner.note_rejection("owl")
+  partner.note_rejection("owl", poem)
   expect chosen_word(edit partner, poem) == "low"
 }
 
@@ -175,7 +175,7 @@ test "a word of no kind is offered last, unless the others have been taken back"
   poem = Poem.new("owl")
   words = partner.suggest(poem, 3).map(found => partner.word(found.pick).text)
   expect words == ["owl", "low", "wlo"]
-  for word in ["low", "owl"] { partner.note_rejection(word) }
+  for word in ["low", "owl"] { partner.note_rejection(word, poem) }
   expect chosen_word(edit partner, poem) == "wlo"
 }
 
