@@ -772,3 +772,11 @@ test "each line keeps what's taken back from it, and no other line minds" (retri
     }
   }
 }
+
+test "/finish lays neither of two words that were taken back" {
+  var game = new_game("start wrong")
+  _ = game.answer("/finish")
+  expect game.poem.lines == ["grown tarts"]
+  for typed in ["/undo", "/undo", "/finish"] { _ = game.answer(typed) }
+  expect not words_of(game.poem.lines[0]).any(word => word is "grown" | "tarts")
+}

@@ -1545,3 +1545,97 @@ test "a word that was taken back is laid when no other will do" with scenarios {
       """
   })
 }
+
+test "/finish lays the title sooner than a short word that was taken back" with scenarios {
+  with_tool(() => {
+    expect transcript("attic", "it cat\n/undo\n/undo\n/finish\n") == """
+      Crash! "attic" lies in 5 pieces.
+      I'm in a dreamy mood: moons and mirrors.
+      Lay a word from the heap, and I'll lay the next. /help lists the commands.
+
+        Line 1: ...
+        Heap:   a c i tt  (5)
+      This line can be finished.
+      Every letter is used! The line joins the poem.
+
+          attic
+          ~~~~~
+          it cat
+
+        Line 2: ...
+        Heap:   a c i tt  (5)
+      This line can be finished.
+      "cat" goes back on the heap.
+
+        Line 1: it ...
+        Heap:   a c t  (3)
+      This line can be finished.
+      "it" goes back on the heap.
+
+        Line 1: ...
+        Heap:   a c i tt  (5)
+      This line can be finished.
+      I lay "attic".
+      Every letter is used! The line joins the poem.
+
+          attic
+          ~~~~~
+          attic
+
+        Line 2: ...
+        Heap:   a c i tt  (5)
+      This line can be finished.
+
+          attic
+          ~~~~~
+          attic
+      """
+  })
+}
+
+test "/pass doesn't head for a word that was taken back" with scenarios {
+  with_tool(() => {
+    expect transcript("beloved", "bed vole\n/undo\n/undo\n/pass\n") == """
+      Crash! "beloved" lies in 7 pieces.
+      I'm in a dreamy mood: moons and mirrors.
+      Lay a word from the heap, and I'll lay the next. /help lists the commands.
+
+        Line 1: ...
+        Heap:   b d ee l o v  (7)
+      This line can be finished.
+      Every letter is used! The line joins the poem.
+
+          beloved
+          ~~~~~~~
+          bed vole
+
+        Line 2: ...
+        Heap:   b d ee l o v  (7)
+      This line can be finished.
+      "vole" goes back on the heap.
+
+        Line 1: bed ...
+        Heap:   e l o v  (4)
+      This line can be finished.
+      "bed" goes back on the heap.
+
+        Line 1: ...
+        Heap:   b d ee l o v  (7)
+      This line can be finished.
+      I lay "beloved".
+      Every letter is used! The line joins the poem.
+
+          beloved
+          ~~~~~~~
+          beloved
+
+        Line 2: ...
+        Heap:   b d ee l o v  (7)
+      This line can be finished.
+
+          beloved
+          ~~~~~~~
+          beloved
+      """
+  })
+}
