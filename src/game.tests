@@ -780,3 +780,80 @@ test "/finish lays neither of two words that were taken back" {
   for typed in ["/undo", "/undo", "/finish"] { _ = game.answer(typed) }
   expect not words_of(game.poem.lines[0]).any(word => word is "grown" | "tarts")
 }
+
+// Heaps that the slow model can finish in every way, each with two words to teach with no kind.
+table Puzzle | sentence: Str | kindless: Str {
+  attic      | "attic"       | "tic ta"
+  beloved    | "beloved"     | "dev lobe"
+  morose     | "morose"      | "mo rose"
+  mouse      | "mouse"       | "emu sou"
+  freedom    | "freedom"     | "fed orem"
+}
+
+fn Game.fitting_words(self) -> List<Text> {
+  @partner.vocabulary.words
+    .filter(word => word.is_usable(@poem.heap()))
+    .map(word => word.text.lower_ascii())
+}
+
+fn Puzzle.game(self) -> Game {
+  words = lexicon.words.filter(word => word.is_usable(Letters.of(@sentence)))
+  Game.new(@sentence, Partner.new(words, :dreamy))
+}
+
+type Attempt = lay(u8) | pass | finish | undo | clear_line | hint | learn | change_mood
+
+// Takes back a word, and notes it on paper under its line's position.
+fn Game.undo_onto(edit self, edit taken_back: Map<Int, List<Text>>) {
+  reply = @answer("/undo") catch _ { return }
+  taken_back.get_or_insert(@poem.lines.size, []).push(plainly(reply.split('"').list()[1]))
+}
+
+test "it keeps clear of what was taken back whenever a slow model has a new line that does" (
+  puzzle: Puzzle,
+  attempts: List<Attempt>,
+) {
+  var game = puzzle.game(), taken_back = Map<Int, List<Text>>()
+  for attempt in attempts.first_items(30) {
+    before = game.poem
+    words = game.fitting_words()
+    unwanted = taken_back.get(before.lines.size) else []
+    fresh = words.filter(word => not unwanted.has(word))
+    typed = match attempt {
+      :lay(choice) => if words.is_empty() { continue } else { words[Int(choice) % words.size] }
+      :pass => "/pass"
+      :finish => "/finish"
+      :hint => "/hint"
+      :learn => "/learn {puzzle.kindless}"
+      :change_mood => "/mood dark"
+      :undo | :clear_line => {
+        game.undo_onto(edit taken_back)
+        while attempt is :clear_line and not game.poem.draft.is_empty() {
+          game.undo_onto(edit taken_back)
+        }
+
+        continue
+      }
+    }
+
+    reply = game.answer(typed)
+    if attempt is :learn | :change_mood { continue }
+    given = if attempt is :lay(_) { letters.joined(before.draft, typed) } else { before.draft }
+    line = if attempt is :hint {
+      "{given} {reply.trim().cut(' ').0}"
+    } else {
+      game.poem.lines.get(before.lines.size) else game.poem.draft
+    }
+
+    if can_be_new(before, given, fresh) {
+      expect words_of(plainly(line[given.size..])).all(word => fresh.has(word))
+      expect can_be_new(before, line, fresh)
+      expect line != given or sorted_letters(given) == sorted_letters(before.original)
+    } else if attempt is not :hint and can_be_new(before, given, words) {
+      expect can_be_new(before, line, words)
+      expect line != given or sorted_letters(given) == sorted_letters(before.original)
+    } else if attempt is :pass | :finish {
+      expect (line != given) == can_finish(sorted_letters(before.heap().piles()), words)
+    }
+  }
+}
