@@ -29,6 +29,9 @@
 14. I may still lay any line that the heap can spell, even a repeat.
 15. The partner adds no comma after my own , . ; : ! ? or dash, even when quotes or brackets close
     behind it.
+16. The partner doesn't lay a word that I took back from this line when it finds a new line without
+    any.
+17. Avoiding a word never costs a promised finish, and never causes a repeat.
 
 ## Other rules
 - A letter is a to z, in either case. Accents come off, so "Zoë" gives z, o and e. A letter with no
@@ -62,8 +65,9 @@
   passes, so as to answer in time.
 - Each line, by its number, keeps the words that were taken back from it for the whole game, even
   when it's finished and reopened. They don't count against any other line.
-- It avoids the words of the title, of the poem so far, and those taken back from this line, but
-  rules 5 and 13 come first.
+- A word that's taken back counts in any case and without the punctuation around it, so taking back
+  "Cat," counts against "cat". "cat,dog" is one word, and counts against neither.
+- It avoids the words of the title and of the poem so far, but rules 5, 13 and 16 come first.
 - It puts a comma before a word that starts a new clause, but never straight after a mark, nor
   against rule 15. So `"wolves weep", I` has one. Taking that word back leaves the comma.
 - `/undo` takes back what follows the last space: a mark by itself, or "cat,dog" as one. Between

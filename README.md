@@ -63,6 +63,13 @@ leaves out a word that would complete a repeat. You may repeat any line yourself
 When it finds only repeats, it answers your words with a pass. It still says "This line can be
 finished", and keeps that promise if you ask: `/finish` lays the repeat, and `/pass` its next word.
 
+## Words that you take back
+Each line keeps the words that you've taken back from it for the whole game, even if it's finished
+and reopened. If the partner finds a new line without laying any of them, `/finish` lays such a
+line, and `/pass`, its answer to your words and the first hint head for one. That matters more to it
+than its mood or its other tastes. If every new line that it finds needs one, it lays that all the
+same.
+
 ## Your own words
     /learn I'm hi-fi
     /learn noun: action elf/elves

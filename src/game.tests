@@ -857,3 +857,31 @@ test "it keeps clear of what was taken back whenever a slow model has a new line
     }
   }
 }
+
+test "when it can't plan, it searches for a line with no word that was taken back" {
+  // Its favorite words are all dead ends, and the line is too long to plan.
+  var game = Game.new("ab".repeat(301), Partner.new([], :plain))
+  _ = game.answer("/learn {"ab".repeat(301)} {"ba".repeat(301)}")
+  _ = game.answer("/learn noun: {List.filled_by(9, at => "a".repeat(at + 1)).join(" ")}")
+  for typed in ["ab".repeat(301), "/undo"] { _ = game.answer(typed) }
+  typed = each("/finish", "/pass", "/hint")
+  expect game.answer(typed).contains("ba".repeat(301))
+}
+
+test "it keeps a promise with a word that was taken back, when it can neither plan nor search" {
+  line = "jazz quiz ".repeat(100) + "box"
+  var game = Game.new(line, Partner.new(lexicon.words, :plain, search_steps: 0))
+  for typed in [line, "jazz quiz"] { _ = game.answer(typed) }
+  while not game.poem.draft.is_empty() { _ = game.answer("/undo") }
+  _ = game.answer("/finish")
+  expect Set.of(game.poem.lines.map(plainly)).size == 2
+}
+
+test "on a hard heap, it searches behind its favorites for a line with no word taken back" {
+  var game = new_game("Grzegorz Khrushchev Fitzgerald sprite")
+  _ = game.answer("/finish")
+  first = words_of(game.poem.lines[0])
+  for _ in first { _ = game.answer("/undo") }
+  _ = game.answer("/finish")
+  expect not words_of(game.poem.lines[0]).any(word => first.has(word))
+}

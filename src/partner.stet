@@ -192,6 +192,10 @@ fn Partner.rejected_words(self, poem: Poem) -> List<Text> {
   @rejected.filter(((line, _)) => line == poem.lines.size).map(((_, word)) => word)
 }
 
+fn Partner.rejected_positions(self, poem: Poem) -> Set<Size> {
+  Set.of(@rejected_words(poem).filter_map(word => @vocabulary.position(word)))
+}
+
 // The word that it would lay now. It passes in a dead end, and rather than make one. It also passes
 // rather than head for a repeat, unless it's asked for a finish that it has promised.
 pub fn Partner.choose(edit self, poem: Poem, is_asked: Bool = false) -> Suggestion? {
@@ -213,18 +217,25 @@ pub fn Partner.choose(edit self, poem: Poem, is_asked: Bool = false) -> Suggesti
 
   outlook = @outlook(poem.heap())
   if outlook is :dead_end { return none }
-  var choice = try @best_word(poem)
-  if @leads_to_repeat(choice, poem) {
-    if @search_for_new_line(poem) is some(other) {
-      choice = other
-    } else if not (is_asked and outlook is :finishable(_)) {
-      return none
-    }
-  }
+  best = try @best_word(poem)
+  choice = @better_line(best, poem) else best
+  if @leads_to_repeat(choice, poem) and not (is_asked and outlook is :finishable(_)) { return none }
 
   // It may not find that line again next turn.
   if choice.outlook is :finishable(rest) { @insist_on(rest) }
   choice
+}
+
+// Searches for another line, if this one is a repeat or has a word that was taken back. It settles
+// for such a word only in place of a repeat.
+fn Partner.better_line(self, best: Suggestion, poem: Poem) -> Suggestion? {
+  is_repeat = @leads_to_repeat(best, poem)
+  if (is_repeat or @has_rejected(best.picks(), poem))
+      and @search_past_rejected(poem) is some(found) {
+    return found
+  }
+
+  if is_repeat { @search_for_new_line(poem) } else { none }
 }
 
 // The tree of repeats only guides the searches. What's laid is checked against the poem itself.
@@ -237,9 +248,17 @@ pub fn Partner.would_repeat(self, picks: [Pick], poem: Poem) -> Bool {
   poem.is_repeated_by(phrase.text(picks, @vocabulary.words), picks[0].needs_comma)
 }
 
-fn Partner.search_for_new_line(self, poem: Poem) -> Suggestion? {
+// Returns none at once if there's no word to avoid.
+fn Partner.search_past_rejected(self, poem: Poem) -> Suggestion? {
+  avoided = @rejected_positions(poem)
+  if avoided.is_empty() { return none }
+  found = try @search_for_new_line(poem, avoided)
+  if @has_rejected(found.picks(), poem) { none } else { found }
+}
+
+fn Partner.search_for_new_line(self, poem: Poem, avoided: Set<Size> = Set()) -> Suggestion? {
   repeats = Repeats.of(poem, @vocabulary)
-  picks = try search.find_new_finish(poem.heap(), @vocabulary, repeats, @search_steps)
+  picks = try search.find_new_finish(poem.heap(), @vocabulary, repeats, @search_steps, avoided)
   found = Suggestion { pick: try picks.first(), outlook: :finishable(picks[1..]) }
   if @leads_to_repeat(found, poem) { none } else { found }
 }
@@ -285,8 +304,20 @@ pub fn Partner.suggest(edit self, poem: Poem, wanted: Size) -> List<Suggestion> 
   claim every suggestion in result { @can_offer(suggestion, poem.heap()) }
   claim every suggestion in result { not @would_repeat([suggestion.pick], poem) }
 
+  var ranked = @rank(poem, wanted)
+  if ranked.first() is some(best) {
+    first = @better_line(best, poem) else best
+    ranked = [first] + ranked.filter(other => other.pick.at != first.pick.at)
+
+    // It may not find that line again, whichever of the two lays its first word.
+    if first.outlook is :finishable(rest) {
+      @insist_on(first.picks())
+      @insist_on(rest)
+    }
+  }
+
   var suggestions = List<Suggestion>()
-  for found in @rank(poem, wanted) {
+  for found in ranked {
     if suggestions.size == wanted { break }
     if not @would_repeat([found.pick], poem) { suggestions.push(found) }
   }
@@ -325,34 +356,75 @@ fn Partner.rank(edit self, poem: Poem, wanted: Size) -> List<Suggestion> {
     if flawless == wanted { break }
     var found = @weigh(pick, heap)
 
-    // It holds one finish for each heap, and that may be new only after some other word.
-    if found.is_repeat(repeats)
-        and plans.first_where(plan => plan.first.at == pick.at) is some(own) {
-      @insist_on(own.rest)
+    // It holds one finish for each heap, and that may suit only some other word or line.
+    if found.outlook is :finishable(held) {
+      @insist_on(@best_rest(pick, held, plans, poem, repeats))
       found = @weigh(pick, heap)
     }
 
-    is_new = found.outlook is :finishable(_) and not found.is_repeat(repeats)
-    if is_new and @guesses_behind(found) == 0 { flawless += 1 }
+    if found.outlook is :finishable(_)
+        and @flaws(found.picks(), poem, repeats) == (false, false)
+        and @guesses(found.picks()) == 0 {
+      flawless += 1
+    }
+
     suggestions.push(found)
   }
 
   suggestions.sort_by(found => {
-    (found.is_repeat(repeats), @is_rejected(found.pick, poem), @guesses_behind(found))
+    (@flaws(found.picks(), poem, repeats), @is_rejected(found.pick, poem), @guesses(found.picks()))
   })
 
   suggestions.sort_by(found => gloom(found.outlook))
   suggestions
 }
 
-fn Suggestion.is_repeat(self, repeats: Repeats) -> Bool {
-  @outlook is :finishable(rest) and repeats.has([@pick] + rest)
+// What should follow the word: the finish that it holds, unless a plan or a search has fewer flaws.
+fn Partner.best_rest(
+  self,
+  pick: Pick,
+  held: [Pick],
+  plans: [Plan],
+  poem: Poem,
+  repeats: Repeats,
+) -> List<Pick> {
+  var best = [pick] + held
+  for plan in plans {
+    if plan.first.at == pick.at
+        and @flaws(plan.picks(), poem, repeats) < @flaws(best, poem, repeats) {
+      best = plan.picks()
+    }
+  }
+
+  if @has_rejected(best, poem)
+      and not @is_rejected(pick, poem)
+      and @search_behind(pick, poem, @rejected_positions(poem)) is some(rest) {
+    return rest
+  }
+
+  best[1..]
 }
 
-// How many words of no kind there are in the suggestion, and in the finish that it begins.
-fn Partner.guesses_behind(self, suggestion: Suggestion) -> Int {
-  @guesses([suggestion.pick])
-    + if suggestion.outlook is :finishable(rest) { @guesses(rest) } else { 0 }
+// Looks for words that make a new line after this one.
+fn Partner.search_behind(self, pick: Pick, poem: Poem, avoided: Set<Size>) -> List<Pick>? {
+  word = @word(pick)
+  repeats = Repeats.of(poem, @vocabulary, word.text)
+  heap = poem.heap().without(word.letters)
+  search.find_new_finish(heap, @vocabulary, repeats, @search_steps, avoided)
+}
+
+// The word, and the rest of any finish that it begins.
+fn Suggestion.picks(self) -> List<Pick> {
+  if @outlook is :finishable(rest) { [@pick] + rest } else { [@pick] }
+}
+
+// Whether the words complete a repeat, and then whether any was taken back. Less is better.
+fn Partner.flaws(self, picks: [Pick], poem: Poem, repeats: Repeats) -> (Bool, Bool) {
+  (repeats.has(picks), @has_rejected(picks, poem))
+}
+
+fn Partner.has_rejected(self, picks: [Pick], poem: Poem) -> Bool {
+  picks.any(pick => @is_rejected(pick, poem))
 }
 
 fn Partner.is_rejected(self, pick: Pick, poem: Poem) -> Bool {
@@ -447,16 +519,17 @@ fn Partner.adopt(edit self, plan: Plan) {
     if is_finish(plan.rest, @vocabulary.words, heap) { @knows_finish(heap) }
   }
 
-  @remember([plan.first] + plan.rest)
+  @remember(plan.picks())
   @remember(plan.rest)
 }
 
 // A poem shouldn't repeat itself or its title.
 fn Partner.taste(self, poem: Poem) -> Taste {
-  var stale = Set.of(@rejected_words(poem))
+  rejected = Set.of(@rejected_words(poem))
+  var stale = copy rejected
   for line in poem.lines + [poem.original, poem.draft] {
     for word in line.words() { stale.add(lexicon.bare(word)) }
   }
 
-  Taste { mood: @mood, stale }
+  Taste { mood: @mood, stale, rejected }
 }

@@ -183,7 +183,7 @@ test "a finish that needs a word of no kind has as few as it can" {
   var partner = taught("Zq qz on mo moonz")
   partner.teach(lesson.parse(:learned, "q"))
   choice = partner.choose(Poem.new("z moon q")) else panic("there's a finish")
-  expect partner.guesses_behind(choice) == 1 and choice.outlook is :finishable(_)
+  expect partner.guesses(choice.picks()) == 1 and choice.outlook is :finishable(_)
 }
 
 test "a finish is never replaced by one with more words of no kind" {

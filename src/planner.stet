@@ -11,8 +11,9 @@ import ./repeats { Repeats, Trail }
 import ./search
 import ./vocabulary { Vocabulary }
 
-// `stale` has the words that the player has seen enough of, in lower case.
-pub data Taste { mood: Mood, stale: Set<Text> = Set() }
+// `stale` has the words that the player has seen enough of, and `rejected` those of them that were
+// taken back from this line. Both are in lower case.
+pub data Taste { mood: Mood, stale: Set<Text> = Set(), rejected: Set<Text> = Set() }
 
 // A finish, split after its first word.
 pub data Plan { first: Pick, rest: List<Pick> }
@@ -22,6 +23,9 @@ const repeat_cost = 6.0
 const stale_cost = 5.0
 const guess_cost = 30.0
 const mood_reward_per_letter = 0.6
+
+// This outweighs all the other costs of a line together.
+const rejected_cost = 1_000_000.0
 
 // The steps are shared evenly among the buckets, so the beam widens as fewer words fit.
 const total_steps = 1_500_000
@@ -41,6 +45,7 @@ type Visit { branch: Branch?, heap: Letters, usable: List<Size>, trail: Trail }
 
 type Beam {
   vocabulary: [Word],
+  taste: read Taste,
   word_costs: List<F64>,
   visits: List<Visit> = [],
   buckets: Map<Int, List<Branch>> = Map(),
@@ -49,15 +54,18 @@ type Beam {
 fn Taste.cost(self, word: Word) -> F64 {
   suits_mood = @mood is not :plain and word.moods.has(@mood)
   reward = if suits_mood { mood_reward_per_letter * F64(word.text.size) } else { 0.0 }
+  penalty = if @is_rejected(word) { rejected_cost } else { 0.0 }
   if word.is_glue() {
-    return word_cost / 2.0 + if @is_stale(word) { 1.0 } else { 0.0 }
+    return penalty + word_cost / 2.0 + if @is_stale(word) { 1.0 } else { 0.0 }
   }
 
-  (if word.has_kind() { word_cost } else { guess_cost })
+  penalty
+    + (if word.has_kind() { word_cost } else { guess_cost })
     + if @is_stale(word) { stale_cost } else { -reward }
 }
 
 fn Taste.is_stale(self, word: Word) -> Bool { @stale.has(word.text.lower_ascii()) }
+fn Taste.is_rejected(self, word: Word) -> Bool { @rejected.has(word.text.lower_ascii()) }
 
 // A long line is tempted to spend its good letters early, and leave the dregs for its end.
 fn strain_weight(letters_left: Int) -> F64 { 0.05 + 0.002 * F64(letters_left) }
@@ -71,7 +79,7 @@ fn Beam.new(
   usable: [Size],
 ) -> Beam {
   words = vocabulary.words
-  var beam = Beam { vocabulary: words, word_costs: List.filled(words.size, 0.0) }
+  var beam = Beam { vocabulary: words, taste, word_costs: List.filled(words.size, 0.0) }
   for at in usable { beam.word_costs[at] = taste.cost(words[at]) }
   for place, cost in grammar.readings(line, vocabulary) {
     beam.visit(Visit { branch: none, heap, usable, trail: Repeats.start() }, place, cost)
@@ -161,6 +169,20 @@ pub fn plans(
   repeats: Repeats = Repeats.new(),
 ) -> List<Plan> {
   if heap.size() > max_letters { return [] }
+  found = search_plans(line, heap, taste, vocabulary, repeats)
+  if not found.is_empty() or taste.rejected.is_empty() { return found }
+
+  // A word that's put off to the end may no longer fit there, though every finish needs it.
+  search_plans(line, heap, Taste { ..taste, rejected: Set() }, vocabulary, repeats)
+}
+
+fn search_plans(
+  line: Str,
+  heap: Letters,
+  taste: Taste,
+  vocabulary: Vocabulary,
+  repeats: Repeats,
+) -> List<Plan> {
   usable = usable_words(heap, vocabulary.words)
 
   // The words with a kind get a search to themselves, so that a long list can't crowd them out.
@@ -174,7 +196,14 @@ pub fn plans(
   best.values()
 }
 
-// Searches to the end of the line, and adds a plan for each first word that has none yet.
+pub fn Plan.picks(self) -> List<Pick> { [@first] + @rest }
+
+fn Beam.has_rejected(self, picks: [Pick]) -> Bool {
+  picks.any(pick => @taste.is_rejected(@vocabulary[pick.at]))
+}
+
+// Searches to the end of the line, and adds a plan for each first word that has none yet, or only
+// one with a word that was taken back.
 fn Beam.add_plans(take self, size: Int, repeats: Repeats, edit best: Map<Size, Plan>) {
   for letters_left in reverse 1..size {
     steps = if letters_left <= endgame_letters { endgame_steps } else { total_steps / size }
@@ -182,11 +211,14 @@ fn Beam.add_plans(take self, size: Int, repeats: Repeats, edit best: Map<Size, P
   }
 
   for last in @take_bucket(0) {
-    path = @path(last)
-    if best.has(path[0].word) { continue }
-    picks = path.map(step => step.pick())
+    picks = @path(last).map(step => step.pick())
+    if best.get(picks[0].at) is some(held)
+        and (not @has_rejected(held.picks()) or @has_rejected(picks)) {
+      continue
+    }
+
     if not repeats.has(picks) {
-      best[path[0].word] = Plan { first: picks[0], rest: picks[1..] }
+      best[picks[0].at] = Plan { first: picks[0], rest: picks[1..] }
     }
   }
 }

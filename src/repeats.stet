@@ -20,10 +20,11 @@ pub fn Repeats.new() -> Repeats { Repeats {} }
 // Where the line in progress stands.
 pub fn Repeats.start() -> Trail { 0 }
 
-pub fn Repeats.of(poem: Poem, vocabulary: Vocabulary) -> Repeats {
+// With `next_word`, it's the tree as it would be once that's laid.
+pub fn Repeats.of(poem: Poem, vocabulary: Vocabulary, next_word: Str = "") -> Repeats {
   var repeats = Repeats.new()
   if poem.lines.is_empty() { return repeats }
-  laid = wording(poem.draft)
+  laid = wording(poem.draft) + wording(next_word)
   for line in poem.lines {
     words = wording(line)
     if words.first_items(laid.size) != laid { continue }

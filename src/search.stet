@@ -132,20 +132,22 @@ fn explore(
   :dead_end
 }
 
-// Goes through the heap's finishes, within the same budget, until one makes a new line.
+// Goes through the heap's finishes, within the same budget, until one makes a new line. It leaves
+// out the words at the `avoided` positions.
 pub fn find_new_finish(
   heap: Letters,
   vocabulary: Vocabulary,
   repeats: Repeats,
   steps: Int,
+  avoided: Set<Size> = Set(),
 ) -> List<Pick>? {
   claim if result is some(picks) { is_finish(picks, vocabulary.words, heap) }
 
   words = vocabulary.words
-  core = fitting(heap, words, vocabulary.core)
+  core = fitting(heap, words, vocabulary.core).filter(at => not avoided.has(at))
   var hunt = Hunt { vocabulary: words, repeats, steps_left: steps }
   if hunt.explore([], heap, core) is some(picks) { return picks }
-  listed = fitting(heap, words, vocabulary.listed.keys())
+  listed = fitting(heap, words, vocabulary.listed.keys()).filter(at => not avoided.has(at))
   if listed.is_empty() { return none }
   hunt = Hunt { vocabulary: words, repeats, steps_left: steps }
   hunt.explore([], heap, core + listed)
