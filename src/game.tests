@@ -885,3 +885,10 @@ test "on a hard heap, it searches behind its favorites for a line with no word t
   _ = game.answer("/finish")
   expect not words_of(game.poem.lines[0]).any(word => first.has(word))
 }
+
+test "a word with a new line behind it is hinted before one that leads only to a repeat" {
+  var game = new_game("morose")
+  for _ in 0..4 { _ = game.answer("/finish") }
+  expect game.poem.lines == ["morose", "or some", "so more", "some, or"]
+  expect game.hinted().filter(word => word is "so" | "some").first() == "so"
+}
