@@ -803,10 +803,20 @@ fn Puzzle.game(self) -> Game {
 
 type Attempt = lay(u8) | pass | finish | undo | clear_line | hint | learn | change_mood
 
-// Takes back a word, and notes it on paper under its line's position.
-fn Game.undo_onto(edit self, edit taken_back: Map<Int, List<Text>>) {
-  reply = @answer("/undo") catch _ { return }
-  taken_back.get_or_insert(@poem.lines.size, []).push(plainly(reply.split('"').list()[1]))
+// The lines that the player types for an attempt.
+fn Game.typed_lines(self, attempt: Attempt, puzzle: Puzzle) -> List<Text> {
+  words = @fitting_words()
+  line = if @poem.draft.is_empty() { @poem.lines.last() else "" } else { @poem.draft }
+  match attempt {
+    :lay(choice) => if words.is_empty() { [] } else { [words[Int(choice) % words.size]] }
+    :pass => ["/pass"]
+    :finish => ["/finish"]
+    :undo => if line.is_empty() { [] } else { ["/undo"] }
+    :clear_line => line.words().map(_ => "/undo")
+    :hint => ["/hint"]
+    :learn => ["/learn {puzzle.kindless}"]
+    :change_mood => ["/mood dark"]
+  }
 }
 
 test "it keeps clear of what was taken back whenever a slow model has a new line that does" (
@@ -815,45 +825,35 @@ test "it keeps clear of what was taken back whenever a slow model has a new line
 ) {
   var game = puzzle.game(), taken_back = Map<Int, List<Text>>()
   for attempt in attempts.first_items(30) {
-    before = game.poem
-    words = game.fitting_words()
-    unwanted = taken_back.get(before.lines.size) else []
-    fresh = words.filter(word => not unwanted.has(word))
-    typed = match attempt {
-      :lay(choice) => if words.is_empty() { continue } else { words[Int(choice) % words.size] }
-      :pass => "/pass"
-      :finish => "/finish"
-      :hint => "/hint"
-      :learn => "/learn {puzzle.kindless}"
-      :change_mood => "/mood dark"
-      :undo | :clear_line => {
-        game.undo_onto(edit taken_back)
-        while attempt is :clear_line and not game.poem.draft.is_empty() {
-          game.undo_onto(edit taken_back)
-        }
-
-        continue
+    for typed in game.typed_lines(attempt, puzzle) {
+      before = game.poem
+      words = game.fitting_words()
+      reply = game.answer(typed)
+      if typed == "/undo" {
+        word = plainly(reply.split('"').list()[1])
+        taken_back.get_or_insert(game.poem.lines.size, []).push(word)
       }
-    }
 
-    reply = game.answer(typed)
-    if attempt is :learn | :change_mood { continue }
-    given = if attempt is :lay(_) { letters.joined(before.draft, typed) } else { before.draft }
-    line = if attempt is :hint {
-      "{given} {reply.trim().cut(' ').0}"
-    } else {
-      game.poem.lines.get(before.lines.size) else game.poem.draft
-    }
+      if attempt is not :lay(_) | :pass | :finish | :hint { continue }
+      unwanted = taken_back.get(before.lines.size) else []
+      fresh = words.filter(word => not unwanted.has(word))
+      given = if attempt is :lay(_) { letters.joined(before.draft, typed) } else { before.draft }
+      line = if attempt is :hint {
+        "{given} {reply.trim().cut(' ').0}"
+      } else {
+        game.poem.lines.get(before.lines.size) else game.poem.draft
+      }
 
-    if can_be_new(before, given, fresh) {
-      expect words_of(plainly(line[given.size..])).all(word => fresh.has(word))
-      expect can_be_new(before, line, fresh)
-      expect line != given or sorted_letters(given) == sorted_letters(before.original)
-    } else if attempt is not :hint and can_be_new(before, given, words) {
-      expect can_be_new(before, line, words)
-      expect line != given or sorted_letters(given) == sorted_letters(before.original)
-    } else if attempt is :pass | :finish {
-      expect (line != given) == can_finish(sorted_letters(before.heap().piles()), words)
+      if can_be_new(before, given, fresh) {
+        expect words_of(plainly(line[given.size..])).all(word => fresh.has(word))
+        expect can_be_new(before, line, fresh)
+        expect line != given or sorted_letters(given) == sorted_letters(before.original)
+      } else if attempt is not :hint and can_be_new(before, given, words) {
+        expect can_be_new(before, line, words)
+        expect line != given or sorted_letters(given) == sorted_letters(before.original)
+      } else if attempt is :pass | :finish {
+        expect (line != given) == can_finish(sorted_letters(before.heap().piles()), words)
+      }
     }
   }
 }
@@ -891,4 +891,35 @@ test "a word with a new line behind it is hinted before one that leads only to a
   for _ in 0..4 { _ = game.answer("/finish") }
   expect game.poem.lines == ["morose", "or some", "so more", "some, or"]
   expect game.hinted().filter(word => word is "so" | "some").first() == "so"
+}
+
+// Words that lead to a new line, then those that lead only to repeats, and then dead ends.
+fn expect_hints_in_order(edit game: Game) {
+  words = game.fitting_words()
+  order = game.hinted().filter(word => words.has(word.lower_ascii())).map(word => {
+    line = "{game.poem.draft} {word}"
+    rest = crossed_off(sorted_letters(game.poem.original), line) else panic("it's in the heap")
+    (not can_be_new(game.poem, line, words), not can_finish(rest, words))
+  })
+
+  expect order.is_sorted()
+}
+
+test "as a poem's lines run out, the hints stay in a slow model's order" {
+  var game = each(Puzzle.all).game()
+  for _ in 0..20 {
+    expect_hints_in_order(edit game)
+    _ = game.answer("/finish")
+  }
+}
+
+test "whatever is laid and taken back, the hints are in a slow model's order" (
+  puzzle: Puzzle,
+  attempts: List<Attempt>,
+) {
+  var game = puzzle.game()
+  for attempt in attempts.first_items(30) {
+    for typed in game.typed_lines(attempt, puzzle) { _ = game.answer(typed) }
+    expect_hints_in_order(edit game)
+  }
 }
