@@ -396,6 +396,12 @@ fn Partner.best_rest(
     }
   }
 
+  if repeats.has(best) {
+    // Another order of the same words is easy to find, even where a search would be cut short.
+    reordered = Repeats.of(poem, @vocabulary, @word(pick).text).new_order(best[1..])
+    if (reordered else @search_behind(pick, poem, Set())) is some(rest) { best = [pick] + rest }
+  }
+
   if @has_rejected(best, poem)
       and not @is_rejected(pick, poem)
       and @search_behind(pick, poem, @rejected_positions(poem)) is some(rest) {

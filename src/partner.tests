@@ -192,3 +192,15 @@ test "a finish is never replaced by one with more words of no kind" {
   partner.remember([Pick { at: lexicon.words.size }])
   expect partner.outlook(Letters.of("owl")) == :finishable([pick_of("owl")])
 }
+
+test "when it can neither plan nor search, it follows a hinted word with a new order" {
+  rest = List.filled(100, [pick_of("jazz"), pick_of("quiz")][..]).join([])
+  line = phrase.text([pick_of("box")] + rest, lexicon.words)
+  var partner = Partner.new(lexicon.words, :plain, search_steps: 0), poem = Poem.new(line)
+  expect poem.lay(line)
+  partner.remember(rest)
+  partner.remember(rest + [pick_of("box")])
+  hints = partner.suggest(poem, 20).filter(hint => hint.pick.at == pick_of("box").at)
+  expect hints is [hint] and hint.outlook is :finishable(_)
+  expect not partner.leads_to_repeat(hints[0], poem)
+}
