@@ -41,3 +41,10 @@ play 'Khrushchev Krzysztof Vivaldi Zqxj' '/finish\n/finish\n/finish\n/finish\n' 
 word_list alexandriaconstantinopolism qu > list
 play 'Alexandria Constantinopolism Qqu' '\n' > out
 grep -q '^I pass' out
+
+# A long sentence took seconds for each reply, and four copies of it half a minute.
+address='Four score and seven years ago our fathers brought forth on this continent, a new nation,
+conceived in Liberty, and dedicated to the proposition that all men are created equal. '
+word_list etaoinshrdlucm '' > list
+play "$address$address$address$address" '\n/hint\n/finish\n' > out
+grep -q '^Every letter is used' out
