@@ -90,6 +90,11 @@
 - The search's budget is counted in steps and not in time, so the same moves get the same replies.
 - That budget doesn't grow with the sentence. Not knowing is a fair answer on a page of prose.
 - A sentence can be of any length. Above 600 letters the partner stops planning its grammar ahead.
+- With 200,000 listed words, a reply takes about two seconds at most, on a sentence of up to a page.
+  To that end, on a heap longer than a name it plans with a long list only when its words with a
+  kind won't do, and then mostly with those of the list that suit the heap best. If that fails too,
+  it may lay a line that ignores grammar. Its verdict may be that it doesn't know, where a move
+  would find a finish.
 - The end of the input counts as `/quit`. An unfinished line isn't part of the poem.
 - Ctrl-C ends the game at once. `/quit` is the way to leave with the poem.
 - The exit code is 2 for a command line, list or book that can't be used, and 1 if the input can't

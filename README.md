@@ -89,7 +89,9 @@ without them.
 
 - `--words FILE` teaches a word from each line, with no kind. A line that isn't one word of two
   letters or more is skipped. With 200,000 words and a name of 30 letters, a reply takes about a
-  third of a second, and about a second if every one of those words fits the name.
+  third of a second, and about a second if every one of those words fits the name. On a longer
+  sentence, up to a page, it takes about two seconds at most. The exception is a heap that no word
+  can finish, where `/hint` or a move after `/undo` can take three or four on a slow machine.
 - `--book FILE` gets a line for each `/learn` and `/ban`, and the next game follows those lines,
   after any list. You may edit it. A command that can't be written there is refused. A power cut
   during a write can leave part of that one line.

@@ -338,9 +338,10 @@ fn Partner.rank(edit self, poem: Poem, wanted: Size) -> List<Suggestion> {
   }
 
   heap = poem.heap()
-  var suggestions = List<Suggestion>(), flawless = 0
+  var suggestions = List<Suggestion>(), flawless = 0, passable = 0
   repeats = Repeats.of(poem, @vocabulary)
   (candidates, plans) = @candidates(poem, repeats)
+  is_crowded = planner.is_crowded(heap, @vocabulary)
   spec before = self
   for tried, pick in candidates {
     invariant every known, _ in before.finishes { @finishes.has(known) }
@@ -354,6 +355,10 @@ fn Partner.rank(edit self, poem: Poem, wanted: Size) -> List<Suggestion> {
     }
 
     if flawless == wanted { break }
+
+    // A crowd takes too long to search behind every word, once there are enough that will do.
+    rest = heap.without(@word(pick).letters)
+    if is_crowded and passable >= wanted and not @has_quick_finish(rest) { continue }
     var found = @weigh(pick, heap)
 
     // It holds one finish for each heap, and that may suit only some other word or line.
@@ -362,10 +367,9 @@ fn Partner.rank(edit self, poem: Poem, wanted: Size) -> List<Suggestion> {
       found = @weigh(pick, heap)
     }
 
-    if found.outlook is :finishable(_)
-        and @flaws(found.picks(), poem, repeats) == (false, false)
-        and @guesses(found.picks()) == 0 {
-      flawless += 1
+    if found.outlook is not :dead_end and @flaws(found.picks(), poem, repeats) == (false, false) {
+      passable += 1
+      if found.outlook is :finishable(_) and @guesses(found.picks()) == 0 { flawless += 1 }
     }
 
     suggestions.push(found)
@@ -377,6 +381,13 @@ fn Partner.rank(edit self, poem: Poem, wanted: Size) -> List<Suggestion> {
 
   suggestions.sort_by(found => gloom(found.outlook))
   suggestions
+}
+
+// It holds a finish, or finds one among the words that it would have with no list.
+fn Partner.has_quick_finish(self, heap: Letters) -> Bool {
+  @finishes.has(heap)
+    or search.hunt_among(heap, @vocabulary.words, @vocabulary.core, Repeats.new(), @search_steps)
+      is not none
 }
 
 // What should follow the word: the finish that it holds, unless a plan or a search has fewer flaws.

@@ -37,6 +37,15 @@ const endgame_steps = 60_000
 // Looking ahead takes time for each letter, so above this many the partner goes word by word.
 const max_letters = 600
 
+// A heap as short as a name is always planned with the whole of a list.
+const name_letters = 30
+
+// How many words with a kind go on a shortlist, and how many without.
+const shortlist_share = 1_000
+
+// How many more the search gets, from all over a crowd.
+const sample_size = 10_000
+
 // A line that goes one word further than `parent`, which is a position among the visited lines.
 type Branch { parent: Size, word: Size, place: Place, needs_comma: Bool, cost: F64, rank: F64 }
 
@@ -49,7 +58,12 @@ type Beam {
   word_costs: List<F64>,
   visits: List<Visit> = [],
   buckets: Map<Int, List<Branch>> = Map(),
+  crowd: Crowd? = none,
 }
+
+// More words than a bucket has steps for. Until the endgame, only those on a shortlist are tried.
+// It was drawn up when this many letters were left.
+type Crowd { words: List<Size>, shortlist: List<Size>, letters_left: Int }
 
 fn Taste.cost(self, word: Word) -> F64 {
   suits_mood = @mood is not :plain and word.moods.has(@mood)
@@ -70,22 +84,58 @@ fn Taste.is_rejected(self, word: Word) -> Bool { @rejected.has(word.text.lower_a
 // A long line is tempted to spend its good letters early, and leave the dregs for its end.
 fn strain_weight(letters_left: Int) -> F64 { 0.05 + 0.002 * F64(letters_left) }
 
-// Starts a search, with a branch for each of the usable words.
+// Starts a search, with a branch for each of the usable words, or a shortlist of a crowd.
 fn Beam.new(
   line: Str,
   heap: Letters,
   taste: Taste,
   vocabulary: Vocabulary,
   usable: [Size],
+  is_crowd: Bool = false,
 ) -> Beam {
   words = vocabulary.words
   var beam = Beam { vocabulary: words, taste, word_costs: List.filled(words.size, 0.0) }
   for at in usable { beam.word_costs[at] = taste.cost(words[at]) }
+  first = if is_crowd { beam.shortlist(heap, usable) } else { copy usable }
+  if is_crowd {
+    beam.crowd = Crowd { words: usable, shortlist: first, letters_left: heap.size() }
+  }
+
   for place, cost in grammar.readings(line, vocabulary) {
-    beam.visit(Visit { branch: none, heap, usable, trail: Repeats.start() }, place, cost)
+    beam.visit(Visit { branch: none, heap, usable: first, trail: Repeats.start() }, place, cost)
   }
 
   beam
+}
+
+// The words that would rank best on this heap, apart from their grammar.
+fn Beam.shortlist(self, heap: Letters, among: [Size]) -> List<Size> {
+  weight = strain_weight(heap.size())
+  ranked = search.fitting(heap, @vocabulary, among).sorted_by(at => {
+    @word_costs[at] + weight * balance.strain(heap.without(@vocabulary[at].letters))
+  })
+
+  [true, false].flat_map(has_kind => {
+    copy ranked.filter(at => @vocabulary[at].has_kind() == has_kind).first_items(shortlist_share)
+  })
+}
+
+// The heap's awkward letters change as it shrinks, so each third that goes calls for other words.
+fn Beam.renew_shortlist(edit self, heap: Letters) {
+  size = heap.size()
+  if @crowd is some(crowd) and endgame_letters < size <= crowd.letters_left * 2 / 3 {
+    shortlist = @shortlist(heap, crowd.words)
+    @crowd = Crowd { words: crowd.words, shortlist, letters_left: size }
+  }
+}
+
+// Where to look for words that fit, once a word after the parent has left this many letters.
+fn Beam.words_after(self, parent: Visit, letters_left: Int) -> [Size] {
+  if @crowd is some(crowd) and parent.heap.size() > endgame_letters {
+    if letters_left > endgame_letters { crowd.shortlist } else { crowd.words }
+  } else {
+    parent.usable
+  }
 }
 
 fn Beam.visit(edit self, take visit: Visit, place: Place, cost_so_far: F64) {
@@ -123,19 +173,21 @@ fn Beam.advance(edit self, letters_left: Int, steps: Int, repeats: Repeats) {
   var steps_left = steps, spare_steps = steps, seen = Map<(Letters, Place), List<Trail>>()
   for branch in @take_bucket(letters_left) {
     if steps_left <= 0 { return }
+    heap = @visits[branch.parent].heap.without(@vocabulary[branch.word].letters)
+    @renew_shortlist(heap)
     parent = @visits[branch.parent]
-    heap = parent.heap.without(@vocabulary[branch.word].letters)
+    among = @words_after(parent, letters_left)
     trail = repeats.follow(parent.trail, branch.word)
     edit better = seen.get_or_insert((heap, branch.place), [])
     if better.is_empty() {
-      steps_left -= parent.usable.size
+      steps_left -= among.size
     } else {
       if better.has(none) or better.has(trail) or spare_steps <= 0 { continue }
-      spare_steps -= parent.usable.size
+      spare_steps -= among.size
     }
 
     better.push(trail)
-    usable = search.fitting(heap, @vocabulary, parent.usable)
+    usable = search.fitting(heap, @vocabulary, among)
     @visit(Visit { branch, heap, usable, trail }, branch.place, branch.cost)
   }
 }
@@ -176,6 +228,13 @@ pub fn plans(
   search_plans(line, heap, Taste { ..taste, rejected: Set() }, vocabulary, repeats)
 }
 
+// So many words of no kind fit the heap that a bucket hasn't the steps to try them once.
+pub fn is_crowded(heap: Letters, vocabulary: Vocabulary) -> Bool {
+  heap.size() > name_letters
+    and vocabulary.words.count(word => not word.has_kind() and word.is_usable(heap))
+      > total_steps / heap.size()
+}
+
 fn search_plans(
   line: Str,
   heap: Letters,
@@ -189,17 +248,51 @@ fn search_plans(
   with_kind = usable.filter(at => vocabulary.words[at].has_kind())
   var best = Map<Size, Plan>()
   Beam.new(line, heap, taste, vocabulary, with_kind).add_plans(heap.size(), repeats, edit best)
-  if with_kind.size < usable.size {
+  if with_kind.size == usable.size { return best.values() }
+  if not is_crowded(heap, vocabulary) {
     Beam.new(line, heap, taste, vocabulary, usable).add_plans(heap.size(), repeats, edit best)
+    return best.values()
   }
 
+  // A crowd takes longer, so it's only tried when the words with a kind won't do.
+  words = vocabulary.words
+  taste.fall_back_on_search(heap, words, with_kind, repeats, edit best)
+  if taste.accepts_any(best, words) { return best.values() }
+  beam = Beam.new(line, heap, taste, vocabulary, usable, is_crowd: true)
+  shortlist = beam.visits[0].usable
+  beam.add_plans(heap.size(), repeats, edit best)
+
+  // The shortlist's words are much alike, so the search needs others for the line's end.
+  sample = usable.chunks(usable.size.ceil_div(sample_size)).map(chunk => chunk[0])
+  taste.fall_back_on_search(heap, words, shortlist + sample, repeats, edit best)
   best.values()
+}
+
+// Adds a plan if there's none that it accepts. A beam puts off costly words, and may be left with
+// letters that they can't take. The search ignores grammar, but takes the awkward letters first.
+fn Taste.fall_back_on_search(
+  self,
+  heap: Letters,
+  vocabulary: [Word],
+  among: [Size],
+  repeats: Repeats,
+  edit best: Map<Size, Plan>,
+) {
+  if @accepts_any(best, vocabulary) { return }
+  wanted = among.filter(at => not @is_rejected(vocabulary[at]))
+  picks = search.hunt_among(heap, vocabulary, wanted, repeats, total_steps) else return
+  best[picks[0].at] = Plan { first: picks[0], rest: picks[1..] }
 }
 
 pub fn Plan.picks(self) -> List<Pick> { [@first] + @rest }
 
-fn Beam.has_rejected(self, picks: [Pick]) -> Bool {
-  picks.any(pick => @taste.is_rejected(@vocabulary[pick.at]))
+// None of the words was taken back.
+fn Taste.accepts(self, picks: [Pick], vocabulary: [Word]) -> Bool {
+  not picks.any(pick => @is_rejected(vocabulary[pick.at]))
+}
+
+fn Taste.accepts_any(self, best: Map<Size, Plan>, vocabulary: [Word]) -> Bool {
+  best.any((_, plan) => @accepts(plan.picks(), vocabulary))
 }
 
 // Searches to the end of the line, and adds a plan for each first word that has none yet, or only
@@ -213,7 +306,7 @@ fn Beam.add_plans(take self, size: Int, repeats: Repeats, edit best: Map<Size, P
   for last in @take_bucket(0) {
     picks = @path(last).map(step => step.pick())
     if best.get(picks[0].at) is some(held)
-        and (not @has_rejected(held.picks()) or @has_rejected(picks)) {
+        and (@taste.accepts(held.picks(), @vocabulary) or not @taste.accepts(picks, @vocabulary)) {
       continue
     }
 

@@ -61,3 +61,51 @@ test "a line that can only end as a repeat doesn't hide one that reads the same"
 
   expect plans("", poem.heap(), plain_taste, vocabulary, Repeats.of(poem, vocabulary)).is_empty()
 }
+
+// 20,000 made-up words with no q, and then the given ones.
+fn with_crowd(texts: [Text]) -> Vocabulary {
+  var vocabulary = copy built_in
+  spelled = List.filled_by(20_000, number => {
+    [1, 10, 100, 1_000, 10_000].map(place => "{Char("etaoinshrd"[number / place % 10])}").join("")
+  })
+
+  vocabulary.add_list(spelled + texts)
+  vocabulary
+}
+
+// It's long enough for those words to be a crowd, and has no u.
+const prose =
+  "It was the best of times, it was the worst of times, it was the age of wisdom. ".repeat(5)
+
+test "a crowd changes no plan of a long line that can do without it" {
+  heap = Letters.of(prose)
+  expect is_crowded(heap, with_crowd([]))
+  expect plans("", heap, plain_taste, with_crowd([])) == plans("", heap, plain_taste, built_in)
+}
+
+test "it finds the words in a crowd that a long line needs" {
+  // The beam saves the first for its end. It would use up the j's that the second needs.
+  word = each("qat", "jjq")
+  vocabulary = with_crowd([word])
+  heap = Letters.of(prose + word.repeat(2))
+  best = plans("", heap, plain_taste, vocabulary).first() else panic("no plan was found")
+  expect phrase.letters_of(best.picks(), vocabulary.words) == heap
+}
+
+test "a word that was taken back is planned only after every line without it" {
+  taste = Taste { mood: :tender, rejected: Set.of(["heart", "at"]) }
+  found = plans("the", Letters.of("earth"), taste, built_in)
+  kept = found.map(plan => taste.accepts(plan.picks(), lexicon.words))
+  expect kept.has(true) and kept.has(false) and kept.reversed().is_sorted()
+}
+
+test "it still plans a line that needs a word which was taken back" {
+  // Only this word takes the v, and a line that puts it off soon uses up its other letters.
+  vocabulary = Vocabulary.new(
+    lexicon.words.filter(word => word.text == "dissolving" or not word.text.has('v'))
+  )
+  heap = Letters.of(prose[..40] + "dissolving")
+  taste = Taste { mood: :dreamy, rejected: Set.of(["dissolving"]) }
+  expect search_plans("", heap, taste, vocabulary, Repeats.new()).is_empty()
+  expect not plans("", heap, taste, vocabulary).is_empty()
+}

@@ -14,6 +14,9 @@ pub type Outlook =
 // A search that gets this many words deep is cut short, so that it can't overflow the stack.
 const max_words = 2_000
 
+// The words of a finish hardly ever average more letters than this.
+const long_word = 12
+
 // No list of the words that aren't banned, however long, has exactly the heap's letters.
 pub spec fn is_hopeless(heap: Letters, vocabulary: [Word]) -> Bool {
   every picks: List<Pick> { not is_finish(picks, vocabulary, heap) }
@@ -67,7 +70,16 @@ pub fn find_finish(heap: Letters, vocabulary: Vocabulary, steps: Int) -> Outlook
   if outlook is :finishable(_) { return outlook }
   listed = fitting(heap, words, vocabulary.listed.keys())
   if listed.is_empty() { return outlook }
-  search_among(heap, words, fitting(heap, words, vocabulary.core) + listed, steps)
+  among = fitting(heap, words, vocabulary.core) + listed
+
+  // Even one look through the words shows if there's a letter that none can take.
+  budget = if is_out_of_reach(heap, listed, steps) { min(among.size, steps) } else { steps }
+  search_among(heap, words, among, budget)
+}
+
+// Each word of a finish takes a look through the list, and the steps would run out on the way.
+fn is_out_of_reach(heap: Letters, listed: [Size], steps: Int) -> Bool {
+  heap.size() / long_word > steps / listed.size
 }
 
 // A dead end here is only a true one if no word that fits was left out.
@@ -145,12 +157,22 @@ pub fn find_new_finish(
 
   words = vocabulary.words
   core = fitting(heap, words, vocabulary.core).filter(at => not avoided.has(at))
-  var hunt = Hunt { vocabulary: words, repeats, steps_left: steps }
-  if hunt.explore([], heap, core) is some(picks) { return picks }
+  if hunt_among(heap, words, core, repeats, steps) is some(picks) { return picks }
   listed = fitting(heap, words, vocabulary.listed.keys()).filter(at => not avoided.has(at))
-  if listed.is_empty() { return none }
-  hunt = Hunt { vocabulary: words, repeats, steps_left: steps }
-  hunt.explore([], heap, core + listed)
+  if listed.is_empty() or is_out_of_reach(heap, listed, steps) { return none }
+  hunt_among(heap, words, core + listed, repeats, steps)
+}
+
+// The same, with just the words at these positions.
+pub fn hunt_among(
+  heap: Letters,
+  vocabulary: [Word],
+  among: [Size],
+  repeats: Repeats,
+  steps: Int,
+) -> List<Pick>? {
+  var hunt = Hunt { vocabulary, repeats, steps_left: steps }
+  hunt.explore([], heap, among)
 }
 
 type Hunt {
@@ -264,7 +286,9 @@ fn openers(heap: Letters, letter: Letter, vocabulary: [Word], usable: [Size]) ->
   }
 
   var found = usable.filter(at => vocabulary[at].letters.counts[letter] > 0)
-  found.sort_by_int(at => {
+
+  // Unlike `sort_by_int`, this works out each word's key only once.
+  found.sort_by(at => {
     balance.strain(heap.without(vocabulary[at].letters)).to_int_clamped(0, 1 << 50)
   })
 

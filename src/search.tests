@@ -127,3 +127,11 @@ test "the search for a new line keeps to its budget" {
   expect find_new_finish(heap, built_in, Repeats.new(), 100_000) is none
   expect find_new_finish(Letters.of("owl"), built_in, Repeats.new(), 0) is none
 }
+
+test "a heap that's out of reach with a list is still a dead end if no word takes a letter" {
+  var vocabulary = vocabulary_of(["a"])
+  vocabulary.add_list(["b", "ab", "aab"])
+  heap = "ab".repeat(100)
+  expect find_finish(Letters.of(heap), vocabulary, 12) == :unknown
+  expect find_finish(Letters.of(heap + "c"), vocabulary, 12) == :dead_end
+}
