@@ -229,6 +229,12 @@ pub fn Partner.choose(edit self, poem: Poem, is_asked: Bool = false) -> Suggesti
 // Searches for another line, if this one is a repeat or has a word that was taken back. It settles
 // for such a word only in place of a repeat.
 fn Partner.better_line(self, best: Suggestion, poem: Poem) -> Suggestion? {
+  claim if result is some(found) {
+    found.outlook is :finishable(_)
+      and is_finish(found.picks(), @vocabulary.words, poem.heap())
+      and not @leads_to_repeat(found, poem)
+  }
+
   is_repeat = @leads_to_repeat(best, poem)
   if (is_repeat or @has_rejected(best.picks(), poem))
       and @search_past_rejected(poem) is some(found) {
@@ -304,25 +310,35 @@ pub fn Partner.suggest(edit self, poem: Poem, wanted: Size) -> List<Suggestion> 
   claim every suggestion in result { @can_offer(suggestion, poem.heap()) }
   claim every suggestion in result { not @would_repeat([suggestion.pick], poem) }
 
-  var ranked = @rank(poem, wanted)
-  if ranked.first() is some(best) {
-    first = @better_line(best, poem) else best
-    ranked = [first] + ranked.filter(other => other.pick.at != first.pick.at)
+  ranked = @rank(poem, wanted)
+  var suggestions = ranked.filter(found => not @would_repeat([found.pick], poem))
+  if ranked.first() is some(best) and @better_line(best, poem) is some(better) {
+    @hold(better)
+    prove @can_offer(better, poem.heap()) and not @would_repeat([better.pick], poem)
+    suggestions.retain(other => other.pick.at != better.pick.at)
+    suggestions.insert(0, better)
+  } else if suggestions.first() is some(first) {
+    @hold(first)
+  }
 
-    // It may not find that line again, whichever of the two lays its first word.
-    if first.outlook is :finishable(rest) {
-      @insist_on(first.picks())
-      @insist_on(rest)
+  prove every suggestion in suggestions { @can_offer(suggestion, poem.heap()) }
+  prove every suggestion in suggestions { not @would_repeat([suggestion.pick], poem) }
+  suggestions.truncate(wanted)
+  suggestions
+}
+
+// It may not find a hint's line again, whichever of the two lays the first word.
+fn Partner.hold(edit self, hint: Suggestion) {
+  claim every heap: Letters {
+    if hint.outlook is :finishable(_) and is_finish(hint.picks(), @vocabulary.words, heap) {
+      @can_offer(hint, heap)
     }
   }
 
-  var suggestions = List<Suggestion>()
-  for found in ranked {
-    if suggestions.size == wanted { break }
-    if not @would_repeat([found.pick], poem) { suggestions.push(found) }
+  if hint.outlook is :finishable(rest) {
+    @insist_on(hint.picks())
+    @insist_on(rest)
   }
-
-  suggestions
 }
 
 pub fn Partner.has_word_for(self, heap: Letters) -> Bool {

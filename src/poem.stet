@@ -55,10 +55,12 @@ pub spec fn Poem.has_line(self, line: Str) -> Bool {
   any had in @lines { wording(had) == wording(line) }
 }
 
-// Whether these words would make the line in progress the same as a finished one.
+// Whether these words would complete the line in progress, and make it the same as a finished one.
 pub fn Poem.is_repeated_by(self, words: Str, needs_comma: Bool = false) -> Bool {
-  claim result == @has_line(letters.joined(@draft, words, needs_comma))
+  claim result
+    == (Letters.of(words) == @heap() and @has_line(letters.joined(@draft, words, needs_comma)))
 
+  if Letters.of(words) != @heap() { return false }
   longer = wording(letters.joined(@draft, words, needs_comma))
   @lines.any(line => wording(line) == longer)
 }
