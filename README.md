@@ -133,7 +133,8 @@ Verdicts and hints:
 - It never forgets that a heap has a finish. Only a ban on a word of the finish that it holds can
   withdraw the promise.
 - Its answer to your words doesn't spoil the line. If it holds or finds a finish of what you leave,
-  then afterward the line is complete, or it still holds a finish. That answer may be a pass.
+  then afterward the line is complete, or it still holds a finish. That answer is then a pass only
+  if the poem has a line and its search finds no new one.
 - It never lays a word and, in the same reply, says that none of its words will finish that line.
 
 Repeats (which lines count as the same is only tested):

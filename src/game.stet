@@ -147,6 +147,15 @@ pub fn Game.play(edit self, move: Command) {
     @poem.lines.size == lines.size + 1 or @is_promised()
   }
 
+  // With a finish in reach, that answer is a pass only if its search finds no new line.
+  claim if move is :lay(words)
+      and succeeds
+      and (old @partner).can_find_finish((old @poem).heap().without(Letters.of(words)))
+      and @poem.lines.size == lines.size
+      and @poem.draft == letters.joined(old @poem.draft, words) {
+    not lines.is_empty() and @partner.sees_no_new_line(@poem)
+  }
+
   // It never lays a word and then calls what that word leaves hopeless.
   claim if succeeds and @poem.lines.size == lines.size and @ends_by_giving_up() {
     (if move is :pass | :finish { @poem == old @poem })
@@ -207,6 +216,12 @@ fn Game.partner_turn(edit self, is_asked: Bool) {
   // The partner never spoils a line, even one that the player has only just left it.
   claim if (old self).is_in_reach() {
     @poem.lines.size == (old @poem.lines).size + 1 or @is_promised()
+  }
+
+  claim if (old self).is_in_reach()
+      and @poem.lines.size == (old @poem.lines).size
+      and @poem.draft == old @poem.draft {
+    not @poem.lines.is_empty() and @partner.sees_no_new_line(@poem)
   }
 
   claim if @has_repeated(old @poem) { is_asked and (old self).owes_repeat() }

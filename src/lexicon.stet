@@ -42,7 +42,7 @@ pub type Word {
   pub readonly roles: List<Role> = [],
   pub readonly moods: List<Mood> = [],
   pub is_banned: Bool = false,
-} where letters == Letters.of(text)
+} where letters == Letters.of(text) and not letters.is_empty()
 
 pub fn Word.new(text: Str) -> Word { Word { text, letters: Letters.of(text) } }
 

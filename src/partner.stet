@@ -202,12 +202,16 @@ pub fn Partner.choose(edit self, poem: Poem, is_asked: Bool = false) -> Suggesti
   claim if result is some(choice) { @can_offer(choice, poem.heap()) }
   claim if result is some(choice) { choice.outlook is not :dead_end }
 
-  // It never spoils a line that it can find a finish for, and passes on one only to avoid a repeat.
+  // It never spoils a line that it can find a finish for. It passes on one only to avoid a repeat,
+  // when its search finds no new line.
   claim if (old self).can_find_finish(poem.heap()) and not poem.heap().is_empty() {
     if result is some(choice) {
       choice.outlook is :finishable(_)
     } else {
-      not is_asked and not poem.lines.is_empty() and @knows_finish(poem.heap())
+      not is_asked
+        and not poem.lines.is_empty()
+        and @knows_finish(poem.heap())
+        and @sees_no_new_line(poem)
     }
   }
 
@@ -219,6 +223,8 @@ pub fn Partner.choose(edit self, poem: Poem, is_asked: Bool = false) -> Suggesti
   if outlook is :dead_end { return none }
   best = try @best_word(poem)
   choice = @better_line(best, poem) else best
+  prove if @leads_to_repeat(choice, poem) { @sees_no_new_line(poem) }
+  prove @sees_no_new_line(poem) == (old self).sees_no_new_line(poem)
   if @leads_to_repeat(choice, poem) and not (is_asked and outlook is :finishable(_)) { return none }
 
   // It may not find that line again next turn.
@@ -234,6 +240,8 @@ fn Partner.better_line(self, best: Suggestion, poem: Poem) -> Suggestion? {
       and is_finish(found.picks(), @vocabulary.words, poem.heap())
       and not @leads_to_repeat(found, poem)
   }
+
+  claim if result is none and @leads_to_repeat(best, poem) { @sees_no_new_line(poem) }
 
   is_repeat = @leads_to_repeat(best, poem)
   if (is_repeat or @has_rejected(best.picks(), poem))
