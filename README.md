@@ -127,6 +127,8 @@ Verdicts and hints:
   words will finish this line" only when there's no finish. Otherwise it says that it doesn't know.
 - A hint names one of its words that fits the heap. What it says of the letters that the word would
   leave is true in the same way.
+- When it holds a finish, its first hint has one, unless the finish that it holds is one word that
+  completes a repeat. Before the poem has a line, there's no exception.
 - Once it has said that a line can be finished, `/finish` completes the line with its own words.
   `/pass` completes it too, or lays one of its words and still holds a finish. The same goes when a
   hint has said that a word leaves a finish.

@@ -50,6 +50,10 @@ spec fn Game.ends_by_giving_up(self) -> Bool {
   @replies.last() == "None of my words will finish this line. Use one of your own, or /undo."
 }
 
+spec fn promises_finish(hint: Str) -> Bool {
+  hint.ends_with("uses the last letter") or hint.ends_with("leaves a finish")
+}
+
 // Since then, a line has joined the poem that was in it already.
 spec fn Game.has_repeated(self, before: Poem) -> Bool {
   @poem.lines.size > before.lines.size and before.has_line(@poem.lines[before.lines.size])
@@ -267,6 +271,16 @@ fn Game.partner_lays(edit self, picks: [Pick]) {
 }
 
 fn Game.hint(edit self) {
+  // When it holds a finish, the first hint has one, unless that's one word that completes a repeat.
+  claim if (old @partner).has_finish_to_hint(@poem) {
+    @replies.get((old @replies).size) is some(first) and promises_finish(first)
+  }
+
+  // Before the poem has a line, there's no exception.
+  claim if (old self).is_promised() and @poem.lines.is_empty() {
+    @replies.get((old @replies).size) is some(first) and promises_finish(first)
+  }
+
   suggestions = @partner.suggest(@poem, hint_count)
   if not @partner.has_word_for(@poem.heap()) {
     @say("None of my words fits this heap.")
@@ -290,6 +304,8 @@ fn Game.hint_line(self, suggestion: Suggestion) -> Text {
     or (result == start + "leaves no finish in my words"
       and is_hopeless(rest, @partner.vocabulary.words))
     or result == start + "I don't know where it leads"
+
+  claim if suggestion.outlook is :finishable(_) { promises_finish(result) }
 
   "  {@partner.word(suggestion.pick).text.pad_end(14)} {prospect(suggestion.outlook)}"
 }

@@ -80,6 +80,24 @@ pub spec fn Partner.sees_no_new_line(self, poem: Poem) -> Bool {
   @search_for_new_line(poem) is none
 }
 
+// It holds a finish, and that isn't just one word which would complete a repeat.
+pub spec fn Partner.has_finish_to_hint(self, poem: Poem) -> Bool {
+  picks = @finishes.get(poem.heap()) else return false
+  not poem.heap().is_empty() and not (picks.size == 1 and @completes_repeat(picks[0].at, poem))
+}
+
+spec fn Partner.completes_repeat(self, at: Size, poem: Poem) -> Bool {
+  @would_repeat([Pick { at }], poem) or @would_repeat([Pick { at, needs_comma: true }], poem)
+}
+
+spec fn Partner.can_hint(self, suggestion: Suggestion, poem: Poem) -> Bool {
+  @can_offer(suggestion, poem.heap()) and not @would_repeat([suggestion.pick], poem)
+}
+
+spec fn Partner.is_hint_with_finish(self, suggestion: Suggestion, poem: Poem) -> Bool {
+  suggestion.outlook is :finishable(_) and not @would_repeat([suggestion.pick], poem)
+}
+
 // How many words it will search behind, beyond those that it has plans for.
 const max_unplanned = 8
 
@@ -117,6 +135,7 @@ pub fn Partner.outlook(edit self, heap: Letters) -> Outlook {
   claim (result is :finishable(_)) == @knows_finish(heap)
   claim (result is :finishable(_)) == (old self).can_find_finish(heap)
   claim if (old self).has_hope(heap) { result is not :dead_end }
+  claim if (old @finishes).get(heap) is some(picks) { result == :finishable(picks) }
 
   if @finishes.get(heap) is some(picks) { return :finishable(picks) }
   var outlook = search.find_finish(heap, @vocabulary, @search_steps)
@@ -318,21 +337,43 @@ pub fn Partner.suggest(edit self, poem: Poem, wanted: Size) -> List<Suggestion> 
   claim every suggestion in result { @can_offer(suggestion, poem.heap()) }
   claim every suggestion in result { not @would_repeat([suggestion.pick], poem) }
 
+  claim if (old self).has_finish_to_hint(poem) and wanted > 0 {
+    result.size > 0 and result[0].outlook is :finishable(_)
+  }
+
   ranked = @rank(poem, wanted)
-  var suggestions = ranked.filter(found => not @would_repeat([found.pick], poem))
+  var suggestions = @without_repeats(ranked, poem)
   if ranked.first() is some(best) and @better_line(best, poem) is some(better) {
     @hold(better)
-    prove @can_offer(better, poem.heap()) and not @would_repeat([better.pick], poem)
+    prove @can_hint(better, poem)
+    prove every suggestion in suggestions { @can_hint(suggestion, poem) }
     suggestions.retain(other => other.pick.at != better.pick.at)
     suggestions.insert(0, better)
   } else if suggestions.first() is some(first) {
     @hold(first)
   }
 
-  prove every suggestion in suggestions { @can_offer(suggestion, poem.heap()) }
-  prove every suggestion in suggestions { not @would_repeat([suggestion.pick], poem) }
+  prove every suggestion in suggestions { @can_hint(suggestion, poem) }
   suggestions.truncate(wanted)
   suggestions
+}
+
+// Leaves out each word that would complete a repeat.
+fn Partner.without_repeats(self, ranked: [Suggestion], poem: Poem) -> List<Suggestion> {
+  proved require ranked.sorted((a, b) => gloom(a.outlook) < gloom(b.outlook))
+  proved require every suggestion in ranked { @can_offer(suggestion, poem.heap()) }
+  claim every suggestion in result { @can_hint(suggestion, poem) }
+  claim if any suggestion in ranked { @is_hint_with_finish(suggestion, poem) } {
+    result.size > 0 and result[0].outlook is :finishable(_)
+  }
+
+  kept = ranked.filter(found => not @would_repeat([found.pick], poem))
+  prove kept.sorted((a, b) => gloom(a.outlook) < gloom(b.outlook))
+  prove if any suggestion in ranked { @is_hint_with_finish(suggestion, poem) } {
+    any suggestion in kept { suggestion.outlook is :finishable(_) }
+  }
+
+  kept
 }
 
 // It may not find a hint's line again, whichever of the two lays the first word.
@@ -361,6 +402,11 @@ fn Partner.rank(edit self, poem: Poem, wanted: Size) -> List<Suggestion> {
     result.size > 0 and result[0].outlook is :finishable(_)
   }
 
+  claim result.sorted((a, b) => gloom(a.outlook) < gloom(b.outlook))
+  claim if (old self).has_finish_to_hint(poem) and wanted > 0 {
+    any suggestion in result { @is_hint_with_finish(suggestion, poem) }
+  }
+
   heap = poem.heap()
   var suggestions = List<Suggestion>(), flawless = 0, passable = 0
   repeats = Repeats.of(poem, @vocabulary)
@@ -371,11 +417,15 @@ fn Partner.rank(edit self, poem: Poem, wanted: Size) -> List<Suggestion> {
     invariant every known, _ in before.finishes { @finishes.has(known) }
     invariant every suggestion in suggestions { @can_offer(suggestion, heap) }
     invariant if flawless > 0 {
-      any suggestion in suggestions { suggestion.outlook is :finishable(_) }
+      any suggestion in suggestions { @is_hint_with_finish(suggestion, poem) }
     }
 
-    invariant if any earlier in candidates[..tried] { before.keeps_finish(earlier, heap) } {
-      any suggestion in suggestions { suggestion.outlook is :finishable(_) }
+    invariant every earlier in candidates[..tried] {
+      if before.keeps_finish(earlier, heap) {
+        any suggestion in suggestions {
+          suggestion.pick == earlier and suggestion.outlook is :finishable(_)
+        }
+      }
     }
 
     if flawless == wanted { break }
@@ -391,7 +441,9 @@ fn Partner.rank(edit self, poem: Poem, wanted: Size) -> List<Suggestion> {
       found = @weigh(pick, heap)
     }
 
-    if found.outlook is not :dead_end and @flaws(found.picks(), poem, repeats) == (false, false) {
+    if found.outlook is not :dead_end
+        and not @would_repeat([pick], poem)
+        and @flaws(found.picks(), poem, repeats) == (false, false) {
       passable += 1
       if found.outlook is :finishable(_) and @guesses(found.picks()) == 0 { flawless += 1 }
     }
@@ -486,12 +538,22 @@ fn Partner.candidates(edit self, poem: Poem, repeats: Repeats) -> (List<Pick>, L
     any pick in result.0 { @keeps_finish(pick, poem.heap()) }
   }
 
+  claim if (old self).has_finish_to_hint(poem) {
+    any pick in result.0 {
+      @keeps_finish(pick, poem.heap()) and not @would_repeat([pick], poem)
+    }
+  }
+
   heap = poem.heap()
   taste = @taste(poem)
   planned = planner.plans(poem.draft, heap, taste, @vocabulary, repeats)
   var known = List<Plan>()
   if @outlook(heap) is :finishable(held) {
     picks = repeats.new_order(held) else held
+    proof only_a_whole_finish_repeats(self, picks, poem)
+    prove if (old self).has_finish_to_hint(poem) {
+      picks.size > 0 and not @completes_repeat(picks[0].at, poem)
+    }
 
     // It may have been planned to follow other words, so it loses any comma.
     if picks.first() is some(first) {
@@ -529,9 +591,39 @@ fn Partner.candidates(edit self, poem: Poem, repeats: Repeats) -> (List<Pick>, L
   picks.extend(known.map(plan => plan.first))
 
   picks = layable(picks, heap, @vocabulary.words)
-  prove known.is_empty() or any pick in picks { @keeps_finish(pick, heap) }
+  prove known.is_empty()
+    or any pick in picks { pick.at == known[0].first.at and @keeps_finish(pick, heap) }
+  prove if (old self).has_finish_to_hint(poem) {
+    known.size > 0 and not @completes_repeat(known[0].first.at, poem)
+  }
+
+  prove if (old self).has_finish_to_hint(poem) {
+    any pick in picks {
+      @keeps_finish(pick, heap) and not @would_repeat([pick], poem)
+    }
+  }
+
   picks.sort_by(pick => @is_rejected(pick, poem))
   (picks, planned + known)
+}
+
+// Every word has a letter, so the first of several can't complete the line.
+proof fn only_a_whole_finish_repeats(partner: Partner, picks: [Pick], poem: Poem) {
+  require is_finish(picks, partner.vocabulary.words, poem.heap())
+  claim if picks.size > 1 { not partner.completes_repeat(picks[0].at, poem) }
+
+  if picks.size > 1 {
+    spec words = partner.vocabulary.words
+    prove every letter in 0..26 {
+      phrase.tally(picks[2..], words, letter) >= 0
+        and poem.heap().counts[letter]
+          == words[picks[0].at].letters.counts[letter]
+            + words[picks[1].at].letters.counts[letter]
+            + phrase.tally(picks[2..], words, letter)
+    }
+
+    prove words[picks[0].at].letters != poem.heap()
+  }
 }
 
 // The planner isn't proved, so what it proposes is checked here. This also drops repeated words.

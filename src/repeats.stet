@@ -69,6 +69,9 @@ pub fn Repeats.has(self, picks: [Pick]) -> Bool {
 // that fails is a line of the poem, so it never tries many more than the poem has lines.
 pub fn Repeats.new_order(self, picks: [Pick]) -> List<Pick>? {
   claim if result is some(order) { finishes_alike(order, picks) }
+  claim if result is some(order) {
+    order.size == picks.size and if picks.size == 1 { order[0].at == picks[0].at }
+  }
 
   if not @has(picks) { return picks }
 
