@@ -145,6 +145,12 @@ Repeats (which lines count as the same is only tested):
 - `/finish` and `/pass` can complete a repeat, but only when the partner has a finish to promise and
   its search finds no new line.
 
+Words that you take back (that case and punctuation don't tell them apart is only tested):
+- `/undo` notes the word against the line in progress, and no other. No move forgets it, or notes
+  any other word.
+- The partner lays a word that was taken back from this line only when its search finds no new line
+  without such words. The promises above hold whatever has been taken back.
+
 Teaching and banning (that case doesn't tell words apart is only tested):
 - The partner never lays or hints a word whose latest command was `/ban`, nor holds a finish with
   one.
@@ -158,7 +164,8 @@ Teaching and banning (that case doesn't tell words apart is only tested):
 - The planner, which looks for finishes that read well, isn't proved. Each finish from it is filed
   under the letters that it really has, and each word is checked against the heap and the bans.
 - The searches' way of steering clear of repeats isn't proved either. The rule on repeats holds
-  because each choice and each hint is checked against the poem's lines.
+  because each choice and each hint is checked against the poem's lines. In the same way, each choice
+  is checked against the words that were taken back.
 - The proofs say nothing of a run that crashes or never ends. An index that's out of range, or a
   word of the partner's that the heap refuses, would stop the game.
 
@@ -174,14 +181,17 @@ Teaching and banning (that case doesn't tell words apart is only tested):
 - That the next game with your book and list knows and bans just what this one did, that a bad book
   or a full disk leaves the book as it was, and that two games can share one.
 - That a list never costs a game its opening "This line can be finished".
-- That 200,000 words or a long poem don't make a reply take many seconds. The times above were
-  measured by hand.
+- That 200,000 words or a long poem don't make a reply take many seconds, and that a list still
+  finishes a long sentence that needs it. The times above were measured by hand.
 - How the line, the heap and the poem are shown. Generated games are compared with one on paper.
 - That the search does find finishes and dead ends, and doesn't just say that it doesn't know. It's
   compared with a slow model.
 - That the partner finds a new line while there is one, and keeps heading for it word by word. Short
   heaps are played until their lines run out, and compared with a slow model. On a hard heap the
   search may be cut short first.
+- That it finds a new line with no word that you took back while there is one, and that the first
+  hint heads for it. Also that hints with a new line come before those with only repeats. Generated
+  games on short heaps are compared with a slow model.
 - That a finished line in the partner's own words counts as a finish of the next one, whatever marks
   stand in it, and that a mark is never "new to me".
 - That without a finish the partner still lays a word when it doesn't know where that leads, which

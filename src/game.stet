@@ -16,6 +16,8 @@ pub type Game { pub readonly poem: Poem, partner: Partner, replies: List<Text> =
   claim every method { @poem.original == old @poem.original }
   // `play` claims this of every move but a lesson.
   claim every method except [play, teach] { @keeps_words_and_finishes(old @partner) }
+  // And this of every move but /undo.
+  claim every method except [play, undo] { @partner.keeps_rejections(old @partner) }
 
 // The partner has the same words, and a finish that was promised isn't forgotten.
 spec fn Game.keeps_words_and_finishes(self, before: Partner) -> Bool {
@@ -108,10 +110,16 @@ pub fn Game.play(edit self, move: Command) {
     typed.bytes.is_prefix_of(@poem.line(lines.size).bytes)
   }
 
-  // /undo takes one word or mark off the line, and no more.
+  // /undo takes one word or mark off the line, and no more. Each line keeps the words that were
+  // taken back from it, for the whole game.
   claim if move is :undo and succeeds {
     at = if (old @poem.draft).is_empty() { lines.size - 1 } else { lines.size }
-    any word: Text { is_cut((old @poem).line(at), @poem.line(at), word) }
+    any word: Text {
+      is_cut((old @poem).line(at), @poem.line(at), word)
+        and @partner.adds_rejection(@poem.lines.size, word, old @partner)
+    }
+  } else {
+    @partner.keeps_rejections(old @partner)
   }
 
   claim if move is :hint | :mood(_) | :teach(_) | :show_words | :show_poem | :help | :quit {
@@ -248,6 +256,7 @@ fn Game.partner_lays(edit self, picks: [Pick]) {
 
   // All that the partner lays comes through here.
   proved require phrase.is_allowed(picks, @partner.vocabulary.words)
+  proved require every pick in picks { @partner.is_welcome(pick, @poem) }
   spec line = followed_by(old @poem.draft, picks, old @partner.vocabulary.words)
   claim if phrase.is_finish(picks, @partner.vocabulary.words, (old @poem).heap()) {
     @poem.lines == old @poem.lines + [line]

@@ -27,6 +27,8 @@ pub type Partner {
       and @search_steps == old @search_steps
       and every heap, _ in old @finishes { @finishes.has(heap) }
   }
+  // It never forgets a word that was taken back, nor moves one to another line.
+  claim every method except [note_rejection] { identical(@rejected, old @rejected) }
 
 // A word to lay next, and the outlook for the heap that it leaves.
 pub data Suggestion { pick: Pick, outlook: Outlook }
@@ -78,6 +80,34 @@ spec fn Partner.keeps_finish(self, pick: Pick, heap: Letters) -> Bool {
 
 pub spec fn Partner.sees_no_new_line(self, poem: Poem) -> Bool {
   @search_for_new_line(poem) is none
+}
+
+// The same words have been taken back from each line.
+pub spec fn Partner.keeps_rejections(self, before: Partner) -> Bool {
+  identical(@rejected, before.rejected)
+}
+
+// That word has now been taken back from the line at that position, and nothing else has changed.
+pub spec fn Partner.adds_rejection(self, line: Int, word: Str, before: Partner) -> Bool {
+  every at: Size, name: Text {
+    @rejected.has((at, name))
+      == (before.rejected.has((at, name)) or (at == line and name == lexicon.bare(word)))
+  }
+}
+
+// The word wasn't taken back from this line, or its search finds no new line without such words.
+pub spec fn Partner.is_welcome(self, pick: Pick, poem: Poem) -> Bool {
+  word = @vocabulary.words.get(pick.at) else return true
+  not @rejected.has((poem.lines.size, lexicon.bare(word.text)))
+    or @search_past_rejected(poem) is none
+}
+
+// That's true of the word, and of all the rest of any finish that it begins.
+spec fn Partner.is_all_welcome(self, suggestion: Suggestion, poem: Poem) -> Bool {
+  @is_welcome(suggestion.pick, poem)
+    and if suggestion.outlook is :finishable(rest) {
+      every pick in rest { @is_welcome(pick, poem) }
+    }
 }
 
 // It holds a finish, and that isn't just one word which would complete a repeat.
@@ -204,6 +234,8 @@ pub fn Partner.note_line(edit self, line: Str) {
 
 // The word has been taken back from the poem's line in progress.
 pub fn Partner.note_rejection(edit self, word: Str, poem: Poem) {
+  claim @adds_rejection(poem.lines.size, word, old self)
+
   @rejected.add((poem.lines.size, lexicon.bare(word)))
 }
 
@@ -238,6 +270,8 @@ pub fn Partner.choose(edit self, poem: Poem, is_asked: Bool = false) -> Suggesti
     is_asked and (old self).can_find_finish(poem.heap()) and (old self).sees_no_new_line(poem)
   }
 
+  claim if result is some(choice) { @is_all_welcome(choice, poem) }
+
   outlook = @outlook(poem.heap())
   if outlook is :dead_end { return none }
   best = try @best_word(poem)
@@ -261,6 +295,7 @@ fn Partner.better_line(self, best: Suggestion, poem: Poem) -> Suggestion? {
   }
 
   claim if result is none and @leads_to_repeat(best, poem) { @sees_no_new_line(poem) }
+  claim @is_all_welcome(result else best, poem)
 
   is_repeat = @leads_to_repeat(best, poem)
   if (is_repeat or @has_rejected(best.picks(), poem))
