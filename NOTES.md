@@ -1,11 +1,8 @@
 # Notes
 
 ## Open questions
-- What should happen when the only finishes left are repeats, as on `zapped` after one `/finish`?
-  Rules 3 and 13 clash there. The ticket on repeats doesn't name rule 3, and your earlier cases say
-  "This line can be finished" on such a board. So that promise stands: `/finish` lays the repeat,
-  and `/pass`, which has always kept the promise too, lays its next word. Would you rather have a
-  fourth verdict, such as "I can only repeat a line", and no repeat at all?
+- `/undo` takes back "cat,dog" or "dirty--room" as one word. Should the partner then avoid each half?
+  For now it avoids neither, just as it calls the whole "new to me".
 
 ## Rules that must always hold
 1. Every finished line uses exactly the letters of my original, each as many times.
@@ -54,7 +51,8 @@
   and reading each of , . ; : ! ? as a space. Only finished lines count, so not the title, nor a
   line that `/undo` has reopened.
 - A new line comes before all of the partner's taste. When it finds only repeats, it answers my
-  words with a pass, since I haven't asked for its finish. A verdict counts a repeat as a finish.
+  words with a pass, since I haven't asked for its finish. A verdict counts a repeat as a finish,
+  and there's no fourth verdict for that.
 - `/hint` leaves out a word that would complete a repeat, and says so if that leaves none. A word
   that it can only follow with a repeat still "leaves a finish", but comes after those with a new
   one.
@@ -66,7 +64,7 @@
 - Each line, by its number, keeps the words that were taken back from it for the whole game, even
   when it's finished and reopened. They don't count against any other line.
 - A word that's taken back counts in any case and without the punctuation around it, so taking back
-  "Cat," counts against "cat". "cat,dog" is one word, and counts against neither.
+  "Cat," counts against "cat".
 - It avoids the words of the title and of the poem so far, but rules 5, 13 and 16 come first.
 - It puts a comma before a word that starts a new clause, but never straight after a mark, nor
   against rule 15. So `"wolves weep", I` has one. Taking that word back leaves the comma.
