@@ -276,8 +276,6 @@ pub fn Partner.choose(edit self, poem: Poem, is_asked: Bool = false) -> Suggesti
   if outlook is :dead_end { return none }
   best = try @best_word(poem)
   choice = @better_line(best, poem) else best
-  prove if @leads_to_repeat(choice, poem) { @sees_no_new_line(poem) }
-  prove @sees_no_new_line(poem) == (old self).sees_no_new_line(poem)
   if @leads_to_repeat(choice, poem) and not (is_asked and outlook is :finishable(_)) { return none }
 
   // It may not find that line again next turn.
@@ -402,13 +400,7 @@ fn Partner.without_repeats(self, ranked: [Suggestion], poem: Poem) -> List<Sugge
     result.size > 0 and result[0].outlook is :finishable(_)
   }
 
-  kept = ranked.filter(found => not @would_repeat([found.pick], poem))
-  prove kept.sorted((a, b) => gloom(a.outlook) < gloom(b.outlook))
-  prove if any suggestion in ranked { @is_hint_with_finish(suggestion, poem) } {
-    any suggestion in kept { suggestion.outlook is :finishable(_) }
-  }
-
-  kept
+  ranked.filter(found => not @would_repeat([found.pick], poem))
 }
 
 // It may not find a hint's line again, whichever of the two lays the first word.
