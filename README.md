@@ -58,7 +58,8 @@ words that it doesn't know. Nothing is saved but your book, if you name one.
 The partner looks for a line that the poem doesn't have yet, whoever laid the others, and that
 matters more to it than its mood or its other tastes. Capitals and `, . ; : ! ?` don't make a line
 new, so "Dirty, room!" repeats "dirty room", but "room dirty" and "dirty - room" don't. `/hint`
-leaves out a word that would complete a repeat. You may repeat any line yourself.
+leaves out a word that would complete a repeat, and lists those that lead to a new line first. You
+may repeat any line yourself.
 
 When it finds only repeats, it answers your words with a pass. It still says "This line can be
 finished", and keeps that promise if you ask: `/finish` lays the repeat, and `/pass` its next word.
@@ -90,8 +91,8 @@ without them.
 - `--words FILE` teaches a word from each line, with no kind. A line that isn't one word of two
   letters or more is skipped. With 200,000 words and a name of 30 letters, a reply takes about a
   third of a second, and about a second if every one of those words fits the name. On a longer
-  sentence, up to a page, it takes about two seconds at most. The exception is a heap that no word
-  can finish, where `/hint` or a move after `/undo` can take three or four on a slow machine.
+  sentence, up to a page, it takes about two seconds at most. Where it can find no finish, and
+  you've taken a word back from the line, it can take three or four on a slow machine.
 - `--book FILE` gets a line for each `/learn` and `/ban`, and the next game follows those lines,
   after any list. You may edit it. A command that can't be written there is refused. A power cut
   during a write can leave part of that one line.
@@ -164,8 +165,8 @@ Teaching and banning (that case doesn't tell words apart is only tested):
 - The planner, which looks for finishes that read well, isn't proved. Each finish from it is filed
   under the letters that it really has, and each word is checked against the heap and the bans.
 - The searches' way of steering clear of repeats isn't proved either. The rule on repeats holds
-  because each choice and each hint is checked against the poem's lines. In the same way, each choice
-  is checked against the words that were taken back.
+  because each choice and each hint is checked against the poem's lines. In the same way, each
+  choice is checked against the words that were taken back.
 - The proofs say nothing of a run that crashes or never ends. An index that's out of range, or a
   word of the partner's that the heap refuses, would stop the game.
 
