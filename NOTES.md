@@ -1,8 +1,8 @@
 # Notes
 
 ## Open questions
-- `/undo` takes back "cat,dog" or "dirty--room" as one word. Should the partner then avoid each half?
-  For now it avoids neither, just as it calls the whole "new to me".
+- `/undo` takes back "cat,dog" or "dirty--room" as one word. Should the partner then avoid each
+  half? For now it avoids neither, just as it calls the whole "new to me".
 
 ## Rules that must always hold
 1. Every finished line uses exactly the letters of my original, each as many times.
