@@ -1,4 +1,7 @@
 import ./grammar
+import ./models {
+  can_be_finished, can_be_new, crossed_off, has_line, heap_after, plainly, sorted_letters,
+}
 import ./planner
 import ./samples { built_in }
 
@@ -214,11 +217,6 @@ table Sentence | text: Str {
 
 type Move = lay_letters(from: u8, count: u8) | lay_hint(u8) | lay_zebra | pass | undo | finish
 
-// Written without the game's own letter counts.
-fn sorted_letters(text: Str) -> List<u8> {
-  text.lower_ascii().bytes.filter(byte => byte.is_letter()).sorted()
-}
-
 fn Game.typed_for(edit self, move: Move) -> Text {
   match move {
     :lay_letters(from, count) => {
@@ -273,9 +271,7 @@ fn words_of(text: Str) -> List<Text> { text.replace(",", "").words().map(word =>
 
 // What's left of the sentence after these words, or none if it's short of a letter.
 fn Paper.left_after(self, words: [Text]) -> List<u8>? {
-  var left = sorted_letters(@sentence)
-  for letter in sorted_letters(words.join("")) { left.remove(try left.find(letter)) }
-  left
+  crossed_off(sorted_letters(@sentence), words.join(""))
 }
 
 fn Paper.lay(edit self, words: Str) {
@@ -480,27 +476,6 @@ test "a finished line is a finish just while none of its words is banned" {
   expect game.answer("/learn room").ends_with("This line can be finished.")
 }
 
-// The slow model, which knows the words that may be laid only by their texts.
-fn can_finish(heap: [u8], words: [Text]) -> Bool {
-  heap.is_empty()
-    or words.any(word => crossed_off(heap, word) is some(rest) and can_finish(rest, words))
-}
-
-fn crossed_off(heap: [u8], word: Str) -> List<u8>? {
-  var left = copy heap
-  for letter in sorted_letters(word) { left.remove(try left.find(letter)) }
-  left
-}
-
-// The ticket's rule for comparing lines, written without the game's own code.
-fn plainly(line: Str) -> Text {
-  var text = line.lower_ascii()
-  for stop in [",", ".", ";", ":", "!", "?"] { text = text.replace(stop, " ") }
-  text.words().list().join(" ")
-}
-
-fn has_line(poem: Poem, line: Str) -> Bool { poem.lines.any(had => plainly(had) == plainly(line)) }
-
 const only_repeats_fit = "Any word of mine that fits this heap would repeat a line."
 
 const pool: List<Text> = ["at", "sat", "tea", "eat", "set", "a", "Te's", "a-t", "AT", "Stae", "t"]
@@ -538,7 +513,7 @@ fn expect_true_hint(hint: Str, poem: Poem, allowed: [Text]) {
   expect not has_line(poem, "{poem.draft} {word}")
   rest = crossed_off(heap, word) else panic("\"{word}\" isn't in the heap")
   expect allowed.has(word.lower_ascii())
-  expect can_finish(rest, allowed) != hint.ends_with("leaves no finish in my words")
+  expect can_be_finished(rest, allowed) != hint.ends_with("leaves no finish in my words")
 }
 
 test "whatever is taught and banned, all that it says is true of the words it may lay" (
@@ -563,11 +538,11 @@ test "whatever is taught and banned, all that it says is true of the words it ma
     }
 
     expect reply.ends_with(
-      verdict(if can_finish(heap, allowed.keys()) { :finishable([]) } else { :dead_end })
+      verdict(if can_be_finished(heap, allowed.keys()) { :finishable([]) } else { :dead_end })
     )
     if turn is :finish {
       expect (game.poem != before)
-        == can_finish(sorted_letters(before.heap().piles()), allowed.keys())
+        == can_be_finished(sorted_letters(before.heap().piles()), allowed.keys())
     }
 
     for line in reply.lines() {
@@ -662,20 +637,6 @@ test "it doesn't answer with a word that can only lead to a repeat" {
   expect game.answer("/hint").count("leaves a finish") == 2
 }
 
-// Every line that the words could make of this one.
-fn completions(line: Str, heap: [u8], words: [Text]) -> List<Text> {
-  if heap.is_empty() { return [line] }
-  words.flat_map(word => {
-    rest = crossed_off(heap, word) else return List<Text>()
-    completions("{line} {word}", rest, words)
-  })
-}
-
-fn can_be_new(poem: Poem, line: Str, words: [Text]) -> Bool {
-  heap = crossed_off(sorted_letters(poem.original), line) else panic("it's in the heap")
-  completions(line, heap, words).any(whole => not has_line(poem, whole))
-}
-
 table Verse  | typed: Str {
   finish     | "/finish"
   finish_too | "/FINISH"
@@ -714,7 +675,7 @@ test "it repeats a line only when it's asked and a slow model has no new one" (
       expect can_be_new(before, line, words.keys())
       expect line != given or sorted_letters(given) == sorted_letters(before.original)
     } else if is_asked {
-      expect (line != given) == can_finish(sorted_letters(before.heap().piles()), words.keys())
+      expect (line != given) == can_be_finished(sorted_letters(before.heap().piles()), words.keys())
     } else {
       expect line == given
     }
@@ -852,7 +813,7 @@ test "it keeps clear of what was taken back whenever a slow model has a new line
         expect can_be_new(before, line, words)
         expect line != given or sorted_letters(given) == sorted_letters(before.original)
       } else if attempt is :pass | :finish {
-        expect (line != given) == can_finish(sorted_letters(before.heap().piles()), words)
+        expect (line != given) == can_be_finished(sorted_letters(before.heap().piles()), words)
       }
     }
   }
@@ -898,8 +859,8 @@ fn expect_hints_in_order(edit game: Game) {
   words = game.fitting_words()
   order = game.hinted().filter(word => words.has(word.lower_ascii())).map(word => {
     line = "{game.poem.draft} {word}"
-    rest = crossed_off(sorted_letters(game.poem.original), line) else panic("it's in the heap")
-    (not can_be_new(game.poem, line, words), not can_finish(rest, words))
+    rest = heap_after(game.poem, line)
+    (not can_be_new(game.poem, line, words), not can_be_finished(rest, words))
   })
 
   expect order.is_sorted()

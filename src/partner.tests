@@ -1,4 +1,5 @@
 import ./lesson
+import ./models { can_be_finished, sorted_letters }
 
 fn chosen_word(edit partner: Partner, poem: Poem) -> Text {
   choice = partner.choose(poem) else panic("the partner has no word")
@@ -84,14 +85,6 @@ test "when it doesn't know, it looks past its favorites for a word that isn't a 
   expect partner.choose(poem)?.outlook == outlook
 }
 
-// The slow model. Words are laid in the vocabulary's order, which loses no finish.
-fn can_be_finished(heap: Letters, words: [Word]) -> Bool {
-  if heap.is_empty() { return true }
-  [word, ..] = words else return false
-  (heap.covers(word.letters) and can_be_finished(heap.without(word.letters), words))
-    or can_be_finished(heap, words[1..])
-}
-
 const few_words = lexicon.words.filter(word => Letters.of("aaeettsn").covers(word.letters))
 
 test "on any budget, it passes just when it sees only dead ends, and never knowingly makes one" (
@@ -120,7 +113,7 @@ test "on any budget, it passes just when it sees only dead ends, and never knowi
       or (has_stranded_letter and favorites.all(favorite => favorite.outlook is :dead_end))
   }
 
-  if can_be_finished(poem.heap(), few_words) {
+  if can_be_finished(sorted_letters(poem.original), few_words.map(word => word.text)) {
     expect choice?.outlook is some(:finishable(_) | :unknown)
   }
 }

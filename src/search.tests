@@ -1,5 +1,6 @@
 import ./lesson
 import ./lexicon
+import ./models { all_lines, can_be_finished, sorted_letters }
 import ./poem { Poem }
 import ./samples { built_in }
 
@@ -9,22 +10,6 @@ type Tiles = List<Tile> where 1 <= it.size <= 4
 fn spell(tiles: [Tile]) -> Text { tiles.map(tile => tile.name).join("") }
 
 fn vocabulary_of(texts: [Text]) -> Vocabulary { Vocabulary.new(texts.map(text => Word.new(text))) }
-
-// The slow model: cross off each word's letters in turn, in every possible order.
-fn can_be_finished(heap: Str, words: [Text]) -> Bool {
-  heap.is_empty()
-    or words.any(word => crossed_off(heap, word) is some(rest) and can_be_finished(rest, words))
-}
-
-fn crossed_off(heap: Str, word: Str) -> Text? {
-  var rest = copy heap
-  for byte in word.bytes {
-    at = try rest.find(byte)
-    rest = rest[..at] + rest[at + 1..]
-  }
-
-  rest
-}
 
 test "agrees with a slow model, or admits that it was cut short" (
   heap_halves: (Tiles, Tiles),
@@ -41,9 +26,9 @@ test "agrees with a slow model, or admits that it was cut short" (
     :finishable(picks) => {
       finish = phrase.text(picks, vocabulary.words)
       expect finish.words().all(word => texts.has(word))
-      expect crossed_off(heap, finish.replace(" ", "")) == ""
+      expect sorted_letters(finish) == sorted_letters(heap)
     }
-    :dead_end => expect not can_be_finished(heap, texts)
+    :dead_end => expect not can_be_finished(sorted_letters(heap), texts)
     :unknown => expect budget < 1_000_000
   }
 }
@@ -90,15 +75,6 @@ test "a list never changes a finish that's found without it, whatever is taught 
     and phrase.text(same, long.words) == phrase.text(picks, plain.words)
 }
 
-// The slow model: every run of the words that has just the heap's letters.
-fn all_lines(heap: Str, words: [Text]) -> List<Text> {
-  if heap.is_empty() { return [""] }
-  words.flat_map(word => {
-    rest = crossed_off(heap, word) else return List<Text>()
-    all_lines(rest, words).map(line => letters.joined(word, line))
-  })
-}
-
 test "finds each line that a slow model does, once, and then no more" (
   word_tiles: List<Tiles>,
   heap_halves: (u8, u8),
@@ -109,7 +85,7 @@ test "finds each line that a slow model does, once, and then no more" (
   core_size = each(texts.size, texts.size / 2)
   var vocabulary = vocabulary_of(texts[..core_size]), poem = Poem.new(heap)
   vocabulary.add_list(texts[core_size..])
-  wanted = all_lines(heap, texts).sorted()
+  wanted = all_lines(sorted_letters(heap), texts).sorted()
   for _ in 0..=min(wanted.size, 60) {
     repeats = Repeats.of(poem, vocabulary)
     picks = find_new_finish(poem.heap(), vocabulary, repeats, 1_000_000) else {
