@@ -1,8 +1,8 @@
 // These tests run the real main on a simulated machine.
-import shlex
 import server/scenarios {
   CommandResult, becomes_true, main_host, read_file, run_command, start_command, write_file,
 }
+import ./transcript { Transcript }
 
 fn with_tool(scene: fn()) { scenarios.run(main, autostart: false, scene) }
 
@@ -92,230 +92,68 @@ test "a name keeps its capitals in the title and in the poem" with scenarios {
   })
 }
 
-// All that a game prints, without the last newline.
-fn transcript(sentence: Str, input: Str, options: Str = "") -> Text {
-  result = run_command("{options} {shlex.join([sentence])}", input: input)
-  expect result.exit_code == 0 and result.stderr.is_empty() and result.stdout.ends_with("\n")
-  result.stdout.trim_suffix("\n")
-}
-
 test "marks stay where they're typed" with scenarios {
   with_tool(() => {
-    expect transcript("dormitory", "dirty - room\n( dirty room 101 ) !\n") == """
-      Crash! "dormitory" lies in 9 pieces.
-      I'm in a dreamy mood: moons and mirrors.
-      Lay a word from the heap, and I'll lay the next. /help lists the commands.
-
-        Line 1: ...
-        Heap:   d i m oo rr t y  (9)
-      This line can be finished.
-      Every letter is used! The line joins the poem.
-
-          dormitory
-          ~~~~~~~~~
-          dirty - room
-
-        Line 2: ...
-        Heap:   d i m oo rr t y  (9)
-      This line can be finished.
-      Every letter is used! The line joins the poem.
-
-          dormitory
-          ~~~~~~~~~
-          dirty - room
-          ( dirty room 101 ) !
-
-        Line 3: ...
-        Heap:   d i m oo rr t y  (9)
-      This line can be finished.
-
-          dormitory
-          ~~~~~~~~~
-          dirty - room
-          ( dirty room 101 ) !
-      """
+    var game = Transcript.new("dormitory")
+    game.lays_line("dirty - room")
+    game.lays_line("( dirty room 101 ) !")
+    game.check()
   })
 }
 
 test "/undo takes back a mark by itself" with scenarios {
   with_tool(() => {
-    expect transcript("dormitory", "dirty - room\n/undo\n/undo\n") == """
-      Crash! "dormitory" lies in 9 pieces.
-      I'm in a dreamy mood: moons and mirrors.
-      Lay a word from the heap, and I'll lay the next. /help lists the commands.
-
-        Line 1: ...
-        Heap:   d i m oo rr t y  (9)
-      This line can be finished.
-      Every letter is used! The line joins the poem.
-
-          dormitory
-          ~~~~~~~~~
-          dirty - room
-
-        Line 2: ...
-        Heap:   d i m oo rr t y  (9)
-      This line can be finished.
-      "room" goes back on the heap.
-
-        Line 1: dirty - ...
-        Heap:   m oo r  (4)
-      This line can be finished.
-      "-" goes back on the heap.
-
-        Line 1: dirty ...
-        Heap:   m oo r  (4)
-      This line can be finished.
-      The poem has no lines yet.
-      """
+    var game = Transcript.new("dormitory")
+    game.lays_line("dirty - room")
+    game.takes_back("room", draft: "dirty -")
+    game.takes_back("-", draft: "dirty")
+    game.check()
   })
 }
 
 test "a move with no letters is refused, and so is one that the heap is short for" with scenarios {
   with_tool(() => {
-    expect transcript("dormitory", "-\n—\ndirty - rooms\n") == """
-      Crash! "dormitory" lies in 9 pieces.
-      I'm in a dreamy mood: moons and mirrors.
-      Lay a word from the heap, and I'll lay the next. /help lists the commands.
-
-        Line 1: ...
-        Heap:   d i m oo rr t y  (9)
-      This line can be finished.
-      There are no letters in "-".
-      There are no letters in "--".
-      The heap is short of s for that.
-      The poem has no lines yet.
-      """
+    var game = Transcript.new("dormitory")
+    game.answers("-", `There are no letters in "-".`)
+    game.answers("—", `There are no letters in "--".`)
+    game.answers("dirty - rooms", "The heap is short of s for that.")
+    game.check()
   })
 }
 
 test "pasted punctuation stays in the poem" with scenarios {
   with_tool(() => {
-    expect transcript("dormitory", "“Dirty” — room…\n« dirty » – „room“\n") == """
-      Crash! "dormitory" lies in 9 pieces.
-      I'm in a dreamy mood: moons and mirrors.
-      Lay a word from the heap, and I'll lay the next. /help lists the commands.
-
-        Line 1: ...
-        Heap:   d i m oo rr t y  (9)
-      This line can be finished.
-      Every letter is used! The line joins the poem.
-
-          dormitory
-          ~~~~~~~~~
-          "Dirty" -- room...
-
-        Line 2: ...
-        Heap:   d i m oo rr t y  (9)
-      This line can be finished.
-      Every letter is used! The line joins the poem.
-
-          dormitory
-          ~~~~~~~~~
-          "Dirty" -- room...
-          " dirty " - "room"
-
-        Line 3: ...
-        Heap:   d i m oo rr t y  (9)
-      This line can be finished.
-
-          dormitory
-          ~~~~~~~~~
-          "Dirty" -- room...
-          " dirty " - "room"
-      """
+    var game = Transcript.new("dormitory")
+    game.lays_line("“Dirty” — room…", respelled: `"Dirty" -- room...`)
+    game.lays_line("« dirty » – „room“", respelled: `" dirty " - "room"`)
+    game.check()
   })
 }
 
 test "pasted punctuation stays in the title, and other signs count as spaces" with scenarios {
   with_tool(() => {
-    expect transcript("“Dor\u{2010}mi\u{2011}tory” — Ⅷ …", "dirty™ room\n") == """
-      Crash! ""Dor-mi-tory" -- ..." lies in 9 pieces.
-      I'm in a dreamy mood: moons and mirrors.
-      Lay a word from the heap, and I'll lay the next. /help lists the commands.
-
-        Line 1: ...
-        Heap:   d i m oo rr t y  (9)
-      This line can be finished.
-      Every letter is used! The line joins the poem.
-
-          "Dor-mi-tory" -- ...
-          ~~~~~~~~~~~~~~~~~~~~
-          dirty room
-
-        Line 2: ...
-        Heap:   d i m oo rr t y  (9)
-      This line can be finished.
-
-          "Dor-mi-tory" -- ...
-          ~~~~~~~~~~~~~~~~~~~~
-          dirty room
-      """
+    var game = Transcript.blank("'“Dor\u{2010}mi\u{2011}tory” — Ⅷ …'")
+    game.opens(`"Dor-mi-tory" -- ...`)
+    game.lays_line("dirty™ room", respelled: "dirty room")
+    game.check()
   })
 }
 
 test "a pasted dash draws no comma, just as a typed one doesn't" with scenarios {
   with_tool(() => {
-    expect transcript("Zoe Davis", "via -\nvia—\n") == """
-      Crash! "Zoe Davis" lies in 8 pieces.
-      I'm in a dreamy mood: moons and mirrors.
-      Lay a word from the heap, and I'll lay the next. /help lists the commands.
-
-        Line 1: ...
-        Heap:   a d e i o s v z  (8)
-      Careful: awkward letters are piling up: v z.
-      This line can be finished.
-      I lay "dozes".
-      Every letter is used! The line joins the poem.
-
-          Zoe Davis
-          ~~~~~~~~~
-          via - dozes
-
-        Line 2: ...
-        Heap:   a d e i o s v z  (8)
-      Careful: awkward letters are piling up: v z.
-      This line can be finished.
-      I lay "dozes".
-      Every letter is used! The line joins the poem.
-
-          Zoe Davis
-          ~~~~~~~~~
-          via - dozes
-          via-- dozes
-
-        Line 3: ...
-        Heap:   a d e i o s v z  (8)
-      Careful: awkward letters are piling up: v z.
-      This line can be finished.
-
-          Zoe Davis
-          ~~~~~~~~~
-          via - dozes
-          via-- dozes
-      """
+    var game = Transcript.new("Zoe Davis", warnings: ["awkward letters are piling up: v z."])
+    game.finishes("via -", `I lay "dozes".`, line: "via - dozes")
+    game.finishes("via—", `I lay "dozes".`, line: "via-- dozes")
+    game.check()
   })
 }
 
 test "the partner passes rather than lay a dead end" with scenarios {
   with_tool(() => {
-    expect transcript("Khrushchev Krzysztof Vivaldi", "\n") == """
-      Crash! "Khrushchev Krzysztof Vivaldi" lies in 26 pieces.
-      I'm in a dreamy mood: moons and mirrors.
-      Lay a word from the heap, and I'll lay the next. /help lists the commands.
-
-        Line 1: ...
-        Heap:   a c d e f hhh ii kk l o rr ss t u vvv y zz  (26)
-      Careful: awkward letters are piling up: kk vvv zz.
-      My search was cut short, so I don't know if there's a finish.
-      I pass. I see no word that would help.
-
-        Line 1: ...
-        Heap:   a c d e f hhh ii kk l o rr ss t u vvv y zz  (26)
-      Careful: awkward letters are piling up: kk vvv zz.
-      My search was cut short, so I don't know if there's a finish.
-      The poem has no lines yet.
-      """
+    warning = "awkward letters are piling up: kk vvv zz."
+    var game = Transcript.new("Khrushchev Krzysztof Vivaldi", :unknown, warnings: [warning])
+    game.plays("", "I pass. I see no word that would help.", verdict: :unknown)
+    game.check()
   })
 }
 
@@ -445,321 +283,90 @@ test "the next game knows and bans just what this one did" (teachings: List<Teac
 
 test "lessons change the verdict, and a word is laid as it was first learned" with scenarios {
   with_tool(() => {
-    input = "/ban I\n/hint\n/learn I’m K\n/ban k i'm\n/learn Kim\n/learn KIM\n/hint\n/finish\nkim\n"
-    expect transcript("Kim", input) == """
-      Crash! "Kim" lies in 3 pieces.
-      I'm in a dreamy mood: moons and mirrors.
-      Lay a word from the heap, and I'll lay the next. /help lists the commands.
-
-        Line 1: ...
-        Heap:   i k m  (3)
-      None of my words will finish this line. Use one of your own, or /undo.
-      I won't lay: i.
-
-        Line 1: ...
-        Heap:   i k m  (3)
-      None of my words will finish this line. Use one of your own, or /undo.
-      None of my words fits this heap.
-      I know: i'm k.
-
-        Line 1: ...
-        Heap:   i k m  (3)
-      This line can be finished.
-      I won't lay: i'm k.
-
-        Line 1: ...
-        Heap:   i k m  (3)
-      None of my words will finish this line. Use one of your own, or /undo.
-      I know: kim.
-
-        Line 1: ...
-        Heap:   i k m  (3)
-      This line can be finished.
-      I know: kim.
-
-        Line 1: ...
-        Heap:   i k m  (3)
-      This line can be finished.
-        Kim            uses the last letter
-      I lay "Kim".
-      Every letter is used! The line joins the poem.
-
-          Kim
-          ~~~
-          Kim
-
-        Line 2: ...
-        Heap:   i k m  (3)
-      This line can be finished.
-      Every letter is used! The line joins the poem.
-
-          Kim
-          ~~~
-          Kim
-          kim
-
-        Line 3: ...
-        Heap:   i k m  (3)
-      This line can be finished.
-
-          Kim
-          ~~~
-          Kim
-          kim
-      """
+    var game = Transcript.new("Kim", :dead_end)
+    game.plays("/ban I", "I won't lay: i.", verdict: :dead_end)
+    game.answers("/hint", "None of my words fits this heap.")
+    game.plays("/learn I’m K", "I know: i'm k.", verdict: :finishable)
+    game.plays("/ban k i'm", "I won't lay: i'm k.", verdict: :dead_end)
+    game.plays("/learn Kim", "I know: kim.", verdict: :finishable)
+    game.plays("/learn KIM", "I know: kim.")
+    game.answers("/hint", "  Kim            uses the last letter")
+    game.finishes("/finish", `I lay "Kim".`, line: "Kim")
+    game.lays_line("kim")
+    game.check()
   })
 }
 
 test "nouns and verbs bring their endings" with scenarios {
   with_tool(() => {
-    input = "/learn verb: zap\n/finish\n/learn noun: action elf/elves\n/ban verb: sing/sang\n/ban actions\n/words\n"
-    expect transcript("zapped", input) == """
-      Crash! "zapped" lies in 6 pieces.
-      I'm in a dreamy mood: moons and mirrors.
-      Lay a word from the heap, and I'll lay the next. /help lists the commands.
-
-        Line 1: ...
-        Heap:   a d e pp z  (6)
-      None of my words will finish this line. Use one of your own, or /undo.
-      I know: zap zapped zapping zaps.
-
-        Line 1: ...
-        Heap:   a d e pp z  (6)
-      This line can be finished.
-      I lay "zapped".
-      Every letter is used! The line joins the poem.
-
-          zapped
-          ~~~~~~
-          zapped
-
-        Line 2: ...
-        Heap:   a d e pp z  (6)
-      This line can be finished.
-      I know: action actions elf elves.
-
-        Line 2: ...
-        Heap:   a d e pp z  (6)
-      This line can be finished.
-      I won't lay: sang sing singing sings.
-
-        Line 2: ...
-        Heap:   a d e pp z  (6)
-      This line can be finished.
-      I won't lay: actions.
-
-        Line 2: ...
-        Heap:   a d e pp z  (6)
-      This line can be finished.
-      Learned: action elf elves zap zapped zapping zaps
-      Banned: actions sang sing singing sings
-
-          zapped
-          ~~~~~~
-          zapped
-      """
+    var game = Transcript.new("zapped", :dead_end)
+    game.plays("/learn verb: zap", "I know: zap zapped zapping zaps.")
+    game.finishes("/finish", `I lay "zapped".`, line: "zapped")
+    game.plays("/learn noun: action elf/elves", "I know: action actions elf elves.")
+    game.plays("/ban verb: sing/sang", "I won't lay: sang sing singing sings.")
+    game.plays("/ban actions", "I won't lay: actions.")
+    game.answers("/words", "Learned: action elf elves zap zapped zapping zaps")
+    game.prints("Banned: actions sang sing singing sings")
+    game.check()
   })
 }
 
 test "a ban withdraws a promise, even of a finished line" with scenarios {
   with_tool(() => {
-    input = "/ban dozes\n/finish\nvia dozes\n/learn Dozes\nvia -\n"
-    expect transcript("Zoe Davis", input) == """
-      Crash! "Zoe Davis" lies in 8 pieces.
-      I'm in a dreamy mood: moons and mirrors.
-      Lay a word from the heap, and I'll lay the next. /help lists the commands.
-
-        Line 1: ...
-        Heap:   a d e i o s v z  (8)
-      Careful: awkward letters are piling up: v z.
-      This line can be finished.
-      I won't lay: dozes.
-
-        Line 1: ...
-        Heap:   a d e i o s v z  (8)
-      Careful: awkward letters are piling up: v z.
-      None of my words will finish this line. Use one of your own, or /undo.
-      I have no finish to lay.
-
-        Line 1: ...
-        Heap:   a d e i o s v z  (8)
-      Careful: awkward letters are piling up: v z.
-      None of my words will finish this line. Use one of your own, or /undo.
-      Every letter is used! The line joins the poem.
-
-          Zoe Davis
-          ~~~~~~~~~
-          via dozes
-
-        Line 2: ...
-        Heap:   a d e i o s v z  (8)
-      Careful: awkward letters are piling up: v z.
-      None of my words will finish this line. Use one of your own, or /undo.
-      I know: dozes.
-
-        Line 2: ...
-        Heap:   a d e i o s v z  (8)
-      Careful: awkward letters are piling up: v z.
-      This line can be finished.
-      I lay "dozes".
-      Every letter is used! The line joins the poem.
-
-          Zoe Davis
-          ~~~~~~~~~
-          via dozes
-          via - dozes
-
-        Line 3: ...
-        Heap:   a d e i o s v z  (8)
-      Careful: awkward letters are piling up: v z.
-      This line can be finished.
-
-          Zoe Davis
-          ~~~~~~~~~
-          via dozes
-          via - dozes
-      """
+    var game = Transcript.new("Zoe Davis", warnings: ["awkward letters are piling up: v z."])
+    game.plays("/ban dozes", "I won't lay: dozes.", verdict: :dead_end)
+    game.plays("/finish", "I have no finish to lay.", verdict: :dead_end)
+    game.lays_line("via dozes", verdict: :dead_end)
+    game.plays("/learn Dozes", "I know: dozes.", verdict: :finishable)
+    game.finishes("via -", `I lay "dozes".`, line: "via - dozes")
+    game.check()
   })
 }
 
 test "a lesson that's refused changes nothing" with scenarios {
   with_tool(() => {
-    input = "/learn\n/ban noun:\n/learn Liz r2d2 x-\n/learn pronoun: Liz\n/ban elf/elves\n/learn jack--daw\n/undo\n/words\n/finish\n"
-    expect transcript("Liz", input) == """
-      Crash! "Liz" lies in 3 pieces.
-      I'm in a dreamy mood: moons and mirrors.
-      Lay a word from the heap, and I'll lay the next. /help lists the commands.
-
-        Line 1: ...
-        Heap:   i l z  (3)
-      None of my words will finish this line. Use one of your own, or /undo.
-      Name a word or more. Try /help.
-      Name a word or more. Try /help.
-      "r2d2" isn't a word.
-      "pronoun:" isn't a word.
-      "elf/elves" isn't a word.
-      "jack--daw" isn't a word.
-      There's nothing to take back.
-      Learned: none
-      Banned: none
-      I have no finish to lay.
-
-        Line 1: ...
-        Heap:   i l z  (3)
-      None of my words will finish this line. Use one of your own, or /undo.
-      The poem has no lines yet.
-      """
+    var game = Transcript.new("Liz", :dead_end)
+    game.answers("/learn", "Name a word or more. Try /help.")
+    game.answers("/ban noun:", "Name a word or more. Try /help.")
+    game.answers("/learn Liz r2d2 x-", `"r2d2" isn't a word.`)
+    game.answers("/learn pronoun: Liz", `"pronoun:" isn't a word.`)
+    game.answers("/ban elf/elves", `"elf/elves" isn't a word.`)
+    game.answers("/learn jack--daw", `"jack--daw" isn't a word.`)
+    game.answers("/undo", "There's nothing to take back.")
+    game.answers("/words", "Learned: none\nBanned: none")
+    game.plays("/finish", "I have no finish to lay.", verdict: :dead_end)
+    game.check()
   })
 }
 
 test "a list's words are the partner's, but aren't among those that were named" with scenarios {
   with_tool(() => {
     write_file("list.txt", "Liz\r\nl\r\n\r\n  Zoë \r\nice cream\r\nz\r\nr2d2\r\nowl")
-    input = "/finish\n/words\n/ban liz\n"
-    expect transcript("Liz", input, options: "--words list.txt") == """
-      Word list: 3 read, 4 skipped.
-      Crash! "Liz" lies in 3 pieces.
-      I'm in a dreamy mood: moons and mirrors.
-      Lay a word from the heap, and I'll lay the next. /help lists the commands.
-
-        Line 1: ...
-        Heap:   i l z  (3)
-      This line can be finished.
-      I lay "Liz".
-      Every letter is used! The line joins the poem.
-
-          Liz
-          ~~~
-          Liz
-
-        Line 2: ...
-        Heap:   i l z  (3)
-      This line can be finished.
-      Learned: none
-      Banned: none
-      I won't lay: liz.
-
-        Line 2: ...
-        Heap:   i l z  (3)
-      None of my words will finish this line. Use one of your own, or /undo.
-
-          Liz
-          ~~~
-          Liz
-      """
+    var game = Transcript.blank("--words list.txt Liz")
+    game.prints("Word list: 3 read, 4 skipped.")
+    game.opens("Liz")
+    game.finishes("/finish", `I lay "Liz".`, line: "Liz")
+    game.answers("/words", "Learned: none\nBanned: none")
+    game.plays("/ban liz", "I won't lay: liz.", verdict: :dead_end)
+    game.check()
   })
 }
 
 test "the book carries lessons to the next game" with scenarios {
   with_tool(() => {
     write_file("book.txt", "/ban evil\n\n/learn noun: action\n")
-    input = "/ban live VEIL\n/ban r2d2\n/finish\n"
-    expect transcript("evil", input, options: "--book book.txt") == """
-      Crash! "evil" lies in 4 pieces.
-      I'm in a dreamy mood: moons and mirrors.
-      Lay a word from the heap, and I'll lay the next. /help lists the commands.
+    var game = Transcript.new("evil", options: "--book book.txt")
+    game.plays("/ban live VEIL", "I won't lay: live veil.")
+    game.answers("/ban r2d2", `"r2d2" isn't a word.`)
+    game.finishes("/finish", `I lay "vile".`, line: "vile")
+    game.check()
 
-        Line 1: ...
-        Heap:   e i l v  (4)
-      This line can be finished.
-      I won't lay: live veil.
-
-        Line 1: ...
-        Heap:   e i l v  (4)
-      This line can be finished.
-      "r2d2" isn't a word.
-      I lay "vile".
-      Every letter is used! The line joins the poem.
-
-          evil
-          ~~~~
-          vile
-
-        Line 2: ...
-        Heap:   e i l v  (4)
-      This line can be finished.
-
-          evil
-          ~~~~
-          vile
-      """
-
-    next_input = "/words\n/ban vile\n/learn veil\n/finish\n"
-    expect transcript("evil", next_input, options: "--book book.txt") == """
-      Crash! "evil" lies in 4 pieces.
-      I'm in a dreamy mood: moons and mirrors.
-      Lay a word from the heap, and I'll lay the next. /help lists the commands.
-
-        Line 1: ...
-        Heap:   e i l v  (4)
-      This line can be finished.
-      Learned: action actions
-      Banned: evil live veil
-      I won't lay: vile.
-
-        Line 1: ...
-        Heap:   e i l v  (4)
-      None of my words will finish this line. Use one of your own, or /undo.
-      I know: veil.
-
-        Line 1: ...
-        Heap:   e i l v  (4)
-      This line can be finished.
-      I lay "veil".
-      Every letter is used! The line joins the poem.
-
-          evil
-          ~~~~
-          veil
-
-        Line 2: ...
-        Heap:   e i l v  (4)
-      This line can be finished.
-
-          evil
-          ~~~~
-          veil
-      """
+    game = Transcript.new("evil", options: "--book book.txt")
+    game.answers("/words", "Learned: action actions\nBanned: evil live veil")
+    game.plays("/ban vile", "I won't lay: vile.", verdict: :dead_end)
+    game.plays("/learn veil", "I know: veil.")
+    game.finishes("/finish", `I lay "veil".`, line: "veil")
+    game.check()
   })
 }
 
@@ -773,869 +380,184 @@ test "a book with another move in it is refused by name" with scenarios {
 
 test "/help lists the commands for teaching" with scenarios {
   with_tool(() => {
-    expect transcript("Ada", "/help\n").contains(each("\n/learn ", "\n/ban ", "\n/words "))
+    result = run_command("Ada", input: "/help\n")
+    expect result.exit_code == 0 and result.stderr.is_empty() and result.stdout.ends_with("\n")
+    expect result.stdout.contains(each("\n/learn ", "\n/ban ", "\n/words "))
   })
 }
 
 test "its answer doesn't repeat a line of the player's" with scenarios {
   with_tool(() => {
-    expect transcript("dormitory", "dirty room\nmoor dirty\ndirty\n") == """
-      Crash! "dormitory" lies in 9 pieces.
-      I'm in a dreamy mood: moons and mirrors.
-      Lay a word from the heap, and I'll lay the next. /help lists the commands.
-
-        Line 1: ...
-        Heap:   d i m oo rr t y  (9)
-      This line can be finished.
-      Every letter is used! The line joins the poem.
-
-          dormitory
-          ~~~~~~~~~
-          dirty room
-
-        Line 2: ...
-        Heap:   d i m oo rr t y  (9)
-      This line can be finished.
-      Every letter is used! The line joins the poem.
-
-          dormitory
-          ~~~~~~~~~
-          dirty room
-          moor dirty
-
-        Line 3: ...
-        Heap:   d i m oo rr t y  (9)
-      This line can be finished.
-      I lay "moor".
-      Every letter is used! The line joins the poem.
-
-          dormitory
-          ~~~~~~~~~
-          dirty room
-          moor dirty
-          dirty moor
-
-        Line 4: ...
-        Heap:   d i m oo rr t y  (9)
-      This line can be finished.
-
-          dormitory
-          ~~~~~~~~~
-          dirty room
-          moor dirty
-          dirty moor
-      """
+    var game = Transcript.new("dormitory")
+    game.lays_line("dirty room")
+    game.lays_line("moor dirty")
+    game.finishes("dirty", `I lay "moor".`, line: "dirty moor")
+    game.check()
   })
 }
 
 test "capitals and stops don't make a line new" with scenarios {
   with_tool(() => {
-    expect transcript("dormitory", "Dirty, ROOM!\nmoor dirty\ndirty\n") == """
-      Crash! "dormitory" lies in 9 pieces.
-      I'm in a dreamy mood: moons and mirrors.
-      Lay a word from the heap, and I'll lay the next. /help lists the commands.
-
-        Line 1: ...
-        Heap:   d i m oo rr t y  (9)
-      This line can be finished.
-      Every letter is used! The line joins the poem.
-
-          dormitory
-          ~~~~~~~~~
-          Dirty, ROOM!
-
-        Line 2: ...
-        Heap:   d i m oo rr t y  (9)
-      This line can be finished.
-      Every letter is used! The line joins the poem.
-
-          dormitory
-          ~~~~~~~~~
-          Dirty, ROOM!
-          moor dirty
-
-        Line 3: ...
-        Heap:   d i m oo rr t y  (9)
-      This line can be finished.
-      I lay "moor".
-      Every letter is used! The line joins the poem.
-
-          dormitory
-          ~~~~~~~~~
-          Dirty, ROOM!
-          moor dirty
-          dirty moor
-
-        Line 4: ...
-        Heap:   d i m oo rr t y  (9)
-      This line can be finished.
-
-          dormitory
-          ~~~~~~~~~
-          Dirty, ROOM!
-          moor dirty
-          dirty moor
-      """
+    var game = Transcript.new("dormitory")
+    game.lays_line("Dirty, ROOM!")
+    game.lays_line("moor dirty")
+    game.finishes("dirty", `I lay "moor".`, line: "dirty moor")
+    game.check()
   })
 }
 
 test "a mark makes a line new, and the player may repeat one" with scenarios {
   with_tool(() => {
-    expect transcript("dormitory", "dirty - room\ndirty moor\ndirty\ndirty room\n") == """
-      Crash! "dormitory" lies in 9 pieces.
-      I'm in a dreamy mood: moons and mirrors.
-      Lay a word from the heap, and I'll lay the next. /help lists the commands.
-
-        Line 1: ...
-        Heap:   d i m oo rr t y  (9)
-      This line can be finished.
-      Every letter is used! The line joins the poem.
-
-          dormitory
-          ~~~~~~~~~
-          dirty - room
-
-        Line 2: ...
-        Heap:   d i m oo rr t y  (9)
-      This line can be finished.
-      Every letter is used! The line joins the poem.
-
-          dormitory
-          ~~~~~~~~~
-          dirty - room
-          dirty moor
-
-        Line 3: ...
-        Heap:   d i m oo rr t y  (9)
-      This line can be finished.
-      I lay "room".
-      Every letter is used! The line joins the poem.
-
-          dormitory
-          ~~~~~~~~~
-          dirty - room
-          dirty moor
-          dirty room
-
-        Line 4: ...
-        Heap:   d i m oo rr t y  (9)
-      This line can be finished.
-      Every letter is used! The line joins the poem.
-
-          dormitory
-          ~~~~~~~~~
-          dirty - room
-          dirty moor
-          dirty room
-          dirty room
-
-        Line 5: ...
-        Heap:   d i m oo rr t y  (9)
-      This line can be finished.
-
-          dormitory
-          ~~~~~~~~~
-          dirty - room
-          dirty moor
-          dirty room
-          dirty room
-      """
+    var game = Transcript.new("dormitory")
+    game.lays_line("dirty - room")
+    game.lays_line("dirty moor")
+    game.finishes("dirty", `I lay "room".`, line: "dirty room")
+    game.lays_line("dirty room")
+    game.check()
   })
 }
 
 test "/finish may lay a reopened line again" with scenarios {
   with_tool(() => {
-    expect transcript("dormitory", "dirty room\ndirty moor\n/undo\n/finish\n") == """
-      Crash! "dormitory" lies in 9 pieces.
-      I'm in a dreamy mood: moons and mirrors.
-      Lay a word from the heap, and I'll lay the next. /help lists the commands.
-
-        Line 1: ...
-        Heap:   d i m oo rr t y  (9)
-      This line can be finished.
-      Every letter is used! The line joins the poem.
-
-          dormitory
-          ~~~~~~~~~
-          dirty room
-
-        Line 2: ...
-        Heap:   d i m oo rr t y  (9)
-      This line can be finished.
-      Every letter is used! The line joins the poem.
-
-          dormitory
-          ~~~~~~~~~
-          dirty room
-          dirty moor
-
-        Line 3: ...
-        Heap:   d i m oo rr t y  (9)
-      This line can be finished.
-      "moor" goes back on the heap.
-
-        Line 2: dirty ...
-        Heap:   m oo r  (4)
-      This line can be finished.
-      I lay "moor".
-      Every letter is used! The line joins the poem.
-
-          dormitory
-          ~~~~~~~~~
-          dirty room
-          dirty moor
-
-        Line 3: ...
-        Heap:   d i m oo rr t y  (9)
-      This line can be finished.
-
-          dormitory
-          ~~~~~~~~~
-          dirty room
-          dirty moor
-      """
+    var game = Transcript.new("dormitory")
+    game.lays_line("dirty room")
+    game.lays_line("dirty moor")
+    game.takes_back("moor", draft: "dirty")
+    game.finishes("/finish", `I lay "moor".`, line: "dirty moor")
+    game.check()
   })
 }
 
 test "/pass may lay a reopened line again" with scenarios {
   with_tool(() => {
-    expect transcript("dormitory", "dirty moor\ndirty room\n/undo\n/pass\n") == """
-      Crash! "dormitory" lies in 9 pieces.
-      I'm in a dreamy mood: moons and mirrors.
-      Lay a word from the heap, and I'll lay the next. /help lists the commands.
-
-        Line 1: ...
-        Heap:   d i m oo rr t y  (9)
-      This line can be finished.
-      Every letter is used! The line joins the poem.
-
-          dormitory
-          ~~~~~~~~~
-          dirty moor
-
-        Line 2: ...
-        Heap:   d i m oo rr t y  (9)
-      This line can be finished.
-      Every letter is used! The line joins the poem.
-
-          dormitory
-          ~~~~~~~~~
-          dirty moor
-          dirty room
-
-        Line 3: ...
-        Heap:   d i m oo rr t y  (9)
-      This line can be finished.
-      "room" goes back on the heap.
-
-        Line 2: dirty ...
-        Heap:   m oo r  (4)
-      This line can be finished.
-      I lay "room".
-      Every letter is used! The line joins the poem.
-
-          dormitory
-          ~~~~~~~~~
-          dirty moor
-          dirty room
-
-        Line 3: ...
-        Heap:   d i m oo rr t y  (9)
-      This line can be finished.
-
-          dormitory
-          ~~~~~~~~~
-          dirty moor
-          dirty room
-      """
+    var game = Transcript.new("dormitory")
+    game.lays_line("dirty moor")
+    game.lays_line("dirty room")
+    game.takes_back("room", draft: "dirty")
+    game.finishes("/pass", `I lay "room".`, line: "dirty room")
+    game.check()
   })
 }
 
 test "one word at a time, it heads for a new line" with scenarios {
   with_tool(() => {
-    expect transcript("dormitory", "room - dirty\nroom - dry it\nroom -\n") == """
-      Crash! "dormitory" lies in 9 pieces.
-      I'm in a dreamy mood: moons and mirrors.
-      Lay a word from the heap, and I'll lay the next. /help lists the commands.
-
-        Line 1: ...
-        Heap:   d i m oo rr t y  (9)
-      This line can be finished.
-      Every letter is used! The line joins the poem.
-
-          dormitory
-          ~~~~~~~~~
-          room - dirty
-
-        Line 2: ...
-        Heap:   d i m oo rr t y  (9)
-      This line can be finished.
-      Every letter is used! The line joins the poem.
-
-          dormitory
-          ~~~~~~~~~
-          room - dirty
-          room - dry it
-
-        Line 3: ...
-        Heap:   d i m oo rr t y  (9)
-      This line can be finished.
-      I lay "it".
-
-        Line 3: room - it ...
-        Heap:   d r y  (3)
-      This line can be finished.
-
-          dormitory
-          ~~~~~~~~~
-          room - dirty
-          room - dry it
-      """
+    var game = Transcript.new("dormitory")
+    game.lays_line("room - dirty")
+    game.lays_line("room - dry it")
+    game.plays("room -", `I lay "it".`, draft: "room - it")
+    game.check()
   })
 }
 
 test "for a new line it turns to a word with no kind" with scenarios {
   with_tool(() => {
-    expect transcript("dormitory", "/learn Moro\ndirty room\ndirty moor\ndirty\n") == """
-      Crash! "dormitory" lies in 9 pieces.
-      I'm in a dreamy mood: moons and mirrors.
-      Lay a word from the heap, and I'll lay the next. /help lists the commands.
-
-        Line 1: ...
-        Heap:   d i m oo rr t y  (9)
-      This line can be finished.
-      I know: moro.
-
-        Line 1: ...
-        Heap:   d i m oo rr t y  (9)
-      This line can be finished.
-      Every letter is used! The line joins the poem.
-
-          dormitory
-          ~~~~~~~~~
-          dirty room
-
-        Line 2: ...
-        Heap:   d i m oo rr t y  (9)
-      This line can be finished.
-      Every letter is used! The line joins the poem.
-
-          dormitory
-          ~~~~~~~~~
-          dirty room
-          dirty moor
-
-        Line 3: ...
-        Heap:   d i m oo rr t y  (9)
-      This line can be finished.
-      I lay "Moro".
-      Every letter is used! The line joins the poem.
-
-          dormitory
-          ~~~~~~~~~
-          dirty room
-          dirty moor
-          dirty Moro
-
-        Line 4: ...
-        Heap:   d i m oo rr t y  (9)
-      This line can be finished.
-
-          dormitory
-          ~~~~~~~~~
-          dirty room
-          dirty moor
-          dirty Moro
-      """
+    var game = Transcript.new("dormitory")
+    game.plays("/learn Moro", "I know: moro.")
+    game.lays_line("dirty room")
+    game.lays_line("dirty moor")
+    game.finishes("dirty", `I lay "Moro".`, line: "dirty Moro")
+    game.check()
   })
 }
 
 test "a hint leaves out a repeat" with scenarios {
   with_tool(() => {
-    expect transcript("Kim", "/ban I\n/learn Kim Mik\nKim\n/hint\n") == """
-      Crash! "Kim" lies in 3 pieces.
-      I'm in a dreamy mood: moons and mirrors.
-      Lay a word from the heap, and I'll lay the next. /help lists the commands.
-
-        Line 1: ...
-        Heap:   i k m  (3)
-      None of my words will finish this line. Use one of your own, or /undo.
-      I won't lay: i.
-
-        Line 1: ...
-        Heap:   i k m  (3)
-      None of my words will finish this line. Use one of your own, or /undo.
-      I know: kim mik.
-
-        Line 1: ...
-        Heap:   i k m  (3)
-      This line can be finished.
-      Every letter is used! The line joins the poem.
-
-          Kim
-          ~~~
-          Kim
-
-        Line 2: ...
-        Heap:   i k m  (3)
-      This line can be finished.
-        Mik            uses the last letter
-
-          Kim
-          ~~~
-          Kim
-      """
+    var game = Transcript.new("Kim", :dead_end)
+    game.plays("/ban I", "I won't lay: i.", verdict: :dead_end)
+    game.plays("/learn Kim Mik", "I know: kim mik.")
+    game.lays_line("Kim")
+    game.answers("/hint", "  Mik            uses the last letter")
+    game.check()
   })
 }
 
 test "a stop or a dash inside quotes or brackets draws no comma" with scenarios {
   with_tool(() => {
-    input = "\"wolves weep.\"\n(wolves weep!)\n“wolves weep—”\n['wolves weep?']\n\"wolves weep\"\n"
-    expect transcript("I sweep vowel", input) == """
-      Crash! "I sweep vowel" lies in 11 pieces.
-      I'm in a dreamy mood: moons and mirrors.
-      Lay a word from the heap, and I'll lay the next. /help lists the commands.
-
-        Line 1: ...
-        Heap:   eee i l o p s v ww  (11)
-      This line can be finished.
-      I lay "I".
-      Every letter is used! The line joins the poem.
-
-          I sweep vowel
-          ~~~~~~~~~~~~~
-          "wolves weep." I
-
-        Line 2: ...
-        Heap:   eee i l o p s v ww  (11)
-      This line can be finished.
-      I lay "I".
-      Every letter is used! The line joins the poem.
-
-          I sweep vowel
-          ~~~~~~~~~~~~~
-          "wolves weep." I
-          (wolves weep!) I
-
-        Line 3: ...
-        Heap:   eee i l o p s v ww  (11)
-      This line can be finished.
-      I lay "I".
-      Every letter is used! The line joins the poem.
-
-          I sweep vowel
-          ~~~~~~~~~~~~~
-          "wolves weep." I
-          (wolves weep!) I
-          "wolves weep--" I
-
-        Line 4: ...
-        Heap:   eee i l o p s v ww  (11)
-      This line can be finished.
-      I lay "I".
-      Every letter is used! The line joins the poem.
-
-          I sweep vowel
-          ~~~~~~~~~~~~~
-          "wolves weep." I
-          (wolves weep!) I
-          "wolves weep--" I
-          ['wolves weep?'] I
-
-        Line 5: ...
-        Heap:   eee i l o p s v ww  (11)
-      This line can be finished.
-      I lay "I".
-      Every letter is used! The line joins the poem.
-
-          I sweep vowel
-          ~~~~~~~~~~~~~
-          "wolves weep." I
-          (wolves weep!) I
-          "wolves weep--" I
-          ['wolves weep?'] I
-          "wolves weep", I
-
-        Line 6: ...
-        Heap:   eee i l o p s v ww  (11)
-      This line can be finished.
-
-          I sweep vowel
-          ~~~~~~~~~~~~~
-          "wolves weep." I
-          (wolves weep!) I
-          "wolves weep--" I
-          ['wolves weep?'] I
-          "wolves weep", I
-      """
+    var game = Transcript.new("I sweep vowel")
+    game.finishes(`"wolves weep."`, `I lay "I".`, line: `"wolves weep." I`)
+    game.finishes("(wolves weep!)", `I lay "I".`, line: "(wolves weep!) I")
+    game.finishes("“wolves weep—”", `I lay "I".`, line: `"wolves weep--" I`)
+    game.finishes("['wolves weep?']", `I lay "I".`, line: "['wolves weep?'] I")
+    game.finishes(`"wolves weep"`, `I lay "I".`, line: `"wolves weep", I`)
+    game.check()
   })
 }
 
 test "a line that's finished again keeps the words that were taken back from it" with scenarios {
   with_tool(() => {
-    expect transcript("later", "alert\n/undo\nalter\n/undo\n/finish\n") == """
-      Crash! "later" lies in 5 pieces.
-      I'm in a dreamy mood: moons and mirrors.
-      Lay a word from the heap, and I'll lay the next. /help lists the commands.
-
-        Line 1: ...
-        Heap:   a e l r t  (5)
-      This line can be finished.
-      Every letter is used! The line joins the poem.
-
-          later
-          ~~~~~
-          alert
-
-        Line 2: ...
-        Heap:   a e l r t  (5)
-      This line can be finished.
-      "alert" goes back on the heap.
-
-        Line 1: ...
-        Heap:   a e l r t  (5)
-      This line can be finished.
-      Every letter is used! The line joins the poem.
-
-          later
-          ~~~~~
-          alter
-
-        Line 2: ...
-        Heap:   a e l r t  (5)
-      This line can be finished.
-      "alter" goes back on the heap.
-
-        Line 1: ...
-        Heap:   a e l r t  (5)
-      This line can be finished.
-      I lay "later".
-      Every letter is used! The line joins the poem.
-
-          later
-          ~~~~~
-          later
-
-        Line 2: ...
-        Heap:   a e l r t  (5)
-      This line can be finished.
-
-          later
-          ~~~~~
-          later
-      """
+    var game = Transcript.new("later")
+    game.lays_line("alert")
+    game.takes_back("alert")
+    game.lays_line("alter")
+    game.takes_back("alter")
+    game.finishes("/finish", `I lay "later".`, line: "later")
+    game.check()
   })
 }
 
 test "each line has its own words that were taken back" with scenarios {
   with_tool(() => {
-    input = "/learn Pesca\npaces\n/undo\nspace\ncapes\n/finish\n/undo\n/undo\n/undo\n/finish\n"
-    expect transcript("space", input) == """
-      Crash! "space" lies in 5 pieces.
-      I'm in a dreamy mood: moons and mirrors.
-      Lay a word from the heap, and I'll lay the next. /help lists the commands.
-
-        Line 1: ...
-        Heap:   a c e p s  (5)
-      This line can be finished.
-      I know: pesca.
-
-        Line 1: ...
-        Heap:   a c e p s  (5)
-      This line can be finished.
-      Every letter is used! The line joins the poem.
-
-          space
-          ~~~~~
-          paces
-
-        Line 2: ...
-        Heap:   a c e p s  (5)
-      This line can be finished.
-      "paces" goes back on the heap.
-
-        Line 1: ...
-        Heap:   a c e p s  (5)
-      This line can be finished.
-      Every letter is used! The line joins the poem.
-
-          space
-          ~~~~~
-          space
-
-        Line 2: ...
-        Heap:   a c e p s  (5)
-      This line can be finished.
-      Every letter is used! The line joins the poem.
-
-          space
-          ~~~~~
-          space
-          capes
-
-        Line 3: ...
-        Heap:   a c e p s  (5)
-      This line can be finished.
-      I lay "paces".
-      Every letter is used! The line joins the poem.
-
-          space
-          ~~~~~
-          space
-          capes
-          paces
-
-        Line 4: ...
-        Heap:   a c e p s  (5)
-      This line can be finished.
-      "paces" goes back on the heap.
-
-        Line 3: ...
-        Heap:   a c e p s  (5)
-      This line can be finished.
-      "capes" goes back on the heap.
-
-        Line 2: ...
-        Heap:   a c e p s  (5)
-      This line can be finished.
-      "space" goes back on the heap.
-
-        Line 1: ...
-        Heap:   a c e p s  (5)
-      This line can be finished.
-      I lay "capes".
-      Every letter is used! The line joins the poem.
-
-          space
-          ~~~~~
-          capes
-
-        Line 2: ...
-        Heap:   a c e p s  (5)
-      This line can be finished.
-
-          space
-          ~~~~~
-          capes
-      """
+    var game = Transcript.new("space")
+    game.plays("/learn Pesca", "I know: pesca.")
+    game.lays_line("paces")
+    game.takes_back("paces")
+    game.lays_line("space")
+    game.lays_line("capes")
+    game.finishes("/finish", `I lay "paces".`, line: "paces")
+    game.takes_back("paces")
+    game.takes_back("capes")
+    game.takes_back("space")
+    game.finishes("/finish", `I lay "capes".`, line: "capes")
+    game.check()
   })
 }
 
 test "a reopened line's words are hinted last, and not laid" with scenarios {
   with_tool(() => {
-    input = "/ban a ale are art at ate ear earl eat era late let rat rate real tale tar tea tear\nalter\nalert\n/undo\nalter\n/undo\n/hint\n/pass\n"
-    expect transcript("later", input) == """
-      Crash! "later" lies in 5 pieces.
-      I'm in a dreamy mood: moons and mirrors.
-      Lay a word from the heap, and I'll lay the next. /help lists the commands.
-
-        Line 1: ...
-        Heap:   a e l r t  (5)
-      This line can be finished.
-      I won't lay: a ale are art at ate ear earl eat era late let rat rate real tale tar tea tear.
-
-        Line 1: ...
-        Heap:   a e l r t  (5)
-      This line can be finished.
-      Every letter is used! The line joins the poem.
-
-          later
-          ~~~~~
-          alter
-
-        Line 2: ...
-        Heap:   a e l r t  (5)
-      This line can be finished.
-      Every letter is used! The line joins the poem.
-
-          later
-          ~~~~~
-          alter
-          alert
-
-        Line 3: ...
-        Heap:   a e l r t  (5)
-      This line can be finished.
-      "alert" goes back on the heap.
-
-        Line 2: ...
-        Heap:   a e l r t  (5)
-      This line can be finished.
-      Every letter is used! The line joins the poem.
-
-          later
-          ~~~~~
-          alter
-          alter
-
-        Line 3: ...
-        Heap:   a e l r t  (5)
-      This line can be finished.
-      "alter" goes back on the heap.
-
-        Line 2: ...
-        Heap:   a e l r t  (5)
-      This line can be finished.
-        later          uses the last letter
-        alert          uses the last letter
-      I lay "later".
-      Every letter is used! The line joins the poem.
-
-          later
-          ~~~~~
-          alter
-          later
-
-        Line 3: ...
-        Heap:   a e l r t  (5)
-      This line can be finished.
-
-          later
-          ~~~~~
-          alter
-          later
-      """
+    var game = Transcript.new("later")
+    shorter = "a ale are art at ate ear earl eat era late let rat rate real tale tar tea tear"
+    game.plays("/ban {shorter}", "I won't lay: {shorter}.")
+    game.lays_line("alter")
+    game.lays_line("alert")
+    game.takes_back("alert")
+    game.lays_line("alter")
+    game.takes_back("alter")
+    game.answers("/hint", "  later          uses the last letter")
+    game.prints("  alert          uses the last letter")
+    game.finishes("/pass", `I lay "later".`, line: "later")
+    game.check()
   })
 }
 
 test "a word that was taken back is laid when no other will do" with scenarios {
   with_tool(() => {
-    expect transcript("later", "/ban alter later\n/finish\n/undo\n/finish\n") == """
-      Crash! "later" lies in 5 pieces.
-      I'm in a dreamy mood: moons and mirrors.
-      Lay a word from the heap, and I'll lay the next. /help lists the commands.
-
-        Line 1: ...
-        Heap:   a e l r t  (5)
-      This line can be finished.
-      I won't lay: alter later.
-
-        Line 1: ...
-        Heap:   a e l r t  (5)
-      This line can be finished.
-      I lay "alert".
-      Every letter is used! The line joins the poem.
-
-          later
-          ~~~~~
-          alert
-
-        Line 2: ...
-        Heap:   a e l r t  (5)
-      This line can be finished.
-      "alert" goes back on the heap.
-
-        Line 1: ...
-        Heap:   a e l r t  (5)
-      This line can be finished.
-      I lay "alert".
-      Every letter is used! The line joins the poem.
-
-          later
-          ~~~~~
-          alert
-
-        Line 2: ...
-        Heap:   a e l r t  (5)
-      This line can be finished.
-
-          later
-          ~~~~~
-          alert
-      """
+    var game = Transcript.new("later")
+    game.plays("/ban alter later", "I won't lay: alter later.")
+    game.finishes("/finish", `I lay "alert".`, line: "alert")
+    game.takes_back("alert")
+    game.finishes("/finish", `I lay "alert".`, line: "alert")
+    game.check()
   })
 }
 
 test "/finish lays the title sooner than a short word that was taken back" with scenarios {
   with_tool(() => {
-    expect transcript("attic", "it cat\n/undo\n/undo\n/finish\n") == """
-      Crash! "attic" lies in 5 pieces.
-      I'm in a dreamy mood: moons and mirrors.
-      Lay a word from the heap, and I'll lay the next. /help lists the commands.
-
-        Line 1: ...
-        Heap:   a c i tt  (5)
-      This line can be finished.
-      Every letter is used! The line joins the poem.
-
-          attic
-          ~~~~~
-          it cat
-
-        Line 2: ...
-        Heap:   a c i tt  (5)
-      This line can be finished.
-      "cat" goes back on the heap.
-
-        Line 1: it ...
-        Heap:   a c t  (3)
-      This line can be finished.
-      "it" goes back on the heap.
-
-        Line 1: ...
-        Heap:   a c i tt  (5)
-      This line can be finished.
-      I lay "attic".
-      Every letter is used! The line joins the poem.
-
-          attic
-          ~~~~~
-          attic
-
-        Line 2: ...
-        Heap:   a c i tt  (5)
-      This line can be finished.
-
-          attic
-          ~~~~~
-          attic
-      """
+    var game = Transcript.new("attic")
+    game.lays_line("it cat")
+    game.takes_back("cat", draft: "it")
+    game.takes_back("it")
+    game.finishes("/finish", `I lay "attic".`, line: "attic")
+    game.check()
   })
 }
 
 test "/pass doesn't head for a word that was taken back" with scenarios {
   with_tool(() => {
-    expect transcript("beloved", "bed vole\n/undo\n/undo\n/pass\n") == """
-      Crash! "beloved" lies in 7 pieces.
-      I'm in a dreamy mood: moons and mirrors.
-      Lay a word from the heap, and I'll lay the next. /help lists the commands.
-
-        Line 1: ...
-        Heap:   b d ee l o v  (7)
-      This line can be finished.
-      Every letter is used! The line joins the poem.
-
-          beloved
-          ~~~~~~~
-          bed vole
-
-        Line 2: ...
-        Heap:   b d ee l o v  (7)
-      This line can be finished.
-      "vole" goes back on the heap.
-
-        Line 1: bed ...
-        Heap:   e l o v  (4)
-      This line can be finished.
-      "bed" goes back on the heap.
-
-        Line 1: ...
-        Heap:   b d ee l o v  (7)
-      This line can be finished.
-      I lay "beloved".
-      Every letter is used! The line joins the poem.
-
-          beloved
-          ~~~~~~~
-          beloved
-
-        Line 2: ...
-        Heap:   b d ee l o v  (7)
-      This line can be finished.
-
-          beloved
-          ~~~~~~~
-          beloved
-      """
+    var game = Transcript.new("beloved")
+    game.lays_line("bed vole")
+    game.takes_back("vole", draft: "bed")
+    game.takes_back("bed")
+    game.finishes("/pass", `I lay "beloved".`, line: "beloved")
+    game.check()
   })
 }
