@@ -25,6 +25,21 @@ test "asks for a sentence until it gets one" with scenarios {
   })
 }
 
+test "the opening prompt refuses what it can't smash, and ignores a command" with scenarios {
+  with_tool(() => {
+    prompt = "Type a name or a sentence to smash, or /quit."
+    var game = Transcript.blank("")
+    game.prints(prompt)
+    game.answers("1984!", "There are no letters in that.\n{prompt}")
+    game.answers("да", "I only have tiles for a to z. Please respell \"д\".\n{prompt}")
+    game.answers("/ban tinsel", prompt)
+    game.types("Straße")
+    game.opens("Strasse")
+    game.answers("/words", "Learned: none\nBanned: none")
+    game.check()
+  })
+}
+
 test "a sentence on the command line has to have letters" with scenarios {
   with_tool(() => {
     expect run_command("42")
@@ -52,6 +67,27 @@ test "the mood can be chosen on the command line" with scenarios {
   })
 }
 
+const moods = [
+  "  plain    no leaning at all",
+  "  tender   hearts and lullabies",
+  "  dark     graves and grief",
+  "  merry    feasts and fiddles",
+  "  wild     wolves and weather",
+  "  dreamy   moons and mirrors",
+].join("\n")
+
+test "/mood stars the mood, and chooses one in any case" with scenarios {
+  with_tool(() => {
+    var game = Transcript.blank("--mood wild dormitory")
+    game.opens("dormitory", mood: "wild mood: wolves and weather")
+    game.answers("/mood", moods.replace("  wild ", "* wild "))
+    game.answers("/mood blue", `I know no "blue" mood. /mood lists them.`)
+    game.answers("/MOOD Dark", "I'm in a dark mood: graves and grief.")
+    game.answers("/mood", moods.replace("  dark ", "* dark "))
+    game.check()
+  })
+}
+
 test "the sentence and the player's words are respelled alike" with scenarios {
   with_tool(() => {
     output = run_command("Þóra Œdipuß", input: "opus Théa, ðoris\n").stdout
@@ -73,6 +109,24 @@ test "play goes on after /poem and /help, and stops at /quit" with scenarios {
     output = run_command("Dormitory", input: input).stdout
     expect output.contains("The poem has no lines yet.\n{command.help_lines.join("\n")}\n")
     expect output.ends_with("~\n    dirty room\n    dirty room\n")
+  })
+}
+
+test "play goes on after a slip of the keys, and nothing is read after /quit" with scenarios {
+  with_tool(() => {
+    var game = Transcript.new("dormitory")
+    game.answers("/poem", "The poem has no lines yet.")
+    game.answers("/undo 2", `I don't understand "/undo 2". Try /help.`)
+    game.answers(
+      "dirty\u{1b}[D room",
+      "I can't follow arrow or control keys. Please type that again.",
+    )
+    game.lays_line("dirty room")
+    game.types("/poem")
+    game.shows_poem()
+    game.types("/quit")
+    game.types("dirty moor")
+    game.check()
   })
 }
 
@@ -157,6 +211,20 @@ test "the partner passes rather than lay a dead end" with scenarios {
   })
 }
 
+test "the player's own word finishes a line that the partner can't" with scenarios {
+  with_tool(() => {
+    no_u = "there's a q with no u to go with it."
+    var game = Transcript.new("Iraq", :dead_end, warnings: [no_u])
+    game.warnings = [no_u, "the vowels are all gone."]
+    game.plays("air", "I pass. I see no word that would help.", draft: "air", verdict: :dead_end)
+    game.answers("/hint", "None of my words fits this heap.")
+    game.warnings = [no_u]
+    reply = `"Q." is new to me, but I'll take your word for it.`
+    game.finishes("Q.", reply, line: "air Q.", verdict: :dead_end)
+    game.check()
+  })
+}
+
 test "a list's count comes before the question, and a byte-order mark is ignored" with scenarios {
   with_tool(() => {
     write_file("list.txt", "\u{feff}zorb\n")
@@ -167,7 +235,7 @@ test "a list's count comes before the question, and a byte-order mark is ignored
 
 test "a list that can't be read stops the program before play" with scenarios {
   with_tool(() => {
-    expect run_command("--words lost.txt Ada") == CommandResult {
+    expect run_command("--words lost.txt Ada", input: each("", "/finish\n")) == CommandResult {
       exit_code: 2,
       stderr: "mosaic: can't read the word list \"lost.txt\": no such file or folder\n",
     }
@@ -417,6 +485,19 @@ test "a mark makes a line new, and the player may repeat one" with scenarios {
   })
 }
 
+test "it passes when only repeats are left, and /finish lays one with no banned word"
+    with scenarios {
+  with_tool(() => {
+    var game = Transcript.new("dormitory")
+    game.lays_line("dirty room")
+    game.lays_line("dirty moor")
+    game.plays("dirty", "I pass. I see no word that would help.", draft: "dirty")
+    game.plays("/ban moor", "I won't lay: moor.", draft: "dirty")
+    game.finishes("/finish", `I lay "room".`, line: "dirty room")
+    game.check()
+  })
+}
+
 test "/finish may lay a reopened line again" with scenarios {
   with_tool(() => {
     var game = Transcript.new("dormitory")
@@ -467,6 +548,15 @@ test "a hint leaves out a repeat" with scenarios {
     game.plays("/learn Kim Mik", "I know: kim mik.")
     game.lays_line("Kim")
     game.answers("/hint", "  Mik            uses the last letter")
+    game.check()
+  })
+}
+
+test "a heap of one piece has only a repeat to hint" with scenarios {
+  with_tool(() => {
+    var game = Transcript.new("I")
+    game.lays_line("i")
+    game.answers("/hint", "Any word of mine that fits this heap would repeat a line.")
     game.check()
   })
 }
@@ -558,6 +648,21 @@ test "/pass doesn't head for a word that was taken back" with scenarios {
     game.takes_back("vole", draft: "bed")
     game.takes_back("bed")
     game.finishes("/pass", `I lay "beloved".`, line: "beloved")
+    game.check()
+  })
+}
+
+test "taking back two words that a dash joins counts against neither" with scenarios {
+  with_tool(() => {
+    var game = Transcript.new("dormitory")
+    game.lays_line("dirty moor")
+    game.takes_back("moor", draft: "dirty")
+    game.takes_back("dirty")
+    reply = `"dirty--room" is new to me, but I'll take your word for it.`
+    game.finishes("dirty—room", reply, line: "dirty--room")
+    game.takes_back("dirty--room")
+    game.plays("/learn Moro", "I know: moro.")
+    game.finishes("dirty", `I lay "room".`, line: "dirty room")
     game.check()
   })
 }
