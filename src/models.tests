@@ -2,6 +2,15 @@
 // the code that they check. A heap here is a sorted list of lower-case letters.
 import ./poem { Poem }
 
+pub table Verdict | text: Str {
+  finishable      | "This line can be finished."
+  dead_end        | "None of my words will finish this line. Use one of your own, or /undo."
+  unknown         | "My search was cut short, so I don't know if there's a finish."
+}
+
+// Commas are left out, since the partner adds its own.
+pub fn words_of(text: Str) -> List<Text> { text.replace(",", "").words().map(word => "{word}") }
+
 pub fn sorted_letters(text: Str) -> List<u8> {
   text.lower_ascii().bytes.filter(byte => byte.is_letter()).sorted()
 }

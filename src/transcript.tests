@@ -2,13 +2,7 @@
 // the boards and the poem, in words of its own, and `check` compares all that the program prints.
 import shlex
 import server/scenarios { CommandResult, run_command }
-import ./models { crossed_off, sorted_letters }
-
-pub table Verdict | text: Str {
-  finishable      | "This line can be finished."
-  dead_end        | "None of my words will finish this line. Use one of your own, or /undo."
-  unknown         | "My search was cut short, so I don't know if there's a finish."
-}
+import ./models { Verdict, crossed_off, sorted_letters }
 
 pub type Transcript {
   arguments: Text,
