@@ -6,13 +6,7 @@ import ./transcript { Transcript }
 
 fn with_tool(scene: fn()) { scenarios.run(main, autostart: false, scene) }
 
-test "the poem is read out when the input ends" with scenarios {
-  with_tool(() => {
-    result = run_command("Dormitory", input: "dirty room\nmid\n")
-    expect result.exit_code == 0
-    expect result.stdout.ends_with("\n    Dormitory\n    ~~~~~~~~~\n    dirty room\n")
-  })
-}
+// Starting and leaving
 
 test "asks for a sentence until it gets one" with scenarios {
   with_tool(() => {
@@ -47,6 +41,23 @@ test "a sentence on the command line has to have letters" with scenarios {
   })
 }
 
+test "the game opens by counting the letters, in a dreamy mood" with scenarios {
+  with_tool(() => {
+    expect run_command("R2 D2!").stdout.lines()[..2]
+      == ["Crash! \"R2 D2!\" lies in 2 pieces.", "I'm in a dreamy mood: moons and mirrors."]
+  })
+}
+
+test "the poem is read out when the input ends" with scenarios {
+  with_tool(() => {
+    result = run_command("Dormitory", input: "dirty room\nmid\n")
+    expect result.exit_code == 0
+    expect result.stdout.ends_with("\n    Dormitory\n    ~~~~~~~~~\n    dirty room\n")
+  })
+}
+
+// Turns and commands
+
 test "answers each line as it arrives, and carries on after a mistake" with scenarios {
   with_tool(() => {
     process = start_command("dormitory")
@@ -57,49 +68,6 @@ test "answers each line as it arrives, and carries on after a mistake" with scen
     process.type_text("/quit\n")
     expect process.wait_for_exit(1s) == 0
     expect process.stdout().ends_with("The poem has no lines yet.\n")
-  })
-}
-
-test "the mood can be chosen on the command line" with scenarios {
-  with_tool(() => {
-    expect run_command("--mood wild Ada").stdout.contains("I'm in a wild mood")
-    expect run_command("--mood blue Ada").exit_code == 2
-  })
-}
-
-const moods = [
-  "  plain    no leaning at all",
-  "  tender   hearts and lullabies",
-  "  dark     graves and grief",
-  "  merry    feasts and fiddles",
-  "  wild     wolves and weather",
-  "  dreamy   moons and mirrors",
-].join("\n")
-
-test "/mood stars the mood, and chooses one in any case" with scenarios {
-  with_tool(() => {
-    var game = Transcript.blank("--mood wild dormitory")
-    game.opens("dormitory", mood: "wild mood: wolves and weather")
-    game.answers("/mood", moods.replace("  wild ", "* wild "))
-    game.answers("/mood blue", `I know no "blue" mood. /mood lists them.`)
-    game.answers("/MOOD Dark", "I'm in a dark mood: graves and grief.")
-    game.answers("/mood", moods.replace("  dark ", "* dark "))
-    game.check()
-  })
-}
-
-test "the sentence and the player's words are respelled alike" with scenarios {
-  with_tool(() => {
-    output = run_command("Þóra Œdipuß", input: "opus Théa, ðoris\n").stdout
-    expect output.contains("Heap:   a d e h i oo p r ss t u  (13)\n")
-    expect output.ends_with("\n    opus Thea, doris\n")
-  })
-}
-
-test "the game opens by counting the letters, in a dreamy mood" with scenarios {
-  with_tool(() => {
-    expect run_command("R2 D2!").stdout.lines()[..2]
-      == ["Crash! \"R2 D2!\" lies in 2 pieces.", "I'm in a dreamy mood: moons and mirrors."]
   })
 }
 
@@ -136,6 +104,75 @@ test "an arrow key or a stray backspace adds no letter to the sentence or the li
     output = run_command("", input: input).stdout
     expect output.contains("Crash! \"Ada Lovelace\"")
     expect output.count("Line 1:") == 1
+  })
+}
+
+test "/help lists the commands for teaching" with scenarios {
+  with_tool(() => {
+    result = run_command("Ada", input: "/help\n")
+    expect result.exit_code == 0 and result.stderr.is_empty() and result.stdout.ends_with("\n")
+    expect result.stdout.contains(each("\n/learn ", "\n/ban ", "\n/words "))
+  })
+}
+
+test "the mood can be chosen on the command line" with scenarios {
+  with_tool(() => {
+    expect run_command("--mood wild Ada").stdout.contains("I'm in a wild mood")
+    expect run_command("--mood blue Ada").exit_code == 2
+  })
+}
+
+const moods = [
+  "  plain    no leaning at all",
+  "  tender   hearts and lullabies",
+  "  dark     graves and grief",
+  "  merry    feasts and fiddles",
+  "  wild     wolves and weather",
+  "  dreamy   moons and mirrors",
+].join("\n")
+
+test "/mood stars the mood, and chooses one in any case" with scenarios {
+  with_tool(() => {
+    var game = Transcript.blank("--mood wild dormitory")
+    game.opens("dormitory", mood: "wild mood: wolves and weather")
+    game.answers("/mood", moods.replace("  wild ", "* wild "))
+    game.answers("/mood blue", `I know no "blue" mood. /mood lists them.`)
+    game.answers("/MOOD Dark", "I'm in a dark mood: graves and grief.")
+    game.answers("/mood", moods.replace("  dark ", "* dark "))
+    game.check()
+  })
+}
+
+test "the partner passes rather than lay a dead end" with scenarios {
+  with_tool(() => {
+    warning = "awkward letters are piling up: kk vvv zz."
+    var game = Transcript.new("Khrushchev Krzysztof Vivaldi", :unknown, warnings: [warning])
+    game.plays("", "I pass. I see no word that would help.", verdict: :unknown)
+    game.check()
+  })
+}
+
+test "the player's own word finishes a line that the partner can't" with scenarios {
+  with_tool(() => {
+    no_u = "there's a q with no u to go with it."
+    var game = Transcript.new("Iraq", :dead_end, warnings: [no_u])
+    game.warnings = [no_u, "the vowels are all gone."]
+    game.plays("air", "I pass. I see no word that would help.", draft: "air", verdict: :dead_end)
+    game.answers("/hint", "None of my words fits this heap.")
+    game.warnings = [no_u]
+    reply = `"Q." is new to me, but I'll take your word for it.`
+    game.finishes("Q.", reply, line: "air Q.", verdict: :dead_end)
+    game.check()
+  })
+}
+
+// Spelling and punctuation
+
+test "the sentence and the player's words are respelled alike" with scenarios {
+  with_tool(() => {
+    output = run_command("Þóra Œdipuß", input: "opus Théa, ðoris\n").stdout
+    expect output.contains("Heap:   a d e h i oo p r ss t u  (13)\n")
+    expect output.ends_with("\n    opus Thea, doris\n")
   })
 }
 
@@ -202,25 +239,89 @@ test "a pasted dash draws no comma, just as a typed one doesn't" with scenarios 
   })
 }
 
-test "the partner passes rather than lay a dead end" with scenarios {
+test "a stop or a dash inside quotes or brackets draws no comma" with scenarios {
   with_tool(() => {
-    warning = "awkward letters are piling up: kk vvv zz."
-    var game = Transcript.new("Khrushchev Krzysztof Vivaldi", :unknown, warnings: [warning])
-    game.plays("", "I pass. I see no word that would help.", verdict: :unknown)
+    var game = Transcript.new("I sweep vowel")
+    game.finishes(`"wolves weep."`, `I lay "I".`, line: `"wolves weep." I`)
+    game.finishes("(wolves weep!)", `I lay "I".`, line: "(wolves weep!) I")
+    game.finishes("“wolves weep—”", `I lay "I".`, line: `"wolves weep--" I`)
+    game.finishes("['wolves weep?']", `I lay "I".`, line: "['wolves weep?'] I")
+    game.finishes(`"wolves weep"`, `I lay "I".`, line: `"wolves weep", I`)
     game.check()
   })
 }
 
-test "the player's own word finishes a line that the partner can't" with scenarios {
+// Teaching and banning
+
+test "lessons change the verdict, and a word is laid as it was first learned" with scenarios {
   with_tool(() => {
-    no_u = "there's a q with no u to go with it."
-    var game = Transcript.new("Iraq", :dead_end, warnings: [no_u])
-    game.warnings = [no_u, "the vowels are all gone."]
-    game.plays("air", "I pass. I see no word that would help.", draft: "air", verdict: :dead_end)
+    var game = Transcript.new("Kim", :dead_end)
+    game.plays("/ban I", "I won't lay: i.", verdict: :dead_end)
     game.answers("/hint", "None of my words fits this heap.")
-    game.warnings = [no_u]
-    reply = `"Q." is new to me, but I'll take your word for it.`
-    game.finishes("Q.", reply, line: "air Q.", verdict: :dead_end)
+    game.plays("/learn I’m K", "I know: i'm k.", verdict: :finishable)
+    game.plays("/ban k i'm", "I won't lay: i'm k.", verdict: :dead_end)
+    game.plays("/learn Kim", "I know: kim.", verdict: :finishable)
+    game.plays("/learn KIM", "I know: kim.")
+    game.answers("/hint", "  Kim            uses the last letter")
+    game.finishes("/finish", `I lay "Kim".`, line: "Kim")
+    game.lays_line("kim")
+    game.check()
+  })
+}
+
+test "nouns and verbs bring their endings" with scenarios {
+  with_tool(() => {
+    var game = Transcript.new("zapped", :dead_end)
+    game.plays("/learn verb: zap", "I know: zap zapped zapping zaps.")
+    game.finishes("/finish", `I lay "zapped".`, line: "zapped")
+    game.plays("/learn noun: action elf/elves", "I know: action actions elf elves.")
+    game.plays("/ban verb: sing/sang", "I won't lay: sang sing singing sings.")
+    game.plays("/ban actions", "I won't lay: actions.")
+    game.answers("/words", "Learned: action elf elves zap zapped zapping zaps")
+    game.prints("Banned: actions sang sing singing sings")
+    game.check()
+  })
+}
+
+test "a ban withdraws a promise, even of a finished line" with scenarios {
+  with_tool(() => {
+    var game = Transcript.new("Zoe Davis", warnings: ["awkward letters are piling up: v z."])
+    game.plays("/ban dozes", "I won't lay: dozes.", verdict: :dead_end)
+    game.plays("/finish", "I have no finish to lay.", verdict: :dead_end)
+    game.lays_line("via dozes", verdict: :dead_end)
+    game.plays("/learn Dozes", "I know: dozes.", verdict: :finishable)
+    game.finishes("via -", `I lay "dozes".`, line: "via - dozes")
+    game.check()
+  })
+}
+
+test "a lesson that's refused changes nothing" with scenarios {
+  with_tool(() => {
+    var game = Transcript.new("Liz", :dead_end)
+    game.answers("/learn", "Name a word or more. Try /help.")
+    game.answers("/ban noun:", "Name a word or more. Try /help.")
+    game.answers("/learn Liz r2d2 x-", `"r2d2" isn't a word.`)
+    game.answers("/learn pronoun: Liz", `"pronoun:" isn't a word.`)
+    game.answers("/ban elf/elves", `"elf/elves" isn't a word.`)
+    game.answers("/learn jack--daw", `"jack--daw" isn't a word.`)
+    game.answers("/undo", "There's nothing to take back.")
+    game.answers("/words", "Learned: none\nBanned: none")
+    game.plays("/finish", "I have no finish to lay.", verdict: :dead_end)
+    game.check()
+  })
+}
+
+// Word lists
+
+test "a list's words are the partner's, but aren't among those that were named" with scenarios {
+  with_tool(() => {
+    write_file("list.txt", "Liz\r\nl\r\n\r\n  Zoë \r\nice cream\r\nz\r\nr2d2\r\nowl")
+    var game = Transcript.blank("--words list.txt Liz")
+    game.prints("Word list: 3 read, 4 skipped.")
+    game.opens("Liz")
+    game.finishes("/finish", `I lay "Liz".`, line: "Liz")
+    game.answers("/words", "Learned: none\nBanned: none")
+    game.plays("/ban liz", "I won't lay: liz.", verdict: :dead_end)
     game.check()
   })
 }
@@ -239,6 +340,26 @@ test "a list that can't be read stops the program before play" with scenarios {
       exit_code: 2,
       stderr: "mosaic: can't read the word list \"lost.txt\": no such file or folder\n",
     }
+  })
+}
+
+// The book
+
+test "the book carries lessons to the next game" with scenarios {
+  with_tool(() => {
+    write_file("book.txt", "/ban evil\n\n/learn noun: action\n")
+    var game = Transcript.new("evil", options: "--book book.txt")
+    game.plays("/ban live VEIL", "I won't lay: live veil.")
+    game.answers("/ban r2d2", `"r2d2" isn't a word.`)
+    game.finishes("/finish", `I lay "vile".`, line: "vile")
+    game.check()
+
+    game = Transcript.new("evil", options: "--book book.txt")
+    game.answers("/words", "Learned: action actions\nBanned: evil live veil")
+    game.plays("/ban vile", "I won't lay: vile.", verdict: :dead_end)
+    game.plays("/learn veil", "I know: veil.")
+    game.finishes("/finish", `I lay "veil".`, line: "veil")
+    game.check()
   })
 }
 
@@ -279,6 +400,14 @@ test "a bad line in the book stops the program, and the book is left alone" with
     expect run_command("--words list --book b Ada", input: "/ban ad\n")
       == CommandResult { exit_code: 2, stderr: "mosaic: \"b\", line 3: {reason}\n" }
     expect read_file("b") == "/ban um\n\n{line}\n/ban er"
+  })
+}
+
+test "a book with another move in it is refused by name" with scenarios {
+  with_tool(() => {
+    write_file("mine.txt", "/ban evil\n/finish\n")
+    result = run_command("--book mine.txt evil", input: "/words\n")
+    expect result.exit_code == 2 and result.stdout.is_empty() and result.stderr.contains("mine.txt")
   })
 }
 
@@ -349,110 +478,7 @@ test "the next game knows and bans just what this one did" (teachings: List<Teac
   })
 }
 
-test "lessons change the verdict, and a word is laid as it was first learned" with scenarios {
-  with_tool(() => {
-    var game = Transcript.new("Kim", :dead_end)
-    game.plays("/ban I", "I won't lay: i.", verdict: :dead_end)
-    game.answers("/hint", "None of my words fits this heap.")
-    game.plays("/learn I’m K", "I know: i'm k.", verdict: :finishable)
-    game.plays("/ban k i'm", "I won't lay: i'm k.", verdict: :dead_end)
-    game.plays("/learn Kim", "I know: kim.", verdict: :finishable)
-    game.plays("/learn KIM", "I know: kim.")
-    game.answers("/hint", "  Kim            uses the last letter")
-    game.finishes("/finish", `I lay "Kim".`, line: "Kim")
-    game.lays_line("kim")
-    game.check()
-  })
-}
-
-test "nouns and verbs bring their endings" with scenarios {
-  with_tool(() => {
-    var game = Transcript.new("zapped", :dead_end)
-    game.plays("/learn verb: zap", "I know: zap zapped zapping zaps.")
-    game.finishes("/finish", `I lay "zapped".`, line: "zapped")
-    game.plays("/learn noun: action elf/elves", "I know: action actions elf elves.")
-    game.plays("/ban verb: sing/sang", "I won't lay: sang sing singing sings.")
-    game.plays("/ban actions", "I won't lay: actions.")
-    game.answers("/words", "Learned: action elf elves zap zapped zapping zaps")
-    game.prints("Banned: actions sang sing singing sings")
-    game.check()
-  })
-}
-
-test "a ban withdraws a promise, even of a finished line" with scenarios {
-  with_tool(() => {
-    var game = Transcript.new("Zoe Davis", warnings: ["awkward letters are piling up: v z."])
-    game.plays("/ban dozes", "I won't lay: dozes.", verdict: :dead_end)
-    game.plays("/finish", "I have no finish to lay.", verdict: :dead_end)
-    game.lays_line("via dozes", verdict: :dead_end)
-    game.plays("/learn Dozes", "I know: dozes.", verdict: :finishable)
-    game.finishes("via -", `I lay "dozes".`, line: "via - dozes")
-    game.check()
-  })
-}
-
-test "a lesson that's refused changes nothing" with scenarios {
-  with_tool(() => {
-    var game = Transcript.new("Liz", :dead_end)
-    game.answers("/learn", "Name a word or more. Try /help.")
-    game.answers("/ban noun:", "Name a word or more. Try /help.")
-    game.answers("/learn Liz r2d2 x-", `"r2d2" isn't a word.`)
-    game.answers("/learn pronoun: Liz", `"pronoun:" isn't a word.`)
-    game.answers("/ban elf/elves", `"elf/elves" isn't a word.`)
-    game.answers("/learn jack--daw", `"jack--daw" isn't a word.`)
-    game.answers("/undo", "There's nothing to take back.")
-    game.answers("/words", "Learned: none\nBanned: none")
-    game.plays("/finish", "I have no finish to lay.", verdict: :dead_end)
-    game.check()
-  })
-}
-
-test "a list's words are the partner's, but aren't among those that were named" with scenarios {
-  with_tool(() => {
-    write_file("list.txt", "Liz\r\nl\r\n\r\n  Zoë \r\nice cream\r\nz\r\nr2d2\r\nowl")
-    var game = Transcript.blank("--words list.txt Liz")
-    game.prints("Word list: 3 read, 4 skipped.")
-    game.opens("Liz")
-    game.finishes("/finish", `I lay "Liz".`, line: "Liz")
-    game.answers("/words", "Learned: none\nBanned: none")
-    game.plays("/ban liz", "I won't lay: liz.", verdict: :dead_end)
-    game.check()
-  })
-}
-
-test "the book carries lessons to the next game" with scenarios {
-  with_tool(() => {
-    write_file("book.txt", "/ban evil\n\n/learn noun: action\n")
-    var game = Transcript.new("evil", options: "--book book.txt")
-    game.plays("/ban live VEIL", "I won't lay: live veil.")
-    game.answers("/ban r2d2", `"r2d2" isn't a word.`)
-    game.finishes("/finish", `I lay "vile".`, line: "vile")
-    game.check()
-
-    game = Transcript.new("evil", options: "--book book.txt")
-    game.answers("/words", "Learned: action actions\nBanned: evil live veil")
-    game.plays("/ban vile", "I won't lay: vile.", verdict: :dead_end)
-    game.plays("/learn veil", "I know: veil.")
-    game.finishes("/finish", `I lay "veil".`, line: "veil")
-    game.check()
-  })
-}
-
-test "a book with another move in it is refused by name" with scenarios {
-  with_tool(() => {
-    write_file("mine.txt", "/ban evil\n/finish\n")
-    result = run_command("--book mine.txt evil", input: "/words\n")
-    expect result.exit_code == 2 and result.stdout.is_empty() and result.stderr.contains("mine.txt")
-  })
-}
-
-test "/help lists the commands for teaching" with scenarios {
-  with_tool(() => {
-    result = run_command("Ada", input: "/help\n")
-    expect result.exit_code == 0 and result.stderr.is_empty() and result.stdout.ends_with("\n")
-    expect result.stdout.contains(each("\n/learn ", "\n/ban ", "\n/words "))
-  })
-}
+// Repeats
 
 test "its answer doesn't repeat a line of the player's" with scenarios {
   with_tool(() => {
@@ -561,17 +587,7 @@ test "a heap of one piece has only a repeat to hint" with scenarios {
   })
 }
 
-test "a stop or a dash inside quotes or brackets draws no comma" with scenarios {
-  with_tool(() => {
-    var game = Transcript.new("I sweep vowel")
-    game.finishes(`"wolves weep."`, `I lay "I".`, line: `"wolves weep." I`)
-    game.finishes("(wolves weep!)", `I lay "I".`, line: "(wolves weep!) I")
-    game.finishes("“wolves weep—”", `I lay "I".`, line: `"wolves weep--" I`)
-    game.finishes("['wolves weep?']", `I lay "I".`, line: "['wolves weep?'] I")
-    game.finishes(`"wolves weep"`, `I lay "I".`, line: `"wolves weep", I`)
-    game.check()
-  })
-}
+// Words that are taken back
 
 test "a line that's finished again keeps the words that were taken back from it" with scenarios {
   with_tool(() => {
