@@ -67,8 +67,8 @@ spec fn Game.owes_repeat(self) -> Bool {
 }
 
 // The line once the partner has laid these words.
-spec fn followed_by(draft: Str, picks: [Pick], vocabulary: [Word]) -> Text {
-  letters.joined(draft, phrase.text(picks, vocabulary), picks.size > 0 and picks[0].needs_comma)
+spec fn followed_by(draft: Str, picks: [Pick], words: [Word]) -> Text {
+  letters.joined(draft, phrase.text(picks, words), picks.size > 0 and picks[0].needs_comma)
 }
 
 pub fn Game.new(sentence: Str, take partner: Partner) -> Game {
@@ -332,11 +332,10 @@ fn Game.finish(edit self) {
   claim if @has_repeated(old @poem) { (old self).owes_repeat() }
 
   // It lays a whole finish, made of its own words, or nothing.
-  spec vocabulary = old @partner.vocabulary.words
+  spec words = old @partner.vocabulary.words
   claim @poem == old @poem or any picks: List<Pick> {
-    line = followed_by(old @poem.draft, picks, vocabulary)
-    phrase.is_finish(picks, vocabulary, (old @poem).heap())
-      and @poem.lines == old @poem.lines + [line]
+    line = followed_by(old @poem.draft, picks, words)
+    phrase.is_finish(picks, words, (old @poem).heap()) and @poem.lines == old @poem.lines + [line]
   }
 
   if @partner.choose(@poem, is_asked: true) is some(choice)

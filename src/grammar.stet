@@ -1,7 +1,7 @@
 // A small grammar of English verse. It never forbids a word: it prices it, and a lower cost reads
 // better.
 import ./letters
-import ./lexicon { Form, Number, Object, Role, Word }
+import ./lexicon { Tense, Number, Object, Role, Word }
 import ./vocabulary { Vocabulary }
 
 // How far the clause has come.
@@ -138,14 +138,14 @@ fn follower(clause: Clause, role: Role) -> Move? {
 
 fn predicate(subject: Number, role: Role) -> Move? {
   match role {
-    :verb(form, takes) if agrees(subject, form) => after_verb(takes, 0.0)
+    :verb(tense, takes) if agrees(subject, tense) => after_verb(takes, 0.0)
     :be(number) if number == subject => (:has_verb, :complement, 0.0)
     :modal => (:has_verb, :infinitive, 0.0)
     else => none
   }
 }
 
-table agrees(subject: Number, form: Form) -> Bool {
+table agrees(subject: Number, tense: Tense) -> Bool {
   _                 | :past   => true
   :one              | :with_s => true
   :many or :speaker | :base   => true

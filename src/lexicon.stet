@@ -17,7 +17,7 @@ pub table Mood | description: Str {
 // What a verb has to agree with. `speaker` is for "I".
 pub type Number = one | many | speaker
 
-pub type Form = base | with_s | past
+pub type Tense = base | with_s | past
 pub type Object = needed | allowed | refused
 
 pub type Role =
@@ -27,7 +27,7 @@ pub type Role =
   | mass_noun
   | subject_pronoun(Number)
   | object_pronoun
-  | verb(Form, Object)
+  | verb(Tense, Object)
   | be(Number)
   | modal
   | adverb

@@ -63,8 +63,8 @@ pub spec fn Partner.can_say(self, outlook: Outlook, heap: Letters) -> Bool {
     and if outlook is :unknown { @has_hope(heap) }
 }
 
-pub spec fn can_lay(pick: Pick, heap: Letters, vocabulary: [Word]) -> Bool {
-  pick.at < vocabulary.size and fits(vocabulary[pick.at], heap)
+pub spec fn can_lay(pick: Pick, heap: Letters, words: [Word]) -> Bool {
+  pick.at < words.size and fits(words[pick.at], heap)
 }
 
 // The word is one of its own, the heap has its letters, and the outlook is true of what's left.
@@ -489,8 +489,13 @@ fn Partner.rank(edit self, poem: Poem, wanted: Size) -> List<Suggestion> {
 // It holds a finish, or finds one among the words that it would have with no list.
 fn Partner.has_quick_finish(self, heap: Letters) -> Bool {
   @finishes.has(heap)
-    or search.hunt_among(heap, @vocabulary.words, @vocabulary.core, Repeats.new(), @search_steps)
-      is not none
+    or search.find_new_finish_among(
+      heap,
+      @vocabulary.words,
+      @vocabulary.core,
+      Repeats.new(),
+      @search_steps,
+    ) is not none
 }
 
 // What should follow the word: the finish that it holds, unless a plan or a search has fewer flaws.
@@ -653,11 +658,11 @@ proof fn only_a_whole_finish_repeats(partner: Partner, picks: [Pick], poem: Poem
   }
 }
 
-// The planner isn't proved, so what it proposes is checked here. This also drops repeated words.
-fn layable(proposed: [Pick], heap: Letters, vocabulary: [Word]) -> List<Pick> {
-  claim every pick in result { can_lay(pick, heap, vocabulary) }
+// The planner isn't proved, so what it proposes is checked here. This also drops duplicates.
+fn layable(proposed: [Pick], heap: Letters, words: [Word]) -> List<Pick> {
+  claim every pick in result { can_lay(pick, heap, words) }
   claim every pick in proposed {
-    if can_lay(pick, heap, vocabulary) {
+    if can_lay(pick, heap, words) {
       any kept in result { kept.at == pick.at }
     }
   }
@@ -668,7 +673,7 @@ fn layable(proposed: [Pick], heap: Letters, vocabulary: [Word]) -> List<Pick> {
       any kept in picks { kept.at == at }
     }
 
-    if vocabulary[pick.at].is_usable(heap) and seen.add(pick.at) { picks.push(pick) }
+    if words[pick.at].is_usable(heap) and seen.add(pick.at) { picks.push(pick) }
   }
 
   picks

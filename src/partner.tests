@@ -126,8 +126,8 @@ test "it avoids the words of the title, of the poem, and those taken back from t
 }
 
 test "a word that's taken back comes last, however well it reads" {
-  vocabulary = lexicon.words.filter(word => word.text is "owl" | "low")
-  var partner = Partner.new(vocabulary, :plain), poem = Poem.new("an owl")
+  words = lexicon.words.filter(word => word.text is "owl" | "low")
+  var partner = Partner.new(words, :plain), poem = Poem.new("an owl")
   expect not poem.lay("an") and chosen_word(edit partner, poem) == "owl"
   partner.note_rejection("owl", poem)
   expect chosen_word(edit partner, poem) == "low"

@@ -19,7 +19,7 @@ pub data Taste { mood: Mood, stale: Set<Text> = Set(), rejected: Set<Text> = Set
 pub data Plan { first: Pick, rest: List<Pick> }
 
 const word_cost = 1.5
-const repeat_cost = 6.0
+const reuse_cost = 6.0  // This is for a word that the plan has already.
 const stale_cost = 5.0
 const guess_cost = 30.0
 const mood_reward_per_letter = 0.6
@@ -53,7 +53,7 @@ type Branch { parent: Size, word: Size, place: Place, needs_comma: Bool, cost: F
 type Visit { branch: Branch?, heap: Letters, usable: List<Size>, trail: Trail }
 
 type Beam {
-  vocabulary: [Word],
+  words: [Word],
   taste: read Taste,
   word_costs: List<F64>,
   visits: List<Visit> = [],
@@ -94,7 +94,7 @@ fn Beam.new(
   is_crowd: Bool = false,
 ) -> Beam {
   words = vocabulary.words
-  var beam = Beam { vocabulary: words, taste, word_costs: List.filled(words.size, 0.0) }
+  var beam = Beam { words, taste, word_costs: List.filled(words.size, 0.0) }
   for at in usable { beam.word_costs[at] = taste.cost(words[at]) }
   first = if is_crowd { beam.shortlist(heap, usable) } else { copy usable }
   if is_crowd {
@@ -111,12 +111,12 @@ fn Beam.new(
 // The words that would rank best on this heap, apart from their grammar.
 fn Beam.shortlist(self, heap: Letters, among: [Size]) -> List<Size> {
   weight = strain_weight(heap.size())
-  ranked = search.fitting(heap, @vocabulary, among).sorted_by(at => {
-    @word_costs[at] + weight * balance.strain(heap.without(@vocabulary[at].letters))
+  ranked = search.fitting(heap, @words, among).sorted_by(at => {
+    @word_costs[at] + weight * balance.strain(heap.without(@words[at].letters))
   })
 
   [true, false].flat_map(has_kind => {
-    copy ranked.filter(at => @vocabulary[at].has_kind() == has_kind).first_items(shortlist_share)
+    copy ranked.filter(at => @words[at].has_kind() == has_kind).first_items(shortlist_share)
   })
 }
 
@@ -142,15 +142,15 @@ fn Beam.visit(edit self, take visit: Visit, place: Place, cost_so_far: F64) {
   used = if visit.branch is some(branch) { @path(branch).map(step => step.word) } else { [] }
   size = visit.heap.size()
   for at in visit.usable {
-    word = @vocabulary[at]
+    word = @words[at]
     letters_left = size - word.letters.size()
     strain = balance.strain(visit.heap.without(word.letters))
-    repetition = if used.has(at) { repeat_cost } else { 0.0 }
+    reuse = if used.has(at) { reuse_cost } else { 0.0 }
     edit bucket = @buckets.get_or_insert(letters_left, [])
     for role in place.roles_to_try(word) {
       step = place.step(word.text, role)
       ending = if letters_left == 0 { step.place.ending_cost() } else { 0.0 }
-      cost = cost_so_far + step.cost + @word_costs[at] + repetition + ending
+      cost = cost_so_far + step.cost + @word_costs[at] + reuse + ending
       bucket.push(Branch {
         parent: @visits.size,
         word: at,
@@ -173,7 +173,7 @@ fn Beam.advance(edit self, letters_left: Int, steps: Int, repeats: Repeats) {
   var steps_left = steps, spare_steps = steps, seen = Map<(Letters, Place), List<Trail>>()
   for branch in @take_bucket(letters_left) {
     if steps_left <= 0 { return }
-    heap = @visits[branch.parent].heap.without(@vocabulary[branch.word].letters)
+    heap = @visits[branch.parent].heap.without(@words[branch.word].letters)
     @renew_shortlist(heap)
     parent = @visits[branch.parent]
     among = @words_after(parent, letters_left)
@@ -187,7 +187,7 @@ fn Beam.advance(edit self, letters_left: Int, steps: Int, repeats: Repeats) {
     }
 
     better.push(trail)
-    usable = search.fitting(heap, @vocabulary, among)
+    usable = search.fitting(heap, @words, among)
     @visit(Visit { branch, heap, usable, trail }, branch.place, branch.cost)
   }
 }
@@ -273,26 +273,26 @@ fn search_plans(
 fn Taste.fall_back_on_search(
   self,
   heap: Letters,
-  vocabulary: [Word],
+  words: [Word],
   among: [Size],
   repeats: Repeats,
   edit best: Map<Size, Plan>,
 ) {
-  if @accepts_any(best, vocabulary) { return }
-  wanted = among.filter(at => not @is_rejected(vocabulary[at]))
-  picks = search.hunt_among(heap, vocabulary, wanted, repeats, total_steps) else return
+  if @accepts_any(best, words) { return }
+  wanted = among.filter(at => not @is_rejected(words[at]))
+  picks = search.find_new_finish_among(heap, words, wanted, repeats, total_steps) else return
   best[picks[0].at] = Plan { first: picks[0], rest: picks[1..] }
 }
 
 pub fn Plan.picks(self) -> List<Pick> { [@first] + @rest }
 
 // None of the words was taken back.
-fn Taste.accepts(self, picks: [Pick], vocabulary: [Word]) -> Bool {
-  not picks.any(pick => @is_rejected(vocabulary[pick.at]))
+fn Taste.accepts(self, picks: [Pick], words: [Word]) -> Bool {
+  not picks.any(pick => @is_rejected(words[pick.at]))
 }
 
-fn Taste.accepts_any(self, best: Map<Size, Plan>, vocabulary: [Word]) -> Bool {
-  best.any((_, plan) => @accepts(plan.picks(), vocabulary))
+fn Taste.accepts_any(self, best: Map<Size, Plan>, words: [Word]) -> Bool {
+  best.any((_, plan) => @accepts(plan.picks(), words))
 }
 
 // Searches to the end of the line, and adds a plan for each first word that has none yet, or only
@@ -306,7 +306,7 @@ fn Beam.add_plans(take self, size: Int, repeats: Repeats, edit best: Map<Size, P
   for last in @take_bucket(0) {
     picks = @path(last).map(step => step.pick())
     if best.get(picks[0].at) is some(held)
-        and (@taste.accepts(held.picks(), @vocabulary) or not @taste.accepts(picks, @vocabulary)) {
+        and (@taste.accepts(held.picks(), @words) or not @taste.accepts(picks, @words)) {
       continue
     }
 

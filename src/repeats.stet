@@ -89,8 +89,8 @@ pub fn Repeats.new_order(self, picks: [Pick]) -> List<Pick>? {
 
 // The one finishes any heap that the other does.
 pub spec fn finishes_alike(order: [Pick], picks: [Pick]) -> Bool {
-  every vocabulary: List<Word>, heap: Letters {
-    if is_finish(picks, vocabulary, heap) { is_finish(order, vocabulary, heap) }
+  every words: List<Word>, heap: Letters {
+    if is_finish(picks, words, heap) { is_finish(order, words, heap) }
   }
 }
 
