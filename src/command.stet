@@ -1,8 +1,9 @@
 // What the player can type. A command begins with a slash, so that any word can be laid.
 import unicode
 import ./lesson { Lesson, Standing }
-import ./letters { Letters, is_mark }
+import ./letters { Letters }
 import ./lexicon { Mood }
+import ./punctuation { is_mark }
 import ./spelling
 
 pub type Command =

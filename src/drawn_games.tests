@@ -11,6 +11,7 @@ import ./models {
 }
 import ./partner { Partner }
 import ./poem { Poem }
+import ./punctuation
 import ./samples { built_in }
 
 type Move = lay(Text) | learn(Text) | ban(Text) | pass | finish | undo | hint | change_mood
@@ -275,7 +276,7 @@ const repeating_moves: List<Move> = [
 
 // The line that the partner has to go on from.
 fn Move.given_line(self, before: Poem) -> Text {
-  if self is :lay(words) { letters.joined(before.draft, words) } else { before.draft }
+  if self is :lay(words) { punctuation.joined(before.draft, words) } else { before.draft }
 }
 
 test "it repeats a line only when it's asked and a slow model has no new one" (length: u8) {

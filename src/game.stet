@@ -7,6 +7,7 @@ import ./lexicon { Mood, Word }
 import ./partner { Partner, Suggestion }
 import ./phrase { Pick }
 import ./poem { Poem, is_cut }
+import ./punctuation
 import ./search { Outlook, is_hopeless }
 
 const hint_count = 6
@@ -68,7 +69,7 @@ spec fn Game.owes_repeat(self) -> Bool {
 
 // The line once the partner has laid these words.
 spec fn followed_by(draft: Str, picks: [Pick], words: [Word]) -> Text {
-  letters.joined(draft, phrase.text(picks, words), picks.size > 0 and picks[0].needs_comma)
+  punctuation.joined(draft, phrase.text(picks, words), picks.size > 0 and picks[0].needs_comma)
 }
 
 pub fn Game.new(sentence: Str, take partner: Partner) -> Game {
@@ -164,20 +165,20 @@ pub fn Game.play(edit self, move: Command) {
       and succeeds
       and (old @partner).can_find_finish((old @poem).heap().without(Letters.of(words)))
       and @poem.lines.size == lines.size
-      and @poem.draft == letters.joined(old @poem.draft, words) {
+      and @poem.draft == punctuation.joined(old @poem.draft, words) {
     not lines.is_empty() and @partner.sees_no_new_line(@poem)
   }
 
   // It never lays a word and then calls what that word leaves hopeless.
   claim if succeeds and @poem.lines.size == lines.size and @ends_by_giving_up() {
     (if move is :pass | :finish { @poem == old @poem })
-      and if move is :lay(words) { @poem.draft == letters.joined(old @poem.draft, words) }
+      and if move is :lay(words) { @poem.draft == punctuation.joined(old @poem.draft, words) }
   }
 
   // A line is repeated only by the player's own words, or to keep a promise when the player asks.
   claim if @has_repeated(old @poem) {
     match move {
-      :lay(words) => @poem.lines[lines.size] == letters.joined(old @poem.draft, words)
+      :lay(words) => @poem.lines[lines.size] == punctuation.joined(old @poem.draft, words)
       :pass | :finish => (old self).owes_repeat()
       else => false
     }
@@ -204,7 +205,7 @@ fn Game.player_turn(edit self, words: Str) {
   }
 
   for word in words.words() {
-    if not letters.is_mark(word) and not @partner.knows_word(word) {
+    if not punctuation.is_mark(word) and not @partner.knows_word(word) {
       @say("\"{word}\" is new to me, but I'll take your word for it.")
     }
   }
@@ -408,7 +409,7 @@ fn Game.show_board(edit self) {
 
   heap = @poem.heap()
   @say("")
-  @say("  Line {@poem.lines.size + 1}: {letters.joined(@poem.draft, "...")}")
+  @say("  Line {@poem.lines.size + 1}: {punctuation.joined(@poem.draft, "...")}")
   @say("  Heap:   {heap.piles()}  ({heap.size()})")
   for warning in balance.warnings(heap) { @say("Careful: {warning.advice()}") }
   @say(verdict(@partner.outlook(heap)))

@@ -1,7 +1,7 @@
 // A small grammar of English verse. It never forbids a word: it prices it, and a lower cost reads
 // better.
-import ./letters
 import ./lexicon { Tense, Number, Object, Role, Word }
+import ./punctuation
 import ./vocabulary { Vocabulary }
 
 // How far the clause has come.
@@ -200,12 +200,12 @@ pub fn Place.roles_to_try(self, word: Word) -> [Role] {
 pub fn readings(line: Str, vocabulary: Vocabulary) -> Map<Place, F64> {
   var places = Map.of_pairs([(start(), 0.0)])
   for typed in line.words() {
-    if letters.ends_clause(typed) {
+    if punctuation.ends_clause(typed) {
       places = Map.of_pairs([(start(), 0.0)])
       continue
     }
 
-    if letters.is_mark(typed) { continue }
+    if punctuation.is_mark(typed) { continue }
     word = vocabulary.find(typed) else Word.new(typed.lower_ascii())
     var next = Map<Place, F64>()
     for place, cost in places {

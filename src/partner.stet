@@ -5,6 +5,7 @@ import ./lexicon { Mood, Word }
 import ./phrase { Pick, is_finish }
 import ./planner { Plan, Taste }
 import ./poem { Poem }
+import ./punctuation
 import ./repeats { Repeats }
 import ./search { Outlook, fits, is_truthful }
 import ./vocabulary { Vocabulary }
@@ -224,7 +225,7 @@ pub fn Partner.note_line(edit self, line: Str) {
   if @finishes.has(Letters.of(line)) { return }
   var picks = List<Pick>()
   for word in line.words() {
-    if letters.is_mark(word) { continue }
+    if punctuation.is_mark(word) { continue }
     at = @vocabulary.position(word) else return
     picks.push(Pick { at })
   }

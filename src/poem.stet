@@ -1,5 +1,6 @@
 // The finished lines, and the line that's being laid. Only this module can change them.
 import ./letters { Letters, occurrences }
+import ./punctuation
 
 pub type Poem {
   pub readonly original: Text,
@@ -58,16 +59,16 @@ pub spec fn Poem.has_line(self, line: Str) -> Bool {
 // Whether these words would complete the line in progress, and make it the same as a finished one.
 pub fn Poem.is_repeated_by(self, words: Str, needs_comma: Bool = false) -> Bool {
   claim result
-    == (Letters.of(words) == @heap() and @has_line(letters.joined(@draft, words, needs_comma)))
+    == (Letters.of(words) == @heap() and @has_line(punctuation.joined(@draft, words, needs_comma)))
 
   if Letters.of(words) != @heap() { return false }
-  longer = wording(letters.joined(@draft, words, needs_comma))
+  longer = wording(punctuation.joined(@draft, words, needs_comma))
   @lines.any(line => wording(line) == longer)
 }
 
 // Adds words to the line. If they empty the heap, the line joins the poem, and this returns true.
 pub fn Poem.lay(edit self, words: Str, needs_comma: Bool = false) -> Bool {
-  spec longer = letters.joined(old @draft, words, needs_comma)
+  spec longer = punctuation.joined(old @draft, words, needs_comma)
   claim succeeds == every letter in 0..26 {
     occurrences(old @draft.bytes, letter) + occurrences(words.bytes, letter)
       <= occurrences(@original.bytes, letter)
@@ -83,7 +84,7 @@ pub fn Poem.lay(edit self, words: Str, needs_comma: Bool = false) -> Bool {
   needed = Letters.of(words)
   if not heap.covers(needed) { fail Shortage { missing: needed.without(heap) } }
 
-  line = letters.joined(@draft, words, needs_comma)
+  line = punctuation.joined(@draft, words, needs_comma)
   is_finished = heap.without(needed).is_empty()
   if is_finished {
     @lines.push(line)
@@ -121,7 +122,7 @@ pub fn Poem.take_back(edit self) -> Text? {
       == occurrences(rest.bytes, letter) + occurrences(word.bytes, letter)
   }
 
-  if is_between_lines and letters.is_mark(word) { @lines.push(rest) } else { @draft = rest }
+  if is_between_lines and punctuation.is_mark(word) { @lines.push(rest) } else { @draft = rest }
 
   word
 }
