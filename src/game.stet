@@ -18,7 +18,7 @@ pub type Game { pub readonly poem: Poem, partner: Partner, replies: List<Text> =
   // `play` claims this of every move but a lesson.
   claim every method except [play, teach] { @keeps_words_and_finishes(old @partner) }
   // And this of every move but /undo.
-  claim every method except [play, undo] { @partner.keeps_rejections(old @partner) }
+  claim every method except [play, undo] { @partner.keeps_taken_back(old @partner) }
 
 // The partner has the same words, and a finish that was promised isn't forgotten.
 spec fn Game.keeps_words_and_finishes(self, before: Partner) -> Bool {
@@ -117,10 +117,10 @@ pub fn Game.play(edit self, move: Command) {
     at = if (old @poem.draft).is_empty() { lines.size - 1 } else { lines.size }
     any word: Text {
       is_cut((old @poem).line(at), @poem.line(at), word)
-        and @partner.adds_rejection(@poem.lines.size, word, old @partner)
+        and @partner.adds_taken_back(@poem.lines.size, word, old @partner)
     }
   } else {
-    @partner.keeps_rejections(old @partner)
+    @partner.keeps_taken_back(old @partner)
   }
 
   claim if move is :hint | :mood(_) | :teach(_) | :show_words | :show_poem | :help | :quit {
@@ -257,7 +257,7 @@ fn Game.partner_lays(edit self, picks: [Pick]) {
 
   // All that the partner lays comes through here.
   proved require phrase.is_allowed(picks, @partner.vocabulary.words)
-  proved require every pick in picks { @partner.is_welcome(pick, @poem) }
+  proved require every pick in picks { @partner.respects_taken_back(pick, @poem) }
   spec line = followed_by(old @poem.draft, picks, old @partner.vocabulary.words)
   claim if phrase.is_finish(picks, @partner.vocabulary.words, (old @poem).heap()) {
     @poem.lines == old @poem.lines + [line]
@@ -352,7 +352,7 @@ fn Game.finish(edit self) {
 
 fn Game.undo(edit self) {
   word = @poem.take_back() else fail Mistake { message: "There's nothing to take back." }
-  @partner.note_rejection(word, @poem)
+  @partner.note_taken_back(word, @poem)
   @say("\"{word}\" goes back on the heap.")
   @show_board()
 }

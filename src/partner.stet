@@ -8,6 +8,7 @@ import ./poem { Poem }
 import ./punctuation
 import ./repeats { Repeats }
 import ./search { Outlook, fits, is_truthful }
+import ./taken_back { TakenBack }
 import ./vocabulary { Vocabulary }
 
 pub type Partner {
@@ -18,8 +19,8 @@ pub type Partner {
   // Each finish that it has spoken of, so that a later search that's cut short can't lose it.
   finishes: Map<Letters, List<Pick>> = Map(),
 
-  // Each word that the player has taken back, in lower case, after the position of its line.
-  rejected: Set<(Size, Text)> = Set(),
+  // The words that the player has taken back from each line, by the line's position.
+  taken_back: Map<Size, TakenBack> = Map(),
 }
   claim every heap, picks in @finishes { is_finish(picks, @vocabulary.words, heap) }
   // Only a lesson or a list changes its words, and nothing else makes it forget a finish.
@@ -29,7 +30,7 @@ pub type Partner {
       and every heap, _ in old @finishes { @finishes.has(heap) }
   }
   // It never forgets a word that was taken back, nor moves one to another line.
-  claim every method except [note_rejection] { identical(@rejected, old @rejected) }
+  claim every method except [note_taken_back] { identical(@taken_back, old @taken_back) }
 
 // A word to lay next, and the outlook for the heap that it leaves.
 pub data Suggestion { pick: Pick, outlook: Outlook }
@@ -83,31 +84,35 @@ pub spec fn Partner.sees_no_new_line(self, poem: Poem) -> Bool {
   @search_for_new_line(poem) is none
 }
 
+spec fn Partner.was_taken_back(self, line: Size, name: Text) -> Bool {
+  @taken_back.get(line) is some(from_line) and from_line.names.has(name)
+}
+
 // The same words have been taken back from each line.
-pub spec fn Partner.keeps_rejections(self, before: Partner) -> Bool {
-  identical(@rejected, before.rejected)
+pub spec fn Partner.keeps_taken_back(self, before: Partner) -> Bool {
+  identical(@taken_back, before.taken_back)
 }
 
 // That word has now been taken back from the line at that position, and nothing else has changed.
-pub spec fn Partner.adds_rejection(self, line: Int, word: Str, before: Partner) -> Bool {
+pub spec fn Partner.adds_taken_back(self, line: Int, word: Str, before: Partner) -> Bool {
   every at: Size, name: Text {
-    @rejected.has((at, name))
-      == (before.rejected.has((at, name)) or (at == line and name == lexicon.bare(word)))
+    @was_taken_back(at, name)
+      == (before.was_taken_back(at, name) or (at == line and name == lexicon.bare(word)))
   }
 }
 
 // The word wasn't taken back from this line, or its search finds no new line without such words.
-pub spec fn Partner.is_welcome(self, pick: Pick, poem: Poem) -> Bool {
+pub spec fn Partner.respects_taken_back(self, pick: Pick, poem: Poem) -> Bool {
   word = @vocabulary.words.get(pick.at) else return true
-  not @rejected.has((poem.lines.size, lexicon.bare(word.text)))
-    or @search_past_rejected(poem) is none
+  not @was_taken_back(poem.lines.size, lexicon.bare(word.text))
+    or @search_past_taken_back(poem) is none
 }
 
 // That's true of the word, and of all the rest of any finish that it begins.
-spec fn Partner.is_all_welcome(self, suggestion: Suggestion, poem: Poem) -> Bool {
-  @is_welcome(suggestion.pick, poem)
+spec fn Partner.line_respects_taken_back(self, suggestion: Suggestion, poem: Poem) -> Bool {
+  @respects_taken_back(suggestion.pick, poem)
     and if suggestion.outlook is :finishable(rest) {
-      every pick in rest { @is_welcome(pick, poem) }
+      every pick in rest { @respects_taken_back(pick, poem) }
     }
 }
 
@@ -234,18 +239,15 @@ pub fn Partner.note_line(edit self, line: Str) {
 }
 
 // The word has been taken back from the poem's line in progress.
-pub fn Partner.note_rejection(edit self, word: Str, poem: Poem) {
-  claim @adds_rejection(poem.lines.size, word, old self)
+pub fn Partner.note_taken_back(edit self, word: Str, poem: Poem) {
+  claim @adds_taken_back(poem.lines.size, word, old self)
 
-  @rejected.add((poem.lines.size, lexicon.bare(word)))
+  @taken_back.get_or_insert(poem.lines.size, TakenBack.new()).add(word)
 }
 
-fn Partner.rejected_words(self, poem: Poem) -> List<Text> {
-  @rejected.filter(((line, _)) => line == poem.lines.size).map(((_, word)) => word)
-}
-
-fn Partner.rejected_positions(self, poem: Poem) -> Set<Size> {
-  Set.of(@rejected_words(poem).filter_map(word => @vocabulary.position(word)))
+// The words that were taken back from the poem's line in progress.
+fn Partner.taken_back_from(self, poem: Poem) -> TakenBack {
+  @taken_back.get(poem.lines.size) else TakenBack.new()
 }
 
 // The word that it would lay now. It passes in a dead end, and rather than make one. It also passes
@@ -271,7 +273,7 @@ pub fn Partner.choose(edit self, poem: Poem, is_asked: Bool = false) -> Suggesti
     is_asked and (old self).can_find_finish(poem.heap()) and (old self).sees_no_new_line(poem)
   }
 
-  claim if result is some(choice) { @is_all_welcome(choice, poem) }
+  claim if result is some(choice) { @line_respects_taken_back(choice, poem) }
 
   outlook = @outlook(poem.heap())
   if outlook is :dead_end { return none }
@@ -294,11 +296,12 @@ fn Partner.better_line(self, best: Suggestion, poem: Poem) -> Suggestion? {
   }
 
   claim if result is none and @leads_to_repeat(best, poem) { @sees_no_new_line(poem) }
-  claim @is_all_welcome(result else best, poem)
+  claim @line_respects_taken_back(result else best, poem)
 
   is_repeat = @leads_to_repeat(best, poem)
-  if (is_repeat or @has_rejected(best.picks(), poem))
-      and @search_past_rejected(poem) is some(found) {
+  taken_back = @taken_back_from(poem)
+  if (is_repeat or taken_back.has_any(best.picks(), @vocabulary.words))
+      and @search_past_taken_back(poem) is some(found) {
     return found
   }
 
@@ -315,17 +318,21 @@ pub fn Partner.would_repeat(self, picks: [Pick], poem: Poem) -> Bool {
   poem.is_repeated_by(phrase.text(picks, @vocabulary.words), picks[0].needs_comma)
 }
 
-// Returns none at once if there's no word to avoid.
-fn Partner.search_past_rejected(self, poem: Poem) -> Suggestion? {
-  avoided = @rejected_positions(poem)
-  if avoided.is_empty() { return none }
-  found = try @search_for_new_line(poem, avoided)
-  if @has_rejected(found.picks(), poem) { none } else { found }
+// Looks for a new line with no word that was taken back. It gives up if none of its own was.
+fn Partner.search_past_taken_back(self, poem: Poem) -> Suggestion? {
+  taken_back = @taken_back_from(poem)
+  if not taken_back.has_word_of(@vocabulary) { return none }
+  found = try @search_for_new_line(poem, taken_back)
+  if taken_back.has_any(found.picks(), @vocabulary.words) { none } else { found }
 }
 
-fn Partner.search_for_new_line(self, poem: Poem, avoided: Set<Size> = Set()) -> Suggestion? {
+fn Partner.search_for_new_line(
+  self,
+  poem: Poem,
+  taken_back: TakenBack = TakenBack.new(),
+) -> Suggestion? {
   repeats = Repeats.of(poem, @vocabulary)
-  picks = try search.find_new_finish(poem.heap(), @vocabulary, repeats, @search_steps, avoided)
+  picks = try search.find_new_finish(poem.heap(), @vocabulary, repeats, @search_steps, taken_back)
   found = Suggestion { pick: try picks.first(), outlook: :finishable(picks[1..]) }
   if @leads_to_repeat(found, poem) { none } else { found }
 }
@@ -480,7 +487,11 @@ fn Partner.rank(edit self, poem: Poem, wanted: Size) -> List<Suggestion> {
   }
 
   suggestions.sort_by(found => {
-    (@flaws(found.picks(), poem, repeats), @is_rejected(found.pick, poem), @guesses(found.picks()))
+    (
+      @flaws(found.picks(), poem, repeats),
+      @taken_back_from(poem).has(@word(found.pick)),
+      @guesses(found.picks()),
+    )
   })
 
   suggestions.sort_by(found => gloom(found.outlook))
@@ -519,12 +530,15 @@ fn Partner.best_rest(
   if repeats.has(best) {
     // Another order of the same words is easy to find, even where a search would be cut short.
     reordered = Repeats.of(poem, @vocabulary, @word(pick).text).new_order(best[1..])
-    if (reordered else @search_behind(pick, poem, Set())) is some(rest) { best = [pick] + rest }
+    if (reordered else @search_behind(pick, poem, TakenBack.new())) is some(rest) {
+      best = [pick] + rest
+    }
   }
 
-  if @has_rejected(best, poem)
-      and not @is_rejected(pick, poem)
-      and @search_behind(pick, poem, @rejected_positions(poem)) is some(rest) {
+  taken_back = @taken_back_from(poem)
+  if taken_back.has_any(best, @vocabulary.words)
+      and not taken_back.has(@word(pick))
+      and @search_behind(pick, poem, taken_back) is some(rest) {
     return rest
   }
 
@@ -532,11 +546,11 @@ fn Partner.best_rest(
 }
 
 // Looks for words that make a new line after this one.
-fn Partner.search_behind(self, pick: Pick, poem: Poem, avoided: Set<Size>) -> List<Pick>? {
+fn Partner.search_behind(self, pick: Pick, poem: Poem, taken_back: TakenBack) -> List<Pick>? {
   word = @word(pick)
   repeats = Repeats.of(poem, @vocabulary, word.text)
   heap = poem.heap().without(word.letters)
-  search.find_new_finish(heap, @vocabulary, repeats, @search_steps, avoided)
+  search.find_new_finish(heap, @vocabulary, repeats, @search_steps, taken_back)
 }
 
 // The word, and the rest of any finish that it begins.
@@ -546,15 +560,7 @@ fn Suggestion.picks(self) -> List<Pick> {
 
 // Whether the words complete a repeat, and then whether any was taken back. Less is better.
 fn Partner.flaws(self, picks: [Pick], poem: Poem, repeats: Repeats) -> (Bool, Bool) {
-  (repeats.has(picks), @has_rejected(picks, poem))
-}
-
-fn Partner.has_rejected(self, picks: [Pick], poem: Poem) -> Bool {
-  picks.any(pick => @is_rejected(pick, poem))
-}
-
-fn Partner.is_rejected(self, pick: Pick, poem: Poem) -> Bool {
-  @rejected.has((poem.lines.size, lexicon.bare(@word(pick).text)))
+  (repeats.has(picks), @taken_back_from(poem).has_any(picks, @vocabulary.words))
 }
 
 table gloom(outlook: Outlook) -> Int {
@@ -636,7 +642,7 @@ fn Partner.candidates(edit self, poem: Poem, repeats: Repeats) -> (List<Pick>, L
     }
   }
 
-  picks.sort_by(pick => @is_rejected(pick, poem))
+  picks.sort_by(pick => taste.taken_back.has(@word(pick)))
   (picks, planned + known)
 }
 
@@ -691,11 +697,10 @@ fn Partner.adopt(edit self, plan: Plan) {
 
 // A poem shouldn't repeat itself or its title.
 fn Partner.taste(self, poem: Poem) -> Taste {
-  rejected = Set.of(@rejected_words(poem))
-  var stale = copy rejected
+  var stale = Set<Text>()
   for line in poem.lines + [poem.original, poem.draft] {
     for word in line.words() { stale.add(lexicon.bare(word)) }
   }
 
-  Taste { mood: @mood, stale, rejected }
+  Taste { mood: @mood, stale, taken_back: @taken_back_from(poem) }
 }

@@ -46,7 +46,7 @@ test "it offers another word after one is taken back" {
   var partner = Partner.new(lexicon.words, :dreamy)
   poem = Poem.new("Emily Dickinson")
   first = chosen_word(edit partner, poem)
-  partner.note_rejection(first, poem)
+  partner.note_taken_back(first, poem)
   expect chosen_word(edit partner, poem) != first
 }
 
@@ -121,15 +121,16 @@ test "on any budget, it passes just when it sees only dead ends, and never knowi
 test "it avoids the words of the title, of the poem, and those taken back from this line" {
   var partner = Partner.new(lexicon.words, :plain), poem = Poem.new("Dirty room")
   expect poem.lay("Dormitory!") and not poem.lay("my")
-  partner.note_rejection("Root,", poem)
-  expect partner.taste(poem).stale == Set.of(["dirty", "room", "dormitory", "my", "root"])
+  partner.note_taken_back("Root,", poem)
+  expect partner.taste(poem).stale == Set.of(["dirty", "room", "dormitory", "my"])
+  expect partner.taste(poem).taken_back.names == Set.of(["root"])
 }
 
 test "a word that's taken back comes last, however well it reads" {
   words = lexicon.words.filter(word => word.text is "owl" | "low")
   var partner = Partner.new(words, :plain), poem = Poem.new("an owl")
   expect not poem.lay("an") and chosen_word(edit partner, poem) == "owl"
-  partner.note_rejection("owl", poem)
+  partner.note_taken_back("owl", poem)
   expect chosen_word(edit partner, poem) == "low"
 }
 
@@ -168,7 +169,7 @@ test "a word of no kind is offered last, unless the others have been taken back"
   poem = Poem.new("owl")
   words = partner.suggest(poem, 3).map(found => partner.word(found.pick).text)
   expect words == ["owl", "low", "wlo"]
-  for word in ["low", "owl"] { partner.note_rejection(word, poem) }
+  for word in ["low", "owl"] { partner.note_taken_back(word, poem) }
   expect chosen_word(edit partner, poem) == "wlo"
 }
 

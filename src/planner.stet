@@ -9,11 +9,11 @@ import ./lexicon { Mood, Word }
 import ./phrase { Pick }
 import ./repeats { Repeats, Trail }
 import ./search
+import ./taken_back { TakenBack }
 import ./vocabulary { Vocabulary }
 
-// `stale` has the words that the player has seen enough of, and `rejected` those of them that were
-// taken back from this line. Both are in lower case.
-pub data Taste { mood: Mood, stale: Set<Text> = Set(), rejected: Set<Text> = Set() }
+// `stale` has the words that the player has seen enough of, in lower case.
+pub data Taste { mood: Mood, stale: Set<Text> = Set(), taken_back: TakenBack = TakenBack.new() }
 
 // A finish, split after its first word.
 pub data Plan { first: Pick, rest: List<Pick> }
@@ -25,7 +25,7 @@ const guess_cost = 30.0
 const mood_reward_per_letter = 0.6
 
 // This outweighs all the other costs of a line together.
-const rejected_cost = 1_000_000.0
+const taken_back_cost = 1_000_000.0
 
 // The steps are shared evenly among the buckets, so the beam widens as fewer words fit.
 const total_steps = 1_500_000
@@ -65,21 +65,26 @@ type Beam {
 // It was drawn up when this many letters were left.
 type Crowd { words: List<Size>, shortlist: List<Size>, letters_left: Int }
 
+// A word that was taken back is stale too.
 fn Taste.cost(self, word: Word) -> F64 {
   suits_mood = @mood is not :plain and word.moods.has(@mood)
   reward = if suits_mood { mood_reward_per_letter * F64(word.text.size) } else { 0.0 }
-  penalty = if @is_rejected(word) { rejected_cost } else { 0.0 }
+  is_taken_back = @taken_back.has(word)
+  is_stale = is_taken_back or @stale.has(lexicon.bare(word.text))
+  penalty = if is_taken_back { taken_back_cost } else { 0.0 }
   if word.is_glue() {
-    return penalty + word_cost / 2.0 + if @is_stale(word) { 1.0 } else { 0.0 }
+    return penalty + word_cost / 2.0 + if is_stale { 1.0 } else { 0.0 }
   }
 
   penalty
     + (if word.has_kind() { word_cost } else { guess_cost })
-    + if @is_stale(word) { stale_cost } else { -reward }
+    + if is_stale { stale_cost } else { -reward }
 }
 
-fn Taste.is_stale(self, word: Word) -> Bool { @stale.has(word.text.lower_ascii()) }
-fn Taste.is_rejected(self, word: Word) -> Bool { @rejected.has(word.text.lower_ascii()) }
+// The same taste, but the words that were taken back are merely stale.
+fn Taste.relented(self) -> Taste {
+  Taste { mood: @mood, stale: @stale.union(@taken_back.names) }
+}
 
 // A long line is tempted to spend its good letters early, and leave the dregs for its end.
 fn strain_weight(letters_left: Int) -> F64 { 0.05 + 0.002 * F64(letters_left) }
@@ -222,10 +227,10 @@ pub fn plans(
 ) -> List<Plan> {
   if heap.size() > max_letters { return [] }
   found = search_plans(line, heap, taste, vocabulary, repeats)
-  if not found.is_empty() or taste.rejected.is_empty() { return found }
+  if not found.is_empty() or taste.taken_back.is_empty() { return found }
 
   // A word that's put off to the end may no longer fit there, though every finish needs it.
-  search_plans(line, heap, Taste { ..taste, rejected: Set() }, vocabulary, repeats)
+  search_plans(line, heap, taste.relented(), vocabulary, repeats)
 }
 
 // So many words of no kind fit the heap that a bucket hasn't the steps to try them once.
@@ -279,20 +284,15 @@ fn Taste.fall_back_on_search(
   edit best: Map<Size, Plan>,
 ) {
   if @accepts_any(best, words) { return }
-  wanted = among.filter(at => not @is_rejected(words[at]))
+  wanted = among.filter(at => not @taken_back.has(words[at]))
   picks = search.find_new_finish_among(heap, words, wanted, repeats, total_steps) else return
   best[picks[0].at] = Plan { first: picks[0], rest: picks[1..] }
 }
 
 pub fn Plan.picks(self) -> List<Pick> { [@first] + @rest }
 
-// None of the words was taken back.
-fn Taste.accepts(self, picks: [Pick], words: [Word]) -> Bool {
-  not picks.any(pick => @is_rejected(words[pick.at]))
-}
-
 fn Taste.accepts_any(self, best: Map<Size, Plan>, words: [Word]) -> Bool {
-  best.any((_, plan) => @accepts(plan.picks(), words))
+  best.any((_, plan) => not @taken_back.has_any(plan.picks(), words))
 }
 
 // Searches to the end of the line, and adds a plan for each first word that has none yet, or only
@@ -306,7 +306,8 @@ fn Beam.add_plans(take self, size: Int, repeats: Repeats, edit best: Map<Size, P
   for last in @take_bucket(0) {
     picks = @path(last).map(step => step.pick())
     if best.get(picks[0].at) is some(held)
-        and (@taste.accepts(held.picks(), @words) or not @taste.accepts(picks, @words)) {
+        and (not @taste.taken_back.has_any(held.picks(), @words)
+          or @taste.taken_back.has_any(picks, @words)) {
       continue
     }
 

@@ -10,6 +10,12 @@ fn best_finish(line: Str, heap: Str, taste: Taste) -> Text {
 
 const plain_taste = Taste { mood: :plain }
 
+fn after_taking_back(texts: [Str], mood: Mood) -> Taste {
+  var taste = Taste { mood }
+  for text in texts { taste.taken_back.add(text) }
+  taste
+}
+
 test "every plan uses up the heap, and no two begin alike" {
   heap = Letters.of("Ada Lovelace")
   found = plans("", heap, plain_taste, built_in)
@@ -93,9 +99,9 @@ test "it finds the words in a crowd that a long line needs" {
 }
 
 test "a word that was taken back is planned only after every line without it" {
-  taste = Taste { mood: :tender, rejected: Set.of(["heart", "at"]) }
+  taste = after_taking_back(["heart", "at"], :tender)
   found = plans("the", Letters.of("earth"), taste, built_in)
-  kept = found.map(plan => taste.accepts(plan.picks(), lexicon.words))
+  kept = found.map(plan => not taste.taken_back.has_any(plan.picks(), lexicon.words))
   expect kept.has(true) and kept.has(false) and kept.reversed().is_sorted()
 }
 
@@ -104,8 +110,16 @@ test "it still plans a line that needs a word which was taken back" {
   vocabulary = Vocabulary.new(
     lexicon.words.filter(word => word.text == "dissolving" or not word.text.has('v'))
   )
-  heap = Letters.of(prose[..40] + "dissolving")
-  taste = Taste { mood: :dreamy, rejected: Set.of(["dissolving"]) }
+  heap = Letters.of(prose[..17] + "dissolving")
+  taste = after_taking_back(["dissolving"], :dreamy)
   expect search_plans("", heap, taste, vocabulary, Repeats.new()).is_empty()
   expect not plans("", heap, taste, vocabulary).is_empty()
+}
+
+test "a word that was taken back is stale, even once the planner has to use it" {
+  word = built_in.find(each("heart", "the")) else panic("it's known")
+  taste = after_taking_back([word.text], :tender)
+  cost_if_stale = Taste { mood: :tender, stale: Set.of([word.text]) }.cost(word)
+  expect taste.cost(word) == taken_back_cost + cost_if_stale
+  expect taste.relented().cost(word) == cost_if_stale
 }

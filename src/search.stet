@@ -4,6 +4,7 @@ import ./letters { Letter, Letters }
 import ./lexicon { Word }
 import ./phrase { Pick, is_finish, tally }
 import ./repeats { Repeats }
+import ./taken_back { TakenBack }
 import ./vocabulary { Vocabulary }
 
 pub type Outlook =
@@ -141,20 +142,20 @@ fn explore(
 }
 
 // Goes through the heap's finishes, within the same budget, until one makes a new line. It leaves
-// out the words at the `avoided` positions.
+// out the words that were taken back.
 pub fn find_new_finish(
   heap: Letters,
   vocabulary: Vocabulary,
   repeats: Repeats,
   steps: Int,
-  avoided: Set<Size> = Set(),
+  taken_back: TakenBack = TakenBack.new(),
 ) -> List<Pick>? {
   claim if result is some(picks) { is_finish(picks, vocabulary.words, heap) }
 
   words = vocabulary.words
-  core = fitting(heap, words, vocabulary.core).filter(at => not avoided.has(at))
+  core = taken_back.leave_out(fitting(heap, words, vocabulary.core), vocabulary)
   if find_new_finish_among(heap, words, core, repeats, steps) is some(picks) { return picks }
-  listed = fitting(heap, words, vocabulary.listed.keys()).filter(at => not avoided.has(at))
+  listed = taken_back.leave_out(fitting(heap, words, vocabulary.listed.keys()), vocabulary)
   if listed.is_empty() or is_out_of_reach(heap, listed, steps) { return none }
   find_new_finish_among(heap, words, core + listed, repeats, steps)
 }
