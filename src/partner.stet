@@ -521,9 +521,8 @@ fn Partner.best_rest(
 ) -> List<Pick> {
   var best = [pick] + held
   for plan in plans {
-    if plan.first.at == pick.at
-        and @flaws(plan.picks(), poem, repeats) < @flaws(best, poem, repeats) {
-      best = plan.picks()
+    if plan[0].at == pick.at and @flaws(plan, poem, repeats) < @flaws(best, poem, repeats) {
+      best = plan
     }
   }
 
@@ -595,18 +594,16 @@ fn Partner.candidates(edit self, poem: Poem, repeats: Repeats) -> (List<Pick>, L
     }
 
     // It may have been planned to follow other words, so it loses any comma.
-    if picks.first() is some(first) {
-      known.push(Plan { first: Pick { at: first.at }, rest: picks[1..] })
-    }
+    if picks.first() is some(first) { known.push([Pick { at: first.at }] + picks[1..]) }
   }
 
   // What follows the first word of a finish is a finish too.
   prove every plan in known {
-    can_lay(plan.first, heap, @vocabulary.words)
+    can_lay(plan[0], heap, @vocabulary.words)
       and is_finish(
-        plan.rest,
+        plan[1..],
         @vocabulary.words,
-        heap.without(@vocabulary.words[plan.first.at].letters),
+        heap.without(@vocabulary.words[plan[0].at].letters),
       )
   }
 
@@ -621,19 +618,19 @@ fn Partner.candidates(edit self, poem: Poem, repeats: Repeats) -> (List<Pick>, L
 
   var unplanned = planner.next_words(poem.draft, heap, taste, @vocabulary)
   unplanned.retain(pick => not repeats.has([pick]))
-  var picks = planned.map(plan => plan.first)
+  var picks = planned.map(plan => plan[0])
   picks.extend(unplanned.first_items(max_unplanned))
 
   // A word that leads only to repeats has no plan, but it's a better hint than a dead end.
   retraced = unplanned.filter(pick => repeats.follow(Repeats.start(), pick.at) is not none)
   picks.extend(retraced.first_items(max_unplanned))
-  picks.extend(known.map(plan => plan.first))
+  picks.extend(known.map(plan => plan[0]))
 
   picks = layable(picks, heap, @vocabulary.words)
   prove known.is_empty()
-    or any pick in picks { pick.at == known[0].first.at and @keeps_finish(pick, heap) }
+    or any pick in picks { pick.at == known[0][0].at and @keeps_finish(pick, heap) }
   prove if (old self).has_finish_to_hint(poem) {
-    known.size > 0 and not @completes_repeat(known[0].first.at, poem)
+    known.size > 0 and not @completes_repeat(known[0][0].at, poem)
   }
 
   prove if (old self).has_finish_to_hint(poem) {
@@ -688,11 +685,11 @@ fn layable(proposed: [Pick], heap: Letters, words: [Word]) -> List<Pick> {
 
 fn Partner.adopt(edit self, plan: Plan) {
   claim every heap: Letters {
-    if is_finish(plan.rest, @vocabulary.words, heap) { @knows_finish(heap) }
+    if is_finish(plan[1..], @vocabulary.words, heap) { @knows_finish(heap) }
   }
 
-  @remember(plan.picks())
-  @remember(plan.rest)
+  @remember(plan)
+  @remember(plan[1..])
 }
 
 // A poem shouldn't repeat itself or its title.

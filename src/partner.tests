@@ -63,7 +63,7 @@ test "the finish behind its word is the best plan's, even if another word has th
     )
   )
   best = planner.plans("", poem.heap(), partner.taste(poem), partner.vocabulary)[0]
-  expect partner.choose(poem) == Suggestion { pick: best.first, outlook: :finishable(best.rest) }
+  expect partner.choose(poem) == Suggestion { pick: best[0], outlook: :finishable(best[1..]) }
 }
 
 test "a search that's cut short leaves it with no finish to promise" {

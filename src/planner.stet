@@ -15,8 +15,8 @@ import ./vocabulary { Vocabulary }
 // `stale` has the words that the player has seen enough of, in lower case.
 pub data Taste { mood: Mood, stale: Set<Text> = Set(), taken_back: TakenBack = TakenBack.new() }
 
-// A finish, split after its first word.
-pub data Plan { first: Pick, rest: List<Pick> }
+// A finish that the planner proposes. It has one word at least.
+pub type Plan = List<Pick> where not it.is_empty()
 
 const word_cost = 1.5
 const reuse_cost = 6.0  // This is for a word that the plan has already.
@@ -286,13 +286,11 @@ fn Taste.fall_back_on_search(
   if @accepts_any(best, words) { return }
   wanted = among.filter(at => not @taken_back.has(words[at]))
   picks = search.find_new_finish_among(heap, words, wanted, repeats, total_steps) else return
-  best[picks[0].at] = Plan { first: picks[0], rest: picks[1..] }
+  best[picks[0].at] = picks
 }
 
-pub fn Plan.picks(self) -> List<Pick> { [@first] + @rest }
-
 fn Taste.accepts_any(self, best: Map<Size, Plan>, words: [Word]) -> Bool {
-  best.any((_, plan) => not @taken_back.has_any(plan.picks(), words))
+  best.any((_, plan) => not @taken_back.has_any(plan, words))
 }
 
 // Searches to the end of the line, and adds a plan for each first word that has none yet, or only
@@ -306,14 +304,12 @@ fn Beam.add_plans(take self, size: Int, repeats: Repeats, edit best: Map<Size, P
   for last in @take_bucket(0) {
     picks = @path(last).map(step => step.pick())
     if best.get(picks[0].at) is some(held)
-        and (not @taste.taken_back.has_any(held.picks(), @words)
+        and (not @taste.taken_back.has_any(held, @words)
           or @taste.taken_back.has_any(picks, @words)) {
       continue
     }
 
-    if not repeats.has(picks) {
-      best[picks[0].at] = Plan { first: picks[0], rest: picks[1..] }
-    }
+    if not repeats.has(picks) { best[picks[0].at] = picks }
   }
 }
 

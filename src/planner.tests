@@ -1,11 +1,11 @@
 import ./poem { Poem }
 import ./samples { built_in }
 
-fn Plan.text(self) -> Text { phrase.text([@first] + @rest, lexicon.words) }
+fn text_of(plan: Plan) -> Text { phrase.text(plan, lexicon.words) }
 
 fn best_finish(line: Str, heap: Str, taste: Taste) -> Text {
   best = plans(line, Letters.of(heap), taste, built_in).first() else panic("no plan was found")
-  best.text()
+  text_of(best)
 }
 
 const plain_taste = Taste { mood: :plain }
@@ -19,9 +19,9 @@ fn after_taking_back(texts: [Str], mood: Mood) -> Taste {
 test "every plan uses up the heap, and no two begin alike" {
   heap = Letters.of("Ada Lovelace")
   found = plans("", heap, plain_taste, built_in)
-  expect found.size > 5 and Set.of(found.map(plan => plan.first.at)).size == found.size
-  expect found.all(plan => Letters.of(plan.text()) == heap)
-  expect found.all(plan => not plan.text().starts_with(","))
+  expect found.size > 5 and Set.of(found.map(plan => plan[0].at)).size == found.size
+  expect found.all(plan => Letters.of(text_of(plan)) == heap)
+  expect found.all(plan => not text_of(plan).starts_with(","))
 }
 
 test "the same letters go on in the way that the line calls for" {
@@ -61,7 +61,7 @@ test "a line that can only end as a repeat doesn't hide one that reads the same"
   var poem = Poem.new("rats sing"), planned = Set<Text>()
   for _ in 0..4 {
     best = plans("", poem.heap(), plain_taste, vocabulary, Repeats.of(poem, vocabulary))[0]
-    line = phrase.text([best.first] + best.rest, vocabulary.words)
+    line = phrase.text(best, vocabulary.words)
     expect poem.lay(line) and planned.add(line)
   }
 
@@ -95,13 +95,13 @@ test "it finds the words in a crowd that a long line needs" {
   vocabulary = with_crowd([word])
   heap = Letters.of(prose + word.repeat(2))
   best = plans("", heap, plain_taste, vocabulary).first() else panic("no plan was found")
-  expect phrase.letters_of(best.picks(), vocabulary.words) == heap
+  expect phrase.letters_of(best, vocabulary.words) == heap
 }
 
 test "a word that was taken back is planned only after every line without it" {
   taste = after_taking_back(["heart", "at"], :tender)
   found = plans("the", Letters.of("earth"), taste, built_in)
-  kept = found.map(plan => not taste.taken_back.has_any(plan.picks(), lexicon.words))
+  kept = found.map(plan => not taste.taken_back.has_any(plan, lexicon.words))
   expect kept.has(true) and kept.has(false) and kept.reversed().is_sorted()
 }
 
