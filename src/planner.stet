@@ -54,16 +54,17 @@ type Visit { branch: Branch?, heap: Letters, usable: List<Size>, trail: Trail }
 
 type Beam {
   words: [Word],
-  taste: read Taste,
-  word_costs: List<F64>,
+  pool: Pool,
   visits: List<Visit> = [],
   buckets: Map<Int, List<Branch>> = Map(),
-  crowd: Crowd? = none,
 }
 
-// More words than a bucket has steps for. Until the endgame, only those on a shortlist are tried.
+// The words that a beam may try, and what each costs, by its position. Only a crowd's pool has a
+// shortlist, and then nothing else is tried until the endgame.
+type Pool { words: [Word], usable: [Size], costs: List<F64>, shortlist: Shortlist? = none }
+
 // It was drawn up when this many letters were left.
-type Crowd { words: List<Size>, shortlist: List<Size>, letters_left: Int }
+type Shortlist { positions: List<Size>, letters_left: Int }
 
 // A word that was taken back is stale too.
 fn Taste.cost(self, word: Word) -> F64 {
@@ -89,58 +90,53 @@ fn Taste.relented(self) -> Taste {
 // A long line is tempted to spend its good letters early, and leave the dregs for its end.
 fn strain_weight(letters_left: Int) -> F64 { 0.05 + 0.002 * F64(letters_left) }
 
-// Starts a search, with a branch for each of the usable words, or a shortlist of a crowd.
-fn Beam.new(
-  line: Str,
-  heap: Letters,
-  taste: Taste,
-  vocabulary: Vocabulary,
-  usable: [Size],
-  is_crowd: Bool = false,
-) -> Beam {
-  words = vocabulary.words
-  var beam = Beam { words, taste, word_costs: List.filled(words.size, 0.0) }
-  for at in usable { beam.word_costs[at] = taste.cost(words[at]) }
-  first = if is_crowd { beam.shortlist(heap, usable) } else { copy usable }
-  if is_crowd {
-    beam.crowd = Crowd { words: usable, shortlist: first, letters_left: heap.size() }
-  }
-
-  for place, cost in grammar.readings(line, vocabulary) {
-    beam.visit(Visit { branch: none, heap, usable: first, trail: Repeats.start() }, place, cost)
-  }
-
-  beam
+fn Pool.new(words: [Word], usable: [Size], taste: Taste) -> Pool {
+  var costs = List.filled(words.size, 0.0)
+  for at in usable { costs[at] = taste.cost(words[at]) }
+  Pool { words, usable, costs }
 }
 
-// The words that would rank best on this heap, apart from their grammar.
-fn Beam.shortlist(self, heap: Letters, among: [Size]) -> List<Size> {
+// Narrows the pool to the words that would rank best on this heap, apart from their grammar.
+fn Pool.draw_shortlist(edit self, heap: Letters) {
   weight = strain_weight(heap.size())
-  ranked = search.fitting(heap, @words, among).sorted_by(at => {
-    @word_costs[at] + weight * balance.strain(heap.without(@words[at].letters))
+  ranked = search.fitting(heap, @words, @usable).sorted_by(at => {
+    @costs[at] + weight * balance.strain(heap.without(@words[at].letters))
   })
 
-  [true, false].flat_map(has_kind => {
+  positions = [true, false].flat_map(has_kind => {
     copy ranked.filter(at => @words[at].has_kind() == has_kind).first_items(shortlist_share)
   })
+
+  @shortlist = Shortlist { positions, letters_left: heap.size() }
 }
 
 // The heap's awkward letters change as it shrinks, so each third that goes calls for other words.
-fn Beam.renew_shortlist(edit self, heap: Letters) {
-  size = heap.size()
-  if @crowd is some(crowd) and endgame_letters < size <= crowd.letters_left * 2 / 3 {
-    shortlist = @shortlist(heap, crowd.words)
-    @crowd = Crowd { words: crowd.words, shortlist, letters_left: size }
+fn Pool.keep_up_with(edit self, heap: Letters) {
+  if @shortlist is some(drawn) and endgame_letters < heap.size() <= drawn.letters_left * 2 / 3 {
+    @draw_shortlist(heap)
   }
 }
 
+// The words to try on the heap that the pool was made for.
+fn Pool.first_words(self) -> [Size] {
+  if @shortlist is some(drawn) { drawn.positions } else { @usable }
+}
+
 // Where to look for words that fit, once a word after the parent has left this many letters.
-fn Beam.words_after(self, parent: Visit, letters_left: Int) -> [Size] {
-  if @crowd is some(crowd) and parent.heap.size() > endgame_letters {
-    if letters_left > endgame_letters { crowd.shortlist } else { crowd.words }
+fn Pool.words_after(self, parent: Visit, letters_left: Int) -> [Size] {
+  if @shortlist is some(drawn) and parent.heap.size() > endgame_letters {
+    if letters_left > endgame_letters { drawn.positions } else { @usable }
   } else {
     parent.usable
   }
+}
+
+// Starts a search, with a branch for each of the pool's first words.
+fn Beam.new(line: Str, heap: Letters, vocabulary: Vocabulary, take pool: Pool) -> Beam {
+  root = Visit { branch: none, heap, usable: pool.first_words(), trail: Repeats.start() }
+  var beam = Beam { words: vocabulary.words, pool }
+  for place, cost in grammar.readings(line, vocabulary) { beam.visit(root, place, cost) }
+  beam
 }
 
 fn Beam.visit(edit self, take visit: Visit, place: Place, cost_so_far: F64) {
@@ -155,7 +151,7 @@ fn Beam.visit(edit self, take visit: Visit, place: Place, cost_so_far: F64) {
     for role in place.roles_to_try(word) {
       step = place.step(word.text, role)
       ending = if letters_left == 0 { step.place.ending_cost() } else { 0.0 }
-      cost = cost_so_far + step.cost + @word_costs[at] + reuse + ending
+      cost = cost_so_far + step.cost + @pool.costs[at] + reuse + ending
       bucket.push(Branch {
         parent: @visits.size,
         word: at,
@@ -179,9 +175,9 @@ fn Beam.advance(edit self, letters_left: Int, steps: Int, repeats: Repeats) {
   for branch in @take_bucket(letters_left) {
     if steps_left <= 0 { return }
     heap = @visits[branch.parent].heap.without(@words[branch.word].letters)
-    @renew_shortlist(heap)
+    @pool.keep_up_with(heap)
     parent = @visits[branch.parent]
-    among = @words_after(parent, letters_left)
+    among = @pool.words_after(parent, letters_left)
     trail = repeats.follow(parent.trail, branch.word)
     edit better = seen.get_or_insert((heap, branch.place), [])
     if better.is_empty() {
@@ -217,6 +213,22 @@ fn usable_words(heap: Letters, words: [Word]) -> List<Size> {
   search.fitting(heap, words, search.positions(words))
 }
 
+// Searches to the end of the line, and returns each new finish that it finds, with the best first.
+fn Beam.plans(take self, size: Int, repeats: Repeats) -> List<Plan> {
+  for letters_left in reverse 1..size {
+    steps = if letters_left <= endgame_letters { endgame_steps } else { total_steps / size }
+    @advance(letters_left, steps, repeats)
+  }
+
+  var found = List<Plan>()
+  for last in @take_bucket(0) {
+    picks = @path(last).map(step => step.pick())
+    if not repeats.has(picks) { found.push(picks) }
+  }
+
+  found
+}
+
 // The best new finish that was found for each first word, with the best of those first.
 pub fn plans(
   line: Str,
@@ -226,11 +238,12 @@ pub fn plans(
   repeats: Repeats = Repeats.new(),
 ) -> List<Plan> {
   if heap.size() > max_letters { return [] }
-  found = search_plans(line, heap, taste, vocabulary, repeats)
+  found = Planner { line, heap, taste, vocabulary, repeats }.plans()
   if not found.is_empty() or taste.taken_back.is_empty() { return found }
 
   // A word that's put off to the end may no longer fit there, though every finish needs it.
-  search_plans(line, heap, taste.relented(), vocabulary, repeats)
+  relented = taste.relented()
+  Planner { line, heap, taste: relented, vocabulary, repeats }.plans()
 }
 
 // So many words of no kind fit the heap that a bucket hasn't the steps to try them once.
@@ -240,90 +253,93 @@ pub fn is_crowded(heap: Letters, vocabulary: Vocabulary) -> Bool {
       > total_steps / heap.size()
 }
 
-fn search_plans(
+// The line that's being planned, and what its plans are judged by.
+type Planner {
   line: Str,
   heap: Letters,
-  taste: Taste,
-  vocabulary: Vocabulary,
-  repeats: Repeats,
-) -> List<Plan> {
-  usable = usable_words(heap, vocabulary.words)
+  taste: read Taste,
+  vocabulary: read Vocabulary,
+  repeats: read Repeats,
+}
 
-  // The words with a kind get a search to themselves, so that a long list can't crowd them out.
-  with_kind = usable.filter(at => vocabulary.words[at].has_kind())
-  var best = Map<Size, Plan>()
-  Beam.new(line, heap, taste, vocabulary, with_kind).add_plans(heap.size(), repeats, edit best)
-  if with_kind.size == usable.size { return best.values() }
-  if not is_crowded(heap, vocabulary) {
-    Beam.new(line, heap, taste, vocabulary, usable).add_plans(heap.size(), repeats, edit best)
-    return best.values()
+// The words with a kind get a beam to themselves, so that a long list can't crowd them out. Their
+// plans come before any that the other words add.
+fn Planner.plans(self) -> List<Plan> {
+  usable = usable_words(@heap, @vocabulary.words)
+  with_kind = usable.filter(at => @vocabulary.words[at].has_kind())
+  preferred = @by_beam(@pool(with_kind))
+  found = if with_kind.size == usable.size {
+    preferred
+  } else if is_crowded(@heap, @vocabulary) {
+    @or_from_crowd(@or_by_search(preferred, with_kind), usable)
+  } else {
+    preferred + @by_beam(@pool(usable))
   }
 
-  // A crowd takes longer, so it's only tried when the words with a kind won't do.
-  words = vocabulary.words
-  taste.fall_back_on_search(heap, words, with_kind, repeats, edit best)
-  if taste.accepts_any(best, words) { return best.values() }
-  beam = Beam.new(line, heap, taste, vocabulary, usable, is_crowd: true)
-  shortlist = beam.visits[0].usable
-  beam.add_plans(heap.size(), repeats, edit best)
+  @one_for_each_first_word(found)
+}
+
+fn Planner.pool(self, usable: [Size]) -> Pool { Pool.new(@vocabulary.words, usable, @taste) }
+
+fn Planner.by_beam(self, take pool: Pool) -> List<Plan> {
+  Beam.new(@line, @heap, @vocabulary, pool).plans(@heap.size(), @repeats)
+}
+
+// Adds a plan if none of these will do. A beam puts off costly words, and may be left with letters
+// that they can't take. The search ignores grammar, but takes the awkward letters first.
+fn Planner.or_by_search(self, take found: List<Plan>, among: [Size]) -> List<Plan> {
+  if @will_do(found) { return found }
+  wanted = @taste.taken_back.leave_out(among, @vocabulary)
+  picks = search.find_new_finish_among(@heap, @vocabulary.words, wanted, @repeats, total_steps)
+  if picks is some(plan) { found.push(plan) }
+  found
+}
+
+// A crowd takes longer, so its plans are only added if none of these will do.
+fn Planner.or_from_crowd(self, take found: List<Plan>, crowd: [Size]) -> List<Plan> {
+  if @will_do(found) { return found }
+  var pool = @pool(crowd)
+  pool.draw_shortlist(@heap)
 
   // The shortlist's words are much alike, so the search needs others for the line's end.
-  sample = usable.chunks(usable.size.ceil_div(sample_size)).map(chunk => chunk[0])
-  taste.fall_back_on_search(heap, words, shortlist + sample, repeats, edit best)
-  best.values()
+  sample = crowd.chunks(crowd.size.ceil_div(sample_size)).map(chunk => chunk[0])
+  searched = pool.first_words() + sample
+  found + @or_by_search(@by_beam(pool), searched)
 }
 
-// Adds a plan if there's none that it accepts. A beam puts off costly words, and may be left with
-// letters that they can't take. The search ignores grammar, but takes the awkward letters first.
-fn Taste.fall_back_on_search(
-  self,
-  heap: Letters,
-  words: [Word],
-  among: [Size],
-  repeats: Repeats,
-  edit best: Map<Size, Plan>,
-) {
-  if @accepts_any(best, words) { return }
-  wanted = among.filter(at => not @taken_back.has(words[at]))
-  picks = search.find_new_finish_among(heap, words, wanted, repeats, total_steps) else return
-  best[picks[0].at] = picks
-}
-
-fn Taste.accepts_any(self, best: Map<Size, Plan>, words: [Word]) -> Bool {
-  best.any((_, plan) => not @taken_back.has_any(plan, words))
-}
-
-// Searches to the end of the line, and adds a plan for each first word that has none yet, or only
-// one with a word that was taken back.
-fn Beam.add_plans(take self, size: Int, repeats: Repeats, edit best: Map<Size, Plan>) {
-  for letters_left in reverse 1..size {
-    steps = if letters_left <= endgame_letters { endgame_steps } else { total_steps / size }
-    @advance(letters_left, steps, repeats)
-  }
-
-  for last in @take_bucket(0) {
-    picks = @path(last).map(step => step.pick())
-    if best.get(picks[0].at) is some(held)
-        and (not @taste.taken_back.has_any(held, @words)
-          or @taste.taken_back.has_any(picks, @words)) {
+// Keeps each first word's earliest plan, unless only a later one avoids what was taken back.
+fn Planner.one_for_each_first_word(self, found: [Plan]) -> List<Plan> {
+  var best = Map<Size, Plan>()
+  for plan in found {
+    if best.get(plan[0].at) is some(earlier)
+        and (not @has_taken_back(earlier) or @has_taken_back(plan)) {
       continue
     }
 
-    if not repeats.has(picks) { best[picks[0].at] = picks }
+    best[plan[0].at] = plan
   }
+
+  best.values()
+}
+
+// One of the plans has no word that was taken back.
+fn Planner.will_do(self, found: [Plan]) -> Bool { found.any(plan => not @has_taken_back(plan)) }
+
+fn Planner.has_taken_back(self, plan: Plan) -> Bool {
+  @taste.taken_back.has_any(plan, @vocabulary.words)
 }
 
 // Every word that could come next, with the best first, judged without looking ahead. Those with no
 // kind come last.
 pub fn next_words(line: Str, heap: Letters, taste: Taste, vocabulary: Vocabulary) -> List<Pick> {
-  beam = Beam.new(line, heap, taste, vocabulary, usable_words(heap, vocabulary.words))
+  usable = usable_words(heap, vocabulary.words)
+  beam = Beam.new(line, heap, vocabulary, Pool.new(vocabulary.words, usable, taste))
   var branches = beam.buckets.values().join([]), seen = Set<Size>()
   branches.sort_by(branch => (not vocabulary.words[branch.word].has_kind(), branch.rank))
-  var words = List<Pick>()
+  var picks = List<Pick>()
   for branch in branches {
-    if not seen.has(branch.word) { words.push(branch.pick()) }
-    seen.add(branch.word)
+    if seen.add(branch.word) { picks.push(branch.pick()) }
   }
 
-  words
+  picks
 }

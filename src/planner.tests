@@ -112,7 +112,8 @@ test "it still plans a line that needs a word which was taken back" {
   )
   heap = Letters.of(prose[..17] + "dissolving")
   taste = after_taking_back(["dissolving"], :dreamy)
-  expect search_plans("", heap, taste, vocabulary, Repeats.new()).is_empty()
+  repeats = Repeats.new()
+  expect Planner { line: "", heap, taste, vocabulary, repeats }.plans().is_empty()
   expect not plans("", heap, taste, vocabulary).is_empty()
 }
 
