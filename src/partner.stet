@@ -179,7 +179,7 @@ pub fn Partner.outlook(edit self, heap: Letters) -> Outlook {
     outlook = :finishable(picks)
   }
 
-  if outlook is :finishable(picks) { @remember(picks) }
+  if outlook is :finishable(picks) { @hold(picks, replacing: :unless_more_guesses) }
   outlook
 }
 
@@ -198,27 +198,35 @@ fn Partner.finish_one_word_away(self, heap: Letters) -> List<Pick>? {
   none
 }
 
+// It holds one finish for each heap, so this says when a new one takes the old one's place.
+type Replacing = always | unless_more_guesses
+
 // A finish is filed under the letters that it really has, so a faulty plan is never looked up.
 // Words of which one is banned are no finish at all.
-fn Partner.remember(edit self, picks: [Pick]) {
+fn Partner.hold(edit self, picks: [Pick], replacing: Replacing) {
   claim every heap: Letters {
     if is_finish(picks, @vocabulary.words, heap) { @knows_finish(heap) }
   }
 
   if phrase.has_banned(picks, @vocabulary.words) { return }
   used = phrase.letters_of(picks, @vocabulary.words)
-  if @finishes.get(used) is some(held) and @guesses(held) < @guesses(picks) { return }
+  if replacing is :unless_more_guesses
+      and @finishes.get(used) is some(held)
+      and @guesses(held) < @guesses(picks) {
+    return
+  }
+
   @finishes[used] = picks
 }
 
-// Remembers a finish even in place of one with fewer words of no kind.
-fn Partner.insist_on(edit self, picks: [Pick]) {
+// Also holds what follows the first word, for when that's been laid.
+fn Partner.hold_with_rest(edit self, picks: [Pick], replacing: Replacing) {
   claim every heap: Letters {
-    if is_finish(picks, @vocabulary.words, heap) { @knows_finish(heap) }
+    if is_finish(picks[1..], @vocabulary.words, heap) { @knows_finish(heap) }
   }
 
-  if phrase.has_banned(picks, @vocabulary.words) { return }
-  @finishes[phrase.letters_of(picks, @vocabulary.words)] = picks
+  @hold(picks, replacing)
+  @hold(picks[1..], replacing)
 }
 
 fn Partner.guesses(self, picks: [Pick]) -> Int { phrase.guesses(picks, @vocabulary.words) }
@@ -235,7 +243,7 @@ pub fn Partner.note_line(edit self, line: Str) {
     picks.push(Pick { at })
   }
 
-  @remember(picks)
+  @hold(picks, replacing: :unless_more_guesses)
 }
 
 // The word has been taken back from the poem's line in progress.
@@ -282,7 +290,7 @@ pub fn Partner.choose(edit self, poem: Poem, is_asked: Bool = false) -> Suggesti
   if @leads_to_repeat(choice, poem) and not (is_asked and outlook is :finishable(_)) { return none }
 
   // It may not find that line again next turn.
-  if choice.outlook is :finishable(rest) { @insist_on(rest) }
+  if choice.outlook is :finishable(rest) { @hold(rest, replacing: :always) }
   choice
 }
 
@@ -385,16 +393,15 @@ pub fn Partner.suggest(edit self, poem: Poem, wanted: Size) -> List<Suggestion> 
   ranked = @rank(poem, wanted)
   var suggestions = @without_repeats(ranked, poem)
   if ranked.first() is some(best) and @better_line(best, poem) is some(better) {
-    @hold(better)
-    prove @can_hint(better, poem)
-    prove every suggestion in suggestions { @can_hint(suggestion, poem) }
     suggestions.retain(other => other.pick.at != better.pick.at)
     suggestions.insert(0, better)
-  } else if suggestions.first() is some(first) {
-    @hold(first)
   }
 
-  prove every suggestion in suggestions { @can_hint(suggestion, poem) }
+  // It may not find the first hint's line again, whichever of the two lays the first word.
+  if suggestions.first() is some(first) and first.outlook is :finishable(_) {
+    @hold_with_rest(first.picks(), replacing: :always)
+  }
+
   suggestions.truncate(wanted)
   suggestions
 }
@@ -409,20 +416,6 @@ fn Partner.without_repeats(self, ranked: [Suggestion], poem: Poem) -> List<Sugge
   }
 
   ranked.filter(found => not @would_repeat([found.pick], poem))
-}
-
-// It may not find a hint's line again, whichever of the two lays the first word.
-fn Partner.hold(edit self, hint: Suggestion) {
-  claim every heap: Letters {
-    if hint.outlook is :finishable(_) and is_finish(hint.picks(), @vocabulary.words, heap) {
-      @can_offer(hint, heap)
-    }
-  }
-
-  if hint.outlook is :finishable(rest) {
-    @insist_on(hint.picks())
-    @insist_on(rest)
-  }
 }
 
 pub fn Partner.has_word_for(self, heap: Letters) -> Bool {
@@ -472,7 +465,7 @@ fn Partner.rank(edit self, poem: Poem, wanted: Size) -> List<Suggestion> {
 
     // It holds one finish for each heap, and that may suit only some other word or line.
     if found.outlook is :finishable(held) {
-      @insist_on(@best_rest(pick, held, plans, poem, repeats))
+      @hold(@best_rest(pick, held, plans, poem, repeats), replacing: :always)
       found = @weigh(pick, heap)
     }
 
@@ -608,12 +601,12 @@ fn Partner.candidates(edit self, poem: Poem, repeats: Repeats) -> (List<Pick>, L
   }
 
   // Two plans can leave the same letters, so the best goes last, to replace the others.
-  if known.first() is some(plan) { @adopt(plan) }
+  if known.first() is some(plan) { @hold_with_rest(plan, replacing: :unless_more_guesses) }
   spec before = self
   for plan in reverse planned {
     invariant every held, _ in before.finishes { @finishes.has(held) }
 
-    @adopt(plan)
+    @hold_with_rest(plan, replacing: :unless_more_guesses)
   }
 
   var unplanned = planner.next_words(poem.draft, heap, taste, @vocabulary)
@@ -681,15 +674,6 @@ fn layable(proposed: [Pick], heap: Letters, words: [Word]) -> List<Pick> {
   }
 
   picks
-}
-
-fn Partner.adopt(edit self, plan: Plan) {
-  claim every heap: Letters {
-    if is_finish(plan[1..], @vocabulary.words, heap) { @knows_finish(heap) }
-  }
-
-  @remember(plan)
-  @remember(plan[1..])
 }
 
 // A poem shouldn't repeat itself or its title.

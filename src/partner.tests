@@ -38,7 +38,7 @@ test "it keeps to a finish that it knows, when it can neither plan nor search" {
   finish = List.filled(100, clause).join([]) + [pick_of("box")]
   poem = Poem.new(phrase.text(finish, lexicon.words))
   var partner = Partner.new(lexicon.words, :plain, search_steps: 0)
-  partner.remember(finish)
+  partner.hold(finish, replacing: :unless_more_guesses)
   expect partner.choose(poem)?.outlook is some(:finishable(_))
 }
 
@@ -140,7 +140,7 @@ test "a remembered finish doesn't open a line with a comma" {
     + List.filled(100, pick_of("quiz"))
     + List.filled(100, pick_of("jazz"))
   var partner = Partner.new(lexicon.words, :plain, search_steps: 0)
-  partner.remember(finish)
+  partner.hold(finish, replacing: :unless_more_guesses)
   poem = Poem.new(phrase.text(finish, lexicon.words))
   expect partner.choose(poem)?.pick == pick_of("teeth")
 }
@@ -182,8 +182,8 @@ test "a finish that needs a word of no kind has as few as it can" {
 
 test "a finish is never replaced by one with more words of no kind" {
   var partner = taught("wlo")
-  partner.remember([pick_of("owl")])
-  partner.remember([Pick { at: lexicon.words.size }])
+  partner.hold([pick_of("owl")], replacing: :unless_more_guesses)
+  partner.hold([Pick { at: lexicon.words.size }], replacing: :unless_more_guesses)
   expect partner.outlook(Letters.of("owl")) == :finishable([pick_of("owl")])
 }
 
@@ -192,8 +192,8 @@ test "when it can neither plan nor search, it follows a hinted word with a new o
   line = phrase.text([pick_of("box")] + rest, lexicon.words)
   var partner = Partner.new(lexicon.words, :plain, search_steps: 0), poem = Poem.new(line)
   expect poem.lay(line)
-  partner.remember(rest)
-  partner.remember(rest + [pick_of("box")])
+  partner.hold(rest, replacing: :unless_more_guesses)
+  partner.hold(rest + [pick_of("box")], replacing: :unless_more_guesses)
   hints = partner.suggest(poem, 20).filter(hint => hint.pick.at == pick_of("box").at)
   expect hints is [hint] and hint.outlook is :finishable(_)
   expect not partner.leads_to_repeat(hints[0], poem)
