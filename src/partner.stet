@@ -366,19 +366,11 @@ fn Partner.best_word(edit self, poem: Poem) -> Suggestion? {
     if @word(pick).letters.counts[letter] == 0 { continue }
     if steps_left <= 0 { break }
     steps_left -= @vocabulary.listed.size
-    other = @weigh(pick, heap)
-    if other.outlook is not :dead_end { return other }
+    outlook = @outlook(heap.without(@word(pick).letters))
+    if outlook is not :dead_end { return Suggestion { pick, outlook } }
   }
 
   none
-}
-
-fn Partner.weigh(edit self, pick: Pick, heap: Letters) -> Suggestion {
-  claim result.pick == pick
-  claim if can_lay(pick, heap, @vocabulary.words) { @can_offer(result, heap) }
-  claim if (old self).keeps_finish(pick, heap) { result.outlook is :finishable(_) }
-
-  Suggestion { pick, outlook: @outlook(heap.without(@word(pick).letters)) }
 }
 
 // Returns up to `wanted` words, with the best first, and none that would complete a repeat.
@@ -422,8 +414,38 @@ pub fn Partner.has_word_for(self, heap: Letters) -> Bool {
   @vocabulary.words.any(word => word.is_usable(heap))
 }
 
-// Weighs words until `wanted` are flawless. Those with a known finish come first, and dead ends
-// last.
+// The order of the partner's preferences. It compares these from the top down, and less is better.
+// Words that tie stay in the order of `candidates`, which follows its taste.
+type Drawbacks {
+  gloom: Int,           // A known finish is best, and a dead end is worst.
+  flaws: Flaws,         // These are of the word together with any finish that it begins.
+  is_taken_back: Bool,  // The word itself was taken back, and not just one that follows it.
+  guesses: Int,         // How many of the word and its finish have no kind.
+}
+
+// What's wrong with a run of words. A repeat is worse than a word that was taken back.
+type Flaws { is_repeat: Bool, has_taken_back: Bool }
+
+Drawbacks is Ordered
+Flaws is Ordered
+
+const no_flaws = Flaws { is_repeat: false, has_taken_back: false }
+
+table gloom(outlook: Outlook) -> Int {
+  :finishable(_) => 0
+  :unknown       => 1
+  :dead_end      => 2
+}
+
+// A word will do if it has no flaw and isn't a dead end.
+type Weighed { suggestion: Suggestion, drawbacks: Drawbacks, will_do: Bool }
+
+// No other word could rank above it.
+fn Weighed.is_ideal(self) -> Bool {
+  @will_do and @suggestion.outlook is :finishable(_) and @drawbacks.guesses == 0
+}
+
+// Plans the line, weighs enough words to choose `wanted`, and returns them with the best first.
 fn Partner.rank(edit self, poem: Poem, wanted: Size) -> List<Suggestion> {
   claim every suggestion in result { @can_offer(suggestion, poem.heap()) }
   claim if (old self).knows_finish(poem.heap()) and not poem.heap().is_empty() and wanted > 0 {
@@ -435,60 +457,119 @@ fn Partner.rank(edit self, poem: Poem, wanted: Size) -> List<Suggestion> {
     any suggestion in result { @is_hint_with_finish(suggestion, poem) }
   }
 
-  heap = poem.heap()
-  var suggestions = List<Suggestion>(), flawless = 0, passable = 0
   repeats = Repeats.of(poem, @vocabulary)
-  (candidates, plans) = @candidates(poem, repeats)
-  is_crowded = planner.is_crowded(heap, @vocabulary)
-  spec before = self
-  for tried, pick in candidates {
-    invariant every known, _ in before.finishes { @finishes.has(known) }
-    invariant every suggestion in suggestions { @can_offer(suggestion, heap) }
-    invariant if flawless > 0 {
-      any suggestion in suggestions { @is_hint_with_finish(suggestion, poem) }
-    }
+  taste = @taste(poem)
+  planned = planner.plans(poem.draft, poem.heap(), taste, @vocabulary, repeats)
+  known = @known_plan(poem, repeats)
+  var plans = copy planned
+  if known is some(plan) { plans.push(plan) }
+  @hold_plans(plans)
 
+  candidates = @candidates(poem, taste, repeats, planned, known)
+  var weighed = @weigh_enough(candidates, wanted, plans, poem, repeats)
+  weighed.sort_by(found => found.drawbacks)
+  weighed.map(found => found.suggestion)
+}
+
+// Weighs the candidates in turn, until `wanted` of them are ideal.
+fn Partner.weigh_enough(
+  edit self,
+  candidates: [Pick],
+  wanted: Size,
+  plans: [Plan],
+  poem: Poem,
+  repeats: Repeats,
+) -> List<Weighed> {
+  proved require every pick in candidates { can_lay(pick, poem.heap(), @vocabulary.words) }
+  claim every found in result { @is_well_weighed(found, poem) }
+
+  // It passes over a word that it holds a finish behind only once it has an ideal one.
+  claim wanted == 0 or (any found in result { found.is_ideal() }) or every pick in candidates {
+    if (old self).keeps_finish(pick, poem.heap()) {
+      any found in result {
+        found.suggestion.pick == pick and found.suggestion.outlook is :finishable(_)
+      }
+    }
+  }
+
+  heap = poem.heap()
+  is_crowded = planner.is_crowded(heap, @vocabulary)
+  var weighed = List<Weighed>()
+  for tried, pick in candidates {
+    invariant every known, _ in old @finishes { @finishes.has(known) }
+    invariant every found in weighed { @is_well_weighed(found, poem) }
     invariant every earlier in candidates[..tried] {
-      if before.keeps_finish(earlier, heap) {
-        any suggestion in suggestions {
-          suggestion.pick == earlier and suggestion.outlook is :finishable(_)
+      if (old self).keeps_finish(earlier, heap) {
+        any found in weighed {
+          found.suggestion.pick == earlier and found.suggestion.outlook is :finishable(_)
         }
       }
     }
 
-    if flawless == wanted { break }
+    if weighed.count(found => found.is_ideal()) == wanted { break }
 
     // A crowd takes too long to search behind every word, once there are enough that will do.
-    rest = heap.without(@word(pick).letters)
-    if is_crowded and passable >= wanted and not @has_quick_finish(rest) { continue }
-    var found = @weigh(pick, heap)
-
-    // It holds one finish for each heap, and that may suit only some other word or line.
-    if found.outlook is :finishable(held) {
-      @hold(@best_rest(pick, held, plans, poem, repeats), replacing: :always)
-      found = @weigh(pick, heap)
+    if is_crowded
+        and weighed.count(found => found.will_do) >= wanted
+        and not @has_quick_finish(heap.without(@word(pick).letters)) {
+      continue
     }
 
-    if found.outlook is not :dead_end
-        and not @would_repeat([pick], poem)
-        and @flaws(found.picks(), poem, repeats) == (false, false) {
-      passable += 1
-      if found.outlook is :finishable(_) and @guesses(found.picks()) == 0 { flawless += 1 }
-    }
-
-    suggestions.push(found)
+    suggestion = @look_behind(pick, plans, poem, repeats)
+    weighed.push(@weigh(suggestion, poem, repeats))
   }
 
-  suggestions.sort_by(found => {
-    (
-      @flaws(found.picks(), poem, repeats),
-      @taken_back_from(poem).has(@word(found.pick)),
-      @guesses(found.picks()),
-    )
-  })
+  weighed
+}
 
-  suggestions.sort_by(found => gloom(found.outlook))
-  suggestions
+spec fn Partner.is_well_weighed(self, found: Weighed, poem: Poem) -> Bool {
+  @can_offer(found.suggestion, poem.heap())
+    and found.drawbacks.gloom == gloom(found.suggestion.outlook)
+    and if found.will_do { not @would_repeat([found.suggestion.pick], poem) }
+}
+
+// The outlook for what the word leaves, with the finish that suits this line best.
+fn Partner.look_behind(
+  edit self,
+  pick: Pick,
+  plans: [Plan],
+  poem: Poem,
+  repeats: Repeats,
+) -> Suggestion {
+  claim result.pick == pick
+  claim if can_lay(pick, poem.heap(), @vocabulary.words) { @can_offer(result, poem.heap()) }
+  claim if (old self).keeps_finish(pick, poem.heap()) { result.outlook is :finishable(_) }
+
+  rest = poem.heap().without(@word(pick).letters)
+  outlook = @outlook(rest)
+  :finishable(held) = outlook else return Suggestion { pick, outlook }
+
+  // The finish that it holds may suit only some other word or line. A better one is read back once
+  // it's held, since that's what checks a plan's letters.
+  @hold(@best_rest(pick, held, plans, poem, repeats), replacing: :always)
+  Suggestion { pick, outlook: :finishable(@finishes[rest]) }
+}
+
+fn Partner.weigh(self, take suggestion: Suggestion, poem: Poem, repeats: Repeats) -> Weighed {
+  picks = suggestion.picks()
+  drawbacks = Drawbacks {
+    gloom: gloom(suggestion.outlook),
+    flaws: @flaws(picks, poem, repeats),
+    is_taken_back: @taken_back_from(poem).has(@word(suggestion.pick)),
+    guesses: @guesses(picks),
+  }
+
+  will_do = suggestion.outlook is not :dead_end
+    and drawbacks.flaws == no_flaws
+    and not @would_repeat([suggestion.pick], poem)
+  Weighed { suggestion, drawbacks, will_do }
+}
+
+fn Partner.flaws(self, picks: [Pick], poem: Poem, repeats: Repeats) -> Flaws {
+  Flaws {
+    is_repeat: repeats.has(picks),
+    has_taken_back: @taken_back_from(poem).has_any(picks, @vocabulary.words),
+  }
 }
 
 // It holds a finish, or finds one among the words that it would have with no list.
@@ -550,65 +631,52 @@ fn Suggestion.picks(self) -> List<Pick> {
   if @outlook is :finishable(rest) { [@pick] + rest } else { [@pick] }
 }
 
-// Whether the words complete a repeat, and then whether any was taken back. Less is better.
-fn Partner.flaws(self, picks: [Pick], poem: Poem, repeats: Repeats) -> (Bool, Bool) {
-  (repeats.has(picks), @taken_back_from(poem).has_any(picks, @vocabulary.words))
-}
-
-table gloom(outlook: Outlook) -> Int {
-  :finishable(_) => 0
-  :unknown       => 1
-  :dead_end      => 2
-}
-
-// Words that fit the heap, with the most appealing first, and the plans that it has for them. If a
-// finish is known, one of them begins it.
-fn Partner.candidates(edit self, poem: Poem, repeats: Repeats) -> (List<Pick>, List<Plan>) {
-  claim every pick in result.0 { can_lay(pick, poem.heap(), @vocabulary.words) }
+// A finish that it holds or that a search finds, in an order that makes a new line if one does.
+fn Partner.known_plan(edit self, poem: Poem, repeats: Repeats) -> Plan? {
   claim if (old self).knows_finish(poem.heap()) and not poem.heap().is_empty() {
-    any pick in result.0 { @keeps_finish(pick, poem.heap()) }
+    result is not none
   }
 
+  claim if result is some(plan) { is_finish(plan, @vocabulary.words, poem.heap()) }
   claim if (old self).has_finish_to_hint(poem) {
-    any pick in result.0 {
-      @keeps_finish(pick, poem.heap()) and not @would_repeat([pick], poem)
-    }
+    result is some(plan) and not @completes_repeat(plan[0].at, poem)
   }
 
-  heap = poem.heap()
-  taste = @taste(poem)
-  planned = planner.plans(poem.draft, heap, taste, @vocabulary, repeats)
-  var known = List<Plan>()
-  if @outlook(heap) is :finishable(held) {
-    picks = repeats.new_order(held) else held
-    proof only_a_whole_finish_repeats(self, picks, poem)
-    prove if (old self).has_finish_to_hint(poem) {
-      picks.size > 0 and not @completes_repeat(picks[0].at, poem)
+  :finishable(held) = @outlook(poem.heap()) else return none
+  picks = repeats.new_order(held) else held
+  proof only_a_whole_finish_repeats(self, picks, poem)
+  first = try picks.first()
+
+  // It may have been planned to follow other words, so it loses any comma.
+  [Pick { at: first.at }] + picks[1..]
+}
+
+fn Partner.hold_plans(edit self, plans: [Plan]) {
+  claim every plan in plans {
+    every heap: Letters {
+      if is_finish(plan, @vocabulary.words, heap) { @keeps_finish(plan[0], heap) }
     }
-
-    // It may have been planned to follow other words, so it loses any comma.
-    if picks.first() is some(first) { known.push([Pick { at: first.at }] + picks[1..]) }
-  }
-
-  // What follows the first word of a finish is a finish too.
-  prove every plan in known {
-    can_lay(plan[0], heap, @vocabulary.words)
-      and is_finish(
-        plan[1..],
-        @vocabulary.words,
-        heap.without(@vocabulary.words[plan[0].at].letters),
-      )
   }
 
   // Two plans can leave the same letters, so the best goes last, to replace the others.
-  if known.first() is some(plan) { @hold_with_rest(plan, replacing: :unless_more_guesses) }
-  spec before = self
-  for plan in reverse planned {
-    invariant every held, _ in before.finishes { @finishes.has(held) }
+  for plan in reverse plans { @hold_with_rest(plan, replacing: :unless_more_guesses) }
+}
 
-    @hold_with_rest(plan, replacing: :unless_more_guesses)
+// The words to weigh, with the most appealing first. The known plan's is always among them.
+fn Partner.candidates(
+  self,
+  poem: Poem,
+  taste: Taste,
+  repeats: Repeats,
+  planned: [Plan],
+  known: Plan?,
+) -> List<Pick> {
+  claim every pick in result { can_lay(pick, poem.heap(), @vocabulary.words) }
+  claim if known is some(plan) and can_lay(plan[0], poem.heap(), @vocabulary.words) {
+    any pick in result { pick.at == plan[0].at }
   }
 
+  heap = poem.heap()
   var unplanned = planner.next_words(poem.draft, heap, taste, @vocabulary)
   unplanned.retain(pick => not repeats.has([pick]))
   var picks = planned.map(plan => plan[0])
@@ -617,23 +685,8 @@ fn Partner.candidates(edit self, poem: Poem, repeats: Repeats) -> (List<Pick>, L
   // A word that leads only to repeats has no plan, but it's a better hint than a dead end.
   retraced = unplanned.filter(pick => repeats.follow(Repeats.start(), pick.at) is not none)
   picks.extend(retraced.first_items(max_unplanned))
-  picks.extend(known.map(plan => plan[0]))
-
-  picks = layable(picks, heap, @vocabulary.words)
-  prove known.is_empty()
-    or any pick in picks { pick.at == known[0][0].at and @keeps_finish(pick, heap) }
-  prove if (old self).has_finish_to_hint(poem) {
-    known.size > 0 and not @completes_repeat(known[0][0].at, poem)
-  }
-
-  prove if (old self).has_finish_to_hint(poem) {
-    any pick in picks {
-      @keeps_finish(pick, heap) and not @would_repeat([pick], poem)
-    }
-  }
-
-  picks.sort_by(pick => taste.taken_back.has(@word(pick)))
-  (picks, planned + known)
+  if known is some(plan) { picks.push(plan[0]) }
+  layable(picks, heap, @vocabulary.words).sorted_by(pick => taste.taken_back.has(@word(pick)))
 }
 
 // Every word has a letter, so the first of several can't complete the line.
