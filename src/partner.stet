@@ -225,6 +225,10 @@ fn Partner.hold_with_rest(edit self, picks: [Pick], replacing: Replacing) {
     if is_finish(picks[1..], @vocabulary.words, heap) { @knows_finish(heap) }
   }
 
+  claim every heap: Letters {
+    if is_finish(picks, @vocabulary.words, heap) { @keeps_finish(picks[0], heap) }
+  }
+
   @hold(picks, replacing)
   @hold(picks[1..], replacing)
 }
@@ -384,16 +388,19 @@ pub fn Partner.suggest(edit self, poem: Poem, wanted: Size) -> List<Suggestion> 
 
   ranked = @rank(poem, wanted)
   var suggestions = @without_repeats(ranked, poem)
+
+  // It holds the first hint's line, which it may not find again, whoever lays the first word.
   if ranked.first() is some(best) and @better_line(best, poem) is some(better) {
+    @hold_with_rest(better.picks(), replacing: :always)
+    prove @can_hint(better, poem)
+    prove every suggestion in suggestions { @can_hint(suggestion, poem) }
     suggestions.retain(other => other.pick.at != better.pick.at)
     suggestions.insert(0, better)
-  }
-
-  // It may not find the first hint's line again, whichever of the two lays the first word.
-  if suggestions.first() is some(first) and first.outlook is :finishable(_) {
+  } else if suggestions.first() is some(first) and first.outlook is :finishable(_) {
     @hold_with_rest(first.picks(), replacing: :always)
   }
 
+  prove every suggestion in suggestions { @can_hint(suggestion, poem) }
   suggestions.truncate(wanted)
   suggestions
 }
