@@ -8,6 +8,42 @@ fn with_tool(scene: fn()) { scenarios.run(main, autostart: false, scene) }
 
 // Starting and leaving
 
+test "the example in README.md runs as shown" with scenarios {
+  with_tool(() => {
+    result = run_command("--mood dark Emily Dickinson", input: "no\n/finish\n/quit\n")
+    expect result.exit_code == 0 and result.stderr.is_empty()
+    expect result.stdout == """
+      Crash! "Emily Dickinson" lies in 14 pieces.
+      I'm in a dark mood: graves and grief.
+      Lay a word from the heap, and I'll lay the next. /help lists the commands.
+
+        Line 1: ...
+        Heap:   c d e iii k l m nn o s y  (14)
+      This line can be finished.
+      I lay "mice".
+
+        Line 1: no mice ...
+        Heap:   d ii k l n s y  (8)
+      This line can be finished.
+      I lay "sink idly".
+      Every letter is used! The line joins the poem.
+
+          Emily Dickinson
+          ~~~~~~~~~~~~~~~
+          no mice sink idly
+
+        Line 2: ...
+        Heap:   c d e iii k l m nn o s y  (14)
+      This line can be finished.
+
+          Emily Dickinson
+          ~~~~~~~~~~~~~~~
+          no mice sink idly
+
+      """
+  })
+}
+
 test "asks for a sentence until it gets one" with scenarios {
   with_tool(() => {
     output = run_command("", input: "42\nда\n/undo\nZoë Bell\n").stdout
